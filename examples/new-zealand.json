@@ -1,0 +1,4 @@
+{
+  "presence": { "more_than": 183, "window": { "months": 12 }, "backdate_to": "first_counted_day" },
+  "absence": { "more_than": 325, "window": { "months": 12 }, "backdate_to": "first_counted_day" }
+}

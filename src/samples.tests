@@ -1,0 +1,10 @@
+// Values that the tests of several modules share.
+import json
+import time { Date }
+import ./rules { Rules }
+
+pub const new_zealand_json: [u8] = embed "../examples/new-zealand.json"
+
+pub fn new_zealand() -> Rules { json.decode_strict<Rules>(new_zealand_json) }
+
+pub fn date(text: Str) -> Date { Date.parse(text) else panic("a test's date is valid") }
