@@ -2,9 +2,15 @@
 import json
 import time { Date }
 import ./rules { Rules }
+import ./traveler { Span, Traveler }
 
 pub const new_zealand_json: [u8] = embed "../examples/new-zealand.json"
 
 pub fn new_zealand() -> Rules { json.decode_strict<Rules>(new_zealand_json) }
 
 pub fn date(text: Str) -> Date { Date.parse(text) else panic("a test's date is valid") }
+
+pub fn span(from: Str, to: Str) -> Span { Span { from: date(from), to: date(to) } }
+
+// Takes the members of a JSON object.
+pub fn traveler(members: Str) -> Traveler { json.decode_strict<Traveler>("\{{members}}") }

@@ -1,0 +1,127 @@
+// Numbers the days from 0, and lays the rules and the traveler's facts out along them.
+import time { Date, DayNumber }
+import ./day_counts { Tests }
+import ./rules { DayTest, Rules }
+import ./sliding { SlidingTest }
+import ./traveler { Span, Traveler }
+import ./whereabouts { Entry }
+
+// The records cover the days `first..end`. Before them is a margin for the first windows to look
+// back over, and after them is as much of the future as could reach back into them.
+pub data Timeline { origin: DayNumber, first: Size, end: Size, size: Size }
+  where 0 < first < end < size and origin + size - 1 <= last_day_number
+
+const last_day_number = 2_932_896  // 9999-12-31
+
+pub type BeyondCalendar {}
+
+pub BeyondCalendar is Shown {
+  fn text(self) -> LogLine { "the rules reach outside the years 0 to 9999" }
+}
+
+pub fn Timeline.new(rules: Rules, records: Span) -> Timeline {
+  claim if succeeds { result.day(records.from) == result.first }
+  claim if succeeds { result.day(records.to) == result.end - 1 }
+
+  margin = max(rules.presence.window.most_days(), rules.absence.window.most_days())
+  origin = DayNumber.of(records.from.day_number() - margin) else fail BeyondCalendar {}
+  if records.to.day_number() + margin > last_day_number { fail BeyondCalendar {} }
+
+  end = records.to.day_number() + 1 - origin
+  Timeline { origin, first: margin, end, size: end + margin }
+}
+
+// The date's position, which may be off either end.
+pub fn Timeline.day(self, date: Date) -> Int { date.day_number() - @origin }
+
+pub fn Timeline.date(self, day: Int) -> Date {
+  require 0 <= day < @size
+
+  claim @day(result) == day
+
+  Date.from_day_number(@origin + day)
+}
+
+pub fn Timeline.tests(self, rules: Rules) -> Tests {
+  claim result.day_count() == @size
+
+  Tests { presence: @sliding(rules.presence), absence: @sliding(rules.absence) }
+}
+
+fn Timeline.sliding(self, rule: DayTest) -> SlidingTest {
+  // Only a window that ends in the first margin can be cut short by the timeline's start.
+  window_starts = List<Size>.filled_by(@size, day => {
+    day_before = rule.window.before(@date(day)) else return 0
+    max(@day(day_before) + 1, 0)
+  })
+
+  SlidingTest { more_than: rule.more_than, backdate_to: rule.backdate_to, window_starts }
+}
+
+pub spec fn Timeline.is_in(self, spans: [Span], day: Int) -> Bool {
+  any span in spans { @day(span.from) <= day <= @day(span.to) }
+}
+
+spec fn Timeline.covers(self, spans: [Span], first: Int, end: Int) -> Bool {
+  every day in first..end { @is_in(spans, day) }
+}
+
+// For each day, whether any of the spans has it.
+pub fn Timeline.covered(self, spans: [Span]) -> List<Bool> {
+  claim result.size == @size
+  claim every day, is_covered in result { is_covered == @is_in(spans, day) }
+
+  // Noting only where each span begins and ends keeps this quick when many long ones overlap.
+  var ends = List.filled(@size, 0)
+  for at, span in spans {
+    invariant every day, end in ends { @covers(spans, day, end) }
+    invariant every done in spans[..at] {
+      if @day(done.from) < @size { ends[max(@day(done.from), 0)] > @day(done.to) }
+    }
+
+    first = max(@day(span.from), 0)
+    if first < @size { ends[first] = max(ends[first], @day(span.to) + 1) }
+  }
+
+  var covered = List<Bool>(), end = 0
+  for day in 0..@size {
+    invariant @covers(spans, day, end) and every earlier in 0..day { ends[earlier] <= end }
+    invariant every earlier, is_covered in covered { is_covered == @is_in(spans, earlier) }
+
+    end = max(end, ends[day])
+    covered.push(day < end)
+  }
+
+  covered
+}
+
+// What the traveler's records say of each day. The future is a stretch of missing records.
+pub fn Timeline.entries(self, traveler: Traveler) -> List<Entry> {
+  claim result.size == @size
+  claim every date in traveler.arrivals + traveler.departures {
+    if @first <= @day(date) < @end { result[@day(date)].has_crossing() }
+  }
+
+  earlier: Entry = match traveler.before {
+    :abroad => :stated(:abroad)
+    :resident => :stated(:here)
+    :unknown => :incomplete(false)
+  }
+
+  arrivals = @per_day(traveler.arrivals)
+  departures = @per_day(traveler.departures)
+  is_missing = @covered(traveler.missing_records)
+  List<Entry>.filled_by(@size, day => {
+    if day < @first { return earlier }
+    Entry.of(arrivals[day], departures[day], is_missing[day] or day >= @end)
+  })
+}
+
+fn Timeline.per_day(self, dates: [Date]) -> List<Size> {
+  claim result.size == @size
+  claim every date in dates { result[@day(date)] > 0 }
+
+  var counts = List<Size>.filled(@size, 0)
+  for date in dates { counts[@day(date)] += 1 }
+  counts
+}

@@ -1,0 +1,60 @@
+// What the officer knows of one traveler.
+import json { Json }
+import time { Date }
+
+// Both ends are included.
+pub data Span { from: Date, to: Date } where from <= to, "ends before it begins"
+
+pub fn Span.has(self, date: Date) -> Bool { @from <= date <= @to }
+
+pub fn Span.days(self) -> Int { time.days_between(@from, @to) + 1 }
+
+// A period with a permanent home in the country. `to` is none if the traveler still has it.
+pub data Home { from: Date, to: Date? } where from <= (to else from), "ends before it begins"
+
+// How the traveler lived before the records begin, as far back as any window reaches.
+pub type Before =
+  | abroad    // Absent, and not resident.
+  | resident  // Present, and resident.
+  | unknown
+
+// No list has to be in order, and spans may overlap.
+pub data Traveler {
+  records: Span,  // The days to assess. Everything after them is the future.
+  before: Before,
+  arrivals: List<Date> = [],
+  departures: List<Date> = [],
+  homes: List<Home> = [],
+  missing_records: List<Span> = [],  // Days on which crossings may have gone unrecorded.
+}
+
+pub Traveler is Json
+
+// Facts that contradict each other. Each is likely a mistyped date, so ignoring it could hide a
+// day that matters.
+pub type Contradiction = outside_records(Date) | home_while_abroad(Date)
+
+pub Contradiction is Shown {
+  fn text(self) -> LogLine {
+    match self {
+      :outside_records(date) => "{date} is outside the span of the records"
+      :home_while_abroad(date) =>
+        "the home from {date} predates the records, so the traveler wasn't non-resident before them"
+    }
+  }
+}
+
+pub fn Traveler.check(self) {
+  claim if succeeds {
+    every date in @arrivals + @departures { @records.has(date) }
+  }
+
+  gap_ends = @missing_records.flat_map(span => [span.from, span.to])
+  for date in @arrivals + @departures + gap_ends {
+    if not @records.has(date) { fail Contradiction.outside_records(date) }
+  }
+
+  if @before is :abroad and @homes.first_where(home => home.from < @records.from) is some(early) {
+    fail Contradiction.home_while_abroad(early.from)
+  }
+}

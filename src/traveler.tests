@@ -1,0 +1,34 @@
+import ./samples { date, traveler }
+
+test "facts that agree are accepted" {
+  traveler(`
+    "records": {"from": "2024-01-01", "to": "2024-12-31"}, "before": "resident",
+    "departures": ["2024-01-01"], "arrivals": ["2024-12-31"], "homes": [{"from": "2020-01-01"}],
+    "missing_records": [{"from": "2024-05-01", "to": "2024-05-01"}]
+    `)
+    .check()
+}
+
+const year = `"records": {"from": "2024-01-01", "to": "2024-12-31"}, "before": "abroad"`
+
+test "dates outside the records are refused" {
+  facts = each(
+    `"arrivals": ["2025-01-01"]`,
+    `"departures": ["2025-01-01"]`,
+    `"missing_records": [{"from": "2024-05-01", "to": "2025-01-01"}]`,
+  )
+  expect traveler("{year}, {facts}").check() fails Contradiction.outside_records(date("2025-01-01"))
+}
+
+test "a non-resident can't have had a home" {
+  facts = `"homes": [{"from": "2023-12-31"}]`
+  expect traveler("{year}, {facts}").check() fails Contradiction.home_while_abroad(
+    date("2023-12-31")
+  )
+}
+
+test "a span can't run backward" {
+  field = each("homes", "missing_records")
+  backward = `[{"from": "2024-05-02", "to": "2024-05-01"}]`
+  expect traveler("{year}, \"{field}\": {backward}") fails json.Error { .. }
+}
