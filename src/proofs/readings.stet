@@ -1,0 +1,88 @@
+// Why a day present never costs any residence.
+part of readings
+
+// Whether `high` favors residence at least as much as `low` does, for every day that they reach.
+spec fn is_ordered(low: Verdict?, high: Verdict?) -> Bool {
+  (if low is some(a) and a.kind is :presence {
+    high is some(b) and b.kind is :presence and b.outcome.effective <= a.outcome.effective
+  })
+    and (if high is some(b) and b.kind is :absence {
+      low is some(a) and a.kind is :absence and a.outcome.effective <= b.outcome.effective
+    })
+}
+
+spec fn are_ordered(low: Reading, high: Reading, end: Int) -> Bool {
+  0 <= end <= low.verdicts.size == high.verdicts.size
+    and (high.was_resident or not low.was_resident)
+    and every day in 0..end { is_ordered(low.verdicts[day], high.verdicts[day]) }
+}
+
+proof fn counts_are_ordered(few: [Bool], many: [Bool]) {
+  require few.size == many.size,
+    every day in 0..few.size {
+      if few[day] { many[day] }
+    }
+
+  claim few.count(is_counted => is_counted) <= many.count(is_counted => is_counted)
+}
+
+proof fn verdicts_are_ordered(
+  tests: Tests,
+  low: Reading,
+  few: [Bool],
+  high: Reading,
+  many: [Bool],
+  day: Int,
+) {
+  require low.follows(tests, few), high.follows(tests, many), 0 <= day < few.size
+  require every earlier in 0..=day {
+    if few[earlier] { many[earlier] }
+  }
+
+  claim is_ordered(low.verdicts[day], high.verdicts[day])
+
+  spec start = tests.presence.window_starts[day]
+  counts_are_ordered(few[start..day + 1], many[start..day + 1])
+  spec away = tests.absence.window_starts[day]
+  counts_are_ordered(
+    many.map(present => not present)[away..day + 1],
+    few.map(present => not present)[away..day + 1],
+  )
+}
+
+proof fn residence_is_ordered(low: Reading, high: Reading, end: Int, day: Int) {
+  decreases end
+  require are_ordered(low, high, end)
+
+  claim if low.is_resident(end, day) { high.is_resident(end, day) }
+
+  if end > 0 { residence_is_ordered(low, high, end - 1, day) }
+}
+
+proof fn lies_between(
+  readings: Readings,
+  tests: Tests,
+  days: [Whereabouts],
+  before: Before,
+  truth: Reading,
+  is_present: [Bool],
+) {
+  require readings.are_of(tests, days, before), is_possible(truth, is_present, tests, days, before)
+
+  claim are_ordered(readings.least, truth, days.size)
+  claim are_ordered(truth, readings.most, days.size)
+
+  spec surely = days.map(known => known is :present)
+  prove every day in 0..days.size {
+    is_ordered(readings.least.verdicts[day], truth.verdicts[day])
+  } by {
+    verdicts_are_ordered(tests, readings.least, surely, truth, is_present, day)
+  }
+
+  spec possibly = days.map(known => known is not :absent)
+  prove every day in 0..days.size {
+    is_ordered(truth.verdicts[day], readings.most.verdicts[day])
+  } by {
+    verdicts_are_ordered(tests, truth, is_present, readings.most, possibly, day)
+  }
+}

@@ -1,0 +1,157 @@
+// Statuses for a traveler whose days aren't all known.
+//
+// A day present never costs any residence. So every way of filling in the unknown days lies between
+// two readings, one that takes them all as absent and one that takes them all as present, and a
+// status is certain wherever those two agree.
+import ./day_counts { Tests, Verdict, is_resident_on, resident_days }
+import ./traveler { Before }
+import ./whereabouts { Whereabouts }
+
+part proofs/readings
+
+pub type Status = resident | non_resident | uncertain
+
+// One way of filling in what's unknown. It has a verdict, or none, for each day.
+pub data Reading { was_resident: Bool, verdicts: List<Verdict?> }
+
+pub data Readings { least: Reading, most: Reading } where least.verdicts.size == most.verdicts.size
+
+// Whether the reading follows the rules for these days present.
+pub spec fn Reading.follows(self, tests: Tests, is_present: [Bool]) -> Bool {
+  is_present.size == @verdicts.size == tests.day_count()
+    and every day, verdict in @verdicts { tests.gives(is_present, day, verdict) }
+}
+
+// Whether these days present contradict nothing that's known.
+pub spec fn fills_in(is_present: [Bool], days: [Whereabouts]) -> Bool {
+  is_present.size == days.size and every day, known in days {
+    known is :unknown(_) or is_present[day] == (known is :present)
+  }
+}
+
+// Whether these are the two extreme readings of the days.
+pub spec fn Readings.are_of(self, tests: Tests, days: [Whereabouts], before: Before) -> Bool {
+  @least.was_resident == (before is :resident)
+    and @most.was_resident == (before is not :abroad)
+    and @least.follows(tests, days.map(day => day is :present))
+    and @most.follows(tests, days.map(day => day is not :absent))
+}
+
+pub fn Readings.new(tests: Tests, days: [Whereabouts], before: Before) -> Readings {
+  require days.size == tests.day_count()
+
+  claim result.are_of(tests, days, before)
+
+  Readings {
+    least: Reading {
+      was_resident: before is :resident,
+      verdicts: tests.verdicts(days.map(day => day is :present)),
+    },
+    most: Reading {
+      was_resident: before is not :abroad,
+      verdicts: tests.verdicts(days.map(day => day is not :absent)),
+    },
+  }
+}
+
+// The status of each day before `end`, as those days stand.
+pub fn Readings.statuses(self, has_home: [Bool], end: Size) -> List<Status> {
+  require end <= has_home.size, has_home.size == @least.verdicts.size
+
+  claim result.size == end
+  claim every day in 0..end {
+    if has_home[day] { result[day] is :resident }
+  }
+
+  claim every day, status in result {
+    status == status_of(has_home[day], @least.is_resident(end, day), @most.is_resident(end, day))
+  }
+
+  least = resident_days(@least.verdicts[..end], @least.was_resident)
+  most = resident_days(@most.verdicts[..end], @most.was_resident)
+  List.filled_by(end, day => status_of(has_home[day], least[day], most[day]))
+}
+
+table status_of(has_home: Bool, is_surely_resident: Bool, may_be_resident: Bool) -> Status {
+  true | _    | _     => :resident
+  _    | true | _     => :resident
+  _    | _    | true  => :uncertain
+  _    | _    | false => :non_resident
+}
+
+// Whether the counts of the days before `end` make `day` a day of residence.
+pub spec fn Reading.is_resident(self, end: Int, day: Int) -> Bool {
+  require 0 <= end <= @verdicts.size
+
+  is_resident_on(@verdicts[..end], @was_resident, day)
+}
+
+// Whether `truth` follows the rules for some way that the traveler could have spent the days.
+pub spec fn is_possible(
+  truth: Reading,
+  is_present: [Bool],
+  tests: Tests,
+  days: [Whereabouts],
+  before: Before,
+) -> Bool {
+  fills_in(is_present, days)
+    and truth.follows(tests, is_present)
+    and (before is :unknown or truth.was_resident == (before is :resident))
+}
+
+// However the traveler really spent the unknown days, a status that's given is the true one.
+pub proof fn certain_statuses_are_true(
+  readings: Readings,
+  tests: Tests,
+  days: [Whereabouts],
+  before: Before,
+  truth: Reading,
+  is_present: [Bool],
+  has_home: [Bool],
+  end: Size,
+  day: Size,
+) {
+  require readings.are_of(tests, days, before), is_possible(truth, is_present, tests, days, before)
+  require day < end <= days.size, has_home.size == days.size
+
+  claim match readings.statuses(has_home, end)[day] {
+    :resident => has_home[day] or truth.is_resident(end, day)
+    :non_resident => not has_home[day] and not truth.is_resident(end, day)
+    :uncertain => true
+  }
+
+  lies_between(readings, tests, days, before, truth, is_present)
+  residence_is_ordered(readings.least, truth, end, day)
+  residence_is_ordered(truth, readings.most, end, day)
+}
+
+// With complete records, every day is resident or non-resident.
+pub proof fn only_unknown_days_leave_doubt(
+  readings: Readings,
+  tests: Tests,
+  days: [Whereabouts],
+  before: Before,
+  has_home: [Bool],
+  end: Size,
+  day: Size,
+) {
+  require readings.are_of(tests, days, before), day < end <= days.size, has_home.size == days.size
+  require before is not :unknown, every earlier in 0..end { days[earlier] is not :unknown(_) }
+
+  claim readings.statuses(has_home, end)[day] is not :uncertain
+
+  prove every earlier in 0..end {
+    is_ordered(readings.most.verdicts[earlier], readings.least.verdicts[earlier])
+  } by {
+    verdicts_are_ordered(
+      tests,
+      readings.most,
+      days.map(known => known is not :absent),
+      readings.least,
+      days.map(known => known is :present),
+      earlier,
+    )
+  }
+
+  residence_is_ordered(readings.most, readings.least, end, day)
+}
