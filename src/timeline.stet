@@ -2,8 +2,9 @@
 import time { Date, DayNumber }
 import ./day_counts { Tests }
 import ./rules { DayTest, Rules }
+import ./runs { Run }
 import ./sliding { SlidingTest }
-import ./traveler { Span, Traveler }
+import ./traveler { Home, Span, Traveler }
 import ./whereabouts { Entry }
 
 // The records cover the days `first..end`. Before them is a margin for the first windows to look
@@ -40,6 +41,12 @@ pub fn Timeline.date(self, day: Int) -> Date {
   claim @day(result) == day
 
   Date.from_day_number(@origin + day)
+}
+
+pub fn Timeline.span(self, run: Run) -> Span {
+  claim @day(result.from) == run.first and @day(result.to) == run.end - 1
+
+  Span { from: @date(run.first), to: @date(run.end - 1) }
 }
 
 pub fn Timeline.tests(self, rules: Rules) -> Tests {
@@ -93,6 +100,19 @@ pub fn Timeline.covered(self, spans: [Span]) -> List<Bool> {
   }
 
   covered
+}
+
+// For each day, whether any home is recorded.
+pub fn Timeline.home_days(self, homes: [Home]) -> List<Bool> {
+  claim result.size == @size
+  claim every day, has_home in result {
+    has_home == any home in homes {
+      @day(home.from) <= day and (if home.to is some(last) { day <= @day(last) })
+    }
+  }
+
+  for_good = Date.from_day_number(last_day_number)
+  @covered(homes.map(home => Span { from: home.from, to: home.to else for_good }))
 }
 
 // What the traveler's records say of each day. The future is a stretch of missing records.

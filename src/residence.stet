@@ -1,0 +1,106 @@
+// The library's entry point: `assess` turns rules and a traveler's facts into periods of residence.
+import ./readings { Readings, Status }
+import ./rules { Rules }
+import ./runs { Run, runs }
+import ./timeline { Timeline }
+import ./traveler { Home, Span, Traveler }
+import ./whereabouts { Gap, Whereabouts, locate }
+
+pub data Assessment {
+  periods: List<Period>,  // In order. Neighbors have different statuses.
+  unknown_days: List<UnknownDays>,
+}
+
+pub data Period { span: Span, status: Status, days: DayCounts }
+
+// The first three add up to the period's length.
+pub data DayCounts { present: Size, absent: Size, unknown: Size, with_home: Size }
+
+pub data UnknownDays { span: Span, gap: Gap }
+
+// Assesses the days that the records cover, as they stand at the end of the last one.
+pub fn assess(rules: Rules, traveler: Traveler) -> Assessment {
+  // Each day has exactly one status.
+  claim if succeeds { are_tiles_of(result.periods, traveler.records) }
+
+  // Residence never ends while a permanent home is recorded.
+  claim if succeeds {
+    every period in result.periods {
+      every home in traveler.homes {
+        if has_during(home, period.span) { period.status is :resident }
+      }
+    }
+  }
+
+  traveler.check()
+  timeline = Timeline(rules, traveler.records)
+  days = locate(timeline.entries(traveler))
+  has_home = timeline.home_days(traveler.homes)
+  readings = Readings(timeline.tests(rules), days, traveler.before)
+  statuses = readings.statuses(has_home, timeline.end)
+  periods = periods_of(timeline, statuses, days, has_home)
+  prove every period in periods {
+    every home in traveler.homes {
+      if has_during(home, period.span) {
+        has_home[max(timeline.day(home.from), timeline.day(period.span.from))]
+      }
+    }
+  }
+
+  Assessment { periods, unknown_days: unknown_days(timeline, days) }
+}
+
+// Whether the periods run from the first day of `whole` to its last, with no gap or overlap.
+spec fn are_tiles_of(periods: [Period], whole: Span) -> Bool {
+  periods.size > 0
+    and periods[0].span.from.day_number() == whole.from.day_number()
+    and periods[periods.size - 1].span.to.day_number() == whole.to.day_number()
+    and every at in 1..periods.size {
+      periods[at - 1].span.to.day_number() + 1 == periods[at].span.from.day_number()
+    }
+}
+
+spec fn has_during(home: Home, span: Span) -> Bool {
+  home.from.day_number() <= span.to.day_number()
+    and (if home.to is some(last) { last.day_number() >= span.from.day_number() })
+}
+
+fn periods_of(
+  timeline: Timeline,
+  statuses: [Status],
+  days: [Whereabouts],
+  has_home: [Bool],
+) -> List<Period> {
+  require statuses.size == timeline.end
+
+  claim every period in result {
+    timeline.first <= timeline.day(period.span.from) <= timeline.day(period.span.to) < timeline.end
+      and every day in timeline.day(period.span.from)..=timeline.day(period.span.to) {
+        statuses[day] == period.status
+      }
+  }
+
+  runs(statuses, timeline.first).map(run => Period {
+    span: timeline.span(run),
+    status: statuses[run.first],
+    days: count_days(days[run.first..run.end], has_home[run.first..run.end]),
+  })
+}
+
+fn count_days(days: [Whereabouts], has_home: [Bool]) -> DayCounts {
+  claim result.present + result.absent + result.unknown == days.size
+
+  DayCounts {
+    present: days.count(day => day is :present),
+    absent: days.count(day => day is :absent),
+    unknown: days.count(day => day is :unknown(_)),
+    with_home: has_home.count(has_one => has_one),
+  }
+}
+
+fn unknown_days(timeline: Timeline, days: [Whereabouts]) -> List<UnknownDays> {
+  runs(days[..timeline.end], timeline.first).filter_map(run => {
+    :unknown(gap) = days[run.first] else return none
+    UnknownDays { span: timeline.span(run), gap }
+  })
+}

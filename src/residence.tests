@@ -1,0 +1,70 @@
+import ./samples { new_zealand, span, traveler }
+
+// Assesses 2020 to 2024 by New Zealand's rules.
+fn assessed(facts: Str, before: Str = "abroad") -> Assessment {
+  records = `"records": {"from": "2020-01-01", "to": "2024-12-31"}`
+  assess(new_zealand(), traveler("{records}, \"before\": \"{before}\", {facts}"))
+}
+
+fn Assessment.changes(self) -> List<Text> {
+  @periods.map(period => "{period.span.from} {period.status.name}")
+}
+
+test "183 days aren't enough, and the 184th reaches back to the first" {
+  expect assessed(`"arrivals": ["2021-01-01"], "departures": ["2021-07-02"]`).changes()
+    == ["2020-01-01 non_resident"]
+  expect assessed(`"arrivals": ["2021-01-01"], "departures": ["2021-07-03"]`).changes()
+    == ["2020-01-01 non_resident", "2021-01-01 resident", "2021-07-04 non_resident"]
+}
+
+test "a short visit in the same twelve months begins the residence" {
+  expect assessed(`"arrivals": ["2021-02-01", "2021-06-01"], "departures": ["2021-02-10"]`)
+      .changes()
+    == ["2020-01-01 non_resident", "2021-02-01 resident"]
+}
+
+test "325 days away aren't enough, and the 326th reaches back to the first" {
+  expect assessed(`"departures": ["2020-12-31"], "arrivals": ["2021-11-22"]`, "resident").changes()
+    == ["2020-01-01 resident"]
+  expect assessed(`"departures": ["2020-12-31"], "arrivals": ["2021-11-23"]`, "resident").changes()
+    == ["2020-01-01 resident", "2021-01-01 non_resident", "2021-11-23 resident"]
+}
+
+test "several crossings on one date are one day present" {
+  assessment = assessed(`
+    "arrivals": ["2021-03-01", "2021-03-01", "2021-03-01"],
+    "departures": ["2021-03-01", "2021-03-01", "2021-03-01"]
+    `)
+  expect assessment.periods.map(period => period.days)
+    == [DayCounts { present: 1, absent: 1826, unknown: 0, with_home: 0 }]
+}
+
+test "residence lasts until the day after the home ends" {
+  left = `"departures": ["2020-12-31"]`
+  home = `"homes": [{"from": "2010-01-01", "to": "2023-03-31"}]`
+  expect assessed("{left}, {home}", "resident").changes()
+    == ["2020-01-01 resident", "2023-04-01 non_resident"]
+
+  kept = `"homes": [{"from": "2010-01-01"}]`
+  expect assessed("{left}, {kept}", "resident").changes() == ["2020-01-01 resident"]
+}
+
+test "a home alone makes its own days resident" {
+  expect assessed(`"homes": [{"from": "2021-01-01", "to": "2021-01-31"}, {"from": "2030-01-01"}]`)
+      .changes()
+    == ["2020-01-01 non_resident", "2021-01-01 resident", "2021-02-01 non_resident"]
+}
+
+test "a missing departure leaves the days that depend on it uncertain" {
+  assessment = assessed(`"arrivals": ["2020-03-01", "2022-06-01"]`)
+  expect assessment.changes()
+    == ["2020-01-01 non_resident", "2020-03-01 uncertain", "2022-06-01 resident"]
+  expect assessment.unknown_days
+    == [UnknownDays { span: span("2020-03-02", "2022-05-31"), gap: :missing_departure }]
+}
+
+test "a gap that's too short to matter leaves no doubt" {
+  assessment = assessed(`"arrivals": ["2020-03-01", "2020-04-01"], "departures": ["2020-04-10"]`)
+  expect assessment.changes() == ["2020-01-01 non_resident"]
+  expect assessment.periods[0].days.unknown == 30
+}
