@@ -1,4 +1,5 @@
 // The library's entry point: `assess` turns rules and a traveler's facts into periods of residence.
+import ./findings { Finding, findings }
 import ./readings { Readings, Status }
 import ./rules { Rules }
 import ./runs { Run, runs }
@@ -8,6 +9,7 @@ import ./whereabouts { Gap, Whereabouts, locate }
 
 pub data Assessment {
   periods: List<Period>,  // In order. Neighbors have different statuses.
+  findings: List<Finding>,
   unknown_days: List<UnknownDays>,
 }
 
@@ -36,7 +38,8 @@ pub fn assess(rules: Rules, traveler: Traveler) -> Assessment {
   timeline = Timeline(rules, traveler.records)
   days = locate(timeline.entries(traveler))
   has_home = timeline.home_days(traveler.homes)
-  readings = Readings(timeline.tests(rules), days, traveler.before)
+  tests = timeline.tests(rules)
+  readings = Readings(tests, days, traveler.before)
   statuses = readings.statuses(has_home, timeline.end)
   periods = periods_of(timeline, statuses, days, has_home)
   prove every period in periods {
@@ -47,7 +50,11 @@ pub fn assess(rules: Rules, traveler: Traveler) -> Assessment {
     }
   }
 
-  Assessment { periods, unknown_days: unknown_days(timeline, days) }
+  Assessment {
+    periods,
+    findings: findings(timeline, tests, readings),
+    unknown_days: unknown_days(timeline, days),
+  }
 }
 
 // Whether the periods run from the first day of `whole` to its last, with no gap or overlap.

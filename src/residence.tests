@@ -1,4 +1,5 @@
-import ./samples { new_zealand, span, traveler }
+import ./findings { Assumption }
+import ./samples { date, new_zealand, span, traveler }
 
 // Assesses 2020 to 2024 by New Zealand's rules.
 fn assessed(facts: Str, before: Str = "abroad") -> Assessment {
@@ -67,4 +68,31 @@ test "a gap that's too short to matter leaves no doubt" {
   assessment = assessed(`"arrivals": ["2020-03-01", "2020-04-01"], "departures": ["2020-04-10"]`)
   expect assessment.changes() == ["2020-01-01 non_resident"]
   expect assessment.periods[0].days.unknown == 30
+}
+
+test "each test is reported on the day that it was first met" {
+  expect assessed(`"arrivals": ["2021-01-01"], "departures": ["2022-06-30"]`).findings == [
+    Finding {
+      test: :presence,
+      window: span("2020-07-04", "2021-07-03"),
+      count: 184,
+      effective: date("2021-01-01"),
+      assuming: none,
+    },
+    Finding {
+      test: :absence,
+      window: span("2022-05-23", "2023-05-22"),
+      count: 326,
+      effective: date("2022-07-01"),
+      assuming: none,
+    },
+  ]
+}
+
+test "a test that depends on unknown days is reported for both extremes" {
+  found = assessed(`"arrivals": ["2020-03-01", "2022-06-01"]`).findings
+  expect found.map(finding => (finding.window.to, finding.effective, finding.assuming)) == [
+    (date("2020-08-31"), date("2020-03-01"), some(Assumption.present)),
+    (date("2022-12-01"), date("2022-06-01"), some(Assumption.absent)),
+  ]
 }
