@@ -1,18 +1,65 @@
 // These tests run the real main on a simulated machine.
-import server/scenarios { CommandResult, run_command, write_file }
+import server/scenarios { CommandResult, run_command, start_command, write_file }
 import ./samples { new_zealand_json }
 
-fn with_tool(scene: fn()) {
+const consultant: [u8] = embed "../examples/consultant.json"
+const consultant_report: [u8] = embed "../examples/consultant.txt"
+const lost_passport: [u8] = embed "../examples/lost-passport.json"
+const lost_passport_report: [u8] = embed "../examples/lost-passport.txt"
+
+fn with_traveler(facts: [u8], scene: fn()) {
   scenarios.run(main, autostart: false, () => {
-    write_file("rules.json", new_zealand_json)
+    write_file("rules", new_zealand_json)
+    write_file("traveler", facts)
     scene()
   })
 }
 
-test "the rules are checked" with scenarios {
-  with_tool(() => {
-    expect run_command("rules.json") == CommandResult {}
-    expect run_command("x")
+fn expect_report(facts: [u8], expected: [u8]) {
+  with_traveler(facts, () => {
+    expect run_command("rules traveler") == CommandResult { stdout: expected.utf8_lossy() }
+  })
+}
+
+test "the consultant's report" with scenarios { expect_report(consultant, consultant_report) }
+
+test "the lost passport's report" with scenarios {
+  expect_report(lost_passport, lost_passport_report)
+}
+
+test "a mistake in the facts is explained, and nothing is assessed" with scenarios {
+  (correct, mistaken, message) = each(
+    (
+      `"arrivals"`,
+      `"arivals"`,
+      "in the traveler file: line 4: arivals isn't allowed here. Did you mean arrivals?",
+    ),
+    (
+      "2019-11-04",
+      "2019-11-31",
+      `in the traveler file: "arrivals[0]": must be a date, such as 2026-01-02`,
+    ),
+    ("2019-11-04", "2091-11-04", `"2091-11-04" is outside the span of the records`),
+    ("2026-12-31", "2016-12-31", `in the traveler file: "records": ends before it begins`),
+    ("2026-12-31", "9999-12-31", "the rules reach outside the years 0 to 9999"),
+  )
+  with_traveler(consultant.replace(correct, mistaken), () => {
+    expect run_command("rules traveler")
+      == CommandResult { exit_code: 1, stderr: "residence: {message}\n" }
+  })
+}
+
+test "a file that can't be read is named" with scenarios {
+  with_traveler(consultant, () => {
+    expect run_command("rules x")
       == CommandResult { exit_code: 2, stderr: "residence: \"x\": no such file or folder\n" }
+  })
+}
+
+test "a reader that goes away ends the tool with 141" with scenarios {
+  with_traveler(consultant, () => {
+    process = start_command("rules traveler")
+    process.close_output()
+    expect process.wait_for_exit(1m) == 141
   })
 }

@@ -3,5 +3,10 @@
 set -eu
 examples=$(dirname "$0")/../examples
 
-"$PROGRAM" "$examples/new-zealand.json"
-"$PROGRAM" --help | grep -q usage
+for expected in "$examples"/*.txt; do
+  "$PROGRAM" "$examples/new-zealand.json" "${expected%.txt}.json" > report
+  diff "$expected" report
+done
+
+"$PROGRAM" --help > help
+grep -q usage help

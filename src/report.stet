@@ -1,0 +1,85 @@
+// Writes an assessment for the officer to read.
+import unicode { Align }
+import ./findings { Finding }
+import ./readings { Status }
+import ./residence { Assessment, Period, UnknownDays }
+import ./rules { Rules }
+import ./traveler { Span }
+import ./whereabouts { Gap }
+
+pub fn report(rules: Rules, assessment: Assessment) -> Text {
+  var sections: List<Text> = [
+    section("Residence periods", periods_table(assessment.periods)),
+    section("Day tests met", findings_table(rules, assessment.findings) + home_note(assessment)),
+  ]
+  if not assessment.unknown_days.is_empty() {
+    sections.push(section("Unknown days", unknown_days_table(assessment.unknown_days)))
+  }
+
+  sections.join("\n")
+}
+
+fn section(title: Str, body: Str) -> Text {
+  "{title}\n" + body.lines().map(line => "  {line}\n").join("")
+}
+
+fn periods_table(periods: [Period]) -> Text {
+  header: List<Text> = ["Dates", "Status", "Days", "Present", "Absent", "Unknown", "With home"]
+  rows = periods.map(period => {
+    days = period.days
+    counts = [period.span.days(), days.present, days.absent, days.unknown, days.with_home]
+    [dates(period.span), status_name(period.status)] + counts.map(count => "{count}")
+  })
+
+  unicode.format_table([header] + rows, [:left, :left, :right, :right, :right, :right, :right])
+}
+
+fn findings_table(rules: Rules, findings: [Finding]) -> Text {
+  if findings.is_empty() { return "None.\n" }
+
+  var rows: List<List<Text>> = [["Met on", "Count", "Window", "Outcome"]]
+  for finding in findings {
+    (counted, threshold, outcome) = match finding.test {
+      :presence => ("present", rules.presence.more_than, "resident")
+      :absence => ("absent", rules.absence.more_than, "non-resident")
+    }
+
+    var row: List<Text> = [
+      "{finding.window.to}",
+      "{finding.count} {counted} > {threshold}",
+      dates(finding.window),
+      "{outcome} from {finding.effective}",
+    ]
+    if finding.assuming is some(assumed) { row.push("if {assumed.name} on all unknown days") }
+    rows.push(row)
+  }
+
+  unicode.format_table(rows, [])
+}
+
+fn home_note(assessment: Assessment) -> Text {
+  if assessment.periods.all(period => period.days.with_home == 0) { return "" }
+  "A day with a permanent home is resident, whatever the day tests say.\n"
+}
+
+fn unknown_days_table(stretches: [UnknownDays]) -> Text {
+  rows = stretches.map(unknown => span_cells(unknown.span) + [explanation(unknown.gap)])
+  unicode.format_table(rows, [:left, :right])
+}
+
+fn span_cells(span: Span) -> List<Text> { [dates(span), span.days().with_noun("day", "days")] }
+
+fn dates(span: Span) -> Text { "{span.from} to {span.to}" }
+
+table status_name(status: Status) -> Text {
+  :resident     => "resident"
+  :non_resident => "non-resident"
+  :uncertain    => "uncertain"
+}
+
+table explanation(gap: Gap) -> Text {
+  :missing_arrival    => "an arrival is missing"
+  :missing_departure  => "a departure is missing"
+  :incomplete_records => "the records are marked as missing"
+  :no_evidence        => "no crossing shows where the traveler was"
+}
