@@ -3,12 +3,15 @@ Residence periods
   2019-01-01 to 2019-11-03  non-resident   307        0     307        0          0
   2019-11-04 to 2024-06-30  resident      1701     1267     200      234       1277
   2024-07-01 to 2026-12-31  non-resident   914      122     792        0          0
+  A day with a permanent home is resident, whatever the day tests say.
 
 Day tests met
   Met on      Count              Window                    Outcome
   2020-07-21  184 present > 183  2019-07-22 to 2020-07-21  resident from 2019-11-04
   2025-02-20  326 absent > 325   2024-02-21 to 2025-02-20  non-resident from 2024-04-01
-  A day with a permanent home is resident, whatever the day tests say.
 
 Unknown days
   2022-01-21 to 2022-09-11  234 days  a departure is missing
+
+Days that could still be reclassified
+  2026-09-01 to 2026-12-31  122 days  could become resident, as soon as 2027-03-03

@@ -13,3 +13,6 @@ Day tests met
 
 Unknown days
   2023-08-01 to 2024-01-31  184 days  the records are marked as missing
+
+Days that could still be reclassified
+  Any uncertain period could change when the missing records are found.

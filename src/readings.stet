@@ -3,7 +3,7 @@
 // A day present never costs any residence. So every way of filling in the unknown days lies between
 // two readings, one that takes them all as absent and one that takes them all as present, and a
 // status is certain wherever those two agree.
-import ./day_counts { Tests, Verdict, is_resident_on, resident_days }
+import ./day_counts { TestKind, Tests, Verdict, is_resident_on, resident_days }
 import ./traveler { Before }
 import ./whereabouts { Whereabouts }
 
@@ -77,6 +77,71 @@ table status_of(has_home: Bool, is_surely_resident: Bool, may_be_resident: Bool)
   _    | true | _     => :resident
   _    | _    | true  => :uncertain
   _    | _    | false => :non_resident
+}
+
+// For each day that has a status, the first later day on which a test could reverse it, or none if
+// no travel could. An uncertain day has no status to reverse.
+pub fn Readings.openings(self, statuses: [Status], has_home: [Bool]) -> List<Size?> {
+  require statuses.size <= has_home.size, has_home.size == @least.verdicts.size
+
+  claim result.size == statuses.size
+  claim every day, opening in result {
+    if has_home[day] { opening is none }
+  }
+
+  claim every day, opening in result {
+    (opening is not none) == match statuses[day] {
+      :non_resident => not has_home[day] and @most.reaches(:presence, statuses.size, day)
+      :resident => not has_home[day] and @least.reaches(:absence, statuses.size, day)
+      :uncertain => false
+    }
+  }
+
+  by_staying = @most.furthest_reach(:presence, statuses.size)
+  by_leaving = @least.furthest_reach(:absence, statuses.size)
+  List<Size?>.filled_by(statuses.size, day => {
+    if has_home[day] { return none }
+    reach = try match statuses[day] {
+      :non_resident => by_staying
+      :resident => by_leaving
+      :uncertain => none
+    }
+
+    if reach.effective <= day { reach.met_on } else { none }
+  })
+}
+
+data Reach { met_on: Size, effective: Size }
+
+// Of the verdicts of this kind from `end` on, the first of those that are backdated furthest.
+fn Reading.furthest_reach(self, kind: TestKind, end: Size) -> Reach? {
+  claim every day in 0..end {
+    @reaches(kind, end, day) == (result is some(reach) and reach.effective <= day)
+  }
+
+  var furthest: Reach? = none
+  for met_on in end..@verdicts.size {
+    invariant every day in 0..end {
+      (furthest is some(reach) and reach.effective <= day)
+        == any earlier in end..met_on { is_reaching(@verdicts[earlier], kind, day) }
+    }
+
+    verdict = @verdicts[met_on] else continue
+    effective = verdict.outcome.effective
+    if furthest is some(reach) and reach.effective <= effective { continue }
+    if verdict.kind == kind { furthest = Reach { met_on, effective } }
+  }
+
+  furthest
+}
+
+// Whether a test of this kind that's met from `end` on applies to `day`.
+pub spec fn Reading.reaches(self, kind: TestKind, end: Size, day: Int) -> Bool {
+  any met_on in end..@verdicts.size { is_reaching(@verdicts[met_on], kind, day) }
+}
+
+spec fn is_reaching(verdict: Verdict?, kind: TestKind, day: Int) -> Bool {
+  verdict is some(given) and given.kind == kind and given.outcome.effective <= day
 }
 
 // Whether the counts of the days before `end` make `day` a day of residence.
@@ -154,4 +219,33 @@ pub proof fn only_unknown_days_leave_doubt(
   }
 
   residence_is_ordered(readings.most, readings.least, end, day)
+}
+
+// A certain status that has no opening is still the true one on any later day, whatever the
+// traveler does meanwhile.
+pub proof fn settled_statuses_never_change(
+  readings: Readings,
+  tests: Tests,
+  days: [Whereabouts],
+  before: Before,
+  truth: Reading,
+  is_present: [Bool],
+  has_home: [Bool],
+  statuses: [Status],
+  later: Size,
+  day: Size,
+) {
+  require readings.are_of(tests, days, before), is_possible(truth, is_present, tests, days, before)
+  require day < statuses.size <= later <= days.size, has_home.size == days.size
+  require statuses == readings.statuses(has_home, statuses.size)
+
+  claim if statuses[day] is not :uncertain and readings.openings(statuses, has_home)[day] is none {
+    (statuses[day] is :resident) == (has_home[day] or truth.is_resident(later, day))
+  }
+
+  lies_between(readings, tests, days, before, truth, is_present)
+  residence_is_ordered(readings.least, truth, later, day)
+  residence_is_ordered(truth, readings.most, later, day)
+  only_a_test_reverses(readings.least, statuses.size, later, day)
+  only_a_test_reverses(readings.most, statuses.size, later, day)
 }

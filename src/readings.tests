@@ -43,3 +43,22 @@ test "a home keeps residence through any absence" {
   expect statuses("####........", homes: "   HHHHH") == "RRRRRRRR...."
   expect statuses("..#??#......", homes: "   H") == "..?R??......"
 }
+
+// Marks each day that a test could still reverse with the number of days until it could.
+fn openings(travel: Str, before: Before = :abroad, homes: Str = "") -> Text {
+  has_home = homes.pad_end(travel.size + 6).bytes.map(letter => letter == 'H')
+  readings = readings_of("{travel}??????", before)
+  readings.openings(readings.statuses(has_home, travel.size), has_home)
+    .map(opening => if opening is some(day) { "{day + 1 - travel.size}" } else { "-" })
+    .join("")
+}
+
+test "a visit stays open only while a longer stay could reach back to it" {
+  expect openings("...#..") == "---333"
+  expect openings("..#...") == "------"
+}
+
+test "an absence stays open, apart from its days with a home" {
+  expect openings("######...", :resident) == "------222"
+  expect openings("######...", :resident, homes: "       H") == "------2-2"
+}

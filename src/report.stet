@@ -2,24 +2,27 @@
 import unicode { Align }
 import ./findings { Finding }
 import ./readings { Status }
-import ./residence { Assessment, Period, UnknownDays }
+import ./residence { Assessment, OpenDays, Period, UnknownDays }
 import ./rules { Rules }
 import ./traveler { Span }
 import ./whereabouts { Gap }
 
 pub fn report(rules: Rules, assessment: Assessment) -> Text {
   var sections: List<Text> = [
-    section("Residence periods", periods_table(assessment.periods)),
-    section("Day tests met", findings_table(rules, assessment.findings) + home_note(assessment)),
+    section("Residence periods", periods_table(assessment.periods) + home_note(assessment)),
+    section("Day tests met", findings_table(rules, assessment.findings)),
   ]
   if not assessment.unknown_days.is_empty() {
     sections.push(section("Unknown days", unknown_days_table(assessment.unknown_days)))
   }
 
+  reclassifiable = open_days_table(assessment.open_days) + uncertainty_note(assessment)
+  sections.push(section("Days that could still be reclassified", reclassifiable))
   sections.join("\n")
 }
 
 fn section(title: Str, body: Str) -> Text {
+  if body.is_empty() { return "{title}\n  None.\n" }
   "{title}\n" + body.lines().map(line => "  {line}\n").join("")
 }
 
@@ -35,7 +38,7 @@ fn periods_table(periods: [Period]) -> Text {
 }
 
 fn findings_table(rules: Rules, findings: [Finding]) -> Text {
-  if findings.is_empty() { return "None.\n" }
+  if findings.is_empty() { return "" }
 
   var rows: List<List<Text>> = [["Met on", "Count", "Window", "Outcome"]]
   for finding in findings {
@@ -65,6 +68,20 @@ fn home_note(assessment: Assessment) -> Text {
 fn unknown_days_table(stretches: [UnknownDays]) -> Text {
   rows = stretches.map(unknown => span_cells(unknown.span) + [explanation(unknown.gap)])
   unicode.format_table(rows, [:left, :right])
+}
+
+fn open_days_table(stretches: [OpenDays]) -> Text {
+  rows = stretches.map(open => {
+    new_status = status_name(if open.status is :resident { :non_resident } else { :resident })
+    span_cells(open.span) + ["could become {new_status}, as soon as {open.as_soon_as}"]
+  })
+
+  unicode.format_table(rows, [:left, :right])
+}
+
+fn uncertainty_note(assessment: Assessment) -> Text {
+  if assessment.periods.all(period => period.status is not :uncertain) { return "" }
+  "Any uncertain period could change when the missing records are found.\n"
 }
 
 fn span_cells(span: Span) -> List<Text> { [dates(span), span.days().with_noun("day", "days")] }

@@ -1,4 +1,5 @@
 // The library's entry point: `assess` turns rules and a traveler's facts into periods of residence.
+import time { Date }
 import ./findings { Finding, findings }
 import ./readings { Readings, Status }
 import ./rules { Rules }
@@ -11,6 +12,7 @@ pub data Assessment {
   periods: List<Period>,  // In order. Neighbors have different statuses.
   findings: List<Finding>,
   unknown_days: List<UnknownDays>,
+  open_days: List<OpenDays>,
 }
 
 pub data Period { span: Span, status: Status, days: DayCounts }
@@ -19,6 +21,9 @@ pub data Period { span: Span, status: Status, days: DayCounts }
 pub data DayCounts { present: Size, absent: Size, unknown: Size, with_home: Size }
 
 pub data UnknownDays { span: Span, gap: Gap }
+
+// Days that have this status now, which a test could reverse on `as_soon_as`.
+pub data OpenDays { span: Span, status: Status, as_soon_as: Date }
 
 // Assesses the days that the records cover, as they stand at the end of the last one.
 pub fn assess(rules: Rules, traveler: Traveler) -> Assessment {
@@ -54,6 +59,7 @@ pub fn assess(rules: Rules, traveler: Traveler) -> Assessment {
     periods,
     findings: findings(timeline, tests, readings),
     unknown_days: unknown_days(timeline, days),
+    open_days: open_days(timeline, statuses, readings.openings(statuses, has_home)),
   }
 }
 
@@ -109,5 +115,13 @@ fn unknown_days(timeline: Timeline, days: [Whereabouts]) -> List<UnknownDays> {
   runs(days[..timeline.end], timeline.first).filter_map(run => {
     :unknown(gap) = days[run.first] else return none
     UnknownDays { span: timeline.span(run), gap }
+  })
+}
+
+fn open_days(timeline: Timeline, statuses: [Status], openings: [Size?]) -> List<OpenDays> {
+  prospects = List.filled_by(statuses.size, day => (statuses[day], openings[day]))
+  runs(prospects, timeline.first).filter_map(run => {
+    (status, opening) = prospects[run.first]
+    OpenDays { span: timeline.span(run), status, as_soon_as: timeline.date(try opening) }
   })
 }

@@ -96,3 +96,32 @@ test "a test that depends on unknown days is reported for both extremes" {
     (date("2022-12-01"), date("2022-06-01"), some(Assumption.absent)),
   ]
 }
+
+test "a recent arrival could still become resident" {
+  expect assessed(`"arrivals": ["2024-10-01"]`).open_days == [
+    OpenDays {
+      span: span("2024-10-01", "2024-12-31"),
+      status: :non_resident,
+      as_soon_as: date("2025-04-02"),
+    },
+  ]
+}
+
+test "a recent departure could still end residence" {
+  expect assessed(`"departures": ["2024-09-30"]`, "resident").open_days == [
+    OpenDays {
+      span: span("2024-10-01", "2024-12-31"),
+      status: :resident,
+      as_soon_as: date("2025-08-22"),
+    },
+  ]
+}
+
+test "a holiday is settled once no absence could include it" {
+  open = assessed(`"departures": ["2024-11-01"], "arrivals": ["2024-11-24"]`, "resident").open_days
+  expect open.map(days => days.span) == [span("2024-11-02", "2024-12-31")]
+
+  // The traveler is here overnight, so tomorrow is a 40th day present, leaving only 325 of 365.
+  expect assessed(`"departures": ["2024-11-01"], "arrivals": ["2024-11-23"]`, "resident").open_days
+    == []
+}

@@ -1,4 +1,4 @@
-// Why a day present never costs any residence.
+// The lemmas behind the claims in readings.stet: chiefly, that a day present never costs residence.
 part of readings
 
 // Whether `high` favors residence at least as much as `low` does, for every day that they reach.
@@ -85,4 +85,15 @@ proof fn lies_between(
   } by {
     verdicts_are_ordered(tests, truth, is_present, readings.most, possibly, day)
   }
+}
+
+proof fn only_a_test_reverses(reading: Reading, end: Size, later: Int, day: Int) {
+  decreases later
+  require end <= later <= reading.verdicts.size
+
+  claim if reading.is_resident(later, day) != reading.is_resident(end, day) {
+    reading.reaches(if reading.is_resident(end, day) { :absence } else { :presence }, end, day)
+  }
+
+  if later > end { only_a_test_reverses(reading, end, later - 1, day) }
 }
