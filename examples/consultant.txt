@@ -10,6 +10,9 @@ Day tests met
   2020-07-21  184 present > 183  2019-07-22 to 2020-07-21  resident from 2019-11-04
   2025-02-20  326 absent > 325   2024-02-21 to 2025-02-20  non-resident from 2024-04-01
 
+Newcomer exemption
+  Granted from 2019-11-04 to 2024-06-30.
+
 Unknown days
   2022-01-21 to 2022-09-11  234 days  a departure is missing
 

@@ -11,6 +11,9 @@ Day tests met
   2024-12-22  326 absent > 325   2023-12-23 to 2024-12-22  non-resident from 2024-02-01  if present on all unknown days
   2025-08-12  184 present > 183  2024-08-13 to 2025-08-12  resident from 2025-02-10
 
+Newcomer exemption
+  Uncertain: it may have begun on 2023-03-01 or later, depending on missing records.
+
 Unknown days
   2023-08-01 to 2024-01-31  184 days  the records are marked as missing
 

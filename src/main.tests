@@ -32,7 +32,7 @@ test "a mistake in the facts is explained, and nothing is assessed" with scenari
     (
       `"arrivals"`,
       `"arivals"`,
-      "in the traveler file: line 4: arivals isn't allowed here. Did you mean arrivals?",
+      "in the traveler file: line 5: arivals isn't allowed here. Did you mean arrivals?",
     ),
     (
       "2019-11-04",
@@ -40,6 +40,7 @@ test "a mistake in the facts is explained, and nothing is assessed" with scenari
       `in the traveler file: "arrivals[0]": must be a date, such as 2026-01-02`,
     ),
     ("2019-11-04", "2091-11-04", `"2091-11-04" is outside the span of the records`),
+    (`"had_exemption": false,`, "", `in the traveler file: "had_exemption": is needed`),
     ("2026-12-31", "2016-12-31", `in the traveler file: "records": ends before it begins`),
     ("2026-12-31", "9999-12-31", "the rules reach outside the years 0 to 9999"),
   )

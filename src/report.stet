@@ -1,5 +1,7 @@
 // Writes an assessment for the officer to read.
+import time
 import unicode { Align }
+import ./exemption { Exemption, Grant }
 import ./findings { Finding }
 import ./readings { Status }
 import ./residence { Assessment, OpenDays, Period, UnknownDays }
@@ -12,6 +14,10 @@ pub fn report(rules: Rules, assessment: Assessment) -> Text {
     section("Residence periods", periods_table(assessment.periods) + home_note(assessment)),
     section("Day tests met", findings_table(rules, assessment.findings)),
   ]
+  if assessment.exemption is some(outcome) {
+    sections.push(section("Newcomer exemption", exemption_lines(outcome, assessment)))
+  }
+
   if not assessment.unknown_days.is_empty() {
     sections.push(section("Unknown days", unknown_days_table(assessment.unknown_days)))
   }
@@ -63,6 +69,38 @@ fn findings_table(rules: Rules, findings: [Finding]) -> Text {
 fn home_note(assessment: Assessment) -> Text {
   if assessment.periods.all(period => period.days.with_home == 0) { return "" }
   "A day with a permanent home is resident, whatever the day tests say.\n"
+}
+
+fn exemption_lines(outcome: Exemption, assessment: Assessment) -> Text {
+  match outcome {
+    :granted(grant) => grant_lines(grant, assessment)
+    :uncertain(earliest) =>
+      "Uncertain: it may have begun on {earliest} or later, depending on missing records."
+    :already_used => "Not granted: the traveler has had it before."
+    :not_eligible =>
+      "Not granted: no residence has begun after a long enough time as a non-resident."
+  }
+}
+
+fn grant_lines(grant: Grant, assessment: Assessment) -> Text {
+  var text = "Granted from {grant.from} to "
+  text.add(
+    if grant.earliest_end == grant.latest_end {
+      "{grant.latest_end}.\n"
+    } else {
+      "a day between {grant.earliest_end} and {grant.latest_end}, depending on missing records.\n"
+    }
+  )
+
+  if assessment.periods.all(period => period.span.to < grant.latest_end) {
+    text.add("It ends sooner if residence does.\n")
+  }
+
+  if assessment.open_days.any(open => time.days_between(grant.latest_end, open.span.from) <= 1) {
+    text.add("Its dates may move if days are reclassified.\n")
+  }
+
+  text
 }
 
 fn unknown_days_table(stretches: [UnknownDays]) -> Text {

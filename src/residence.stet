@@ -1,5 +1,6 @@
 // The library's entry point: `assess` turns rules and a traveler's facts into periods of residence.
 import time { Date }
+import ./exemption { Exemption, History, exemption }
 import ./findings { Finding, findings }
 import ./readings { Readings, Status }
 import ./rules { Rules }
@@ -13,6 +14,7 @@ pub data Assessment {
   findings: List<Finding>,
   unknown_days: List<UnknownDays>,
   open_days: List<OpenDays>,
+  exemption: Exemption?,  // This is none if the rules have none.
 }
 
 pub data Period { span: Span, status: Status, days: DayCounts }
@@ -39,6 +41,9 @@ pub fn assess(rules: Rules, traveler: Traveler) -> Assessment {
     }
   }
 
+  // Nobody gets the newcomer exemption a second time.
+  claim if succeeds and traveler.had_exemption { result.exemption is none | some(:already_used) }
+
   traveler.check()
   timeline = Timeline(rules, traveler.records)
   days = locate(timeline.entries(traveler))
@@ -55,11 +60,13 @@ pub fn assess(rules: Rules, traveler: Traveler) -> Assessment {
     }
   }
 
+  history = History { timeline, statuses, has_home, readings }
   Assessment {
     periods,
     findings: findings(timeline, tests, readings),
     unknown_days: unknown_days(timeline, days),
     open_days: open_days(timeline, statuses, readings.openings(statuses, has_home)),
+    exemption: rules.exemption.map(rule => exemption(rule, traveler, history)),
   }
 }
 

@@ -35,9 +35,14 @@ pub type Backdate =
 pub data DayTest { more_than: Size, window: Length, backdate_to: Backdate }
   where more_than < window.most_days(), "can never be met, as more_than fills the whole window"
 
+// A newcomer is exempt from the first day of residence until the end of the month that's `months`
+// after the one in which they qualified.
+pub data ExemptionRule { non_resident_for: Length, months: Size }
+
 pub data Rules {
   presence: DayTest,  // Counts days present, and begins residence.
   absence: DayTest,   // Counts days absent, and ends it.
+  exemption: ExemptionRule? = none,
 }
 
 pub Rules is Json

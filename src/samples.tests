@@ -12,5 +12,7 @@ pub fn date(text: Str) -> Date { Date.parse(text) else panic("a test's date is v
 
 pub fn span(from: Str, to: Str) -> Span { Span { from: date(from), to: date(to) } }
 
-// Takes the members of a JSON object.
-pub fn traveler(members: Str) -> Traveler { json.decode_strict<Traveler>("\{{members}}") }
+// Takes the other members of the JSON object for someone who hasn't had the exemption.
+pub fn traveler(members: Str) -> Traveler {
+  json.decode_strict<Traveler>("\{\"had_exemption\": false, {members}}")
+}

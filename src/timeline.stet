@@ -14,7 +14,7 @@ pub data Timeline { origin: DayNumber, first: Size, end: Size, size: Size }
 
 const last_day_number = 2_932_896  // 9999-12-31
 
-pub type BeyondCalendar {}
+pub data BeyondCalendar {}
 
 pub BeyondCalendar is Shown {
   fn text(self) -> LogLine { "the rules reach outside the years 0 to 9999" }

@@ -22,6 +22,8 @@ pub type Before =
 pub data Traveler {
   records: Span,  // The days to assess. Everything after them is the future.
   before: Before,
+  last_resident: Date? = none,  // For someone who was abroad. None means never.
+  had_exemption: Bool,          // Before the records. It has no default, lest it be granted twice.
   arrivals: List<Date> = [],
   departures: List<Date> = [],
   homes: List<Home> = [],
@@ -32,7 +34,7 @@ pub Traveler is Json
 
 // Facts that contradict each other. Each is likely a mistyped date, so ignoring it could hide a
 // day that matters.
-pub type Contradiction = outside_records(Date) | home_while_abroad(Date)
+pub type Contradiction = outside_records(Date) | home_while_abroad(Date) | misplaced_last_resident
 
 pub Contradiction is Shown {
   fn text(self) -> LogLine {
@@ -40,6 +42,8 @@ pub Contradiction is Shown {
       :outside_records(date) => "{date} is outside the span of the records"
       :home_while_abroad(date) =>
         "the home from {date} predates the records, so the traveler wasn't non-resident before them"
+      :misplaced_last_resident =>
+        "last_resident has to be before the records, and is only for a traveler who was abroad"
     }
   }
 }
@@ -52,6 +56,10 @@ pub fn Traveler.check(self) {
   gap_ends = @missing_records.flat_map(span => [span.from, span.to])
   for date in @arrivals + @departures + gap_ends {
     if not @records.has(date) { fail Contradiction.outside_records(date) }
+  }
+
+  if @last_resident is some(last) and (@before is not :abroad or last >= @records.from) {
+    fail Contradiction.misplaced_last_resident
   }
 
   if @before is :abroad and @homes.first_where(home => home.from < @records.from) is some(early) {

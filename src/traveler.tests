@@ -32,3 +32,11 @@ test "a span can't run backward" {
   backward = `[{"from": "2024-05-02", "to": "2024-05-01"}]`
   expect traveler("{year}, \"{field}\": {backward}") fails json.Error { .. }
 }
+
+test "the last day of an earlier residence comes before the records" {
+  traveler("{year}, \"last_resident\": \"2023-12-31\"").check()
+  expect traveler("{year}, \"last_resident\": \"2024-01-01\"")
+    .check() fails Contradiction.misplaced_last_resident
+  expect traveler("{year.replace("abroad", "resident")}, \"last_resident\": \"2020-01-01\"")
+    .check() fails Contradiction.misplaced_last_resident
+}

@@ -1,0 +1,110 @@
+// The one-time exemption for someone who becomes resident after a long time as a non-resident.
+import time { Date }
+import ./readings { Reading, Readings, Status }
+import ./rules { ExemptionRule }
+import ./timeline { BeyondCalendar, Timeline }
+import ./traveler { Traveler }
+
+// There's room for only one grant, however many times the traveler becomes resident.
+pub type Exemption =
+  | granted(Grant)
+  | uncertain(earliest_start: Date)  // Missing records decide whether it began, or when.
+  | already_used
+  | not_eligible
+
+// The two last days differ if missing records could move the end. One that's after the records
+// supposes that residence continues until then.
+pub data Grant { from: Date, earliest_end: Date, latest_end: Date }
+
+// The assessed days, as the exemption needs them.
+pub data History {
+  timeline: Timeline,
+  statuses: [Status],
+  has_home: [Bool],
+  readings: read Readings,
+} where statuses.size == timeline.end
+
+pub fn exemption(rule: ExemptionRule, traveler: Traveler, history: History) -> Exemption {
+  // Nobody gets it a second time.
+  claim if traveler.had_exemption { succeeds and result is :already_used }
+
+  // It covers only days of residence.
+  claim if succeeds and result is :granted(given) {
+    every day in history.timeline.first..history.timeline.end {
+      if history.timeline.day(given.from) <= day <= history.timeline.day(given.earliest_end) {
+        history.statuses[day] is :resident
+      }
+    }
+  }
+
+  if traveler.had_exemption { return :already_used }
+
+  timeline = history.timeline
+  eve = timeline.date(timeline.first - 1)
+  var last_surely_resident = if traveler.before is :resident { eve } else { traveler.last_resident }
+  var last_maybe_resident = if traveler.before is :abroad { traveler.last_resident } else { eve }
+  for day in timeline.first..timeline.end {
+    status = history.statuses[day]
+    if status is :non_resident { continue }
+
+    date = timeline.date(day)
+    if status is :resident and is_newcomer(rule, last_maybe_resident, date) {
+      return :granted(history.grant(rule, day))
+    }
+
+    // If it may have been granted here, no later arrival is sure of it either.
+    if is_newcomer(rule, last_surely_resident, date) { return :uncertain(date) }
+
+    last_maybe_resident = date
+    if status is :resident { last_surely_resident = date }
+  }
+
+  :not_eligible
+}
+
+// Whether residence that begins on `date` follows a long enough time without it.
+fn is_newcomer(rule: ExemptionRule, last_resident: Date?, date: Date) -> Bool {
+  last = last_resident else return true
+  rule.non_resident_for.before(date) is some(since) and last < since
+}
+
+// The exemption for a residence that surely begins on the day `start`.
+fn History.grant(self, rule: ExemptionRule, start: Size) -> Grant {
+  require start < @statuses.size, @statuses[start] is :resident
+
+  claim if succeeds { @timeline.day(result.from) == start }
+  claim if succeeds {
+    every day in start..@statuses.size {
+      if day <= @timeline.day(result.earliest_end) { @statuses[day] is :resident }
+    }
+  }
+
+  // More days present would meet the test sooner, but could also make the residence last longer.
+  earliest_expiry = @expiry(rule, @readings.most, start)
+  latest_expiry = @expiry(rule, @readings.least, start)
+  may_end = @statuses[start..].find_where(status => status is not :resident)
+  must_end = @statuses[start..].find_where(status => status is :non_resident)
+  Grant {
+    from: @timeline.date(start),
+    earliest_end: @cut_short(earliest_expiry, start, may_end),
+    latest_end: @cut_short(latest_expiry, start, must_end),
+  }
+}
+
+// The last day of the exemption's last month, which is counted without backdating.
+fn History.expiry(self, rule: ExemptionRule, reading: Reading, start: Size) -> Date {
+  for day in start..@timeline.end {
+    if @has_home[day] or reading.verdicts[day]?.kind == :presence {
+      month = @timeline.date(day).year_month().plus_months(rule.months) else fail BeyondCalendar {}
+      return month.last_day()
+    }
+  }
+
+  panic("a residence begins with a home, or with a test that's met on or after its first day")
+}
+
+// The expiry, or the last day of a residence of `resident_days` from `start` if that comes first.
+fn History.cut_short(self, expiry: Date, start: Size, resident_days: Int?) -> Date {
+  last = start + (resident_days else return expiry) - 1
+  if last < @timeline.day(expiry) { @timeline.date(last) } else { expiry }
+}

@@ -1,0 +1,77 @@
+import ./residence { assess }
+import ./rules { Rules }
+import ./samples { date, new_zealand, traveler }
+
+fn facts_of(facts: Str, before: Str = "abroad") -> Traveler {
+  records = `"records": {"from": "2000-01-01", "to": "2026-12-31"}`
+  traveler("{records}, \"before\": \"{before}\", {facts}")
+}
+
+fn outcome(facts: Str, before: Str = "abroad") -> Exemption? {
+  assess(new_zealand(), facts_of(facts, before)).exemption
+}
+
+fn granted(from: Str, earliest_end: Str, latest_end: Str? = none) -> Exemption {
+  :granted(Grant {
+    from: date(from),
+    earliest_end: date(earliest_end),
+    latest_end: date(latest_end else earliest_end),
+  })
+}
+
+test "it begins with the backdated residence, and runs 48 months from when the test was met" {
+  expect outcome(`"arrivals": ["2021-01-01"]`) == granted("2021-01-01", "2025-07-31")
+  expect outcome(`"arrivals": ["2026-01-01"]`) == granted("2026-01-01", "2030-07-31")
+}
+
+test "a home that comes before the test starts the months" {
+  expect outcome(`"arrivals": ["2021-01-01"], "homes": [{"from": "2021-02-28"}]`)
+    == granted("2021-01-01", "2025-02-28")
+}
+
+test "it ends with the residence, and a return after ten years doesn't bring it back" {
+  expect outcome(`"arrivals": ["2001-01-01", "2020-01-01"], "departures": ["2002-06-30"]`)
+    == granted("2001-01-01", "2002-06-30")
+}
+
+test "it isn't granted to someone who had it before the records" {
+  facts = Traveler { ..facts_of(`"arrivals": ["2021-01-01"]`), had_exemption: true }
+  expect assess(new_zealand(), facts).exemption == :already_used
+}
+
+test "it takes ten whole years as a non-resident" {
+  expect outcome(`"departures": ["2016-02-29"], "arrivals": ["2026-03-01"]`, "resident")
+    == granted("2026-03-01", "2030-08-31")
+  expect outcome(`"departures": ["2016-03-01"], "arrivals": ["2026-03-01"]`, "resident")
+    == :not_eligible
+  expect outcome(`"last_resident": "1994-12-31", "arrivals": ["2005-01-01"]`)
+    == granted("2005-01-01", "2009-07-31")
+  expect outcome(`"last_resident": "1995-01-01", "arrivals": ["2005-01-01"]`) == :not_eligible
+}
+
+test "someone who may have been resident earlier isn't sure of it" {
+  expect outcome(`"arrivals": ["2001-01-01", "2020-01-01"]`) == :uncertain(date("2001-01-01"))
+  expect outcome(`"arrivals": ["2021-01-01"]`, "unknown") == granted("2021-01-01", "2025-07-31")
+  expect outcome(`"arrivals": ["2005-01-01"]`, "unknown") == :uncertain(date("2005-01-01"))
+}
+
+test "missing records can leave just its end in doubt" {
+  expect outcome(`"arrivals": ["2021-01-01", "2021-03-01"]`)
+    == granted("2021-01-01", "2025-07-31", "2025-08-31")
+  expect outcome(
+    `"arrivals": ["2021-01-01"], "missing_records": [{"from": "2023-01-01", "to": "2026-12-31"}]`
+  ) == granted("2021-01-01", "2023-01-01", "2025-07-31")
+}
+
+test "the rules needn't have one" {
+  rules = Rules { ..new_zealand(), exemption: none }
+  expect assess(rules, facts_of(`"arrivals": ["2021-01-01"]`)).exemption is none
+}
+
+test "its end has to be in the calendar" {
+  facts = traveler(`
+    "records": {"from": "9996-01-01", "to": "9997-01-01"}, "before": "abroad",
+    "arrivals": ["9996-01-01"]
+    `)
+  expect assess(new_zealand(), facts) fails BeyondCalendar {}
+}
