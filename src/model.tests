@@ -1,0 +1,95 @@
+// A slow, plain model of the rules for a traveler whose every day is known. It goes through the
+// days as an officer would, changing status when a test is met, and calls none of the real code.
+import time { Date }
+import ./rules { DayTest, Length, Rules }
+
+pub data Day { date: Date, is_present: Bool, has_home: Bool = false }
+
+pub data Change {
+  met_on: Date,
+  makes_resident: Bool,
+  window_from: Date,
+  count: Int,
+  effective: Date,
+}
+
+// `is_resident` has an answer for each day, including those before the records.
+pub data Result { is_resident: List<Bool>, changes: List<Change> }
+
+// Whether a stretch of this length that begins on `first` includes `date`.
+fn includes(length: Length, first: Date, date: Date) -> Bool {
+  match length {
+    :days(days) => time.days_between(first, date) < days
+    :months(months) =>
+      (date.year * 12 + date.month, date.day) < (first.year * 12 + first.month + months, first.day)
+  }
+}
+
+fn met(rule: DayTest, days: [Day], today: Int, counts_presence: Bool) -> Change? {
+  date = days[today].date
+  var start = today
+  while includes(rule.window, days[start - 1].date, date) { start -= 1 }
+
+  counted = days[start..today + 1].filter(day => day.is_present == counts_presence)
+  if counted.size <= rule.more_than { return none }
+
+  effective = match rule.backdate_to {
+    :first_counted_day => counted[0].date
+    :window_start => days[start].date
+    :day_met => date
+  }
+
+  Change {
+    met_on: date,
+    makes_resident: counts_presence,
+    window_from: days[start].date,
+    count: counted.size,
+    effective,
+  }
+}
+
+// The records begin at `days[first]`, after more than a window of earlier days.
+pub fn residence(rules: Rules, days: [Day], first: Int, was_resident: Bool) -> Result {
+  var by_counts = List.filled(first, was_resident), changes = List<Change>()
+  for today in first..days.size {
+    by_counts.push(by_counts[today - 1])
+    change = met(rules.presence, days, today, true) else met(rules.absence, days, today, false)
+    if change is some(found) and found.makes_resident != by_counts[today] {
+      changes.push(found)
+      for day in first..=today {
+        if days[day].date >= found.effective { by_counts[day] = found.makes_resident }
+      }
+    }
+  }
+
+  Result {
+    is_resident: List.filled_by(days.size, day => by_counts[day] or days[day].has_home),
+    changes,
+  }
+}
+
+// The exemption's first and last days. The rules have to give the time as a non-resident in days.
+pub fn exemption(rules: Rules, days: [Day], first: Int, is_resident: [Bool]) -> (Date, Date)? {
+  rule = try rules.exemption
+  :days(away) = rule.non_resident_for else panic("the model counts this in days")
+  for start in first..days.size {
+    if not is_resident[start] or is_resident[start - away..start].has(true) { continue }
+
+    var qualified = start
+    while not days[qualified].has_home and met(rules.presence, days, qualified, true) is none {
+      qualified += 1
+    }
+
+    last_month = days[qualified].date.year * 12 + days[qualified].date.month + rule.months
+    var last = days[start].date, day = start + 1
+    loop {
+      next = last.plus_days(1) else panic("that's in the calendar")
+      has_left = day < days.size and not is_resident[day]
+      if has_left or next.year * 12 + next.month > last_month { return (days[start].date, last) }
+      last = next
+      day += 1
+    }
+  }
+
+  none
+}
