@@ -75,3 +75,9 @@ test "its end has to be in the calendar" {
     `)
   expect assess(new_zealand(), facts) fails BeyondCalendar {}
 }
+
+test "a huge number of months is refused" {
+  endless = ExemptionRule { non_resident_for: :months(120_000), months: 1 << 56 }
+  rules = Rules { ..new_zealand(), exemption: endless }
+  expect assess(rules, facts_of(`"arrivals": ["2021-01-01"]`)) fails BeyondCalendar {}
+}

@@ -1,0 +1,33 @@
+#!/usr/bin/env python3
+# Runs the built program on the longest records that the calendar allows under New Zealand's rules,
+# with a round trip on every day of every second year, and thousands of long, overlapping homes.
+import json
+import os
+import subprocess
+from datetime import date, timedelta
+from pathlib import Path
+
+rules = Path(__file__).parent.parent / "examples" / "new-zealand.json"
+visits = [
+    (date(year, 1, 1) + timedelta(day)).isoformat()
+    for year in range(2, 8000, 2)
+    for day in range(date(year, 12, 31).timetuple().tm_yday)
+]
+traveler = {
+    "records": {"from": "0001-01-01", "to": "9998-12-30"},
+    "before": "abroad",
+    "had_exemption": False,
+    "arrivals": visits,
+    "departures": visits[::-1],
+    "homes": [{"from": "9000-01-01"}] * 50_000,
+}
+Path("traveler.json").write_text(json.dumps(traveler))
+
+command = [os.environ["PROGRAM"], rules, "traveler.json"]
+report = subprocess.run(command, check=True, capture_output=True, text=True, timeout=50).stdout
+rows = [line.split() for line in report.splitlines()]
+resident = [(row[0], row[2]) for row in rows if row[3:4] == ["resident"]]
+
+years = [(f"{year:04}-01-01", f"{year:04}-12-31") for year in range(2, 8000, 2)]
+assert resident == years + [("9000-01-01", "9998-12-30")], resident[:5]
+assert "Granted from 0002-01-01 to 0002-12-31." in report
