@@ -20,3 +20,24 @@ SPEC.md is a brief, so these were decided here. The owner should confirm them.
 5. A day is called resident or non-resident only if no missing record could make it otherwise.
 6. A day that isn't listed as open to reclassification keeps its status, whatever travel follows.
 7. The newcomer exemption is granted at most once.
+
+## Other rules that a user would notice
+- A window of months that ends on a date begins the day after that date's match in the earlier
+  month, or after that month's last day if it's too short. The twelve months that end on 2025-02-28
+  begin on 2024-02-29.
+- Crossings have no order within a date. With as many arrivals as departures, the day ends where it
+  began. Otherwise it ends where the more numerous ones lead.
+- A day is present if the traveler is known to have begun or ended it in the country, even if its
+  own records are missing. That includes the day after the records, for someone who hasn't left.
+- Days before the records aren't assessed. If a test is backdated to one, its row shows that date,
+  but the period and any exemption begin with the records.
+- A test is listed only when it reverses what the day counts said until then, even if a home or a
+  later test overrides it. If unknown days affect it, it's listed for each extreme in which it's met:
+  present on all of them, and absent on all of them.
+- Uncertain days aren't in the list of days that could be reclassified, as they have no status yet.
+  That list supposes that the recorded crossings and homes are right.
+- If missing records could have begun the exemption on some day, it's uncertain, and no later
+  residence is granted it.
+- These are refused: an unknown field, a threshold that fills its whole window, a crossing or a span
+  of missing records that's outside the records, a home before the records of someone who was
+  abroad, and a window or an exemption that leaves the years 0 to 9999.
