@@ -112,6 +112,6 @@ Only tested, by examples and against a plain model on generated rules and travel
 - That each day listed as open really could change, and how soon.
 - Who qualifies for the exemption, and its dates.
 
-Reading the files, refusing bad ones and the report's wording are tested by examples alone. Ranges
-and indexes that aren't proved are checked at run time. Records of 10,000 years with three million
-crossings take about half a second and 420 MB.
+Which files are accepted, and the report's wording, are tested by examples alone. Ranges and indexes
+that aren't proved are checked at run time. Records of 10,000 years with three million crossings
+take about half a second and 420 MB.

@@ -121,11 +121,6 @@ fn Reading.furthest_reach(self, kind: TestKind, end: Size) -> Reach? {
 
   var furthest: Reach? = none
   for met_on in end..@verdicts.size {
-    invariant every day in 0..end {
-      (furthest is some(reach) and reach.effective <= day)
-        == any earlier in end..met_on { is_reaching(@verdicts[earlier], kind, day) }
-    }
-
     verdict = @verdicts[met_on] else continue
     effective = verdict.outcome.effective
     if furthest is some(reach) and reach.effective <= effective { continue }
@@ -186,6 +181,8 @@ pub proof fn certain_statuses_are_true(
   }
 
   lies_between(readings, tests, days, before, truth, is_present)
+
+  // The truth has at least the one reading's residence, and at most the other's.
   residence_is_ordered(readings.least, truth, end, day)
   residence_is_ordered(truth, readings.most, end, day)
 }
@@ -246,6 +243,10 @@ pub proof fn settled_statuses_never_change(
   lies_between(readings, tests, days, before, truth, is_present)
   residence_is_ordered(readings.least, truth, later, day)
   residence_is_ordered(truth, readings.most, later, day)
+
+  // With no opening, the lower bound on a resident day can't fall.
   only_a_test_reverses(readings.least, statuses.size, later, day)
+
+  // Nor can the upper bound on a non-resident day rise.
   only_a_test_reverses(readings.most, statuses.size, later, day)
 }

@@ -93,6 +93,12 @@ fn periods_of(
 ) -> List<Period> {
   require statuses.size == timeline.end
 
+  claim result.size > 0 and timeline.day(result[0].span.from) == timeline.first
+  claim timeline.day(result[result.size - 1].span.to) == timeline.end - 1
+  claim every at in 1..result.size {
+    timeline.day(result[at - 1].span.to) + 1 == timeline.day(result[at].span.from)
+  }
+
   claim every period in result {
     timeline.first <= timeline.day(period.span.from) <= timeline.day(period.span.to) < timeline.end
       and every day in timeline.day(period.span.from)..=timeline.day(period.span.to) {

@@ -81,7 +81,6 @@ fn next_counted_days(counts: [Bool]) -> List<Size> {
   var days = List<Size>.filled(counts.size, 0), next: Size = counts.size
   for day in reverse 0..counts.size {
     invariant is_next_counted(counts, day, next)
-    invariant every later in day..counts.size { is_next_counted(counts, later, days[later]) }
 
     if counts[day] { next = day }
     days[day] = next

@@ -93,7 +93,6 @@ pub fn Timeline.covered(self, spans: [Span]) -> List<Bool> {
   var covered = List<Bool>(), end = 0
   for day in 0..@size {
     invariant @covers(spans, day, end) and every earlier in 0..day { ends[earlier] <= end }
-    invariant every earlier, is_covered in covered { is_covered == @is_in(spans, earlier) }
 
     end = max(end, ends[day])
     covered.push(day < end)

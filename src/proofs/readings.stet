@@ -17,15 +17,6 @@ spec fn are_ordered(low: Reading, high: Reading, end: Int) -> Bool {
     and every day in 0..end { is_ordered(low.verdicts[day], high.verdicts[day]) }
 }
 
-proof fn counts_are_ordered(few: [Bool], many: [Bool]) {
-  require few.size == many.size,
-    every day in 0..few.size {
-      if few[day] { many[day] }
-    }
-
-  claim few.count(is_counted => is_counted) <= many.count(is_counted => is_counted)
-}
-
 proof fn verdicts_are_ordered(
   tests: Tests,
   low: Reading,
@@ -40,14 +31,6 @@ proof fn verdicts_are_ordered(
   }
 
   claim is_ordered(low.verdicts[day], high.verdicts[day])
-
-  spec start = tests.presence.window_starts[day]
-  counts_are_ordered(few[start..day + 1], many[start..day + 1])
-  spec away = tests.absence.window_starts[day]
-  counts_are_ordered(
-    many.map(present => not present)[away..day + 1],
-    few.map(present => not present)[away..day + 1],
-  )
 }
 
 proof fn residence_is_ordered(low: Reading, high: Reading, end: Int, day: Int) {
