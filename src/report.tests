@@ -1,5 +1,5 @@
 import ./residence { assess }
-import ./samples { new_zealand, traveler }
+import ./samples { new_zealand, span, traveler }
 import ./traveler as travelers { Traveler }
 
 fn facts_of(facts: Str) -> Traveler {
@@ -43,6 +43,55 @@ test "an exemption that's still running says what could change it" {
       2022-12-31 to 2022-12-31  1 day  could become non-resident, as soon as 2023-11-21
 
     """)
+}
+
+// The lines under the exemption's heading.
+fn exemption_text(facts: Str) -> List<Text> {
+  text = report_for(facts_of(`"before": "abroad", ` + facts))
+  rest = text.cut_text("Newcomer exemption\n").1 else panic("the rules have one")
+  rest.cut_text("\n\n").0.lines().map(line => "{line.trim()}")
+}
+
+const ends_sooner = "It ends sooner if residence does."
+const may_move = "Its dates may move if days are reclassified."
+
+test "an exemption warns of an early end only if it may outlast the records" {
+  // The test is met in December 2021 or January 2022, depending on the unknown days.
+  (last_day, is_running) = each(
+    ("2025-12-30", true),
+    ("2025-12-31", true),
+    ("2026-01-30", true),
+    ("2026-01-31", false),
+    ("2026-02-01", false),
+  )
+  text = report_for(Traveler {
+    ..facts_of(`"before": "abroad", "arrivals": ["2021-06-20", "2021-07-20"]`),
+    records: span("2020-01-01", last_day),
+  })
+
+  expect text.contains("to a day between 2025-12-31 and 2026-01-31")
+  expect text.contains(ends_sooner) == is_running
+  expect not text.contains(may_move)
+}
+
+test "an exemption warns that it may move if the day after it, or any before, is open" {
+  home = `"homes": [{"from": "2022-09-01", "to": "2022-09-30"}]`
+  granted = "Granted from 2022-09-01 to 2022-09-30."
+
+  // A longer stay would be backdated to the arrival, and so join up with the home.
+  arrival = each("2022-08-01", "2022-09-30", "2022-10-01")
+  expect exemption_text("{home}, \"arrivals\": [\"{arrival}\"]") == [granted, may_move]
+
+  // One settled day between them ends the exemption for good.
+  expect exemption_text("{home}, \"arrivals\": [\"2022-10-02\"]") == [granted]
+}
+
+test "one open stretch is enough for the warning, though a later one is too late to matter" {
+  expect exemption_text(`
+    "homes": [{"from": "2022-09-01", "to": "2022-09-30"}, {"from": "2022-11-01", "to": "2022-11-30"}],
+    "arrivals": ["2022-10-01"]
+    `)
+    == ["Granted from 2022-09-01 to 2022-09-30.", may_move]
 }
 
 test "a second exemption is refused in words" {
