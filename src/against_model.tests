@@ -3,9 +3,11 @@ import ./exemption { Exemption, Grant }
 import ./model { Change }
 import ./readings { Status }
 import ./residence { Assessment, assess }
-import ./samples { new_zealand }
+import ./rules { DayTest, ExemptionRule, Rules }
+import ./samples { date, new_zealand }
 import ./worlds {
-  Happening, SmallDay, SmallRules, World, opening_on, small_days, small_world, status_on, world_of,
+  Happening, LongRules, Past, SmallDay, SmallRules, Start, Stay, World, opening_on, small_days,
+  status_on,
 }
 
 fn expect_same_periods(assessment: Assessment, world: World, expected: model.Result) {
@@ -33,42 +35,82 @@ fn expect_same_periods(assessment: Assessment, world: World, expected: model.Res
   })
 }
 
-test "complete records give the model's periods, counts, open days and exemption" (
-  small: SmallRules,
-  was_resident: Bool,
-  days: [SmallDay; small_days],
-) {
-  rules = small.rules()
-  world = small_world(was_resident, days)
+fn expect_same_assessment(rules: Rules, world: World) {
   assessment = assess(rules, world.traveler)
   expected = world.result(rules)
   expect_same_periods(assessment, world, expected)
 
-  reversals = world.reversals(rules)
+  reversals = world.steady_reversals(rules)
   for day in world.first..world.days.size {
     expect opening_on(assessment, world.days[day].date) == reversals[day]
   }
 
-  expect assessment.exemption
-    == match model.exemption(rules, world.days, world.first, expected.is_resident) {
-      some((from, to)) => Exemption.granted(Grant { from, earliest_end: to, latest_end: to })
-      none => Exemption.not_eligible
-    }
-}
-
-data Stay { nights: Int where 0 <= it <= 400, has_home: Bool }
-
-test "years of travel give the model's periods by New Zealand's rules" (
-  was_resident: Bool,
-  stays: [Stay; 7],
-) {
-  var happenings = List<Happening>()
-  for at, stay in stays {
-    has_home = stay.has_home and at % 3 == 0
-    happenings.push(Happening { crossings: 1, has_home })
-    happenings.grow_by(stay.nights, Happening { crossings: 0, has_home })
+  expect assessment.open_days.sum(open => open.span.days())
+    == reversals.count(reversal => reversal is not none)
+  for open in assessment.open_days {
+    expect open.span.from.through(open.span.to)
+      .all(day => status_on(assessment, day) == open.status)
   }
 
-  world = world_of(was_resident, happenings, first: 370)
-  expect_same_periods(assess(new_zealand(), world.traveler), world, world.result(new_zealand()))
+  expect assessment.exemption == match world.exemption(rules, expected.is_resident) {
+    some((from, to)) => Exemption.granted(Grant { from, earliest_end: to, latest_end: to })
+    none => Exemption.not_eligible
+  }
+}
+
+test "complete records give the model's periods, counts, open days and exemption" (
+  small: SmallRules,
+  past: Past,
+  days: [SmallDay; small_days],
+) {
+  rules = small.rules()
+  world = worlds.small_world(past, days)
+  expect world.steady_reversals(rules) == world.reversals(rules)
+  expect_same_assessment(rules, world)
+}
+
+test "rules in months give the model's assessment" (
+  long: LongRules,
+  past: Past,
+  start: Start,
+  stays: [Stay; 8],
+) {
+  // The last days are the ones that can be open, so the records end after each stay in turn.
+  for count in 1..=stays.size {
+    expect_same_assessment(long.rules(), worlds.long_world(past, start, stays[..count]))
+  }
+}
+
+test "years of travel give the model's assessment by New Zealand's rules" (
+  past: Past,
+  start: Start,
+  stays: [Stay; 7],
+) {
+  expect_same_assessment(new_zealand(), worlds.world_of_stays(past, start, stays, 370))
+}
+
+// Generated dates would seldom land on the very day that decides it.
+test "the months since last_resident are counted as the model does, around each end of a month" {
+  months = each(1, 12, 120)
+  one_day = DayTest { more_than: 0, window: :days(1), backdate_to: :day_met }
+  exemption = ExemptionRule { non_resident_for: :months(months), months }
+  rules = Rules { presence: one_day, absence: one_day, exemption }
+  month_end = date(
+    each(
+      "2023-02-28",
+      "2023-03-31",
+      "2023-12-31",
+      "2024-02-29",
+      "2024-03-31",
+      "2025-02-28",
+      "2026-02-28",
+    )
+  )
+  for arrival in worlds.plus(month_end, -3).through(worlds.plus(month_end, 2)) {
+    usual_days = months * 1461 / 48
+    for ago in usual_days - 4..=usual_days + 4 {
+      arrives = Happening { crossings: 1, has_home: false }
+      expect_same_assessment(rules, worlds.world_of(:left(ago), arrival, [arrives], 2))
+    }
+  }
 }

@@ -1,8 +1,7 @@
 // Loses some of a traveler's records, and compares what's then said with what really happened.
-import ./model
 import ./residence { assess }
 import ./traveler { Span, Traveler }
-import ./worlds { SmallDay, SmallRules, opening_on, plus, small_days, small_world, status_on }
+import ./worlds { Past, SmallDay, SmallRules, opening_on, plus, small_days, small_world, status_on }
 
 type Position = Int where 0 <= it < small_days
 
@@ -11,7 +10,10 @@ type Loss = past | days(Position, Position) | crossing(Position)
 
 fn Loss.apply(self, edit traveler: Traveler) {
   match self {
-    :past => traveler.before = :unknown
+    :past => {
+      traveler.before = :unknown
+      traveler.last_resident = none
+    }
     :days(one, other) => {
       from = traveler.records.from
       lost = Span { from: plus(from, min(one, other)), to: plus(from, max(one, other)) }
@@ -34,12 +36,12 @@ fn Loss.apply(self, edit traveler: Traveler) {
 
 test "whatever is said despite missing records is true" (
   small: SmallRules,
-  was_resident: Bool,
+  past: Past,
   days: [SmallDay; small_days],
   loss: Loss,
 ) {
   rules = small.rules()
-  world = small_world(was_resident, days)
+  world = small_world(past, days)
   var traveler = copy world.traveler
   loss.apply(edit traveler)
   assessment = assess(rules, traveler)
@@ -55,7 +57,7 @@ test "whatever is said despite missing records is true" (
     }
   }
 
-  exempt = model.exemption(rules, world.days, world.first, truth)
+  exempt = world.exemption(rules, truth)
   match assessment.exemption else panic("the rules have one") {
     :granted(grant) => expect exempt is some((from, to))
       and from == grant.from

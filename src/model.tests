@@ -1,7 +1,7 @@
 // A slow, plain model of the rules for a traveler whose every day is known. It goes through the
 // days as an officer would, changing status when a test is met, and calls none of the real code.
 import time { Date }
-import ./rules { DayTest, Length, Rules }
+import ./rules { DayTest, ExemptionRule, Length, Rules }
 
 pub data Day { date: Date, is_present: Bool, has_home: Bool = false }
 
@@ -68,12 +68,34 @@ pub fn residence(rules: Rules, days: [Day], first: Int, was_resident: Bool) -> R
   }
 }
 
-// The exemption's first and last days. The rules have to give the time as a non-resident in days.
-pub fn exemption(rules: Rules, days: [Day], first: Int, is_resident: [Bool]) -> (Date, Date)? {
+// Whether a residence that began on `days[start]` would follow a long enough time without any.
+// `last_resident` is from before the records.
+pub fn is_newcomer(
+  rule: ExemptionRule,
+  days: [Day],
+  first: Int,
+  is_resident: [Bool],
+  last_resident: Date?,
+  start: Int,
+) -> Bool {
+  latest = is_resident[first..start].find_last_where(was_resident => was_resident)
+  last = latest.map(at => days[first + at].date) else last_resident
+  away_from = (last else return true).plus_days(1) else panic("that's in the calendar")
+  not includes(rule.non_resident_for, away_from, days[start].date)
+}
+
+// The exemption's first and last days.
+pub fn exemption(
+  rules: Rules,
+  days: [Day],
+  first: Int,
+  is_resident: [Bool],
+  last_resident: Date?,
+) -> (Date, Date)? {
   rule = try rules.exemption
-  :days(away) = rule.non_resident_for else panic("the model counts this in days")
   for start in first..days.size {
-    if not is_resident[start] or is_resident[start - away..start].has(true) { continue }
+    if not is_resident[start] { continue }
+    if not is_newcomer(rule, days, first, is_resident, last_resident, start) { continue }
 
     var qualified = start
     while not days[qualified].has_home and met(rules.presence, days, qualified, true) is none {

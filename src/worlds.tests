@@ -3,7 +3,7 @@ import time { Date }
 import ./model { Day }
 import ./readings { Status }
 import ./residence { Assessment }
-import ./rules { Backdate, DayTest, ExemptionRule, Rules }
+import ./rules { Backdate, DayTest, ExemptionRule, Length, Rules }
 import ./samples { date }
 import ./traveler { Home, Span, Traveler }
 
@@ -33,6 +33,40 @@ pub fn SmallRules.rules(self) -> Rules {
   Rules { presence: @presence.rule(), absence: @absence.rule(), exemption }
 }
 
+// Rules that are mostly in months, with windows short enough for the model.
+pub type LongLength = months(FewMonths) | weeks(FewWeeks)
+pub type FewMonths = Int where 1 <= it <= 3
+pub type FewWeeks = Int where 3 <= it <= 13
+
+const longest_long_window = 93
+
+fn LongLength.length(self) -> Length {
+  match self {
+    :months(months) => :months(months)
+    :weeks(weeks) => :days(weeks * 7)
+  }
+}
+
+// The threshold is in tenths of the window. At ten, only a window's longest instance can meet it.
+pub data LongTest { window: LongLength, tenths: Int where 0 <= it <= 10, backdate_to: Backdate }
+
+pub data LongRules {
+  presence: LongTest,
+  absence: LongTest,
+  away: LongLength,
+  months: Int where 0 <= it <= 4,
+}
+
+fn LongTest.rule(self) -> DayTest {
+  window = @window.length()
+  DayTest { more_than: (window.most_days() - 1) * @tenths / 10, window, backdate_to: @backdate_to }
+}
+
+pub fn LongRules.rules(self) -> Rules {
+  exemption = ExemptionRule { non_resident_for: @away.length(), months: @months }
+  Rules { presence: @presence.rule(), absence: @absence.rule(), exemption }
+}
+
 // What really happened, and the complete records of it.
 pub data World {
   days: List<Day>,
@@ -48,18 +82,20 @@ pub fn plus(from: Date, days: Int) -> Date {
   from.plus_days(days) else panic("that's in the calendar")
 }
 
-pub fn world_of(
-  was_resident: Bool,
-  happenings: [Happening],
-  first: Int = longest_window + 1,
-) -> World {
-  from = date("2024-01-25")
+// How the traveler lived before the records. `left` holds the days since they were last resident.
+pub type Past = resident | never_resident | left(DaysAgo)
+pub type DaysAgo = Int where 1 <= it <= 4000
+
+// `first` is how many days before the records the model gets.
+pub fn world_of(past: Past, from: Date, happenings: [Happening], first: Int) -> World {
+  was_resident = past is :resident
   var days =
     List.filled_by(first, day => Day { date: plus(from, day - first), is_present: was_resident })
   var is_here = was_resident
   var traveler = Traveler {
     records: Span { from, to: plus(from, happenings.size - 1) },
     before: if was_resident { :resident } else { :abroad },
+    last_resident: if past is :left(ago) { plus(from, -ago) } else { none },
     had_exemption: false,
   }
 
@@ -88,15 +124,48 @@ pub data SmallDay {
   home: Int where 0 <= it <= 7,
 }
 
-pub fn small_world(was_resident: Bool, days: [SmallDay]) -> World {
-  world_of(was_resident, days.map(day => Happening {
+pub fn small_world(past: Past, days: [SmallDay]) -> World {
+  happenings = days.map(day => Happening {
     crossings: if day.is_quiet { 0 } else { day.crossings },
     has_home: day.home == 5,
-  }))
+  })
+
+  world_of(past, date("2024-01-25"), happenings, longest_window + 1)
+}
+
+// A crossing, and the nights until the next.
+pub data Stay { nights: Int where 0 <= it <= 400, has_home: Bool }
+
+// The day on which records begin, in a common year or the leap year after it.
+pub type Start = Int where 0 <= it <= 730
+
+pub fn world_of_stays(past: Past, start: Start, stays: [Stay], first: Int) -> World {
+  var happenings = List<Happening>()
+  for at, stay in stays {
+    has_home = stay.has_home and at % 3 == 0
+    happenings.push(Happening { crossings: 1, has_home })
+    happenings.grow_by(stay.nights, Happening { crossings: 0, has_home })
+  }
+
+  world_of(past, plus(date("2023-01-01"), start), happenings, first)
+}
+
+// A world for LongRules, whose stays are cut down to suit their windows.
+pub fn long_world(past: Past, start: Start, stays: [Stay]) -> World {
+  shorter = stays.map(stay => Stay { ..stay, nights: stay.nights % 71 })
+  world_of_stays(past, start, shorter, longest_long_window + 1)
 }
 
 pub fn World.result(self, rules: Rules) -> model.Result {
   model.residence(rules, @days, @first, @was_resident)
+}
+
+pub fn World.last_resident(self) -> Date? {
+  if @was_resident { @days[@first - 1].date } else { @traveler.last_resident }
+}
+
+pub fn World.exemption(self, rules: Rules, is_resident: [Bool]) -> (Date, Date)? {
+  model.exemption(rules, @days, @first, is_resident, @last_resident())
 }
 
 // For each day, the first date on which any future travel reverses its status.
@@ -117,6 +186,30 @@ pub fn World.reversals(self, rules: Rules) -> List<Date?> {
       for day, was in now {
         if later[day] != was { soonest[day] = plus(today, ahead) }
       }
+    }
+  }
+
+  soonest
+}
+
+// The same for windows that have too many futures to try. It only tries staying for good and
+// leaving for good, which small worlds show to be enough.
+pub fn World.steady_reversals(self, rules: Rules) -> List<Date?> {
+  now = @result(rules).is_resident
+  today = @traveler.records.to
+  var soonest = List<Date?>.filled(@days.size, none)
+  for stays in [true, false] {
+    future = List.filled_by(@first + 1, at => Day {
+      date: plus(today, at + 1),
+      is_present: stays or (at == 0 and @ends_here),
+    })
+
+    changes = model.residence(rules, @days + future, @first, @was_resident).changes
+    change =
+      changes.first_where(met => met.met_on > today and met.makes_resident == stays) else continue
+    for at in @first..@days.size {
+      is_reached = @days[at].date >= change.effective and not @days[at].has_home
+      if is_reached and now[at] != stays { soonest[at] = change.met_on }
     }
   }
 
