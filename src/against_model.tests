@@ -1,13 +1,13 @@
 // Compares the assessments of complete records with the model's.
 import ./exemption { Exemption, Grant }
-import ./model { Change }
+import ./model
 import ./readings { Status }
 import ./residence { Assessment, assess }
 import ./rules { DayTest, ExemptionRule, Rules }
 import ./samples { date, new_zealand }
 import ./worlds {
-  Happening, LongRules, Past, SmallDay, SmallRules, Start, Stay, World, opening_on, small_days,
-  status_on,
+  Happening, LongRules, Past, SmallDay, SmallRules, Start, Stay, World, change_of, opening_on,
+  small_days, status_on,
 }
 
 fn expect_same_periods(assessment: Assessment, world: World, expected: model.Result) {
@@ -26,13 +26,7 @@ fn expect_same_periods(assessment: Assessment, world: World, expected: model.Res
 
   expect assessment.unknown_days.is_empty()
   expect assessment.findings.all(finding => finding.assuming is none)
-  expect expected.changes == assessment.findings.map(finding => Change {
-    met_on: finding.window.to,
-    makes_resident: finding.test is :presence,
-    window_from: finding.window.from,
-    count: finding.count,
-    effective: finding.effective,
-  })
+  expect expected.changes == assessment.findings.map(change_of)
 }
 
 fn expect_same_assessment(rules: Rules, world: World) {

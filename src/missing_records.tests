@@ -1,12 +1,28 @@
-// Loses some of a traveler's records, and compares what's then said with what really happened.
-import ./residence { assess }
+// Loses some of a traveler's records. What's then said has to be true of what really happened, and
+// has to leave no more in doubt than the unknown days do.
+import time { Date }
+import ./exemption { Exemption, Grant }
+import ./findings { Assumption }
+import ./model { Change, Day, whereabouts_on }
+import ./readings { Status }
+import ./residence { Assessment, DayCounts, UnknownDays, assess }
+import ./rules { Rules }
 import ./traveler { Span, Traveler }
-import ./worlds { Past, SmallDay, SmallRules, opening_on, plus, small_days, small_world, status_on }
+import ./worlds {
+  LongRules, Past, SmallDay, SmallRules, Start, Stay, World, change_of, opening_on, plus,
+  small_days, status_on,
+}
 
-type Position = Int where 0 <= it < small_days
+// Picks one of the days or crossings, modulo how many there are.
+type Position = Int where 0 <= it < 600
 
-// How the officer's records fall short of the truth.
-type Loss = past | days(Position, Position) | crossing(Position)
+// One way in which the officer's records fall short of the truth.
+type Loss =
+  | past
+  | day(Position)
+  | days(Position, Position)
+  | arrival(Position)
+  | departure(Position)
 
 fn Loss.apply(self, edit traveler: Traveler) {
   match self {
@@ -14,22 +30,88 @@ fn Loss.apply(self, edit traveler: Traveler) {
       traveler.before = :unknown
       traveler.last_resident = none
     }
-    :days(one, other) => {
-      from = traveler.records.from
-      lost = Span { from: plus(from, min(one, other)), to: plus(from, max(one, other)) }
-      traveler.arrivals.retain(day => not lost.has(day))
-      traveler.departures.retain(day => not lost.has(day))
-      traveler.missing_records.push(lost)
-    }
-    :crossing(at) => {
-      // A lone crossing is lost, and a later one shows that. Otherwise nobody could tell.
-      all = (traveler.arrivals + traveler.departures).sorted()
-      lone = all.filter(day => all.count(other => other == day) == 1)
-      if lone.size < 2 { return }
+    :day(at) => lose_days(edit traveler, at, at)
+    :days(one, other) => lose_days(edit traveler, one, other)
+    :arrival(at) => lose_crossing(edit traveler.arrivals, at)
+    :departure(at) => lose_crossing(edit traveler.departures, at)
+  }
+}
 
-      lost = lone[at % (lone.size - 1)]
-      traveler.arrivals.retain(day => day != lost)
-      traveler.departures.retain(day => day != lost)
+fn lose_days(edit traveler: Traveler, one: Position, other: Position) {
+  ends = [one, other].map(at => plus(traveler.records.from, at % traveler.records.days())).sorted()
+  lost = Span { from: ends[0], to: ends[1] }
+  traveler.missing_records.push(lost)
+
+  // Every second such loss leaves the arrivals, since a span may be only partly unrecorded.
+  if traveler.missing_records.size % 2 == 1 { traveler.arrivals.retain(day => not lost.has(day)) }
+  traveler.departures.retain(day => not lost.has(day))
+}
+
+fn lose_crossing(edit dates: List<Date>, at: Position) {
+  if not dates.is_empty() { dates.remove(at % dates.size) }
+}
+
+// Whether the records show each loss. A crossing that's lost outside `missing_records` shows only
+// if it's the one thing lost between two days that place the traveler. Otherwise the same records
+// could come from someone who never made it, and nobody could tell.
+fn shows_its_losses(recorded: Traveler, real: Traveler) -> Bool {
+  dates = recorded.records.from.through(recorded.records.to)
+  moves = dates.filter(date => crossings(recorded, Span { from: date, to: date }) % 2 == 1)
+  (real.arrivals + real.departures).all(date => {
+    that_day = Span { from: date, to: date }
+    if crossings(recorded, that_day) == crossings(real, that_day) { return true }
+    if recorded.missing_records.any(span => span.has(date)) { return true }
+
+    previous = moves.last_where(move => move < date)
+    next = moves.first_where(move => move > date) else return false
+    around = Span { from: previous else recorded.records.from, to: next }
+    (previous is not none or recorded.before is not :unknown)
+      and recorded.missing_records.all(span => span.to < around.from or span.from > around.to)
+      and crossings(recorded, around) + 1 == crossings(real, around)
+  })
+}
+
+fn crossings(traveler: Traveler, span: Span) -> Int {
+  (traveler.arrivals + traveler.departures).count(date => span.has(date))
+}
+
+// Takes the losses that the records would show, and checks the assessment after each.
+fn expect_only_truth(rules: Rules, world: World, reversals: [Date?], losses: [Loss]) {
+  truth = world.result(rules).is_resident
+  exempt = world.exemption(rules, truth)
+  var traveler = copy world.traveler
+  for loss in losses {
+    var poorer = copy traveler
+    loss.apply(edit poorer)
+    if not shows_its_losses(poorer, world.traveler) { continue }
+
+    traveler = poorer
+    assessment = assess(rules, traveler)
+    for day in world.first..world.days.size {
+      today = world.days[day].date
+      if status_on(assessment, today) is :uncertain { continue }
+      expect (status_on(assessment, today) is :resident) == truth[day]
+      if reversals[day] is some(reversed) {
+        expect opening_on(assessment, today) is some(soonest) and soonest <= reversed
+      }
+    }
+
+    for period in assessment.periods {
+      known = world.days.filter(day => {
+        period.span.has(day.date) and assessment.unknown_days.all(gap => not gap.span.has(day.date))
+      })
+
+      expect period.days.present == known.count(day => day.is_present)
+      expect period.days.absent == known.count(day => not day.is_present)
+    }
+
+    match assessment.exemption else panic("the rules have one") {
+      :granted(grant) => expect exempt is some((from, to))
+        and from == grant.from
+        and grant.earliest_end <= to <= grant.latest_end
+      :uncertain(earliest) => if exempt is some((from, _)) { expect earliest <= from }
+      :not_eligible => expect exempt is none
+      :already_used => panic("the traveler hasn't had it")
     }
   }
 }
@@ -38,32 +120,162 @@ test "whatever is said despite missing records is true" (
   small: SmallRules,
   past: Past,
   days: [SmallDay; small_days],
-  loss: Loss,
+  losses: [Loss; 6],
 ) {
-  rules = small.rules()
-  world = small_world(past, days)
-  var traveler = copy world.traveler
-  loss.apply(edit traveler)
-  assessment = assess(rules, traveler)
+  world = worlds.small_world(past, days)
+  expect_only_truth(small.rules(), world, world.reversals(small.rules()), losses)
+}
 
-  truth = world.result(rules).is_resident
-  reversals = world.reversals(rules)
-  for day in world.first..world.days.size {
-    today = world.days[day].date
-    if status_on(assessment, today) is :uncertain { continue }
-    expect (status_on(assessment, today) is :resident) == truth[day]
-    if reversals[day] is some(reversed) {
-      expect opening_on(assessment, today) is some(soonest) and soonest <= reversed
+test "whatever is said despite missing records is true, by rules in months" (
+  long: LongRules,
+  past: Past,
+  start: Start,
+  stays: [Stay; 8],
+  losses: [Loss; 4],
+) {
+  world = worlds.long_world(past, start, stays)
+  expect_only_truth(long.rules(), world, world.steady_reversals(long.rules()), losses)
+}
+
+// The world in which all that these records leave unknown was spent in one way.
+fn extreme(world: World, recorded: Traveler, assuming: Assumption) -> World {
+  days = world.days.map(day => Day {
+    ..day,
+    is_present: match whereabouts_on(recorded, day.date) {
+      :present => true
+      :absent => false
+      :unknown(_) => assuming is :present
+    },
+  })
+
+  World {
+    days,
+    first: world.first,
+    was_resident: if recorded.before is :unknown {
+      assuming is :present
+    } else {
+      world.was_resident
+    },
+    ends_here: whereabouts_on(recorded, plus(recorded.records.to, 1)) is :present,
+    traveler: recorded,
+  }
+}
+
+fn expect_same_days(assessment: Assessment, recorded: Traveler) {
+  var unknown = List<UnknownDays>()
+  for period in assessment.periods {
+    var counts = DayCounts { present: 0, absent: 0, unknown: 0, with_home: 0 }
+    for date in period.span.from.through(period.span.to) {
+      counts.with_home += Int(recorded.homes.any(home => home.from <= date <= (home.to else date)))
+      match whereabouts_on(recorded, date) {
+        :present => counts.present += 1
+        :absent => counts.absent += 1
+        :unknown(gap) => {
+          counts.unknown += 1
+          if unknown.last() is some(last) and last.gap == gap and plus(last.span.to, 1) == date {
+            unknown[unknown.size - 1].span.to = date
+          } else {
+            unknown.push(UnknownDays { span: Span { from: date, to: date }, gap })
+          }
+        }
+      }
     }
+
+    expect period.days == counts
   }
 
-  exempt = world.exemption(rules, truth)
-  match assessment.exemption else panic("the rules have one") {
-    :granted(grant) => expect exempt is some((from, to))
-      and from == grant.from
-      and grant.earliest_end <= to <= grant.latest_end
-    :uncertain(earliest) => if exempt is some((from, _)) { expect earliest <= from }
-    :not_eligible => expect exempt is none
-    :already_used => panic("the traveler hasn't had it")
+  expect assessment.unknown_days == unknown
+}
+
+fn expect_same_statuses(assessment: Assessment, rules: Rules, least: World, most: World) {
+  surely = least.result(rules).is_resident
+  maybe = most.result(rules).is_resident
+  by_leaving = least.steady_reversals(rules)
+  by_staying = most.steady_reversals(rules)
+  for day in least.first..least.days.size {
+    expected: (Status, Date?) = match (surely[day], maybe[day]) {
+      (true, true) => (:resident, by_leaving[day])
+      (false, false) => (:non_resident, by_staying[day])
+      else => (:uncertain, none)
+    }
+
+    date = least.days[day].date
+    expect (status_on(assessment, date), opening_on(assessment, date)) == expected
   }
+}
+
+fn expect_same_findings(assessment: Assessment, if_absent: [Change], if_present: [Change]) {
+  var expected = List<(Change, Assumption?)>()
+  for change in if_present {
+    expected.push((change, if if_absent.has(change) { none } else { :present }))
+  }
+
+  for change in if_absent {
+    if not if_present.has(change) { expected.push((change, :absent)) }
+  }
+
+  expect assessment.findings.map(finding => (change_of(finding), finding.assuming))
+    == expected.sorted_by(((change, _)) => change.met_on)
+}
+
+// It's granted if both extremes grant it from the first day on which it could have begun.
+fn expected_exemption(rules: Rules, least: World, most: World) -> Exemption {
+  rule = rules.exemption else panic("the rules have one")
+  surely = least.result(rules).is_resident
+  maybe = most.result(rules).is_resident
+  for day in least.first..least.days.size {
+    if not maybe[day] { continue }
+    if not model.is_newcomer(rule, least.days, least.first, surely, least.last_resident(), day) {
+      continue
+    }
+
+    from = least.days[day].date
+    starts = [least.exemption(rules, surely), most.exemption(rules, maybe)]
+    if not starts.all(dates => dates is some((start, _)) and start == from) {
+      return :uncertain(from)
+    }
+
+    // It ends soonest with the earliest qualifying day and the shortest residence.
+    shortest = model.exemption(rules, most.days, most.first, surely, least.last_resident())
+    longest = model.exemption(rules, least.days, least.first, maybe, most.last_resident())
+    (some((_, earliest_end)), some((_, latest_end))) =
+      (shortest, longest) else panic("both grant it")
+    return :granted(Grant { from, earliest_end, latest_end })
+  }
+
+  :not_eligible
+}
+
+// Takes every loss, even one that the records don't show, and checks the assessment after each.
+fn expect_exact_doubt(rules: Rules, world: World, losses: [Loss]) {
+  var traveler = copy world.traveler
+  for loss in losses {
+    loss.apply(edit traveler)
+    assessment = assess(rules, traveler)
+    least = extreme(world, traveler, :absent)
+    most = extreme(world, traveler, :present)
+    expect_same_days(assessment, traveler)
+    expect_same_statuses(assessment, rules, least, most)
+    expect_same_findings(assessment, least.result(rules).changes, most.result(rules).changes)
+    expect assessment.exemption == expected_exemption(rules, least, most)
+  }
+}
+
+test "just what the model's two extremes disagree on is in doubt" (
+  small: SmallRules,
+  past: Past,
+  days: [SmallDay; small_days],
+  losses: [Loss; 6],
+) {
+  expect_exact_doubt(small.rules(), worlds.small_world(past, days), losses)
+}
+
+test "just what the model's two extremes disagree on is in doubt, by rules in months" (
+  long: LongRules,
+  past: Past,
+  start: Start,
+  stays: [Stay; 8],
+  losses: [Loss; 4],
+) {
+  expect_exact_doubt(long.rules(), worlds.long_world(past, start, stays), losses)
 }

@@ -1,7 +1,9 @@
-// A slow, plain model of the rules for a traveler whose every day is known. It goes through the
-// days as an officer would, changing status when a test is met, and calls none of the real code.
+// A slow, plain model of the rules. It goes through the days as an officer would, changing status
+// when a test is met, and calls none of the real code.
 import time { Date }
 import ./rules { DayTest, ExemptionRule, Length, Rules }
+import ./traveler { Traveler }
+import ./whereabouts { Whereabouts }
 
 pub data Day { date: Date, is_present: Bool, has_home: Bool = false }
 
@@ -48,15 +50,16 @@ fn met(rule: DayTest, days: [Day], today: Int, counts_presence: Bool) -> Change?
   }
 }
 
-// The records begin at `days[first]`, after more than a window of earlier days.
+// The records begin at `days[first]`, after more than a window of earlier days. The tests start on
+// the last of those, which can be known to be a day present even if the rest of the past is lost.
 pub fn residence(rules: Rules, days: [Day], first: Int, was_resident: Bool) -> Result {
-  var by_counts = List.filled(first, was_resident), changes = List<Change>()
-  for today in first..days.size {
+  var by_counts = List.filled(first - 1, was_resident), changes = List<Change>()
+  for today in first - 1..days.size {
     by_counts.push(by_counts[today - 1])
     change = met(rules.presence, days, today, true) else met(rules.absence, days, today, false)
     if change is some(found) and found.makes_resident != by_counts[today] {
-      changes.push(found)
-      for day in first..=today {
+      if today >= first { changes.push(found) }
+      for day in first - 1..=today {
         if days[day].date >= found.effective { by_counts[day] = found.makes_resident }
       }
     }
@@ -114,4 +117,44 @@ pub fn exemption(
   }
 
   none
+}
+
+fn is_unrecorded(traveler: Traveler, date: Date) -> Bool {
+  if date < traveler.records.from { return traveler.before is :unknown }
+  date > traveler.records.to or traveler.missing_records.any(span => span.from <= date <= span.to)
+}
+
+// Whether the nearest evidence puts the traveler in the country on `date`. It searches later days
+// if `step` is 1, and earlier ones if it's -1.
+fn seems_here(traveler: Traveler, date: Date, step: Int) -> Bool? {
+  var other = date
+  loop {
+    other = other.plus_days(step) else panic("that's in the calendar")
+    if is_unrecorded(traveler, other) { return none }
+    if other < traveler.records.from { return traveler.before is :resident }
+
+    arrivals = traveler.arrivals.count(day => day == other)
+    departures = traveler.departures.count(day => day == other)
+    if arrivals != departures { return (arrivals > departures) == (other < date) }
+  }
+}
+
+// What the records say of any date, even one that's before or after them.
+pub fn whereabouts_on(traveler: Traveler, date: Date) -> Whereabouts {
+  if date < traveler.records.from and traveler.before is not :unknown {
+    return if traveler.before is :resident { :present } else { :absent }
+  }
+
+  if traveler.arrivals.has(date) or traveler.departures.has(date) { return :present }
+
+  earlier = seems_here(traveler, date, -1)
+  later = seems_here(traveler, date, 1)
+  if is_unrecorded(traveler, date) {
+    return if earlier == true or later == true { :present } else { :unknown(:incomplete_records) }
+  }
+
+  if earlier == true and later == false { return :unknown(:missing_departure) }
+  if earlier == false and later == true { return :unknown(:missing_arrival) }
+  is_here = earlier else later else return :unknown(:no_evidence)
+  if is_here { :present } else { :absent }
 }

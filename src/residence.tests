@@ -97,6 +97,19 @@ test "a test that depends on unknown days is reported for both extremes" {
   ]
 }
 
+test "a test that's already met on the eve of the records applies, but isn't listed" {
+  var rules = new_zealand()
+  rules.presence.more_than = 0
+
+  // Whatever came before, the traveler was here for the night before the records.
+  assessment = assess(rules, traveler(`
+    "records": {"from": "2020-01-01", "to": "2020-01-31"}, "before": "unknown",
+    "departures": ["2020-01-31"]
+    `))
+  expect assessment.changes() == ["2020-01-01 resident"]
+  expect assessment.findings == []
+}
+
 test "a recent arrival could still become resident" {
   expect assessed(`"arrivals": ["2024-10-01"]`).open_days == [
     OpenDays {

@@ -1,6 +1,7 @@
 // Generated rules and travelers, for the tests that compare assessments with the model.
 import time { Date }
-import ./model { Day }
+import ./findings { Finding }
+import ./model { Change, Day }
 import ./readings { Status }
 import ./residence { Assessment }
 import ./rules { Backdate, DayTest, ExemptionRule, Length, Rules }
@@ -224,4 +225,14 @@ pub fn status_on(assessment: Assessment, day: Date) -> Status {
 
 pub fn opening_on(assessment: Assessment, day: Date) -> Date? {
   assessment.open_days.first_where(open => open.span.has(day))?.as_soon_as
+}
+
+pub fn change_of(finding: Finding) -> Change {
+  Change {
+    met_on: finding.window.to,
+    makes_resident: finding.test is :presence,
+    window_from: finding.window.from,
+    count: finding.count,
+    effective: finding.effective,
+  }
 }
