@@ -1,4 +1,6 @@
 // Works out where the traveler was on each day, and which days the records leave unknown.
+part proofs/whereabouts
+
 pub type Place = here | abroad
 
 // What the records say of one day. Crossings have no times, so only their balance is kept.
@@ -71,9 +73,64 @@ table on_quiet_day(morning: Place?, night: Place?) -> Whereabouts {
   _             | _             => :absent
 }
 
+// Whether the day surely ends where it began.
+pub spec fn Entry.is_level(self) -> Bool { self is :quiet | :round_trip }
+
+// Where the nearest earlier evidence puts the start of `day`.
+pub spec fn place_before(entries: [Entry], day: Int) -> Place? {
+  decreases day
+
+  if not (0 < day <= entries.size) { return none }
+  match entries[day - 1] {
+    :arrived | :stated(:here) => :here
+    :departed | :stated(:abroad) => :abroad
+    :incomplete(_) => none
+    :quiet | :round_trip => place_before(entries, day - 1)
+  }
+}
+
+// Where the nearest later evidence puts the end of `day`.
+pub spec fn place_after(entries: [Entry], day: Int) -> Place? {
+  decreases entries.size - day
+
+  if not (0 <= day < entries.size - 1) { return none }
+  match entries[day + 1] {
+    :departed | :stated(:here) => :here
+    :arrived | :stated(:abroad) => :abroad
+    :incomplete(_) => none
+    :quiet | :round_trip => place_after(entries, day + 1)
+  }
+}
+
+// What the entries show of one day.
+pub spec fn whereabouts_on(entries: [Entry], day: Int) -> Whereabouts {
+  require 0 <= day < entries.size
+
+  entry = entries[day]
+  if entry.has_crossing() or entry is :stated(:here) { return :present }
+  if entry is :stated(:abroad) { return :absent }
+
+  before = place_before(entries, day)
+  after = place_after(entries, day)
+  seems_here = before == :here or after == :here
+  seems_abroad = before == :abroad or after == :abroad
+  if entry is :incomplete(_) {
+    if seems_here { :present } else { :unknown(:incomplete_records) }
+  } else if seems_here and seems_abroad {
+    :unknown(if before == :here { :missing_departure } else { :missing_arrival })
+  } else if seems_here {
+    :present
+  } else if seems_abroad {
+    :absent
+  } else {
+    :unknown(:no_evidence)
+  }
+}
+
 // Takes the entries of consecutive days.
 pub fn locate(entries: [Entry]) -> List<Whereabouts> {
   claim result.size == entries.size
+  claim every day, found in result { found == whereabouts_on(entries, day) }
 
   // A day with any number of crossings is one day present.
   claim every day, entry in entries {
@@ -86,13 +143,80 @@ pub fn locate(entries: [Entry]) -> List<Whereabouts> {
   }
 
   var nights = List<Place?>.filled(entries.size, none)
-  for day in reverse 1..entries.size { nights[day - 1] = entries[day].morning(nights[day]) }
+  for day in reverse 1..entries.size {
+    invariant every later in max(day - 1, 0)..entries.size {
+      nights[later] == place_after(entries, later)
+    }
+
+    nights[day - 1] = entries[day].morning(nights[day])
+  }
 
   var days = List<Whereabouts>(), morning: Place? = none
   for day, entry in entries {
+    invariant morning == place_before(entries, day)
+    invariant every earlier, found in days { found == whereabouts_on(entries, earlier) }
+
     days.push(entry.whereabouts(morning, nights[day]))
     morning = entry.night(morning)
   }
 
   days
+}
+
+// A day with no crossing, between two days of travel with complete records from one to the other,
+// is known if they alternate. Between two arrivals, or two departures, it's unknown.
+pub proof fn quiet_days_follow_their_crossings(
+  entries: [Entry],
+  first: Size,
+  day: Size,
+  last: Size,
+) {
+  require first < day < last < entries.size, entries[day] is :quiet
+  require every between in first + 1..last { entries[between].is_level() }
+
+  claim match (entries[first], entries[last]) {
+    (:arrived, :departed) => locate(entries)[day] is :present
+    (:departed, :arrived) => locate(entries)[day] is :absent
+    (:arrived, :arrived) => locate(entries)[day] is :unknown(:missing_departure)
+    (:departed, :departed) => locate(entries)[day] is :unknown(:missing_arrival)
+    else => true
+  }
+
+  place_carries_forward(entries, first, day)
+  place_carries_back(entries, day, last)
+}
+
+// Whether the entry is true of a day that began at `morning` and ended at `night`.
+pub spec fn Entry.is_true_of(self, morning: Place, night: Place, is_present: Bool) -> Bool {
+  was_surely_here = morning is :here or night is :here or @has_crossing()
+  match self {
+    :incomplete(_) => is_present or not was_surely_here
+    :arrived => is_present and morning is :abroad and night is :here
+    :departed => is_present and morning is :here and night is :abroad
+    :quiet | :round_trip => is_present == was_surely_here and morning == night
+    :stated(place) => is_present == was_surely_here and morning == place and night == place
+  }
+}
+
+// If each crossing is recorded, apart from on days that are marked as incomplete, then a day that's
+// called present or absent really was. `mornings` has where each day began, and the last ended.
+pub proof fn known_days_are_true(
+  entries: [Entry],
+  mornings: [Place],
+  is_present: [Bool],
+  day: Size,
+) {
+  require day < entries.size, mornings.size == entries.size + 1, is_present.size == entries.size
+  require every at, entry in entries {
+    entry.is_true_of(mornings[at], mornings[at + 1], is_present[at])
+  }
+
+  claim match locate(entries)[day] {
+    :present => is_present[day]
+    :absent => not is_present[day]
+    :unknown(gap) => gap is :incomplete_records | :no_evidence
+  }
+
+  place_before_is_true(entries, mornings, is_present, day)
+  place_after_is_true(entries, mornings, is_present, day)
 }
