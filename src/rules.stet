@@ -1,6 +1,8 @@
 // The rules that the officer supplies: thresholds, windows, backdating and the exemption.
 import json { Json }
-import time { Date }
+import time { Date, epoch_day }
+
+part proofs/rules
 
 // The calendar has 10,000 years, so nothing in it is longer than these.
 pub type Days = Int where 1 <= it <= 3_652_425
@@ -8,9 +10,28 @@ pub type Months = Int where 1 <= it <= 120_000
 
 pub type Length = days(Days) | months(Months)
 
+// Whether a stretch of this length that begins on `first` lasts until `last`, or longer.
+pub spec fn Length.lasts(self, first: Date, last: Date) -> Bool {
+  match self {
+    :days(days) => epoch_day(last) - epoch_day(first) < days
+    :months(months) => months_between(first, last) < months
+      or (months_between(first, last) == months and last.day < first.day)
+  }
+}
+
+pub spec fn months_between(first: Date, last: Date) -> Int {
+  (last.year - first.year) * 12 + last.month - first.month
+}
+
 // Returns the date this long before `date`, or none if the calendar doesn't go back that far.
 // Where the earlier month is too short for the day, it's that month's last day.
 pub fn Length.before(self, date: Date) -> Date? {
+  claim every first: Date {
+    @lasts(first, date) == (if result is some(eve) { epoch_day(eve) < epoch_day(first) })
+  } by {
+    if result is some(eve) { time.epoch_day_is_monotonic(eve, first) }
+  }
+
   match self {
     :days(days) => date.plus_days(-days)
     :months(months) => date.plus_months(-months)
@@ -23,6 +44,14 @@ pub fn Length.most_days(self) -> Size {
     :days(days) => days
     :months(months) => months / 12 * 366 + months % 12 * 31
   }
+}
+
+pub proof fn no_stretch_exceeds_most_days(length: Length, first: Date, last: Date) {
+  require length.lasts(first, last)
+
+  claim epoch_day(last) - epoch_day(first) < length.most_days()
+
+  if length is :months(months) { months_have_at_most(first, last, months) }
 }
 
 // The day from which a test's outcome applies.

@@ -1,11 +1,13 @@
 // Numbers the days from 0, and lays the rules and the traveler's facts out along them.
 import time { Date, DayNumber }
 import ./day_counts { Tests }
-import ./rules { DayTest, Rules }
+import ./rules { DayTest, Length, Rules, no_stretch_exceeds_most_days }
 import ./runs { Run }
 import ./sliding { SlidingTest }
 import ./traveler { Home, Span, Traveler }
 import ./whereabouts { Entry }
+
+part proofs/timeline
 
 // The records cover the days `first..end`. Before them is a margin for the first windows to look
 // back over, and after them is as much of the future as could reach back into them.
@@ -20,9 +22,30 @@ pub BeyondCalendar is Shown {
   fn text(self) -> LogLine { "the rules reach outside the years 0 to 9999" }
 }
 
+// Whether every window of this length that has a day of the records is wholly on the timeline. Then
+// no day before the timeline counts toward a test, and no test after it reaches back to the
+// records.
+pub spec fn Timeline.has_room_for(self, window: Length) -> Bool {
+  opaque
+
+  every from: Date {
+    every to: Date {
+      if window.lasts(from, to) and @day(from) < @end and @day(to) >= @first {
+        0 < @day(from) and @day(to) < @size
+      }
+    }
+  }
+}
+
 pub fn Timeline.new(rules: Rules, records: Span) -> Timeline {
   claim if succeeds { result.day(records.from) == result.first }
   claim if succeeds { result.day(records.to) == result.end - 1 }
+  claim if succeeds {
+    result.has_room_for(rules.presence.window) and result.has_room_for(rules.absence.window)
+  } by {
+    margins_leave_room(result, rules.presence.window)
+    margins_leave_room(result, rules.absence.window)
+  }
 
   margin = max(rules.presence.window.most_days(), rules.absence.window.most_days())
   origin = DayNumber.of(records.from.day_number() - margin) else fail BeyondCalendar {}
@@ -49,20 +72,47 @@ pub fn Timeline.span(self, run: Run) -> Span {
   Span { from: @date(run.first), to: @date(run.end - 1) }
 }
 
+// Whether `test` is the officer's rule, with each window beginning where the calendar says.
+pub spec fn Timeline.lays_out(self, rule: DayTest, test: SlidingTest) -> Bool {
+  opaque
+
+  test.more_than == rule.more_than
+    and test.backdate_to == rule.backdate_to
+    and test.window_starts.size == @size
+    and every day, start in test.window_starts { @begins_on(rule.window, day, start) }
+}
+
+// Whether the window that ends on `day` has just the days from `start` on.
+pub spec fn Timeline.begins_on(self, window: Length, day: Int, start: Int) -> Bool {
+  require 0 <= day < @size
+
+  every earlier in 0..=day {
+    (start <= earlier) == window.lasts(@date(earlier), @date(day))
+  }
+}
+
 pub fn Timeline.tests(self, rules: Rules) -> Tests {
   claim result.day_count() == @size
+  claim @lays_out(rules.presence, result.presence) and @lays_out(rules.absence, result.absence)
 
   Tests { presence: @sliding(rules.presence), absence: @sliding(rules.absence) }
 }
 
 fn Timeline.sliding(self, rule: DayTest) -> SlidingTest {
-  // Only a window that ends in the first margin can be cut short by the timeline's start.
-  window_starts = List<Size>.filled_by(@size, day => {
-    day_before = rule.window.before(@date(day)) else return 0
-    max(@day(day_before) + 1, 0)
-  })
+  claim @lays_out(rule, result) and result.window_starts.size == @size
 
+  window_starts = List<Size>.filled_by(@size, day => @window_start(rule.window, day))
   SlidingTest { more_than: rule.more_than, backdate_to: rule.backdate_to, window_starts }
+}
+
+// Only a window that ends in the first margin can be cut short by the timeline's start.
+fn Timeline.window_start(self, window: Length, day: Int) -> Size {
+  require 0 <= day < @size
+
+  claim @begins_on(window, day, result)
+
+  day_before = window.before(@date(day)) else return 0
+  max(@day(day_before) + 1, 0)
 }
 
 pub spec fn Timeline.is_in(self, spans: [Span], day: Int) -> Bool {
