@@ -164,9 +164,28 @@ pub fn Timeline.home_days(self, homes: [Home]) -> List<Bool> {
   @covered(homes.map(home => Span { from: home.from, to: home.to else for_good }))
 }
 
-// What the traveler's records say of each day. The future is a stretch of missing records.
+// What the traveler's records say of a day. The future is a stretch of missing records.
+pub spec fn Timeline.entry_on(self, traveler: Traveler, day: Int) -> Entry {
+  arrivals = traveler.arrivals.count(date => @day(date) == day)
+  departures = traveler.departures.count(date => @day(date) == day)
+  if day < @first {
+    match traveler.before {
+      :abroad => :stated(:abroad)
+      :resident => :stated(:here)
+      :unknown => :incomplete(false)
+    }
+  } else if day >= @end or @is_in(traveler.missing_records, day) {
+    :incomplete(arrivals + departures > 0)
+  } else if arrivals == departures {
+    if arrivals == 0 { :quiet } else { :round_trip }
+  } else {
+    if arrivals > departures { :arrived } else { :departed }
+  }
+}
+
 pub fn Timeline.entries(self, traveler: Traveler) -> List<Entry> {
   claim result.size == @size
+  claim every day, entry in result { entry == @entry_on(traveler, day) }
   claim every date in traveler.arrivals + traveler.departures {
     if @first <= @day(date) < @end { result[@day(date)].has_crossing() }
   }
@@ -188,6 +207,7 @@ pub fn Timeline.entries(self, traveler: Traveler) -> List<Entry> {
 
 fn Timeline.per_day(self, dates: [Date]) -> List<Size> {
   claim result.size == @size
+  claim every day, count in result { count == dates.count(date => @day(date) == day) }
   claim every date in dates { result[@day(date)] > 0 }
 
   var counts = List<Size>.filled(@size, 0)
