@@ -159,6 +159,37 @@ pub spec fn is_possible(
     and (before is :unknown or truth.was_resident == (before is :resident))
 }
 
+// Whether `truth` gives the day at least the one reading's residence, and at most the other's.
+pub spec fn Readings.enclose(self, truth: Reading, end: Int, day: Int) -> Bool {
+  require 0 <= end <= truth.verdicts.size, end <= @least.verdicts.size
+
+  if truth.is_resident(end, day) {
+    @most.is_resident(end, day)
+  } else {
+    not @least.is_resident(end, day)
+  }
+}
+
+pub proof fn truth_is_between_readings(
+  readings: Readings,
+  tests: Tests,
+  days: [Whereabouts],
+  before: Before,
+  truth: Reading,
+  is_present: [Bool],
+  end: Int,
+  day: Int,
+) {
+  require readings.are_of(tests, days, before), is_possible(truth, is_present, tests, days, before)
+  require 0 <= end <= days.size
+
+  claim readings.enclose(truth, end, day)
+
+  lies_between(readings, tests, days, before, truth, is_present)
+  residence_is_ordered(readings.least, truth, end, day)
+  residence_is_ordered(truth, readings.most, end, day)
+}
+
 // However the traveler really spent the unknown days, a status that's given is the true one.
 pub proof fn certain_statuses_are_true(
   readings: Readings,
@@ -180,11 +211,7 @@ pub proof fn certain_statuses_are_true(
     :uncertain => true
   }
 
-  lies_between(readings, tests, days, before, truth, is_present)
-
-  // The truth has at least the one reading's residence, and at most the other's.
-  residence_is_ordered(readings.least, truth, end, day)
-  residence_is_ordered(truth, readings.most, end, day)
+  truth_is_between_readings(readings, tests, days, before, truth, is_present, end, day)
 }
 
 // With complete records, every day is resident or non-resident.
@@ -240,9 +267,7 @@ pub proof fn settled_statuses_never_change(
     (statuses[day] is :resident) == (has_home[day] or truth.is_resident(later, day))
   }
 
-  lies_between(readings, tests, days, before, truth, is_present)
-  residence_is_ordered(readings.least, truth, later, day)
-  residence_is_ordered(truth, readings.most, later, day)
+  truth_is_between_readings(readings, tests, days, before, truth, is_present, later, day)
 
   // With no opening, the lower bound on a resident day can't fall.
   only_a_test_reverses(readings.least, statuses.size, later, day)

@@ -1,13 +1,16 @@
 // The library's entry point: `assess` turns rules and a traveler's facts into periods of residence.
 import time { Date }
 import ./exemption { Exemption, History, exemption }
+import ./facts { Facts, a_home_leaves_no_doubt }
 import ./findings { Finding, findings }
-import ./readings { Readings, Status }
+import ./readings { Status }
 import ./rules { Rules }
 import ./runs { Run, runs }
 import ./timeline { Timeline }
 import ./traveler { Home, Span, Traveler }
-import ./whereabouts { Gap, Whereabouts, locate }
+import ./whereabouts { Gap, Whereabouts }
+
+part proofs/residence
 
 pub data Assessment {
   periods: List<Period>,  // In order. Neighbors have different statuses.
@@ -29,36 +32,26 @@ pub data OpenDays { span: Span, status: Status, as_soon_as: Date }
 
 // Assesses the days that the records cover, as they stand at the end of the last one.
 pub fn assess(rules: Rules, traveler: Traveler) -> Assessment {
+  spec given = Facts(rules, traveler)
+
   // Each day has exactly one status.
   claim if succeeds { are_tiles_of(result.periods, traveler.records) }
 
+  // A status is what the rules give however the unknown days were spent, or else it's uncertain.
+  claim if succeeds { have_true_statuses(result.periods, given) }
+
   // Residence never ends while a permanent home is recorded.
-  claim if succeeds {
-    every period in result.periods {
-      every home in traveler.homes {
-        if has_during(home, period.span) { period.status is :resident }
-      }
-    }
-  }
+  claim if succeeds { are_resident_with(result.periods, traveler.homes) }
 
   // Nobody gets the newcomer exemption a second time.
   claim if succeeds and traveler.had_exemption { result.exemption is none | some(:already_used) }
 
-  traveler.check()
-  timeline = Timeline(rules, traveler.records)
-  days = locate(timeline.entries(traveler))
-  has_home = timeline.home_days(traveler.homes)
-  tests = timeline.tests(rules)
-  readings = Readings(tests, days, traveler.before)
-  statuses = readings.statuses(has_home, timeline.end)
-  periods = periods_of(timeline, statuses, days, has_home)
-  prove every period in periods {
-    every home in traveler.homes {
-      if has_during(home, period.span) {
-        has_home[max(timeline.day(home.from), timeline.day(period.span.from))]
-      }
-    }
-  }
+  facts = Facts(rules, traveler)
+  Facts { timeline, tests, days, has_home, .. } = facts
+  readings = facts.readings()
+  statuses = facts.statuses(readings)
+  periods = periods_of(facts, statuses)
+  proof homes_keep_residence(periods, facts, traveler)
 
   history = History { timeline, statuses, has_home, readings }
   Assessment {
@@ -80,19 +73,37 @@ spec fn are_tiles_of(periods: [Period], whole: Span) -> Bool {
     }
 }
 
+spec fn are_resident_with(periods: [Period], homes: [Home]) -> Bool {
+  opaque
+
+  every period in periods {
+    every home in homes {
+      if has_during(home, period.span) { period.status is :resident }
+    }
+  }
+}
+
 spec fn has_during(home: Home, span: Span) -> Bool {
   home.from.day_number() <= span.to.day_number()
     and (if home.to is some(last) { last.day_number() >= span.from.day_number() })
 }
 
-fn periods_of(
-  timeline: Timeline,
-  statuses: [Status],
-  days: [Whereabouts],
-  has_home: [Bool],
-) -> List<Period> {
-  require statuses.size == timeline.end
+spec fn have_true_statuses(periods: [Period], facts: Facts) -> Bool {
+  opaque
 
+  every period in periods {
+    every day in facts.timeline.day(period.span.from)..=facts.timeline.day(period.span.to) {
+      facts.has_status(day, period.status)
+    }
+  }
+}
+
+fn periods_of(facts: Facts, statuses: [Status]) -> List<Period> {
+  proved require facts.has_statuses(statuses)
+
+  spec timeline = facts.timeline
+
+  claim have_true_statuses(result, facts)
   claim result.size > 0 and timeline.day(result[0].span.from) == timeline.first
   claim timeline.day(result[result.size - 1].span.to) == timeline.end - 1
   claim every at in 1..result.size {
@@ -106,10 +117,10 @@ fn periods_of(
       }
   }
 
-  runs(statuses, timeline.first).map(run => Period {
-    span: timeline.span(run),
+  runs(statuses, facts.timeline.first).map(run => Period {
+    span: facts.timeline.span(run),
     status: statuses[run.first],
-    days: count_days(days[run.first..run.end], has_home[run.first..run.end]),
+    days: count_days(facts.days[run.first..run.end], facts.has_home[run.first..run.end]),
   })
 }
 

@@ -151,14 +151,16 @@ pub fn Timeline.covered(self, spans: [Span]) -> List<Bool> {
   covered
 }
 
+pub spec fn Timeline.has_home(self, homes: [Home], day: Int) -> Bool {
+  any home in homes {
+    @day(home.from) <= day and (if home.to is some(last) { day <= @day(last) })
+  }
+}
+
 // For each day, whether any home is recorded.
 pub fn Timeline.home_days(self, homes: [Home]) -> List<Bool> {
   claim result.size == @size
-  claim every day, has_home in result {
-    has_home == any home in homes {
-      @day(home.from) <= day and (if home.to is some(last) { day <= @day(last) })
-    }
-  }
+  claim every day, has_home in result { has_home == @has_home(homes, day) }
 
   for_good = Date.from_day_number(last_day_number)
   @covered(homes.map(home => Span { from: home.from, to: home.to else for_good }))

@@ -1,0 +1,121 @@
+// All that's known of each day, and what the rules could make of it. The claims of `assess` are
+// written in these terms.
+import ./day_counts { Tests }
+import ./readings { Reading, Readings, Status, is_possible, truth_is_between_readings }
+import ./rules { Rules }
+import ./timeline { Timeline }
+import ./traveler { Before, Traveler }
+import ./whereabouts { Entry, Whereabouts, locate, whereabouts_on }
+
+part proofs/facts
+
+pub data Facts {
+  timeline: Timeline,
+  tests: Tests,
+  days: List<Whereabouts>,
+  has_home: List<Bool>,
+  before: Before,
+} where timeline.size == tests.day_count() == days.size == has_home.size
+
+pub fn Facts.new(rules: Rules, traveler: Traveler) -> Facts {
+  claim if succeeds { result.follow(rules) and result.describe(traveler) }
+  claim if succeeds {
+    result.timeline.day(traveler.records.from) == result.timeline.first
+  }
+
+  claim if succeeds {
+    result.timeline.day(traveler.records.to) == result.timeline.end - 1
+  }
+
+  traveler.check()
+  timeline = Timeline(rules, traveler.records)
+  days = locate(timeline.entries(traveler))
+  prove timeline.entries(traveler) == entries_of(timeline, traveler)
+  has_home = timeline.home_days(traveler.homes)
+  Facts { timeline, tests: timeline.tests(rules), days, has_home, before: traveler.before }
+}
+
+pub spec fn Facts.follow(self, rules: Rules) -> Bool {
+  opaque
+
+  @timeline.lays_out(rules.presence, @tests.presence)
+    and @timeline.lays_out(rules.absence, @tests.absence)
+    and @timeline.has_room_for(rules.presence.window)
+    and @timeline.has_room_for(rules.absence.window)
+}
+
+pub spec fn Facts.describe(self, traveler: Traveler) -> Bool {
+  opaque
+
+  entries = entries_of(@timeline, traveler)
+  @before == traveler.before
+    and every day, known in @days { known == whereabouts_on(entries, day) }
+    and every day, has_home in @has_home { has_home == @timeline.has_home(traveler.homes, day) }
+}
+
+spec fn entries_of(timeline: Timeline, traveler: Traveler) -> [Entry] {
+  opaque
+
+  claim result.size == timeline.size
+
+  range_list(0, timeline.size).map(day => timeline.entry_on(traveler, day))
+}
+
+// One way that the traveler might have spent every day, with the verdicts that follow from it.
+pub data Course { is_present: List<Bool>, reading: Reading }
+
+// Whether some course that fits the facts gives `day` this residence, as things stand once the
+// days before `end` are over.
+pub spec fn Facts.could_be(self, is_resident: Bool, day: Int, end: Int) -> Bool {
+  opaque
+
+  0 <= day < end <= @timeline.size and any course: Course {
+    is_possible(course.reading, course.is_present, @tests, @days, @before)
+      and is_resident == (@has_home[day] or course.reading.is_resident(end, day))
+  }
+}
+
+// A day is resident if every course makes it so, non-resident if none does, and otherwise
+// uncertain.
+pub spec fn Facts.has_status(self, day: Int, status: Status) -> Bool {
+  opaque
+
+  @could_be(true, day, @timeline.end) == (status is not :non_resident)
+    and @could_be(false, day, @timeline.end) == (status is not :resident)
+}
+
+pub spec fn Facts.has_statuses(self, statuses: [Status]) -> Bool {
+  statuses.size == @timeline.end and every day, status in statuses { @has_status(day, status) }
+}
+
+pub spec fn Facts.has_readings(self, readings: Readings) -> Bool {
+  opaque
+
+  readings.are_of(@tests, @days, @before)
+}
+
+pub fn Facts.readings(self) -> Readings {
+  claim @has_readings(result)
+
+  Readings(@tests, @days, @before)
+}
+
+pub fn Facts.statuses(self, readings: Readings) -> List<Status> {
+  proved require @has_readings(readings)
+
+  claim @has_statuses(result)
+
+  statuses = readings.statuses(@has_home, @timeline.end)
+  prove every day, status in statuses { @has_status(day, status) } by {
+    readings_stand_for_every_course(self, readings, day, @timeline.end)
+  }
+
+  statuses
+}
+
+pub proof fn a_home_leaves_no_doubt(facts: Facts, traveler: Traveler, day: Int, status: Status) {
+  require facts.describe(traveler), facts.has_status(day, status)
+  require facts.timeline.has_home(traveler.homes, day)
+
+  claim status is :resident
+}

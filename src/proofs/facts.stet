@@ -1,0 +1,46 @@
+// The lemmas behind the claims in facts.stet.
+part of facts
+
+// The two extreme readings show all that any course could.
+proof fn readings_stand_for_every_course(facts: Facts, readings: Readings, day: Int, end: Int) {
+  require readings.are_of(facts.tests, facts.days, facts.before)
+  require 0 <= day < end <= facts.timeline.size
+
+  claim facts.could_be(true, day, end)
+    == (facts.has_home[day] or readings.most.is_resident(end, day))
+  claim facts.could_be(false, day, end)
+    != (facts.has_home[day] or readings.least.is_resident(end, day))
+  claim if readings.least.is_resident(end, day) { readings.most.is_resident(end, day) }
+
+  spec least = Course {
+    is_present: facts.days.map(known => known is :present),
+    reading: readings.least,
+  }
+
+  spec most = Course {
+    is_present: facts.days.map(known => known is not :absent),
+    reading: readings.most,
+  }
+
+  course_shows_what_could_be(facts, least, day, end)
+  course_shows_what_could_be(facts, most, day, end)
+  truth_is_between_readings(
+    readings, facts.tests, facts.days, facts.before, least.reading, least.is_present, end, day,
+  )
+  prove every course: Course {
+    if is_possible(course.reading, course.is_present, facts.tests, facts.days, facts.before) {
+      readings.enclose(course.reading, end, day)
+    }
+  } by {
+    truth_is_between_readings(
+      readings, facts.tests, facts.days, facts.before, course.reading, course.is_present, end, day,
+    )
+  }
+}
+
+proof fn course_shows_what_could_be(facts: Facts, course: Course, day: Int, end: Int) {
+  require is_possible(course.reading, course.is_present, facts.tests, facts.days, facts.before)
+  require 0 <= day < end <= facts.timeline.size
+
+  claim facts.could_be(facts.has_home[day] or course.reading.is_resident(end, day), day, end)
+}
