@@ -1,5 +1,6 @@
 // All that's known of each day, and what the rules could make of it. The claims of `assess` are
 // written in these terms.
+import time
 import ./day_counts { Tests }
 import ./readings { Reading, Readings, Status, is_possible, truth_is_between_readings }
 import ./rules { Rules }
@@ -27,8 +28,23 @@ pub fn Facts.new(rules: Rules, traveler: Traveler) -> Facts {
     result.timeline.day(traveler.records.to) == result.timeline.end - 1
   }
 
+  // A date with any number of crossings is one day present.
+  claim if succeeds {
+    every date in traveler.arrivals + traveler.departures {
+      day = result.timeline.day(date)
+      result.timeline.first <= day < result.timeline.end and result.days[day] is :present
+    }
+  }
+
   traveler.check()
   timeline = Timeline(rules, traveler.records)
+  prove every date in traveler.arrivals + traveler.departures {
+    timeline.first <= timeline.day(date) < timeline.end
+  } by {
+    time.epoch_day_is_monotonic(date, traveler.records.from)
+    time.epoch_day_is_monotonic(traveler.records.to, date)
+  }
+
   days = locate(timeline.entries(traveler))
   prove timeline.entries(traveler) == entries_of(timeline, traveler)
   has_home = timeline.home_days(traveler.homes)

@@ -40,6 +40,12 @@ pub fn assess(rules: Rules, traveler: Traveler) -> Assessment {
   // A status is what the rules give however the unknown days were spent, or else it's uncertain.
   claim if succeeds { have_true_statuses(result.periods, given) }
 
+  // A period counts each of its days once, and the unknown ones are listed with their reasons.
+  claim if succeeds { have_true_counts(result.periods, given) }
+  claim if succeeds {
+    list_unknown_days_until(result.unknown_days, given, given.timeline.end)
+  }
+
   // Residence never ends while a permanent home is recorded.
   claim if succeeds { are_resident_with(result.periods, traveler.homes) }
 
@@ -47,7 +53,7 @@ pub fn assess(rules: Rules, traveler: Traveler) -> Assessment {
   claim if succeeds and traveler.had_exemption { result.exemption is none | some(:already_used) }
 
   facts = Facts(rules, traveler)
-  Facts { timeline, tests, days, has_home, .. } = facts
+  Facts { timeline, tests, has_home, .. } = facts
   readings = facts.readings()
   statuses = facts.statuses(readings)
   periods = periods_of(facts, statuses)
@@ -57,7 +63,7 @@ pub fn assess(rules: Rules, traveler: Traveler) -> Assessment {
   Assessment {
     periods,
     findings: findings(timeline, tests, readings),
-    unknown_days: unknown_days(timeline, days),
+    unknown_days: unknown_days(facts),
     open_days: open_days(timeline, statuses, readings.openings(statuses, has_home)),
     exemption: rules.exemption.map(rule => exemption(rule, traveler, history)),
   }
@@ -98,12 +104,52 @@ spec fn have_true_statuses(periods: [Period], facts: Facts) -> Bool {
   }
 }
 
+spec fn have_true_counts(periods: [Period], facts: Facts) -> Bool {
+  opaque
+
+  every period in periods {
+    first = facts.timeline.day(period.span.from)
+    end = facts.timeline.day(period.span.to) + 1
+    0 <= first < end <= facts.timeline.size
+      and period.days.are_of(facts.days[first..end], facts.has_home[first..end])
+  }
+}
+
+spec fn DayCounts.are_of(self, days: [Whereabouts], has_home: [Bool]) -> Bool {
+  opaque
+
+  @present == days.count(day => day is :present)
+    and @absent == days.count(day => day is :absent)
+    and @present + @absent + @unknown == days.size
+    and @with_home == has_home.count(has_one => has_one)
+}
+
+// Whether the stretches have only unknown days of the records, and all of those before `end`.
+spec fn list_unknown_days_until(stretches: [UnknownDays], facts: Facts, end: Int) -> Bool {
+  opaque
+
+  require end <= facts.timeline.end
+
+  timeline = facts.timeline
+  are_all_unknown = every stretch in stretches {
+    every day in timeline.day(stretch.span.from)..=timeline.day(stretch.span.to) {
+      timeline.first <= day < timeline.end and facts.days[day] == :unknown(stretch.gap)
+    }
+  }
+
+  are_all_unknown and every day in timeline.first..end {
+    if facts.days[day] is :unknown(_) {
+      any stretch in stretches { timeline.is_within(stretch.span, day) }
+    }
+  }
+}
+
 fn periods_of(facts: Facts, statuses: [Status]) -> List<Period> {
   proved require facts.has_statuses(statuses)
 
   spec timeline = facts.timeline
 
-  claim have_true_statuses(result, facts)
+  claim have_true_statuses(result, facts) and have_true_counts(result, facts)
   claim result.size > 0 and timeline.day(result[0].span.from) == timeline.first
   claim timeline.day(result[result.size - 1].span.to) == timeline.end - 1
   claim every at in 1..result.size {
@@ -125,7 +171,7 @@ fn periods_of(facts: Facts, statuses: [Status]) -> List<Period> {
 }
 
 fn count_days(days: [Whereabouts], has_home: [Bool]) -> DayCounts {
-  claim result.present + result.absent + result.unknown == days.size
+  claim result.are_of(days, has_home)
 
   DayCounts {
     present: days.count(day => day is :present),
@@ -135,11 +181,22 @@ fn count_days(days: [Whereabouts], has_home: [Bool]) -> DayCounts {
   }
 }
 
-fn unknown_days(timeline: Timeline, days: [Whereabouts]) -> List<UnknownDays> {
-  runs(days[..timeline.end], timeline.first).filter_map(run => {
-    :unknown(gap) = days[run.first] else return none
-    UnknownDays { span: timeline.span(run), gap }
-  })
+fn unknown_days(facts: Facts) -> List<UnknownDays> {
+  claim list_unknown_days_until(result, facts, facts.timeline.end)
+
+  Facts { timeline, days, .. } = facts
+  var stretches = List<UnknownDays>()
+  alike = runs(days[..timeline.end], timeline.first)
+  for at, run in alike {
+    spec done = if at == 0 { timeline.first } else { alike[at - 1].end }
+
+    invariant list_unknown_days_until(stretches, facts, done)
+
+    :unknown(gap) = days[run.first] else continue
+    stretches.push(UnknownDays { span: timeline.span(run), gap })
+  }
+
+  stretches
 }
 
 fn open_days(timeline: Timeline, statuses: [Status], openings: [Size?]) -> List<OpenDays> {

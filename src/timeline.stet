@@ -115,8 +115,12 @@ fn Timeline.window_start(self, window: Length, day: Int) -> Size {
   max(@day(day_before) + 1, 0)
 }
 
+pub spec fn Timeline.is_within(self, span: Span, day: Int) -> Bool {
+  @day(span.from) <= day <= @day(span.to)
+}
+
 pub spec fn Timeline.is_in(self, spans: [Span], day: Int) -> Bool {
-  any span in spans { @day(span.from) <= day <= @day(span.to) }
+  any span in spans { @is_within(span, day) }
 }
 
 spec fn Timeline.covers(self, spans: [Span], first: Int, end: Int) -> Bool {
