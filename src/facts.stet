@@ -1,10 +1,12 @@
 // All that's known of each day, and what the rules could make of it. The claims of `assess` are
 // written in these terms.
 import time
-import ./day_counts { Tests }
-import ./readings { Reading, Readings, Status, is_possible, truth_is_between_readings }
+import ./day_counts { TestKind, Tests }
+import ./readings {
+  Reading, Readings, Status, first_reach_is_first_reversal, is_possible, truth_is_between_readings,
+}
 import ./rules { Rules }
-import ./timeline { Timeline }
+import ./timeline { Timeline, windows_move_forward }
 import ./traveler { Before, Traveler }
 import ./whereabouts { Entry, Whereabouts, locate, whereabouts_on }
 
@@ -20,6 +22,10 @@ pub data Facts {
 
 pub fn Facts.new(rules: Rules, traveler: Traveler) -> Facts {
   claim if succeeds { result.follow(rules) and result.describe(traveler) }
+  claim if succeeds {
+    result.tests.presence.moves_forward() and result.tests.absence.moves_forward()
+  }
+
   claim if succeeds {
     result.timeline.day(traveler.records.from) == result.timeline.first
   }
@@ -48,7 +54,10 @@ pub fn Facts.new(rules: Rules, traveler: Traveler) -> Facts {
   days = locate(timeline.entries(traveler))
   prove timeline.entries(traveler) == entries_of(timeline, traveler)
   has_home = timeline.home_days(traveler.homes)
-  Facts { timeline, tests: timeline.tests(rules), days, has_home, before: traveler.before }
+  tests = timeline.tests(rules)
+  proof windows_move_forward(timeline, rules.presence, tests.presence)
+  proof windows_move_forward(timeline, rules.absence, tests.absence)
+  Facts { timeline, tests, days, has_home, before: traveler.before }
 }
 
 pub spec fn Facts.follow(self, rules: Rules) -> Bool {
@@ -134,4 +143,35 @@ pub proof fn a_home_leaves_no_doubt(facts: Facts, traveler: Traveler, day: Int, 
   require facts.timeline.has_home(traveler.homes, day)
 
   claim status is :resident
+}
+
+// Whether `day` has a status now that some course reverses by the end of the day `later`.
+spec fn Facts.could_reverse(self, day: Int, later: Int) -> Bool {
+  (not @could_be(true, day, @timeline.end) and @could_be(true, day, later + 1))
+    or (not @could_be(false, day, @timeline.end) and @could_be(false, day, later + 1))
+}
+
+// Whether `opening` is the first day on which `day` could be reversed, or none if it never could.
+pub spec fn Facts.has_opening(self, day: Int, opening: Int?) -> Bool {
+  opaque
+
+  (if opening is some(soonest) { soonest >= @timeline.end and @could_reverse(day, soonest) })
+    and every later in @timeline.end..(opening else @timeline.size) {
+      not @could_reverse(day, later)
+    }
+}
+
+pub fn Facts.openings(self, readings: Readings, statuses: [Status]) -> List<Size?> {
+  proved require @has_readings(readings), @has_statuses(statuses)
+  proved require @tests.presence.moves_forward(), @tests.absence.moves_forward()
+
+  claim result.size == @timeline.end
+  claim every day, opening in result { @has_opening(day, opening) }
+
+  openings = readings.openings(statuses, @has_home)
+  prove every day, opening in openings { @has_opening(day, opening) } by {
+    opening_is_first_reversal(self, readings, day, statuses[day], opening)
+  }
+
+  openings
 }

@@ -97,6 +97,16 @@ pub fn Readings.openings(self, statuses: [Status], has_home: [Bool]) -> List<Siz
     }
   }
 
+  claim every day, opening in result {
+    if opening is some(met_on) {
+      if statuses[day] is :resident {
+        @least.first_reaches(:absence, statuses.size, day, met_on)
+      } else {
+        @most.first_reaches(:presence, statuses.size, day, met_on)
+      }
+    }
+  }
+
   by_staying = @most.furthest_reach(:presence, statuses.size)
   by_leaving = @least.furthest_reach(:absence, statuses.size)
   List<Size?>.filled_by(statuses.size, day => {
@@ -119,8 +129,20 @@ fn Reading.furthest_reach(self, kind: TestKind, end: Size) -> Reach? {
     @reaches(kind, end, day) == (result is some(reach) and reach.effective <= day)
   }
 
+  claim if result is some(reach) { @first_reaches(kind, end, reach.effective, reach.met_on) }
+
   var furthest: Reach? = none
   for met_on in end..@verdicts.size {
+    invariant if furthest is some(reach) {
+      @first_reaches(kind, end, reach.effective, reach.met_on)
+    }
+
+    invariant every earlier in end..met_on {
+      if @verdicts[earlier] is some(other) and other.kind == kind {
+        furthest is some(reach) and reach.effective <= other.outcome.effective
+      }
+    }
+
     verdict = @verdicts[met_on] else continue
     effective = verdict.outcome.effective
     if furthest is some(reach) and reach.effective <= effective { continue }
@@ -133,6 +155,17 @@ fn Reading.furthest_reach(self, kind: TestKind, end: Size) -> Reach? {
 // Whether a test of this kind that's met from `end` on applies to `day`.
 pub spec fn Reading.reaches(self, kind: TestKind, end: Size, day: Int) -> Bool {
   any met_on in end..@verdicts.size { is_reaching(@verdicts[met_on], kind, day) }
+}
+
+// Whether the test that's met on `met_on` applies to `day`, and goes back further than any of its
+// kind since `end`.
+pub spec fn Reading.first_reaches(self, kind: TestKind, end: Size, day: Int, met_on: Int) -> Bool {
+  end <= met_on < @verdicts.size
+    and is_reaching(@verdicts[met_on], kind, day)
+    and @verdicts[met_on] is some(verdict)
+    and every earlier in end..met_on {
+      not is_reaching(@verdicts[earlier], kind, verdict.outcome.effective)
+    }
 }
 
 spec fn is_reaching(verdict: Verdict?, kind: TestKind, day: Int) -> Bool {
@@ -274,4 +307,48 @@ pub proof fn settled_statuses_never_change(
 
   // Nor can the upper bound on a non-resident day rise.
   only_a_test_reverses(readings.most, statuses.size, later, day)
+}
+
+// Whether `opening` is the first day from `end` on whose counts reverse `day`, or none if none do.
+pub spec fn Reading.first_reverses(self, end: Size, day: Int, opening: Size?) -> Bool {
+  require end <= @verdicts.size
+
+  now = @is_resident(end, day)
+  until = opening else @verdicts.size
+  end <= until <= @verdicts.size
+    and (opening is none or (until < @verdicts.size and @is_resident(until + 1, day) != now))
+    and every later in end..until { @is_resident(later + 1, day) == now }
+}
+
+pub proof fn first_reach_is_first_reversal(
+  tests: Tests,
+  reading: Reading,
+  is_present: [Bool],
+  kind: TestKind,
+  end: Size,
+  day: Int,
+  opening: Size?,
+) {
+  require tests.presence.moves_forward(), tests.absence.moves_forward()
+  require reading.follows(tests, is_present), end <= is_present.size
+  require reading.is_resident(end, day) == (kind is :absence)
+  require match opening {
+    some(met_on) => reading.first_reaches(kind, end, day, met_on)
+    none => not reading.reaches(kind, end, day)
+  }
+
+  claim reading.first_reverses(end, day, opening)
+
+  spec until = opening else reading.verdicts.size
+  prove every later in end..until { not is_reaching(reading.verdicts[later], kind, day) } by {
+    if opening is some(met_on) {
+      later_tests_go_back_no_further(tests, reading, is_present, later, met_on)
+    }
+  }
+
+  prove every later in end..until {
+    reading.is_resident(later + 1, day) == reading.is_resident(end, day)
+  } by {
+    only_a_test_reverses(reading, end, later + 1, day)
+  }
 }

@@ -46,6 +46,11 @@ pub fn assess(rules: Rules, traveler: Traveler) -> Assessment {
     list_unknown_days_until(result.unknown_days, given, given.timeline.end)
   }
 
+  // A day is listed as open just if later travel could reverse it, with the first day that could.
+  claim if succeeds {
+    list_open_days_until(result.open_days, given, given.timeline.end)
+  }
+
   // Residence never ends while a permanent home is recorded.
   claim if succeeds { are_resident_with(result.periods, traveler.homes) }
 
@@ -64,7 +69,7 @@ pub fn assess(rules: Rules, traveler: Traveler) -> Assessment {
     periods,
     findings: findings(timeline, tests, readings),
     unknown_days: unknown_days(facts),
-    open_days: open_days(timeline, statuses, readings.openings(statuses, has_home)),
+    open_days: open_days(facts, statuses, facts.openings(readings, statuses)),
     exemption: rules.exemption.map(rule => exemption(rule, traveler, history)),
   }
 }
@@ -199,10 +204,45 @@ fn unknown_days(facts: Facts) -> List<UnknownDays> {
   stretches
 }
 
-fn open_days(timeline: Timeline, statuses: [Status], openings: [Size?]) -> List<OpenDays> {
-  prospects = List.filled_by(statuses.size, day => (statuses[day], openings[day]))
-  runs(prospects, timeline.first).filter_map(run => {
-    (status, opening) = prospects[run.first]
-    OpenDays { span: timeline.span(run), status, as_soon_as: timeline.date(try opening) }
-  })
+// Whether the stretches have only open days of the records, and all of those before `end`.
+spec fn list_open_days_until(stretches: [OpenDays], facts: Facts, end: Int) -> Bool {
+  opaque
+
+  timeline = facts.timeline
+  are_all_open = every open in stretches {
+    every day in timeline.day(open.span.from)..=timeline.day(open.span.to) {
+      timeline.first <= day < timeline.end
+        and facts.has_status(day, open.status)
+        and facts.has_opening(day, timeline.day(open.as_soon_as))
+    }
+  }
+
+  are_all_open and every day in timeline.first..end {
+    facts.has_opening(day, none) or any open in stretches { timeline.is_within(open.span, day) }
+  }
+}
+
+fn open_days(facts: Facts, statuses: [Status], openings: [Size?]) -> List<OpenDays> {
+  proved require facts.has_statuses(statuses), openings.size == statuses.size
+  proved require every day, opening in openings { facts.has_opening(day, opening) }
+
+  claim list_open_days_until(result, facts, facts.timeline.end)
+
+  timeline = facts.timeline
+  var stretches = List<OpenDays>()
+  alike = runs(List.filled_by(statuses.size, day => (statuses[day], openings[day])), timeline.first)
+  for at, run in alike {
+    spec done = if at == 0 { timeline.first } else { alike[at - 1].end }
+
+    invariant list_open_days_until(stretches, facts, done)
+
+    opening = openings[run.first] else continue
+    stretches.push(OpenDays {
+      span: timeline.span(run),
+      status: statuses[run.first],
+      as_soon_as: timeline.date(opening),
+    })
+  }
+
+  stretches
 }

@@ -34,6 +34,15 @@ pub spec fn SlidingTest.backdates_to(self, counts: [Bool], day: Int, effective: 
   }
 }
 
+// Whether a later window never begins before an earlier one.
+pub spec fn SlidingTest.moves_forward(self) -> Bool {
+  opaque
+
+  every day, start in @window_starts {
+    every earlier in 0..day { @window_starts[earlier] <= start }
+  }
+}
+
 // Applies the test on every day. `counts` says which days count toward it.
 pub fn SlidingTest.outcomes(self, counts: [Bool]) -> List<Outcome?> {
   require counts.size == @window_starts.size

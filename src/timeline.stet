@@ -115,6 +115,22 @@ fn Timeline.window_start(self, window: Length, day: Int) -> Size {
   max(@day(day_before) + 1, 0)
 }
 
+pub proof fn windows_move_forward(timeline: Timeline, rule: DayTest, test: SlidingTest) {
+  require timeline.lays_out(rule, test)
+
+  claim test.moves_forward()
+
+  prove every day, start in test.window_starts {
+    every earlier in 0..day { test.window_starts[earlier] <= start }
+  } by {
+    time.epoch_day_is_monotonic(timeline.date(earlier), timeline.date(day))
+    prove timeline.begins_on(rule.window, day, start)
+    prove timeline.begins_on(rule.window, earlier, test.window_starts[earlier])
+    prove rule.window.lasts(timeline.date(start), timeline.date(day))
+    prove rule.window.lasts(timeline.date(start), timeline.date(earlier))
+  }
+}
+
 pub spec fn Timeline.is_within(self, span: Span, day: Int) -> Bool {
   @day(span.from) <= day <= @day(span.to)
 }

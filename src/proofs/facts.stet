@@ -44,3 +44,44 @@ proof fn course_shows_what_could_be(facts: Facts, course: Course, day: Int, end:
 
   claim facts.could_be(facts.has_home[day] or course.reading.is_resident(end, day), day, end)
 }
+
+proof fn opening_is_first_reversal(
+  facts: Facts,
+  readings: Readings,
+  day: Int,
+  status: Status,
+  opening: Size?,
+) {
+  spec end = facts.timeline.end
+  spec reading = if status is :resident { readings.least } else { readings.most }
+  spec kind = if status is :resident { TestKind.absence } else { TestKind.presence }
+
+  require facts.has_readings(readings), 0 <= day < end, facts.has_status(day, status)
+  require facts.tests.presence.moves_forward(), facts.tests.absence.moves_forward()
+  require (opening is not none)
+    == (status is not :uncertain and not facts.has_home[day] and reading.reaches(kind, end, day))
+  require if opening is some(met_on) { reading.first_reaches(kind, end, day, met_on) }
+
+  claim facts.has_opening(day, opening)
+
+  prove readings.are_of(facts.tests, facts.days, facts.before)
+  readings_stand_for_every_course(facts, readings, day, end)
+  prove every later in end..facts.timeline.size {
+    facts.could_reverse(day, later)
+      == (status is not :uncertain
+        and not facts.has_home[day]
+        and reading.is_resident(later + 1, day) != reading.is_resident(end, day))
+  } by {
+    readings_stand_for_every_course(facts, readings, day, later + 1)
+  }
+
+  if status is not :uncertain and not facts.has_home[day] {
+    spec is_present = if status is :resident {
+      facts.days.map(known => known is :present)
+    } else {
+      facts.days.map(known => known is not :absent)
+    }
+
+    first_reach_is_first_reversal(facts.tests, reading, is_present, kind, end, day, opening)
+  }
+}

@@ -75,8 +75,29 @@ proof fn only_a_test_reverses(reading: Reading, end: Size, later: Int, day: Int)
   require end <= later <= reading.verdicts.size
 
   claim if reading.is_resident(later, day) != reading.is_resident(end, day) {
-    reading.reaches(if reading.is_resident(end, day) { :absence } else { :presence }, end, day)
+    kind: TestKind = if reading.is_resident(end, day) { :absence } else { :presence }
+    any met_on in end..later { is_reaching(reading.verdicts[met_on], kind, day) }
   }
 
   if later > end { only_a_test_reverses(reading, end, later - 1, day) }
+}
+
+proof fn later_tests_go_back_no_further(
+  tests: Tests,
+  reading: Reading,
+  is_present: [Bool],
+  earlier: Int,
+  later: Int,
+) {
+  require tests.presence.moves_forward(), tests.absence.moves_forward()
+  require reading.follows(tests, is_present), 0 <= earlier < later < is_present.size
+
+  claim if reading.verdicts[earlier] is some(a)
+      and reading.verdicts[later] is some(b)
+      and a.kind == b.kind {
+    a.outcome.effective <= b.outcome.effective
+  }
+
+  prove tests.presence.window_starts[earlier] <= tests.presence.window_starts[later]
+  prove tests.absence.window_starts[earlier] <= tests.absence.window_starts[later]
 }
