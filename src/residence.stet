@@ -2,7 +2,7 @@
 import time { Date }
 import ./exemption { Exemption, History, exemption }
 import ./facts { Facts, a_home_leaves_no_doubt }
-import ./findings { Finding, findings }
+import ./findings { Finding, findings, list_reversals_until }
 import ./readings { Status }
 import ./rules { Rules }
 import ./runs { Run, runs }
@@ -39,6 +39,17 @@ pub fn assess(rules: Rules, traveler: Traveler) -> Assessment {
 
   // A status is what the rules give however the unknown days were spent, or else it's uncertain.
   claim if succeeds { have_true_statuses(result.periods, given) }
+
+  // The findings are just the tests that reverse the counts, each dated as the rules say.
+  claim if succeeds {
+    list_reversals_until(
+      result.findings,
+      given.timeline,
+      given.tests,
+      given.readings(),
+      given.timeline.end,
+    )
+  }
 
   // A period counts each of its days once, and the unknown ones are listed with their reasons.
   claim if succeeds { have_true_counts(result.periods, given) }
