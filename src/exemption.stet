@@ -24,7 +24,14 @@ pub data History {
   readings: read Readings,
 } where statuses.size == timeline.end
 
+// Whether an exemption that's earned on `date`, or before it, ends by the year 9999.
+pub spec fn expires_in_calendar(rule: ExemptionRule, date: Date) -> Bool {
+  date.year * 12 + date.month + rule.months <= 9999 * 12 + 12
+}
+
 pub fn exemption(rule: ExemptionRule, traveler: Traveler, history: History) -> Exemption {
+  claim if expires_in_calendar(rule, history.timeline.date(history.timeline.end - 1)) { succeeds }
+
   // Nobody gets it a second time.
   claim if traveler.had_exemption { succeeds and result is :already_used }
 
@@ -72,6 +79,7 @@ fn is_newcomer(rule: ExemptionRule, last_resident: Date?, date: Date) -> Bool {
 fn History.grant(self, rule: ExemptionRule, start: Size) -> Grant {
   require start < @statuses.size, @statuses[start] is :resident
 
+  claim if expires_in_calendar(rule, @timeline.date(@timeline.end - 1)) { succeeds }
   claim if succeeds { @timeline.day(result.from) == start }
   claim if succeeds {
     every day in start..@statuses.size {
@@ -93,8 +101,11 @@ fn History.grant(self, rule: ExemptionRule, start: Size) -> Grant {
 
 // The last day of the exemption's last month, which is counted without backdating.
 fn History.expiry(self, rule: ExemptionRule, reading: Reading, start: Size) -> Date {
+  claim if expires_in_calendar(rule, @timeline.date(@timeline.end - 1)) { succeeds }
+
   for day in start..@timeline.end {
     if @has_home[day] or reading.verdicts[day]?.kind == :presence {
+      proof time.epoch_day_is_monotonic(@timeline.date(@timeline.end - 1), @timeline.date(day))
       month = @timeline.date(day).year_month().plus_months(rule.months) else fail BeyondCalendar {}
       return month.last_day()
     }

@@ -6,7 +6,7 @@ import ./readings {
   Reading, Readings, Status, first_reach_is_first_reversal, is_possible, truth_is_between_readings,
 }
 import ./rules { Rules }
-import ./timeline { Timeline, windows_move_forward }
+import ./timeline { Timeline, windows_fit_calendar, windows_move_forward }
 import ./traveler { Before, Traveler }
 import ./whereabouts { Entry, Whereabouts, locate, whereabouts_on }
 
@@ -21,6 +21,7 @@ pub data Facts {
 } where timeline.size == tests.day_count() == days.size == has_home.size
 
 pub fn Facts.new(rules: Rules, traveler: Traveler) -> Facts {
+  claim succeeds == (traveler.is_consistent() and windows_fit_calendar(rules, traveler.records))
   claim if succeeds { result.follow(rules) and result.describe(traveler) }
   claim if succeeds {
     result.tests.presence.moves_forward() and result.tests.absence.moves_forward()

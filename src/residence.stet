@@ -1,12 +1,12 @@
 // The library's entry point: `assess` turns rules and a traveler's facts into periods of residence.
 import time { Date }
-import ./exemption { Exemption, History, exemption }
+import ./exemption { Exemption, History, exemption, expires_in_calendar }
 import ./facts { Facts, a_home_leaves_no_doubt }
 import ./findings { Finding, findings, list_reversals_until }
 import ./readings { Status }
 import ./rules { Rules }
 import ./runs { Run, runs }
-import ./timeline { Timeline }
+import ./timeline { windows_fit_calendar }
 import ./traveler { Home, Span, Traveler }
 import ./whereabouts { Gap, Whereabouts }
 
@@ -33,6 +33,14 @@ pub data OpenDays { span: Span, status: Status, as_soon_as: Date }
 // Assesses the days that the records cover, as they stand at the end of the last one.
 pub fn assess(rules: Rules, traveler: Traveler) -> Assessment {
   spec given = Facts(rules, traveler)
+  spec is_valid = traveler.is_consistent() and windows_fit_calendar(rules, traveler.records)
+
+  // Only contradictions, and what would leave the calendar, are refused.
+  claim if not is_valid { fails }
+  claim if is_valid
+      and (if rules.exemption is some(rule) { expires_in_calendar(rule, traveler.records.to) }) {
+    succeeds
+  }
 
   // Each day has exactly one status.
   claim if succeeds { are_tiles_of(result.periods, traveler.records) }
@@ -74,6 +82,10 @@ pub fn assess(rules: Rules, traveler: Traveler) -> Assessment {
   statuses = facts.statuses(readings)
   periods = periods_of(facts, statuses)
   proof homes_keep_residence(periods, facts, traveler)
+
+  prove timeline.date(timeline.end - 1) == traveler.records.to by {
+    time.epoch_day_round_trip(traveler.records.to)
+  }
 
   history = History { timeline, statuses, has_home, readings }
   Assessment {

@@ -37,7 +37,14 @@ pub spec fn Timeline.has_room_for(self, window: Length) -> Bool {
   }
 }
 
+// Whether the calendar has a whole window before the records, and another after them.
+pub spec fn windows_fit_calendar(rules: Rules, records: Span) -> Bool {
+  longest = max(rules.presence.window.most_days(), rules.absence.window.most_days())
+  records.from.plus_days(-longest) is not none and records.to.plus_days(longest) is not none
+}
+
 pub fn Timeline.new(rules: Rules, records: Span) -> Timeline {
+  claim succeeds == windows_fit_calendar(rules, records)
   claim if succeeds { result.day(records.from) == result.first }
   claim if succeeds { result.day(records.to) == result.end - 1 }
   claim if succeeds {

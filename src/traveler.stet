@@ -48,7 +48,15 @@ pub Contradiction is Shown {
   }
 }
 
+pub spec fn Traveler.is_consistent(self) -> Bool {
+  (every date in @arrivals + @departures { @records.has(date) })
+    and (every gap in @missing_records { @records.has(gap.from) and @records.has(gap.to) })
+    and (if @last_resident is some(last) { @before is :abroad and last < @records.from })
+    and (@before is not :abroad or every home in @homes { home.from >= @records.from })
+}
+
 pub fn Traveler.check(self) {
+  claim succeeds == @is_consistent()
   claim if succeeds {
     every date in @arrivals + @departures { @records.has(date) }
   }
