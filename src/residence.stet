@@ -32,6 +32,7 @@ pub data OpenDays { span: Span, status: Status, as_soon_as: Date }
 
 // Assesses the days that the records cover, as they stand at the end of the last one.
 pub fn assess(rules: Rules, traveler: Traveler) -> Assessment {
+  // The claims of `Facts.new` tie these to the rules and the records.
   spec given = Facts(rules, traveler)
   spec is_valid = traveler.is_consistent() and windows_fit_calendar(rules, traveler.records)
 
@@ -75,6 +76,15 @@ pub fn assess(rules: Rules, traveler: Traveler) -> Assessment {
 
   // Nobody gets the newcomer exemption a second time.
   claim if succeeds and traveler.had_exemption { result.exemption is none | some(:already_used) }
+
+  // Up to its earliest end, it covers no day of the records that might not be resident.
+  claim if succeeds and result.exemption is some(:granted(grant)) {
+    every day in given.timeline.first..given.timeline.end {
+      if given.timeline.day(grant.from) <= day <= given.timeline.day(grant.earliest_end) {
+        given.has_status(day, :resident)
+      }
+    }
+  }
 
   facts = Facts(rules, traveler)
   Facts { timeline, tests, has_home, .. } = facts
