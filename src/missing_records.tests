@@ -279,3 +279,20 @@ test "just what the model's two extremes disagree on is in doubt, by rules in mo
 ) {
   expect_exact_doubt(long.rules(), worlds.long_world(past, start, stays), losses)
 }
+
+// Generated losses seldom leave the start of residence sure, but its qualifying month in doubt.
+test "losing any few days near the end of a month dates the exemption as the model does" {
+  three_of_five = worlds.SmallTest { window: 5, threshold: 2, backdate_to: :first_counted_day }
+  rules = SmallRules { presence: three_of_five, absence: three_of_five, away: 1, months: 1 }.rules()
+  arrival = each(2..=7)  // Day 6 is January 31.
+  days =
+    List.filled_by(small_days, day => SmallDay { crossings: 1, is_quiet: day != arrival, home: 0 })
+  world = worlds.small_world(
+    :never_resident,
+    days + [SmallDay { crossings: 1, is_quiet: false, home: 0 }],
+  )
+  first_lost = arrival + each(1..=3)
+  loss = Loss.days(first_lost, first_lost + each(0..=4))
+  expect_exact_doubt(rules, world, [loss])
+  expect_only_truth(rules, world, world.steady_reversals(rules), [loss])
+}
