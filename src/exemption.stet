@@ -105,7 +105,6 @@ fn History.expiry(self, rule: ExemptionRule, reading: Reading, start: Size) -> D
 
   for day in start..@timeline.end {
     if @has_home[day] or reading.verdicts[day]?.kind == :presence {
-      proof time.epoch_day_is_monotonic(@timeline.date(@timeline.end - 1), @timeline.date(day))
       month = @timeline.date(day).year_month().plus_months(rule.months) else fail BeyondCalendar {}
       return month.last_day()
     }

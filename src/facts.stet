@@ -1,6 +1,5 @@
 // All that's known of each day, and what the rules could make of it. The claims of `assess` are
 // written in these terms.
-import time
 import ./day_counts { TestKind, Tests }
 import ./readings {
   Reading, Readings, Status, first_reach_is_first_reversal, is_possible, truth_is_between_readings,
@@ -45,19 +44,17 @@ pub fn Facts.new(rules: Rules, traveler: Traveler) -> Facts {
 
   traveler.check()
   timeline = Timeline(rules, traveler.records)
-  prove every date in traveler.arrivals + traveler.departures {
-    timeline.first <= timeline.day(date) < timeline.end
-  } by {
-    time.epoch_day_is_monotonic(date, traveler.records.from)
-    time.epoch_day_is_monotonic(traveler.records.to, date)
-  }
-
   days = locate(timeline.entries(traveler))
   prove timeline.entries(traveler) == entries_of(timeline, traveler)
   has_home = timeline.home_days(traveler.homes)
   tests = timeline.tests(rules)
-  proof windows_move_forward(timeline, rules.presence, tests.presence)
-  proof windows_move_forward(timeline, rules.absence, tests.absence)
+
+  // This is why the test that reaches back furthest is also the first that could be met.
+  proof {
+    windows_move_forward(timeline, rules.presence, tests.presence)
+    windows_move_forward(timeline, rules.absence, tests.absence)
+  }
+
   Facts { timeline, tests, days, has_home, before: traveler.before }
 }
 

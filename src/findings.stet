@@ -105,7 +105,6 @@ fn reversals(reading: Reading) -> List<Verdict?> {
   var verdicts = copy reading.verdicts, is_resident = reading.was_resident
   for day, edit slot in verdicts {
     invariant is_resident == was_resident_until(reading, day)
-    invariant every earlier in 0..day { verdicts[earlier] == reversal_on(reading, earlier) }
 
     makes_resident = (slot else continue).kind is :presence
     if makes_resident == is_resident { slot = none }

@@ -133,16 +133,6 @@ fn Reading.furthest_reach(self, kind: TestKind, end: Size) -> Reach? {
 
   var furthest: Reach? = none
   for met_on in end..@verdicts.size {
-    invariant if furthest is some(reach) {
-      @first_reaches(kind, end, reach.effective, reach.met_on)
-    }
-
-    invariant every earlier in end..met_on {
-      if @verdicts[earlier] is some(other) and other.kind == kind {
-        furthest is some(reach) and reach.effective <= other.outcome.effective
-      }
-    }
-
     verdict = @verdicts[met_on] else continue
     effective = verdict.outcome.effective
     if furthest is some(reach) and reach.effective <= effective { continue }
@@ -219,7 +209,11 @@ pub proof fn truth_is_between_readings(
   claim readings.enclose(truth, end, day)
 
   lies_between(readings, tests, days, before, truth, is_present)
+
+  // The truth has at least the residence of the reading with the fewest days present.
   residence_is_ordered(readings.least, truth, end, day)
+
+  // It has at most that of the reading with the most.
   residence_is_ordered(truth, readings.most, end, day)
 }
 
@@ -340,12 +334,15 @@ pub proof fn first_reach_is_first_reversal(
   claim reading.first_reverses(end, day, opening)
 
   spec until = opening else reading.verdicts.size
+
+  // An earlier test of this kind would have gone back at least as far, so there's none.
   prove every later in end..until { not is_reaching(reading.verdicts[later], kind, day) } by {
     if opening is some(met_on) {
       later_tests_go_back_no_further(tests, reading, is_present, later, met_on)
     }
   }
 
+  // And nothing else could reverse the day.
   prove every later in end..until {
     reading.is_resident(later + 1, day) == reading.is_resident(end, day)
   } by {

@@ -93,9 +93,7 @@ pub fn assess(rules: Rules, traveler: Traveler) -> Assessment {
   periods = periods_of(facts, statuses)
   proof homes_keep_residence(periods, facts, traveler)
 
-  prove timeline.date(timeline.end - 1) == traveler.records.to by {
-    time.epoch_day_round_trip(traveler.records.to)
-  }
+  prove timeline.date(timeline.end - 1) == traveler.records.to
 
   history = History { timeline, statuses, has_home, readings }
   Assessment {

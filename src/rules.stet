@@ -28,8 +28,6 @@ pub spec fn months_between(first: Date, last: Date) -> Int {
 pub fn Length.before(self, date: Date) -> Date? {
   claim every first: Date {
     @lasts(first, date) == (if result is some(eve) { epoch_day(eve) < epoch_day(first) })
-  } by {
-    if result is some(eve) { time.epoch_day_is_monotonic(eve, first) }
   }
 
   match self {

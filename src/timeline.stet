@@ -51,6 +51,8 @@ pub fn Timeline.new(rules: Rules, records: Span) -> Timeline {
     result.has_room_for(rules.presence.window) and result.has_room_for(rules.absence.window)
   } by {
     margins_leave_room(result, rules.presence.window)
+
+    // The margin is the longer of the two windows, so it serves both.
     margins_leave_room(result, rules.absence.window)
   }
 
@@ -130,11 +132,8 @@ pub proof fn windows_move_forward(timeline: Timeline, rule: DayTest, test: Slidi
   prove every day, start in test.window_starts {
     every earlier in 0..day { test.window_starts[earlier] <= start }
   } by {
-    time.epoch_day_is_monotonic(timeline.date(earlier), timeline.date(day))
-    prove timeline.begins_on(rule.window, day, start)
     prove timeline.begins_on(rule.window, earlier, test.window_starts[earlier])
     prove rule.window.lasts(timeline.date(start), timeline.date(day))
-    prove rule.window.lasts(timeline.date(start), timeline.date(earlier))
   }
 }
 

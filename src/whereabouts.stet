@@ -154,7 +154,6 @@ pub fn locate(entries: [Entry]) -> List<Whereabouts> {
   var days = List<Whereabouts>(), morning: Place? = none
   for day, entry in entries {
     invariant morning == place_before(entries, day)
-    invariant every earlier, found in days { found == whereabouts_on(entries, earlier) }
 
     days.push(entry.whereabouts(morning, nights[day]))
     morning = entry.night(morning)
@@ -181,9 +180,6 @@ pub proof fn quiet_days_follow_their_crossings(
     (:departed, :departed) => locate(entries)[day] is :unknown(:missing_arrival)
     else => true
   }
-
-  place_carries_forward(entries, first, day)
-  place_carries_back(entries, day, last)
 }
 
 // Whether the entry is true of a day that began at `morning` and ended at `night`.

@@ -22,11 +22,13 @@ proof fn readings_stand_for_every_course(facts: Facts, readings: Readings, day: 
     reading: readings.most,
   }
 
+  // The traveler could really have been absent on every unknown day.
   course_shows_what_could_be(facts, least, day, end)
+
+  // Or present on every one.
   course_shows_what_could_be(facts, most, day, end)
-  truth_is_between_readings(
-    readings, facts.tests, facts.days, facts.before, least.reading, least.is_present, end, day,
-  )
+
+  // Every other course lies between those two.
   prove every course: Course {
     if is_possible(course.reading, course.is_present, facts.tests, facts.days, facts.before) {
       readings.enclose(course.reading, end, day)
@@ -64,7 +66,6 @@ proof fn opening_is_first_reversal(
 
   claim facts.has_opening(day, opening)
 
-  prove readings.are_of(facts.tests, facts.days, facts.before)
   readings_stand_for_every_course(facts, readings, day, end)
   prove every later in end..facts.timeline.size {
     facts.could_reverse(day, later)

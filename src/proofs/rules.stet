@@ -24,8 +24,6 @@ proof fn year_has_at_most_366_days(month: Int) {
   require 0 <= month <= 120_000 - 12
 
   claim month_start(month + 12) - month_start(month) <= 366
-
-  time.year_length(month / 12)
 }
 
 proof fn whole_months_have_at_most(month: Int, count: Int) {
@@ -50,14 +48,5 @@ proof fn months_have_at_most(first: Date, last: Date, months: Months) {
 
   spec from = first.year * 12 + first.month - 1
   spec count = months_between(first, last)
-  prove epoch_day(first) == month_start(from) + first.day - 1
-  prove epoch_day(last) == month_start(from + count) + last.day - 1
-  if count < 0 {
-    time.epoch_day_is_monotonic(last, first)
-  } else if count < months {
-    months_are_adjacent(from + count)
-    whole_months_have_at_most(from, count + 1)
-  } else {
-    whole_months_have_at_most(from, count)
-  }
+  if count >= 0 { whole_months_have_at_most(from, min(count + 1, months)) }
 }

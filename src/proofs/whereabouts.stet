@@ -1,26 +1,6 @@
 // The lemmas behind the claims in whereabouts.stet.
 part of whereabouts
 
-proof fn place_carries_forward(entries: [Entry], first: Int, day: Int) {
-  decreases day
-  require 0 <= first < day <= entries.size
-  require every between in first + 1..day { entries[between].is_level() }
-
-  claim place_before(entries, day) == place_before(entries, first + 1)
-
-  if day > first + 1 { place_carries_forward(entries, first, day - 1) }
-}
-
-proof fn place_carries_back(entries: [Entry], day: Int, last: Int) {
-  decreases last - day
-  require 0 <= day < last < entries.size
-  require every between in day + 1..last { entries[between].is_level() }
-
-  claim place_after(entries, day) == place_after(entries, last - 1)
-
-  if day < last - 1 { place_carries_back(entries, day + 1, last) }
-}
-
 proof fn place_before_is_true(entries: [Entry], mornings: [Place], is_present: [Bool], day: Int) {
   decreases day
   require 0 <= day < entries.size,
