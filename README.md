@@ -69,6 +69,7 @@ line, and 3 if it can't write the report.
 | `missing_records` | Spans (`from`, `to`) in which crossings may have gone unrecorded. |
 
 Two arrivals with no departure between them, or the reverse, make the days between them unknown.
+But if a span of `missing_records` lies between them, the lost crossing is taken to be in it.
 Nothing shows that a whole trip or the very last crossing is missing, so list such times in
 `missing_records`. examples/lost-passport.json does.
 
@@ -90,28 +91,40 @@ pub fn resident_days(rules_json: Str, traveler_json: Str) -> Int {
 ```
 
 ## What's proved, and what's only tested
-Proved of every assessment that `assess` returns:
+Proved of every assessment that `assess` returns (the claims of `assess` and `Facts.new`):
 - The periods cover the records with no gap or overlap, so each day has exactly one status.
+- A day is resident if the rules make it so however the unknown days were spent, non-resident if
+  they never do, and uncertain only otherwise. By the rules, a test is met when the count in its
+  calendar window is over the threshold, and a day without a home follows the latest test that's
+  backdated to it or earlier.
 - Every period that shares a day with a permanent home is resident.
+- A date with any number of crossings is one day present, and a period counts each of its days once.
+- A day with complete records and no crossing is placed by the nearest evidence on each side. It's
+  unknown if the two disagree, as between two arrivals, or if there's none. A day whose records are
+  missing is never absent. The listed unknown days are just the unknown ones, with their reasons.
+- The listed tests are just those that reverse the counts, with all unknown days taken as present or
+  all as absent. Each has its true window, count and backdated day, and the right assumption.
+- A resident or non-resident day is listed as open just if travel in the next window's length could
+  reverse it, and with the first date on which it could. No later window reaches the records.
 - Someone who had the exemption before isn't granted it. An assessment has room for only one grant.
+  Up to its earliest end, a grant covers no assessed day that isn't resident.
 
-Proved of the steps that `assess` is made of, which work on numbered days:
-- A date with any number of crossings is one day present.
-- Given where each window begins, a test is met exactly when its count is over the threshold, and is
-  backdated as the rules say. Each day follows the latest test that applies to it.
-- However the unknown days were really spent, a day that's called resident or non-resident is so.
-  If the past is stated and no day is unknown, none is uncertain.
-- Such a day keeps its status unless it's marked as open to reclassification, whatever travel
-  follows in the next window's length.
-- Up to its earliest end, a granted exemption covers no assessed day that isn't resident.
+It's also proved that contradictory facts are refused, and that nothing else is unless a window or
+an exemption could leave the calendar. For that, a window's length is `Length.most_days`, which is
+proved to be long enough, but can be a few days over.
 
-Only tested, by examples and against a plain model on generated rules and travel:
-- How those steps are joined, and how their days become the listed dates and counts.
-- Where calendar windows begin, and so that nothing later than a window's length reaches back.
-- Which days the crossings make present, absent or unknown.
-- That each day listed as open really could change, and how soon.
-- Who qualifies for the exemption, and its dates.
+The proofs stop at the records. They suppose that a day which the records place was really spent
+there. That's proved to hold if every crossing outside `missing_records` is recorded, and only tested
+where a lost crossing shows as two arrivals or two departures. They also suppose that the recorded
+homes are right. They don't rule out a panic: ranges and indexes that aren't proved are checked at
+run time, and so is that a residence has a day on which it was earned.
 
-Which files are accepted, and the report's wording, are tested by examples alone. Ranges and indexes
-that aren't proved are checked at run time. Records of 10,000 years with three million crossings
-take about half a second and 420 MB.
+Only tested, by examples and against a plain model, on generated rules in days and in months, with
+complete records and with several lost at once:
+- Who qualifies for the exemption, its dates, and when it's uncertain.
+- That the tests and unknown days are listed in order, that nothing is listed twice, and that
+  neighboring periods, or unknown days with one reason, are joined.
+
+Reading the files and writing the report are only tested, mostly by examples. Generated travel also
+tests that a granted exemption changes later only if the report warned of it. Records of 10,000
+years with three million crossings take about a second and 420 MB.
