@@ -100,8 +100,9 @@ Proved of every assessment that `assess` returns (the claims of `assess` and `Fa
 - Every period that shares a day with a permanent home is resident.
 - A date with any number of crossings is one day present, and a period counts each of its days once.
 - A day with complete records and no crossing is placed by the nearest evidence on each side. It's
-  unknown if the two disagree, as between two arrivals, or if there's none. A day whose records are
-  missing is never absent. The listed unknown days are just the unknown ones, with their reasons.
+  unknown if the two disagree, as between two arrivals, or if neither side has any. A day whose
+  records are missing is never absent.
+- The listed unknown days are just the unknown ones, with their reasons.
 - The listed tests are just those that reverse the counts, with all unknown days taken as present or
   all as absent. Each has its true window, count and backdated day, and the right assumption.
 - A resident or non-resident day is listed as open just if travel in the next window's length could
@@ -121,7 +122,8 @@ run time, and so is that a residence has a day on which it was earned.
 
 Only tested, by examples and against a plain model, on generated rules in days and in months, with
 complete records and with several lost at once:
-- Who qualifies for the exemption, its dates, and when it's uncertain.
+- Who qualifies for the exemption, its dates, and when it's uncertain. The proofs alone would allow
+  nobody to get it.
 - That the tests and unknown days are listed in order, that nothing is listed twice, and that
   neighboring periods, or unknown days with one reason, are joined.
 

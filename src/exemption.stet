@@ -35,6 +35,9 @@ pub fn exemption(rule: ExemptionRule, traveler: Traveler, history: History) -> E
   // Nobody gets it a second time.
   claim if traveler.had_exemption { succeeds and result is :already_used }
 
+  // Nor is anyone wrongly told that they've had it.
+  claim if succeeds and result is :already_used { traveler.had_exemption }
+
   // It covers only days of residence.
   claim if succeeds and result is :granted(given) {
     every day in history.timeline.first..history.timeline.end {
