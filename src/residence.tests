@@ -64,6 +64,28 @@ test "a missing departure leaves the days that depend on it uncertain" {
     == [UnknownDays { span: span("2020-03-02", "2022-05-31"), gap: :missing_departure }]
 }
 
+test "a day of missing records doesn't say when a lost departure was" {
+  assessment = assessed(`
+    "arrivals": ["2020-03-01", "2022-06-01"],
+    "missing_records": [{"from": "2020-03-10", "to": "2020-03-10"}]
+    `)
+  expect assessment.changes()
+    == ["2020-01-01 non_resident", "2020-03-01 uncertain", "2022-06-01 resident"]
+  expect assessment.unknown_days
+    == [UnknownDays { span: span("2020-03-02", "2022-05-31"), gap: :missing_departure }]
+  expect assessment.exemption == :uncertain(date("2020-03-01"))
+}
+
+test "a departure that's listed among missing records leaves only those in doubt" {
+  assessment = assessed(`
+    "arrivals": ["2020-03-01", "2022-06-01"], "departures": ["2020-04-01"],
+    "missing_records": [{"from": "2020-04-01", "to": "2020-04-30"}]
+    `)
+  expect assessment.changes() == ["2020-01-01 non_resident", "2022-06-01 resident"]
+  expect assessment.unknown_days
+    == [UnknownDays { span: span("2020-04-02", "2020-04-30"), gap: :incomplete_records }]
+}
+
 test "a gap that's too short to matter leaves no doubt" {
   assessment = assessed(`"arrivals": ["2020-03-01", "2020-04-01"], "departures": ["2020-04-10"]`)
   expect assessment.changes() == ["2020-01-01 non_resident"]
