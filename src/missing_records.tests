@@ -66,7 +66,6 @@ fn shows_its_losses(recorded: Traveler, real: Traveler) -> Bool {
     next = moves.first_where(move => move > date) else return false
     around = Span { from: previous else recorded.records.from, to: next }
     (previous is not none or recorded.before is not :unknown)
-      and recorded.missing_records.all(span => span.to < around.from or span.from > around.to)
       and crossings(recorded, around) + 1 == crossings(real, around)
   })
 }
@@ -135,6 +134,33 @@ test "whatever is said despite missing records is true, by rules in months" (
 ) {
   world = worlds.long_world(past, start, stays)
   expect_only_truth(long.rules(), world, world.steady_reversals(long.rules()), losses)
+}
+
+type FewDays = Int where 0 <= it <= 3
+
+// No model is involved, so a mistake that the model shares can't hide here.
+test "marking more records as missing removes no doubt, and reverses no status" (
+  small: SmallRules,
+  past: Past,
+  days: [SmallDay; small_days],
+  losses: [Loss; 3],
+  extra_days: FewDays,
+) {
+  var traveler = worlds.small_world(past, days).traveler
+  for loss in losses { loss.apply(edit traveler) }
+  unmarked = assess(small.rules(), traveler)
+  records = traveler.records
+  for from in records.from.through(plus(records.to, -extra_days)) {
+    missing_records = traveler.missing_records + [Span { from, to: plus(from, extra_days) }]
+    marked = assess(small.rules(), Traveler { ..traveler, missing_records })
+    for date in records.from.through(records.to) {
+      status = status_on(marked, date)
+      expect status is :uncertain or status == status_on(unmarked, date)
+      if unmarked.unknown_days.any(gap => gap.span.has(date)) {
+        expect marked.unknown_days.any(gap => gap.span.has(date))
+      }
+    }
+  }
 }
 
 // The world in which all that these records leave unknown was spent in one way.
