@@ -11,9 +11,9 @@ SPEC.md is a brief, so these were decided here. The owner should confirm them.
 3. **How is the newcomer exemption dated?** It begins with the backdated residence, but its months
    are counted from the month in which the test was met or the home began. It ends early if
    residence does. Opting out of it isn't modeled.
-4. **Where is a lost crossing, if a span of missing records could hold it?** In that span. Between
-   two arrivals with such a span between them, the days before it are present, and those after it
-   are absent.
+4. **Where is a lost crossing, if a span of missing records could hold it?** On any day between the
+   two crossings that don't alternate, so all of those days are unknown. Taking it to be in the span
+   would leave less in doubt, but could call a day certain that isn't.
 5. **Does a home before the records rule out the exemption, if the past is `unknown`?** Days before
    the records aren't assessed, so the exemption is called uncertain, even where that home shows
    that the traveler was no newcomer.

@@ -68,8 +68,9 @@ line, and 3 if it can't write the report.
 | `homes` | Periods with a permanent home. Leave out `to` if it hasn't ended. |
 | `missing_records` | Spans (`from`, `to`) in which crossings may have gone unrecorded. |
 
-Two arrivals with no departure between them, or the reverse, make the days between them unknown.
-But if a span of `missing_records` lies between them, the lost crossing is taken to be in it.
+Two arrivals with no departure between them, or the reverse, make all the days between them unknown,
+even if a span of `missing_records` lies there. If you know that the lost crossing was in that span,
+list it on its likeliest date there, which then counts as a day present.
 Nothing shows that a whole trip or the very last crossing is missing, so list such times in
 `missing_records`. examples/lost-passport.json does.
 
@@ -99,9 +100,10 @@ Proved of every assessment that `assess` returns (the claims of `assess` and `Fa
   backdated to it or earlier.
 - Every period that shares a day with a permanent home is resident.
 - A date with any number of crossings is one day present, and a period counts each of its days once.
-- A day with complete records and no crossing is placed by the nearest evidence on each side. It's
-  unknown if the two disagree, as between two arrivals, or if neither side has any. A day whose
-  records are missing is never absent.
+- A day with no crossing is unknown if the nearest evidence on its two sides disagrees, as between
+  two arrivals, whatever is marked as missing. Otherwise it's placed by the evidence that no missing
+  records cut it off from, and is unknown if there's none. A day whose records are missing is never
+  absent.
 - The listed unknown days are just the unknown ones, with their reasons.
 - The listed tests are just those that reverse the counts, with all unknown days taken as present or
   all as absent. Each has its true window, count and backdated day, and the right assumption.
