@@ -27,6 +27,13 @@ test "a non-resident can't have had a home" {
   )
 }
 
+test "an earlier residence can have had a home, but none that outlasts it" {
+  facts = `"homes": [{"from": "2000-01-01", "to": "2005-12-31"}]`
+  traveler("{year}, {facts}, \"last_resident\": \"2005-12-31\"").check()
+  expect traveler("{year}, {facts}, \"last_resident\": \"2005-12-30\"")
+    .check() fails Contradiction.home_while_abroad(date("2000-01-01"))
+}
+
 test "a span can't run backward" {
   field = each("homes", "missing_records")
   backward = `[{"from": "2024-05-02", "to": "2024-05-01"}]`
