@@ -83,8 +83,9 @@ pub fn plus(from: Date, days: Int) -> Date {
   from.plus_days(days) else panic("that's in the calendar")
 }
 
-// How the traveler lived before the records. `left` holds the days since they were last resident.
-pub type Past = resident | never_resident | left(DaysAgo)
+// How the traveler lived before the records. `left` holds the days since they were last resident,
+// and so does `left_home`, for someone whose home until then is recorded.
+pub type Past = resident | never_resident | left(DaysAgo) | left_home(DaysAgo)
 pub type DaysAgo = Int where 1 <= it <= 4000
 
 // `first` is how many days before the records the model gets.
@@ -96,8 +97,12 @@ pub fn world_of(past: Past, from: Date, happenings: [Happening], first: Int) -> 
   var traveler = Traveler {
     records: Span { from, to: plus(from, happenings.size - 1) },
     before: if was_resident { :resident } else { :abroad },
-    last_resident: if past is :left(ago) { plus(from, -ago) } else { none },
+    last_resident: if past is :left(ago) | :left_home(ago) { plus(from, -ago) } else { none },
     had_exemption: false,
+  }
+
+  if past is :left_home(ago) {
+    traveler.homes.push(Home { from: plus(from, -2 * ago), to: plus(from, -ago) })
   }
 
   for at, happening in happenings {
