@@ -46,4 +46,5 @@ SPEC.md is a brief, so these were decided here. The owner should confirm them.
   residence is granted it.
 - These are refused: an unknown field, a threshold that fills its whole window, a crossing or a span
   of missing records that's outside the records, a home before the records of someone who was
-  abroad, and a window or an exemption that leaves the years 0 to 9999.
+  abroad, unless `last_resident` covers those days, and a window or an exemption that leaves the
+  years 0 to 9999.

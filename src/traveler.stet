@@ -12,6 +12,13 @@ pub fn Span.days(self) -> Int { time.days_between(@from, @to) + 1 }
 // A period with a permanent home in the country. `to` is none if the traveler still has it.
 pub data Home { from: Date, to: Date? } where from <= (to else from), "ends before it begins"
 
+// The last day with this home that's before `date`, if any is.
+fn Home.last_day_before(self, date: Date) -> Date? {
+  eve = try date.plus_days(-1)
+  if @from > eve { return none }
+  if @to is some(last) and last < eve { last } else { eve }
+}
+
 // How the traveler lived before the records begin, as far back as any window reaches.
 pub type Before =
   | abroad    // Absent, and not resident.
@@ -41,7 +48,7 @@ pub Contradiction is Shown {
     match self {
       :outside_records(date) => "{date} is outside the span of the records"
       :home_while_abroad(date) =>
-        "the home from {date} predates the records, so the traveler wasn't non-resident before them"
+        "the home from {date} means residence before the records, which last_resident doesn't cover"
       :misplaced_last_resident =>
         "last_resident has to be before the records, and is only for a traveler who was abroad"
     }
@@ -52,7 +59,15 @@ pub spec fn Traveler.is_consistent(self) -> Bool {
   (every date in @arrivals + @departures { @records.has(date) })
     and (every gap in @missing_records { @records.has(gap.from) and @records.has(gap.to) })
     and (if @last_resident is some(last) { @before is :abroad and last < @records.from })
-    and (@before is not :abroad or every home in @homes { home.from >= @records.from })
+    and (@before is not :abroad or every home in @homes { not @is_while_abroad(home) })
+}
+
+// Whether the home has a day that's before the records, and after any earlier residence.
+spec fn Traveler.is_while_abroad(self, home: Home) -> Bool {
+  home.from < @records.from
+    and (if @last_resident is some(last) {
+      time.days_between(last, @records.from) > 1 and (if home.to is some(to) { to > last })
+    })
 }
 
 pub fn Traveler.check(self) {
@@ -70,7 +85,10 @@ pub fn Traveler.check(self) {
     fail Contradiction.misplaced_last_resident
   }
 
-  if @before is :abroad and @homes.first_where(home => home.from < @records.from) is some(early) {
-    fail Contradiction.home_while_abroad(early.from)
+  if @before is not :abroad { return }
+  for home in @homes {
+    last_with_home = home.last_day_before(@records.from) else continue
+    is_covered = @last_resident is some(last) and last_with_home <= last
+    if not is_covered { fail Contradiction.home_while_abroad(home.from) }
   }
 }
