@@ -55,6 +55,18 @@ test "someone who may have been resident earlier isn't sure of it" {
   expect outcome(`"arrivals": ["2005-01-01"]`, "unknown") == :uncertain(date("2005-01-01"))
 }
 
+test "a home before the records was a residence, even if the rest of the past is unknown" {
+  home = `"homes": [{"from": "1980-01-01", "to": "1995-01-01"}]`
+  expect outcome("{home}, \"arrivals\": [\"2005-01-01\"]", "unknown") == :not_eligible
+  expect outcome("{home}, \"arrivals\": [\"2005-01-02\"]", "unknown")
+    == :uncertain(date("2005-01-02"))
+
+  // One that lasts into the records doesn't begin a residence there.
+  lasting = `"homes": [{"from": "1980-01-01", "to": "2000-06-30"}]`
+  expect outcome("{lasting}, \"arrivals\": [\"2021-01-01\"]", "unknown")
+    == granted("2021-01-01", "2025-07-31")
+}
+
 test "missing records can leave just its end in doubt" {
   expect outcome(`"arrivals": ["2021-01-01", "2021-03-01"]`)
     == granted("2021-01-01", "2025-07-31", "2025-08-31")
