@@ -167,7 +167,10 @@ pub fn World.result(self, rules: Rules) -> model.Result {
 }
 
 pub fn World.last_resident(self) -> Date? {
-  if @was_resident { @days[@first - 1].date } else { @traveler.last_resident }
+  if @was_resident { return @days[@first - 1].date }
+
+  home_ends = @traveler.homes.filter_map(home => home.to)
+  @traveler.last_resident else home_ends.filter(end => end < @traveler.records.from).max()
 }
 
 pub fn World.exemption(self, rules: Rules, is_resident: [Bool]) -> (Date, Date)? {
