@@ -14,9 +14,6 @@ SPEC.md is a brief, so these were decided here. The owner should confirm them.
 4. **Where is a lost crossing, if a span of missing records could hold it?** On any day between the
    two crossings that don't alternate, so all of those days are unknown. Taking it to be in the span
    would leave less in doubt, but could call a day certain that isn't.
-5. **Does a home before the records rule out the exemption, if the past is `unknown`?** Days before
-   the records aren't assessed, so the exemption is called uncertain, even where that home shows
-   that the traveler was no newcomer.
 
 ## Rules that must always hold
 1. Each day has exactly one status.
@@ -42,6 +39,8 @@ SPEC.md is a brief, so these were decided here. The owner should confirm them.
   present on all of them, and absent on all of them.
 - Uncertain days aren't in the list of days that could be reclassified, as they have no status yet.
   That list supposes that the recorded crossings and homes are right.
+- A home before the records counts as earlier residence for the exemption, even if the rest of the
+  past is `unknown`.
 - If missing records could have begun the exemption on some day, it's uncertain, and no later
   residence is granted it.
 - These are refused: an unknown field, a threshold that fills its whole window, a crossing or a span

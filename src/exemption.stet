@@ -51,8 +51,9 @@ pub fn exemption(rule: ExemptionRule, traveler: Traveler, history: History) -> E
 
   timeline = history.timeline
   eve = timeline.date(timeline.first - 1)
-  var last_surely_resident = if traveler.before is :resident { eve } else { traveler.last_resident }
-  var last_maybe_resident = if traveler.before is :abroad { traveler.last_resident } else { eve }
+  last_stated = traveler.last_stated_residence()
+  var last_surely_resident = if traveler.before is :resident { eve } else { last_stated }
+  var last_maybe_resident = if traveler.before is :abroad { last_stated } else { eve }
   for day in timeline.first..timeline.end {
     status = history.statuses[day]
     if status is :non_resident { continue }

@@ -39,6 +39,13 @@ pub data Traveler {
 
 pub Traveler is Json
 
+// The last day before the records that `last_resident` or a home shows to have been resident.
+pub fn Traveler.last_stated_residence(self) -> Date? {
+  var days = @homes.filter_map(home => home.last_day_before(@records.from))
+  if @last_resident is some(last) { days.push(last) }
+  days.max()
+}
+
 // Facts that contradict each other. Each is likely a mistyped date, so ignoring it could hide a
 // day that matters.
 pub type Contradiction = outside_records(Date) | home_while_abroad(Date) | misplaced_last_resident
