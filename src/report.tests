@@ -54,6 +54,7 @@ fn exemption_text(facts: Str) -> List<Text> {
 
 const ends_sooner = "It ends sooner if residence does."
 const may_move = "Its dates may move if days are reclassified."
+const may_go = "It may be withdrawn if days are reclassified."
 
 test "an exemption warns of an early end only if it may outlast the records" {
   // The test is met in December 2021 or January 2022, depending on the unknown days.
@@ -92,6 +93,15 @@ test "one open stretch is enough for the warning, though a later one is too late
     "arrivals": ["2022-10-01"]
     `)
     == ["Granted from 2022-09-01 to 2022-09-30.", may_move]
+}
+
+test "an exemption warns that it may be withdrawn, if backdating could undo the ten years" {
+  facts = `"arrivals": ["2022-08-01"], "homes": [{"from": "2022-09-01"}]`
+  granted = "Granted from 2022-09-01 to 2026-09-30."
+  expect exemption_text("{facts}, \"last_resident\": \"2012-08-01\"")
+    == [granted, ends_sooner, may_move, may_go]
+  expect exemption_text("{facts}, \"last_resident\": \"2012-07-31\"")
+    == [granted, ends_sooner, may_move]
 }
 
 test "a second exemption is refused in words" {
