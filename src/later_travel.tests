@@ -19,7 +19,10 @@ fn expect_only_open_days_change(now: Assessment, later: Assessment) {
 
 fn expect_exemption_warned(now: Assessment, text: Str, later: Assessment) {
   some(:granted(grant)) = now.exemption else return
-  if later.exemption == now.exemption or text.contains("Its dates may move") { return }
+  if later.exemption == now.exemption or text.contains("It may be withdrawn") { return }
+
+  expect later.exemption is some(:granted(_))
+  if text.contains("Its dates may move") { return }
 
   expect text.contains("It ends sooner if residence does.")
   expect later.exemption is some(:granted(shorter))
