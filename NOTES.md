@@ -43,6 +43,8 @@ SPEC.md is a brief, so these were decided here. The owner should confirm them.
   past is `unknown`.
 - If missing records could have begun the exemption on some day, it's uncertain, and no later
   residence is granted it.
+- A granted exemption warns that it may be withdrawn if later travel could reclassify its first day,
+  or an earlier day on which the traveler might not qualify. The warning errs toward caution.
 - These are refused: an unknown field, a threshold that fills its whole window, a crossing or a span
   of missing records that's outside the records, a home before the records of someone who was
   abroad, unless `last_resident` covers those days, and a window or an exemption that leaves the

@@ -46,10 +46,11 @@ fn expect_same_assessment(rules: Rules, world: World) {
       .all(day => status_on(assessment, day) == open.status)
   }
 
-  expect assessment.exemption == match world.exemption(rules, expected.is_resident) {
-    some((from, to)) => Exemption.granted(Grant { from, earliest_end: to, latest_end: to })
-    none => Exemption.not_eligible
-  }
+  expect worlds.exemption_without_warning(assessment)
+    == match world.exemption(rules, expected.is_resident) {
+      some((from, to)) => Exemption.granted(Grant { from, earliest_end: to, latest_end: to })
+      none => Exemption.not_eligible
+    }
 }
 
 test "complete records give the model's periods, counts, open days and exemption" (

@@ -14,12 +14,18 @@ pub type Exemption =
 
 // The two last days differ if missing records could move the end. One that's after the records
 // supposes that residence continues until then.
-pub data Grant { from: Date, earliest_end: Date, latest_end: Date }
+pub data Grant {
+  from: Date,
+  earliest_end: Date,
+  latest_end: Date,
+  may_be_withdrawn: Bool = false,  // If this is false, later travel can only move the dates.
+}
 
 // The assessed days, as the exemption needs them.
 pub data History {
   timeline: Timeline,
   statuses: [Status],
+  openings: [Size?],
   has_home: [Bool],
   readings: read Readings,
 } where statuses.size == timeline.end
@@ -60,7 +66,7 @@ pub fn exemption(rule: ExemptionRule, traveler: Traveler, history: History) -> E
 
     date = timeline.date(day)
     if status is :resident and is_newcomer(rule, last_maybe_resident, date) {
-      return :granted(history.grant(rule, day))
+      return :granted(history.grant(rule, day, last_maybe_resident))
     }
 
     // If it may have been granted here, no later arrival is sure of it either.
@@ -80,7 +86,7 @@ fn is_newcomer(rule: ExemptionRule, last_resident: Date?, date: Date) -> Bool {
 }
 
 // The exemption for a residence that surely begins on the day `start`.
-fn History.grant(self, rule: ExemptionRule, start: Size) -> Grant {
+fn History.grant(self, rule: ExemptionRule, start: Size, last_resident: Date?) -> Grant {
   require start < @statuses.size, @statuses[start] is :resident
 
   claim if expires_in_calendar(rule, @timeline.date(@timeline.end - 1)) { succeeds }
@@ -100,7 +106,17 @@ fn History.grant(self, rule: ExemptionRule, start: Size) -> Grant {
     from: @timeline.date(start),
     earliest_end: @cut_short(earliest_expiry, start, may_end),
     latest_end: @cut_short(latest_expiry, start, must_end),
+    may_be_withdrawn: @may_withdraw(rule, start, last_resident),
   }
+}
+
+// Whether later travel could undo the residence that begins on `start`, or add an earlier one that
+// gets no exemption.
+fn History.may_withdraw(self, rule: ExemptionRule, start: Size, last_resident: Date?) -> Bool {
+  if @openings[start] is not none { return true }
+
+  first_open = @openings[..start].find_where(opening => opening is not none) else return false
+  first_open < @timeline.first or not is_newcomer(rule, last_resident, @timeline.date(first_open))
 }
 
 // The last day of the exemption's last month, which is counted without backdating.

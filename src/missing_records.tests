@@ -283,7 +283,7 @@ fn expect_exact_doubt(rules: Rules, world: World, losses: [Loss]) {
     expect_same_days(assessment, traveler)
     expect_same_statuses(assessment, rules, least, most)
     expect_same_findings(assessment, least.result(rules).changes, most.result(rules).changes)
-    expect assessment.exemption == expected_exemption(rules, least, most)
+    expect worlds.exemption_without_warning(assessment) == expected_exemption(rules, least, most)
   }
 }
 

@@ -100,6 +100,8 @@ fn grant_lines(grant: Grant, assessment: Assessment) -> Text {
     text.add("Its dates may move if days are reclassified.\n")
   }
 
+  if grant.may_be_withdrawn { text.add("It may be withdrawn if days are reclassified.\n") }
+
   text
 }
 

@@ -95,12 +95,13 @@ pub fn assess(rules: Rules, traveler: Traveler) -> Assessment {
 
   prove timeline.date(timeline.end - 1) == traveler.records.to
 
-  history = History { timeline, statuses, has_home, readings }
+  openings = facts.openings(readings, statuses)
+  history = History { timeline, statuses, openings, has_home, readings }
   Assessment {
     periods,
     findings: findings(timeline, tests, readings),
     unknown_days: unknown_days(facts),
-    open_days: open_days(facts, statuses, facts.openings(readings, statuses)),
+    open_days: open_days(facts, statuses, openings),
     exemption: rules.exemption.map(rule => exemption(rule, traveler, history)),
   }
 }

@@ -1,5 +1,6 @@
 // Generated rules and travelers, for the tests that compare assessments with the model.
 import time { Date }
+import ./exemption { Exemption, Grant }
 import ./findings { Finding }
 import ./model { Change, Day }
 import ./readings { Status }
@@ -233,6 +234,12 @@ pub fn status_on(assessment: Assessment, day: Date) -> Status {
 
 pub fn opening_on(assessment: Assessment, day: Date) -> Date? {
   assessment.open_days.first_where(open => open.span.has(day))?.as_soon_as
+}
+
+// The model has no `may_be_withdrawn`, which later_travel.tests checks.
+pub fn exemption_without_warning(assessment: Assessment) -> Exemption? {
+  some(:granted(grant)) = assessment.exemption else return assessment.exemption
+  Exemption.granted(Grant { ..grant, may_be_withdrawn: false })
 }
 
 pub fn change_of(finding: Finding) -> Change {
