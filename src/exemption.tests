@@ -49,6 +49,26 @@ test "it takes ten whole years as a non-resident" {
   expect outcome(`"last_resident": "1995-01-01", "arrivals": ["2005-01-01"]`) == :not_eligible
 }
 
+test "the ten years follow a test that's backdated to before the records" {
+  var rules = new_zealand()
+  rules.presence.backdate_to = :window_start
+  rules.absence.backdate_to = :window_start
+
+  // Resident from 1999-07-03.
+  arrival = `"arrivals": ["2000-01-01"]`
+  expect assess(rules, facts_of("{arrival}, \"last_resident\": \"1989-07-03\"")).exemption
+    == :not_eligible
+  expect assess(rules, facts_of("{arrival}, \"last_resident\": \"1989-07-02\"")).exemption
+    == granted("2000-01-01", "2004-07-31")
+
+  // Non-resident from 1999-11-23.
+  left = `"departures": ["2000-01-01"], `
+  expect assess(rules, facts_of(left + `"homes": [{"from": "2009-11-22"}]`, "resident")).exemption
+    == :not_eligible
+  expect assess(rules, facts_of(left + `"homes": [{"from": "2009-11-23"}]`, "resident")).exemption
+    == granted("2009-11-23", "2013-11-30")
+}
+
 test "someone who may have been resident earlier isn't sure of it" {
   expect outcome(`"arrivals": ["2001-01-01", "2020-01-01"]`) == :uncertain(date("2001-01-01"))
   expect outcome(`"arrivals": ["2021-01-01"]`, "unknown") == granted("2021-01-01", "2025-07-31")
