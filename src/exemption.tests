@@ -1,6 +1,7 @@
 import ./residence { assess }
 import ./rules { Rules }
 import ./samples { date, new_zealand, traveler }
+import ./worlds { Past, SmallDay, SmallRules, exemption_without_warning, plus, small_days }
 
 fn facts_of(facts: Str, before: Str = "abroad") -> Traveler {
   records = `"records": {"from": "2000-01-01", "to": "2026-12-31"}`
@@ -112,4 +113,29 @@ test "a huge number of months is refused" {
   endless = ExemptionRule { non_resident_for: :months(120_000), months: 1 << 56 }
   rules = Rules { ..new_zealand(), exemption: endless }
   expect assess(rules, facts_of(`"arrivals": ["2021-01-01"]`)) fails BeyondCalendar {}
+}
+
+// No model is involved, so a mistake that the model shares can't hide here.
+test "who gets it doesn't depend on how early the records begin" (
+  small: SmallRules,
+  past: Past,
+  days: [SmallDay; small_days],
+) {
+  facts = worlds.small_world(past, days).traveler
+  from = facts.records.from
+  found = exemption_without_warning(assess(small.rules(), facts))
+  for earlier in plus(from, -7).through(from) {
+    if facts.last_resident is some(last) and earlier <= last { continue }
+
+    var longer = copy facts
+    longer.records.from = earlier
+    expected = exemption_without_warning(assess(small.rules(), longer))
+    if expected is some(:granted(grant)) {
+      // For one that's over before `from`, the shorter records would have to say `had_exemption`.
+      if grant.latest_end < from { continue }
+      expect found == :granted(Grant { ..grant, from: max(grant.from, from) })
+    } else {
+      expect found == expected
+    }
+  }
 }
