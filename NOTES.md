@@ -34,6 +34,7 @@ SPEC.md is a brief, so these were decided here. The owner should confirm them.
   own records are missing. That includes the day after the records, for someone who hasn't left.
 - Days before the records aren't assessed, and a test that's met on one isn't listed. If a test is
   backdated to one, its row shows that date, but the period and any exemption begin with the records.
+  The exemption's time as a non-resident is still measured to or from the backdated day.
 - A test is listed only when it reverses what the day counts said until then, even if a home or a
   later test overrides it. If unknown days affect it, it's listed for each extreme in which it's met:
   present on all of them, and absent on all of them.

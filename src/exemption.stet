@@ -21,7 +21,7 @@ pub data Grant {
   may_be_withdrawn: Bool = false,  // If this is false, later travel can only move the dates.
 }
 
-// The assessed days, as the exemption needs them.
+// The days until the records end, as the exemption needs them.
 pub data History {
   timeline: Timeline,
   statuses: [Status],
@@ -55,29 +55,42 @@ pub fn exemption(rule: ExemptionRule, traveler: Traveler, history: History) -> E
 
   if traveler.had_exemption { return :already_used }
 
-  timeline = history.timeline
-  eve = timeline.date(timeline.first - 1)
+  History { timeline, statuses, .. } = history
   last_stated = traveler.last_stated_residence()
-  var last_surely_resident = if traveler.before is :resident { eve } else { last_stated }
-  var last_maybe_resident = if traveler.before is :abroad { last_stated } else { eve }
-  for day in timeline.first..timeline.end {
-    status = history.statuses[day]
+  long_ago = later_of(timeline.date(0), last_stated)
+  var last_surely_resident = if traveler.before is :resident { long_ago } else { last_stated }
+
+  // An unknown past could hide a home on any of its days, which no backdating would undo.
+  eve = timeline.date(timeline.first - 1)
+  var last_maybe_resident = if traveler.before is :unknown { eve } else { last_surely_resident }
+
+  // Backdating can begin or end a residence before the records. One that's over by then wasn't
+  // exempt, as `had_exemption` is false.
+  first_candidate =
+    statuses[..timeline.first + 1].find_last_where(status => status is :non_resident) else 0
+  for day, status in statuses {
     if status is :non_resident { continue }
 
     date = timeline.date(day)
-    if status is :resident and is_newcomer(rule, last_maybe_resident, date) {
-      return :granted(history.grant(rule, day, last_maybe_resident))
+    if day >= first_candidate {
+      start = max(day, timeline.first)
+      if is_newcomer(rule, last_maybe_resident, date)
+          and statuses[day..start + 1].all(later => later is :resident) {
+        return :granted(history.grant(rule, start, last_maybe_resident))
+      }
+
+      // If it may have been granted here, no later arrival is sure of it either.
+      if is_newcomer(rule, last_surely_resident, date) { return :uncertain(timeline.date(start)) }
     }
 
-    // If it may have been granted here, no later arrival is sure of it either.
-    if is_newcomer(rule, last_surely_resident, date) { return :uncertain(date) }
-
-    last_maybe_resident = date
-    if status is :resident { last_surely_resident = date }
+    last_maybe_resident = later_of(date, last_maybe_resident)
+    if status is :resident { last_surely_resident = later_of(date, last_surely_resident) }
   }
 
   :not_eligible
 }
+
+fn later_of(date: Date, other: Date?) -> Date { max(date, other else date) }
 
 // Whether residence that begins on `date` follows a long enough time without it.
 fn is_newcomer(rule: ExemptionRule, last_resident: Date?, date: Date) -> Bool {
@@ -85,7 +98,7 @@ fn is_newcomer(rule: ExemptionRule, last_resident: Date?, date: Date) -> Bool {
   rule.non_resident_for.before(date) is some(since) and last < since
 }
 
-// The exemption for a residence that surely begins on the day `start`.
+// The exemption for a residence whose first assessed day is surely `start`.
 fn History.grant(self, rule: ExemptionRule, start: Size, last_resident: Date?) -> Grant {
   require start < @statuses.size, @statuses[start] is :resident
 

@@ -68,6 +68,10 @@ test "the ten years follow a test that's backdated to before the records" {
     == :not_eligible
   expect assess(rules, facts_of(left + `"homes": [{"from": "2009-11-23"}]`, "resident")).exemption
     == granted("2009-11-23", "2013-11-30")
+
+  // An unknown past could have had a home until 1999-12-31.
+  expect assess(rules, facts_of(left + `"homes": [{"from": "2009-12-31"}]`, "unknown")).exemption
+    == :uncertain(date("2009-12-31"))
 }
 
 test "someone who may have been resident earlier isn't sure of it" {

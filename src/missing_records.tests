@@ -249,15 +249,14 @@ fn expected_exemption(rules: Rules, least: World, most: World) -> Exemption {
   rule = rules.exemption else panic("the rules have one")
   surely = least.result(rules).is_resident
   maybe = most.result(rules).is_resident
-  for day in least.first..least.days.size {
+  for day in model.residence_start(maybe, least.first)..least.days.size {
     if not maybe[day] { continue }
-    if not model.is_newcomer(rule, least.days, least.first, surely, least.last_resident(), day) {
-      continue
-    }
+    if not model.is_newcomer(rule, least.days, surely, least.last_resident(), day) { continue }
 
-    from = least.days[day].date
+    from = least.days[max(day, least.first)].date
     starts = [least.exemption(rules, surely), most.exemption(rules, maybe)]
-    if not starts.all(dates => dates is some((start, _)) and start == from) {
+    if model.residence_start(surely, max(day, least.first)) != day
+        or not starts.all(dates => dates is some((start, _)) and start == from) {
       return :uncertain(from)
     }
 

@@ -59,7 +59,7 @@ pub fn residence(rules: Rules, days: [Day], first: Int, was_resident: Bool) -> R
     change = met(rules.presence, days, today, true) else met(rules.absence, days, today, false)
     if change is some(found) and found.makes_resident != by_counts[today] {
       if today >= first { changes.push(found) }
-      for day in first - 1..=today {
+      for day in 0..=today {
         if days[day].date >= found.effective { by_counts[day] = found.makes_resident }
       }
     }
@@ -76,15 +76,22 @@ pub fn residence(rules: Rules, days: [Day], first: Int, was_resident: Bool) -> R
 pub fn is_newcomer(
   rule: ExemptionRule,
   days: [Day],
-  first: Int,
   is_resident: [Bool],
   last_resident: Date?,
   start: Int,
 ) -> Bool {
-  latest = is_resident[first..start].find_last_where(was_resident => was_resident)
-  last = latest.map(at => days[first + at].date) else last_resident
-  away_from = (last else return true).plus_days(1) else panic("that's in the calendar")
-  not includes(rule.non_resident_for, away_from, days[start].date)
+  latest = is_resident[..start].find_last_where(was_resident => was_resident)
+  [latest.map(at => days[at].date), last_resident].all(last => {
+    away_from = (last else return true).plus_days(1) else panic("that's in the calendar")
+    not includes(rule.non_resident_for, away_from, days[start].date)
+  })
+}
+
+// The first day of the residence that includes `day`, or `day` itself if none does.
+pub fn residence_start(is_resident: [Bool], day: Int) -> Int {
+  var start = day
+  while start > 0 and is_resident[start] and is_resident[start - 1] { start -= 1 }
+  start
 }
 
 // The exemption's first and last days.
@@ -98,7 +105,8 @@ pub fn exemption(
   rule = try rules.exemption
   for start in first..days.size {
     if not is_resident[start] { continue }
-    if not is_newcomer(rule, days, first, is_resident, last_resident, start) { continue }
+    began = if start == first { residence_start(is_resident, first) } else { start }
+    if not is_newcomer(rule, days, is_resident, last_resident, began) { continue }
 
     var qualified = start
     while not days[qualified].has_home and met(rules.presence, days, qualified, true) is none {

@@ -167,11 +167,13 @@ pub fn World.result(self, rules: Rules) -> model.Result {
   model.residence(rules, @days, @first, @was_resident)
 }
 
+// The last day of residence before the records that no backdating can undo.
 pub fn World.last_resident(self) -> Date? {
-  if @was_resident { return @days[@first - 1].date }
+  if @was_resident and @traveler.before is :unknown { return @days[@first - 1].date }
 
-  home_ends = @traveler.homes.filter_map(home => home.to)
-  @traveler.last_resident else home_ends.filter(end => end < @traveler.records.from).max()
+  var dates = @traveler.homes.filter_map(home => home.to)
+  if @was_resident { dates.push(@days[0].date) }
+  @traveler.last_resident else dates.filter(day => day < @traveler.records.from).max()
 }
 
 pub fn World.exemption(self, rules: Rules, is_resident: [Bool]) -> (Date, Date)? {
