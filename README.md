@@ -75,13 +75,12 @@ Nothing shows that a whole trip or the very last crossing is missing, so list su
 `missing_records`. examples/lost-passport.json does.
 
 ## The library
-`residence.assess` takes `Rules` and a `Traveler`, which you can build or read from JSON, and
-returns an `Assessment`. `report.report` writes that as text. From a file in src/:
+Add this folder to your project with `stet add DIR nz/tax_residence`. `assess` takes `Rules` and a
+`Traveler`, which you can build or read from JSON, and returns an `Assessment`. `report` writes that
+as text. tax_residence.stet lists the types.
 ```stet
 import json
-import ./residence { assess }
-import ./rules { Rules }
-import ./traveler { Traveler }
+import nz/tax_residence { Rules, Traveler, assess }
 
 pub fn resident_days(rules_json: Str, traveler_json: Str) -> Int {
   rules = json.decode_strict<Rules>(rules_json)

@@ -3,10 +3,7 @@ import cli
 import io
 import json { Json }
 import system
-import ./report { report }
-import ./residence { assess }
-import ./rules { Rules }
-import ./traveler { Traveler }
+import /tax_residence { Rules, Traveler, assess, report }
 
 // Works out a traveler's periods of tax residence.
 data Options {

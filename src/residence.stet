@@ -1,4 +1,4 @@
-// The library's entry point: `assess` turns rules and a traveler's facts into periods of residence.
+// `assess` turns rules and a traveler's facts into periods of residence.
 import time { Date }
 import ./exemption { Exemption, History, exemption, expires_in_calendar }
 import ./facts { Facts, a_home_leaves_no_doubt }

@@ -77,7 +77,7 @@ spec fn Traveler.is_while_abroad(self, home: Home) -> Bool {
     })
 }
 
-pub fn Traveler.check(self) {
+pub fn Traveler.check(self) fails Contradiction {
   claim succeeds == @is_consistent()
   claim if succeeds {
     every date in @arrivals + @departures { @records.has(date) }

@@ -1,5 +1,6 @@
 #!/bin/sh
-# Adds the library to another project, and runs README.md's example there. It runs in an empty folder.
+# Adds the library to another project, and runs README.md's example there.
+# It starts in an empty folder.
 set -eu
 library=$(cd "$(dirname "$0")/.." && pwd)
 
