@@ -338,6 +338,7 @@ pub proof fn first_reach_is_first_reversal(
   // An earlier test of this kind would have gone back at least as far, so there's none.
   prove every later in end..until { not is_reaching(reading.verdicts[later], kind, day) } by {
     if opening is some(met_on) {
+      // This is where the windows have to move forward.
       later_tests_go_back_no_further(tests, reading, is_present, later, met_on)
     }
   }
@@ -346,6 +347,7 @@ pub proof fn first_reach_is_first_reversal(
   prove every later in end..until {
     reading.is_resident(later + 1, day) == reading.is_resident(end, day)
   } by {
+    // A reversal would need one of the tests that were just ruled out.
     only_a_test_reverses(reading, end, later + 1, day)
   }
 }

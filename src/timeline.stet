@@ -132,7 +132,6 @@ pub proof fn windows_move_forward(timeline: Timeline, rule: DayTest, test: Slidi
   prove every day, start in test.window_starts {
     every earlier in 0..day { test.window_starts[earlier] <= start }
   } by {
-    prove timeline.begins_on(rule.window, earlier, test.window_starts[earlier])
     prove rule.window.lasts(timeline.date(start), timeline.date(day))
   }
 }
