@@ -14,6 +14,14 @@ SPEC.md is a brief, so these were decided here. The owner should confirm them.
 4. **Where is a lost crossing, if a span of missing records could hold it?** On any day between the
    two crossings that don't alternate, so all of those days are unknown. Taking it to be in the span
    would leave less in doubt, but could call a day certain that isn't.
+5. **Should a recent `last_resident` be refused?** It isn't, and `abroad` still means absent for a
+   whole window before the records. That's right for someone who only kept a home. Someone who left
+   two weeks before the records, and soon came back, can wrongly be called non-resident.
+6. **Should the report list an `unknown` past among the unknown days?** It doesn't, though a test
+   that's met "if present on all unknown days" counts those days too.
+7. **Should every threshold that can't be met be refused?** One is only if it fills its window with
+   366 days to a year and 31 to any other month. So more than 184 days in 6 months is accepted, and
+   never met.
 
 ## Rules that must always hold
 1. Each day has exactly one status.

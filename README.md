@@ -61,7 +61,7 @@ line, and 3 if it can't write the report.
 | Field | Meaning |
 |-|-|
 | `records` | The days to assess. The report shows how things stand at the end of the last one. |
-| `before` | How the traveler lived before that: `abroad` (and non-resident), `resident` (and present) or `unknown`. |
+| `before` | How the traveler spent every day of a whole window before that: `abroad` (and non-resident), `resident` (and present) or `unknown`. If they traveled then, begin the records earlier or say `unknown`. |
 | `last_resident` | Optional, with `abroad`: the last day of an earlier residence. Leaving it out means never. |
 | `had_exemption` | Whether the exemption was granted before the records begin. |
 | `arrivals`, `departures` | Dates, in any order, with one for each crossing. Any part of a day in the country is a day present. |
@@ -91,7 +91,7 @@ pub fn resident_days(rules_json: Str, traveler_json: Str) -> Int {
 ```
 
 ## What's proved, and what's only tested
-Proved of every assessment that `assess` returns (the claims of `assess` and `Facts.new`):
+Proved of every assessment that `assess` returns (the claims of `residence.assess` and `Facts.new`):
 - The periods cover the records with no gap or overlap, so each day has exactly one status.
 - A day is resident if the rules make it so however the unknown days were spent, non-resident if
   they never do, and uncertain only otherwise. By the rules, a test is met when the count in its
@@ -124,10 +124,11 @@ run time, and so is that a residence has a day on which it was earned.
 Only tested, by examples and against a plain model, on generated rules in days and in months, with
 complete records and with several lost at once:
 - Who qualifies for the exemption, its dates, and when it's uncertain. The proofs alone would allow
-  nobody to get it.
+  nobody to get it, or any resident who hasn't had it.
 - That the tests and unknown days are listed in order, that nothing is listed twice, and that
   neighboring periods, or unknown days with one reason, are joined.
 
 Reading the files and writing the report are only tested, mostly by examples. Generated travel also
-tests that a granted exemption changes later only if the report warned of it. Records of 10,000
-years with three million crossings take about a second and 420 MB.
+tests that a granted exemption later moves or is withdrawn only if the report warned of that, that
+who gets it doesn't depend on how early the records begin, and that marking records as missing
+removes no doubt. Records of 10,000 years with three million crossings take about a second and 430 MB.
