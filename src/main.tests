@@ -50,6 +50,20 @@ test "a mistake in the facts is explained, and nothing is assessed" with scenari
   })
 }
 
+test "someone who had only just left isn't assessed as abroad" with scenarios {
+  facts = `
+    {"records": {"from": "2022-01-01", "to": "2023-12-31"}, "before": "abroad",
+    "had_exemption": false, "last_resident": "2021-12-15",
+    "arrivals": ["2022-01-20", "2022-10-01"], "departures": ["2022-03-31", "2022-11-30"]}
+    `
+  message = "last_resident is too recent: begin the records earlier, "
+    + "or say unknown for before and leave out last_resident"
+  with_traveler(facts, () => {
+    expect run_command("rules traveler")
+      == CommandResult { exit_code: 1, stderr: "residence: {message}\n" }
+  })
+}
+
 test "a file that can't be read is named" with scenarios {
   with_traveler(consultant, () => {
     expect run_command("rules x")
