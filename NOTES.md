@@ -14,9 +14,10 @@ SPEC.md is a brief, so these were decided here. The owner should confirm them.
 4. **Where is a lost crossing, if a span of missing records could hold it?** On any day between the
    two crossings that don't alternate, so all of those days are unknown. Taking it to be in the span
    would leave less in doubt, but could call a day certain that isn't.
-5. **Should a recent `last_resident` be refused?** It isn't, and `abroad` still means absent for a
-   whole window before the records. That's right for someone who only kept a home. Someone who left
-   two weeks before the records, and soon came back, can wrongly be called non-resident.
+5. **Should a longer presence window make `last_resident` too recent as well?** Only the absence
+   test's window does. With a presence window of 24 months, someone who left on 2020-12-31 and
+   visits from 2022-01-20 to 2022-03-31 is called non-resident by records from 2022, but resident
+   until 2022-03-31 by records of the departure. New Zealand's two windows are the same.
 6. **Should the report list an `unknown` past among the unknown days?** It doesn't, though a test
    that's met "if present on all unknown days" counts those days too.
 7. **Should every threshold that can't be met be refused?** One is only if it fills its window with
@@ -57,4 +58,4 @@ SPEC.md is a brief, so these were decided here. The owner should confirm them.
 - These are refused: an unknown field, a threshold that fills its whole window, a crossing or a span
   of missing records that's outside the records, a home before the records of someone who was
   abroad, unless `last_resident` covers those days, and a window or an exemption that leaves the
-  years 0 to 9999.
+  years 0 to 9999. Each of them comes before the refusal of a `last_resident` that's too recent.

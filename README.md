@@ -62,11 +62,20 @@ line, and 3 if it can't write the report.
 |-|-|
 | `records` | The days to assess. The report shows how things stand at the end of the last one. |
 | `before` | How the traveler spent every day of a whole window before that: `abroad` (and non-resident), `resident` (and present) or `unknown`. If they traveled then, begin the records earlier or say `unknown`. |
-| `last_resident` | Optional, with `abroad`: the last day of an earlier residence. Leaving it out means never. |
+| `last_resident` | Optional, with `abroad`: the last day of an earlier residence. Leaving it out means never. It's refused if it's too recent (see below). |
 | `had_exemption` | Whether the exemption was granted before the records begin. |
 | `arrivals`, `departures` | Dates, in any order, with one for each crossing. Any part of a day in the country is a day present. |
 | `homes` | Periods with a permanent home. Leave out `to` if it hasn't ended. |
 | `missing_records` | Spans (`from`, `to`) in which crossings may have gone unrecorded. |
+
+`last_resident` is too recent if it's in the absence test's window that ends on the day before the
+records, since the file can't show when that residence really ended. By New Zealand's rules, and with
+records from 2022-01-01, that's 2021-01-01 or later. Begin the records earlier, or say `unknown` and
+leave `last_resident` out.
+
+It's still accepted if a recorded home includes that date, or if the absence test's `backdate_to` is
+`day_met`. There `abroad` is taken at its word, so someone who had only just left can wrongly be
+called non-resident. The same goes for a date that only a longer presence window reaches.
 
 Two arrivals with no departure between them, or the reverse, make all the days between them unknown,
 even if a span of `missing_records` lies there. If you know that the lost crossing was in that span,
@@ -111,9 +120,10 @@ Proved of every assessment that `assess` returns (the claims of `residence.asses
 - Someone who had the exemption before isn't granted it. An assessment has room for only one grant.
   Up to its earliest end, a grant covers no assessed day that isn't resident.
 
-It's also proved that contradictory facts are refused, and that nothing else is unless a window or
-an exemption could leave the calendar. For that, a window's length is `Length.most_days`, which is
-proved to be long enough, but can be a few days over.
+It's also proved that contradictory facts and a `last_resident` that's too recent are refused, and
+that nothing else is unless a window or an exemption could leave the calendar. For the calendar, a
+window's length is `Length.most_days`, which is proved to be long enough, but can be a few days over.
+Which reason is given is only tested.
 
 The proofs stop at the records. They suppose that a day which the records place was really spent
 there. That's proved to hold if every crossing outside `missing_records` is recorded, and only tested
@@ -130,5 +140,7 @@ complete records and with several lost at once:
 
 Reading the files and writing the report are only tested, mostly by examples. Generated travel also
 tests that a granted exemption later moves or is withdrawn only if the report warned of that, that
-who gets it doesn't depend on how early the records begin, and that marking records as missing
-removes no doubt. Records of 10,000 years with three million crossings take about a second and 430 MB.
+who gets it doesn't depend on how early the records begin, that marking records as missing removes no
+doubt, and that a departure before the records is refused or gives the statuses that a recorded one
+would, within the limits above. Records of 10,000 years with three million crossings take about a
+second and 430 MB.

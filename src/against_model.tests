@@ -2,7 +2,7 @@
 import ./exemption { Exemption, Grant }
 import ./model
 import ./readings { Status }
-import ./residence { Assessment, assess }
+import ./residence { Assessment }
 import ./rules { DayTest, ExemptionRule, Rules }
 import ./samples { date, new_zealand }
 import ./worlds {
@@ -30,7 +30,7 @@ fn expect_same_periods(assessment: Assessment, world: World, expected: model.Res
 }
 
 fn expect_same_assessment(rules: Rules, world: World) {
-  assessment = assess(rules, world.traveler)
+  assessment = worlds.assess_unless_too_recent(rules, world.traveler) else return
   expected = world.result(rules)
   expect_same_periods(assessment, world, expected)
 

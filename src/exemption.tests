@@ -127,13 +127,15 @@ test "who gets it doesn't depend on how early the records begin" (
 ) {
   facts = worlds.small_world(past, days).traveler
   from = facts.records.from
-  found = exemption_without_warning(assess(small.rules(), facts))
+  assessment = worlds.assess_unless_too_recent(small.rules(), facts) else return
+  found = exemption_without_warning(assessment)
   for earlier in plus(from, -7).through(from) {
     if facts.last_resident is some(last) and earlier <= last { continue }
 
     var longer = copy facts
     longer.records.from = earlier
-    expected = exemption_without_warning(assess(small.rules(), longer))
+    reassessed = worlds.assess_unless_too_recent(small.rules(), longer) else continue
+    expected = exemption_without_warning(reassessed)
     if expected is some(:granted(grant)) {
       // For one that's over before `from`, the shorter records would have to say `had_exemption`.
       if grant.latest_end < from { continue }

@@ -1,7 +1,7 @@
 // Assesses a traveler again after more travel. Nothing may change that the officer wasn't warned
 // of. No model is involved, so a mistake that the model shares can't hide here.
 import ./report { report }
-import ./residence { Assessment, assess }
+import ./residence { Assessment }
 import ./rules { Rules }
 import ./worlds {
   LongRules, Past, SmallDay, SmallRules, Start, Stay, World, opening_on, small_days, status_on,
@@ -32,7 +32,7 @@ fn expect_exemption_warned(now: Assessment, text: Str, later: Assessment) {
 
 // Each world continues the one before.
 fn expect_no_surprise(rules: Rules, stages: [World]) {
-  assessments = stages.map(world => assess(rules, world.traveler))
+  assessments = stages.filter_map(world => worlds.assess_unless_too_recent(rules, world.traveler))
   for at, now in assessments {
     text = report(rules, now)
     for later in assessments[at + 1..] {

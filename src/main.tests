@@ -56,8 +56,8 @@ test "someone who had only just left isn't assessed as abroad" with scenarios {
     "had_exemption": false, "last_resident": "2021-12-15",
     "arrivals": ["2022-01-20", "2022-10-01"], "departures": ["2022-03-31", "2022-11-30"]}
     `
-  message = "last_resident is too recent: begin the records earlier, "
-    + "or say unknown for before and leave out last_resident"
+  message =
+    "last_resident is too recent: begin the records earlier, or say unknown and leave it out"
   with_traveler(facts, () => {
     expect run_command("rules traveler")
       == CommandResult { exit_code: 1, stderr: "residence: {message}\n" }

@@ -85,7 +85,7 @@ fn expect_only_truth(rules: Rules, world: World, reversals: [Date?], losses: [Lo
     if not shows_its_losses(poorer, world.traveler) { continue }
 
     traveler = poorer
-    assessment = assess(rules, traveler)
+    assessment = worlds.assess_unless_too_recent(rules, traveler) else continue
     for day in world.first..world.days.size {
       today = world.days[day].date
       if status_on(assessment, today) is :uncertain { continue }
@@ -148,7 +148,7 @@ test "marking more records as missing removes no doubt, and reverses no status" 
 ) {
   var traveler = worlds.small_world(past, days).traveler
   for loss in losses { loss.apply(edit traveler) }
-  unmarked = assess(small.rules(), traveler)
+  unmarked = worlds.assess_unless_too_recent(small.rules(), traveler) else return
   records = traveler.records
   for from in records.from.through(plus(records.to, -extra_days)) {
     missing_records = traveler.missing_records + [Span { from, to: plus(from, extra_days) }]
@@ -276,7 +276,7 @@ fn expect_exact_doubt(rules: Rules, world: World, losses: [Loss]) {
   var traveler = copy world.traveler
   for loss in losses {
     loss.apply(edit traveler)
-    assessment = assess(rules, traveler)
+    assessment = worlds.assess_unless_too_recent(rules, traveler) else continue
     least = extreme(world, traveler, :absent)
     most = extreme(world, traveler, :present)
     expect_same_days(assessment, traveler)

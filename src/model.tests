@@ -127,6 +127,15 @@ pub fn exemption(
   none
 }
 
+// Whether `last_resident` is too recent for the traveler to be assessed.
+pub fn is_too_recent(rules: Rules, traveler: Traveler) -> Bool {
+  last = traveler.last_resident else return false
+  eve = traveler.records.from.plus_days(-1) else panic("that's in the calendar")
+  includes(rules.absence.window, last, eve)
+    and traveler.homes.all(home => last < home.from or (home.to is some(to) and to < last))
+    and rules.absence.backdate_to is :first_counted_day | :window_start
+}
+
 fn is_unrecorded(traveler: Traveler, missing: [Span], date: Date) -> Bool {
   if date < traveler.records.from { return traveler.before is :unknown }
   date > traveler.records.to or missing.any(span => span.from <= date <= span.to)

@@ -1,9 +1,11 @@
 // A resident leaves before the records begin. The file that says so with `last_resident` has to
 // give the statuses that records of the departure would, or else be refused. No model is involved,
 // so a mistake that the model shares can't hide here.
+import ./report { report }
 import ./residence { assess }
-import ./rules { Rules }
-import ./samples { new_zealand }
+import ./rules { ExemptionRule, Rules }
+import ./samples { date, new_zealand }
+import ./timeline { BeyondCalendar }
 import ./traveler { Contradiction, Span, Traveler }
 import ./worlds { SmallDay, SmallRules, Start, Stay, small_days, status_on }
 
@@ -53,4 +55,102 @@ test "a departure before the records gives those statuses by New Zealand's rules
     traveler = worlds.world_of_stays(:left(ago), start, stays, 0).traveler
     expect_true_statuses(new_zealand(), traveler, ago <= 366)
   }
+}
+
+fn visitor(last_resident: Str, homes: Str = "") -> Traveler {
+  samples.traveler("""
+    "records": \{"from": "2022-01-01", "to": "2023-12-31"}, "before": "abroad",
+    "last_resident": "{last_resident}", "homes": [{homes}],
+    "arrivals": ["2022-01-20", "2022-10-01"], "departures": ["2022-03-31", "2022-11-30"]
+    """)
+}
+
+fn expect_never_resident(rules: Rules, traveler: Traveler) {
+  expect report(rules, assess(rules, traveler)) == """
+    Residence periods
+      Dates                     Status        Days  Present  Absent  Unknown  With home
+      2022-01-01 to 2023-12-31  non-resident   730      132     598        0          0
+
+    Day tests met
+      None.
+
+    Newcomer exemption
+      Not granted: no residence has begun after a long enough time as a non-resident.
+
+    Days that could still be reclassified
+      None.
+
+    """
+}
+
+fn expect_too_recent(rules: Rules, traveler: Traveler) {
+  expect assess(rules, traveler) fails Contradiction.recent_last_resident
+}
+
+test "last_resident is too recent from the first day of the window that ends before the records" {
+  expect_never_resident(new_zealand(), visitor("2020-12-31"))
+  expect_too_recent(new_zealand(), visitor(each("2021-01-01", "2021-12-15", "2021-12-31")))
+}
+
+test "that window follows the calendar" {
+  (first_day, too_recent) = each(
+    ("2024-02-29", "2023-03-01"),
+    ("2024-03-01", "2023-03-01"),
+    ("2025-03-01", "2024-02-29"),
+    ("0001-01-01", "0000-01-01"),
+  )
+  traveler = Traveler {
+    records: samples.span(first_day, first_day),
+    before: :abroad,
+    last_resident: date(too_recent),
+    had_exemption: false,
+  }
+
+  expect_too_recent(new_zealand(), traveler)
+  if date(too_recent).plus_days(-1) is some(last_resident) {
+    expect assess(new_zealand(), Traveler { ..traveler, last_resident }) succeeds
+  }
+}
+
+test "a recent last_resident is accepted with a home on that very day" {
+  from = each("2010-01-01", "2021-12-15")
+  home = "\{\"from\": \"{from}\", \"to\": \"2021-12-15\"}"
+  expect_never_resident(new_zealand(), visitor("2021-12-15", home))
+  expect assess(new_zealand(), visitor("2021-12-31", `{"from": "2021-12-31"}`)) succeeds
+}
+
+test "a home on other days doesn't excuse it" {
+  earlier = `{"from": "2010-01-01", "to": "2020-12-31"}`
+  expect_too_recent(new_zealand(), visitor("2021-01-01", earlier))
+  expect_too_recent(new_zealand(), visitor("2021-12-31", `{"from": "2022-01-01"}`))
+}
+
+test "it's accepted if the absence test isn't backdated, whatever the presence test is" {
+  var rules = new_zealand()
+  rules.absence.backdate_to = :day_met
+  expect_never_resident(rules, visitor("2021-10-15"))
+
+  rules.absence.backdate_to = :window_start
+  rules.presence.backdate_to = :day_met
+  expect_too_recent(rules, visitor("2021-10-15"))
+}
+
+test "every other refusal comes first" {
+  rules = new_zealand()
+  recent = visitor("2021-12-15")
+  mistyped = Traveler { ..recent, arrivals: [date("2024-01-01")] }
+  expect assess(rules, mistyped) fails Contradiction.outside_records(_)
+
+  not_abroad = Traveler { ..recent, before: :unknown }
+  expect assess(rules, not_abroad) fails Contradiction.misplaced_last_resident
+
+  later_home = visitor("2021-12-15", `{"from": "2021-12-16"}`)
+  expect assess(rules, later_home) fails Contradiction.home_while_abroad(_)
+
+  records = samples.span("2022-01-01", "9999-12-31")
+  expect assess(rules, Traveler { ..recent, records }) fails BeyondCalendar {}
+
+  endless = ExemptionRule { non_resident_for: :days(1), months: 120_000 }
+  newcomer = visitor("2021-12-15", `{"from": "2023-01-01"}`)
+  expect assess(Rules { ..rules, exemption: endless }, newcomer) fails BeyondCalendar {}
 }

@@ -34,7 +34,9 @@ pub data OpenDays { span: Span, status: Status, as_soon_as: Date }
 pub fn assess(rules: Rules, traveler: Traveler) -> Assessment {
   // The claims of `Facts.new` tie these to the rules and the records.
   spec given = Facts(rules, traveler)
-  spec is_valid = traveler.is_consistent() and windows_fit_calendar(rules, traveler.records)
+  spec is_valid = traveler.is_consistent()
+    and not traveler.left_too_recently(rules.absence)
+    and windows_fit_calendar(rules, traveler.records)
 
   // Only contradictions, and what would leave the calendar, are refused.
   claim if not is_valid { fails }
@@ -97,12 +99,17 @@ pub fn assess(rules: Rules, traveler: Traveler) -> Assessment {
 
   openings = facts.openings(readings, statuses)
   history = History { timeline, statuses, openings, has_home, readings }
+  outcome = rules.exemption.map(rule => exemption(rule, traveler, history))
+
+  // Every other refusal comes first, even that of an exemption that would leave the calendar.
+  traveler.check_time_abroad(rules.absence)
+
   Assessment {
     periods,
     findings: findings(timeline, tests, readings),
     unknown_days: unknown_days(facts),
     open_days: open_days(facts, statuses, openings),
-    exemption: rules.exemption.map(rule => exemption(rule, traveler, history)),
+    exemption: outcome,
   }
 }
 

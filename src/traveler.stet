@@ -1,6 +1,7 @@
 // What the officer knows of one traveler.
 import json { Json }
 import time { Date }
+import ./rules { DayTest }
 
 // Both ends are included.
 pub data Span { from: Date, to: Date } where from <= to, "ends before it begins"
@@ -11,6 +12,10 @@ pub fn Span.days(self) -> Int { time.days_between(@from, @to) + 1 }
 
 // A period with a permanent home in the country. `to` is none if the traveler still has it.
 pub data Home { from: Date, to: Date? } where from <= (to else from), "ends before it begins"
+
+spec fn Home.has(self, date: Date) -> Bool {
+  @from <= date and (if @to is some(to) { date <= to })
+}
 
 // The last day with this home that's before `date`, if any is.
 fn Home.last_day_before(self, date: Date) -> Date? {
@@ -48,7 +53,11 @@ pub fn Traveler.last_stated_residence(self) -> Date? {
 
 // Facts that contradict each other. Each is likely a mistyped date, so ignoring it could hide a
 // day that matters.
-pub type Contradiction = outside_records(Date) | home_while_abroad(Date) | misplaced_last_resident
+pub type Contradiction =
+  | outside_records(Date)
+  | home_while_abroad(Date)
+  | misplaced_last_resident
+  | recent_last_resident
 
 pub Contradiction is Shown {
   fn text(self) -> LogLine {
@@ -58,6 +67,8 @@ pub Contradiction is Shown {
         "the home from {date} means residence before the records, which last_resident doesn't cover"
       :misplaced_last_resident =>
         "last_resident has to be before the records, and is only for a traveler who was abroad"
+      :recent_last_resident =>
+        "last_resident is too recent: begin the records earlier, or say unknown and leave it out"
     }
   }
 }
@@ -98,4 +109,28 @@ pub fn Traveler.check(self) fails Contradiction {
     is_covered = @last_resident is some(last) and last_with_home <= last
     if not is_covered { fail Contradiction.home_while_abroad(home.from) }
   }
+}
+
+// Whether `last_resident` is in the absence test's window that ends on the eve of the records, when
+// `abroad` says that the traveler was away. A home or `day_met` lets a residence end after its last
+// day present, so with either of those the two can both be true.
+pub spec fn Traveler.left_too_recently(self, absence: DayTest) -> Bool {
+  @last_resident is some(last)
+    and @records.from.plus_days(-1) is some(eve)
+    and absence.window.lasts(last, eve)
+    and not (any home in @homes { home.has(last) })
+    and absence.backdate_to is not :day_met
+}
+
+// Someone who left so recently may still have been resident when the records begin.
+pub fn Traveler.check_time_abroad(self, absence: DayTest) fails Contradiction {
+  claim fails == @left_too_recently(absence)
+
+  last = @last_resident else return
+  had_home = @homes.any(home => home.from <= last <= (home.to else last))
+  if had_home or absence.backdate_to is :day_met { return }
+
+  eve = @records.from.plus_days(-1) else return
+  is_before_window = absence.window.before(eve) is some(day_before) and last <= day_before
+  if not is_before_window { fail Contradiction.recent_last_resident }
 }

@@ -4,10 +4,10 @@ import ./exemption { Exemption, Grant }
 import ./findings { Finding }
 import ./model { Change, Day }
 import ./readings { Status }
-import ./residence { Assessment }
+import ./residence { Assessment, assess }
 import ./rules { Backdate, DayTest, ExemptionRule, Length, Rules }
 import ./samples { date }
-import ./traveler { Home, Span, Traveler }
+import ./traveler { Contradiction, Home, Span, Traveler }
 
 const longest_window = 5
 pub const small_days = 16
@@ -226,6 +226,14 @@ pub fn World.steady_reversals(self, rules: Rules) -> List<Date?> {
   }
 
   soonest
+}
+
+// The assessment, or none for a traveler whom the model refuses. Then `assess` has to refuse too.
+pub fn assess_unless_too_recent(rules: Rules, traveler: Traveler) -> Assessment? {
+  if not model.is_too_recent(rules, traveler) { return assess(rules, traveler) }
+
+  expect assess(rules, traveler) fails Contradiction.recent_last_resident
+  none
 }
 
 pub fn status_on(assessment: Assessment, day: Date) -> Status {
