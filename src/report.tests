@@ -119,3 +119,30 @@ test "each kind of unknown day is explained" {
   expect report_for(facts_of(`"before": "unknown"`))
     .contains("1,096 days  no crossing shows where the traveler was")
 }
+
+test "an unknown past is named, though every day of the records is known" {
+  expect report_for(traveler(`
+    "records": {"from": "2022-01-01", "to": "2023-12-31"}, "before": "unknown",
+    "departures": ["2022-03-01"]
+    `))
+    == """
+      Residence periods
+        Dates                     Status        Days  Present  Absent  Unknown  With home
+        2022-01-01 to 2022-03-01  uncertain       60       60       0        0          0
+        2022-03-02 to 2023-12-31  non-resident   670        0     670        0          0
+
+      Day tests met
+        Met on      Count             Window                    Outcome
+        2023-01-21  326 absent > 325  2022-01-22 to 2023-01-21  non-resident from 2022-03-02  if present on all unknown days
+
+      Newcomer exemption
+        Uncertain: it may have begun on 2022-01-01 or later, depending on missing records.
+
+      Unknown days
+        Travel before 2022-01-01 is unknown.
+
+      Days that could still be reclassified
+        Any uncertain period could change when the missing records are found.
+
+      """
+}
