@@ -5,6 +5,7 @@ import ./exemption { Exemption, Grant }
 import ./findings { Assumption }
 import ./model { Change, Day, whereabouts_on }
 import ./readings { Status }
+import ./report { report }
 import ./residence { Assessment, DayCounts, UnknownDays, assess }
 import ./rules { Rules }
 import ./traveler { Span, Traveler }
@@ -160,6 +161,34 @@ test "marking more records as missing removes no doubt, and reverses no status" 
         expect marked.unknown_days.any(gap => gap.span.has(date))
       }
     }
+  }
+}
+
+// The officer has to be able to tell which records to fetch.
+test "the report names every stretch that's unknown, and has no doubt without one" (
+  small: SmallRules,
+  past: Past,
+  days: [SmallDay; small_days],
+  losses: [Loss; 3],
+) {
+  world = worlds.small_world(past, days)
+  var traveler = copy world.traveler
+  for loss in losses {
+    loss.apply(edit traveler)
+    assessment = worlds.assess_unless_too_recent(small.rules(), traveler) else continue
+    text = report(small.rules(), assessment)
+    section = (text.cut_text("\nUnknown days\n").1 else "").cut_text("\n\n").0
+    if ["uncertain", "Uncertain", "all unknown days", "depending on"].any(s => text.contains(s)) {
+      expect not section.is_empty()
+    }
+
+    var starts = assessment.unknown_days.map(gap => "  {gap.span.from} to {gap.span.to}")
+    if world.days[..world.first].any(day => whereabouts_on(traveler, day.date) is :unknown(_)) {
+      starts.insert(0, "  Travel before {traveler.records.from} is unknown.")
+    }
+
+    expect section.lines().size == starts.size
+    for at, line in section.lines() { expect line.starts_with(starts[at]) }
   }
 }
 
