@@ -18,9 +18,7 @@ SPEC.md is a brief, so these were decided here. The owner should confirm them.
    test's window does. With a presence window of 24 months, someone who left on 2020-12-31 and
    visits from 2022-01-20 to 2022-03-31 is called non-resident by records from 2022, but resident
    until 2022-03-31 by records of the departure. New Zealand's two windows are the same.
-6. **Should the report list an `unknown` past among the unknown days?** It doesn't, though a test
-   that's met "if present on all unknown days" counts those days too.
-7. **Should every threshold that can't be met be refused?** One is only if it fills its window with
+6. **Should every threshold that can't be met be refused?** One is only if it fills its window with
    366 days to a year and 31 to any other month. So more than 184 days in 6 months is accepted, and
    never met.
 

@@ -77,6 +77,10 @@ It's still accepted if a recorded home includes that date, or if the absence tes
 `day_met`. There `abroad` is taken at its word, so someone who had only just left can wrongly be
 called non-resident. The same goes for a date that only a longer presence window reaches.
 
+If `before` is `unknown`, the report's "Unknown days" begin with a line such as "Travel before
+2022-01-01 is unknown.", and the assessment has that date in `unknown_before`. A test that's met "if
+present on all unknown days", or absent, counts those days too.
+
 Two arrivals with no departure between them, or the reverse, make all the days between them unknown,
 even if a span of `missing_records` lies there. If you know that the lost crossing was in that span,
 list it on its likeliest date there, which then counts as a day present.
@@ -112,7 +116,8 @@ Proved of every assessment that `assess` returns (the claims of `residence.asses
   two arrivals, whatever is marked as missing. Otherwise it's placed by the evidence that no missing
   records cut it off from, and is unknown if there's none. A day whose records are missing is never
   absent.
-- The listed unknown days are just the unknown ones, with their reasons.
+- The listed unknown days are just the records' unknown ones, with their reasons. `unknown_before` is
+  the records' first day if the past is `unknown`, and otherwise none.
 - The listed tests are just those that reverse the counts, with all unknown days taken as present or
   all as absent. Each has its true window, count and backdated day, and the right assumption.
 - A resident or non-resident day is listed as open just if travel in the next window's length could

@@ -18,9 +18,8 @@ pub fn report(rules: Rules, assessment: Assessment) -> Text {
     sections.push(section("Newcomer exemption", exemption_lines(outcome, assessment)))
   }
 
-  if not assessment.unknown_days.is_empty() {
-    sections.push(section("Unknown days", unknown_days_table(assessment.unknown_days)))
-  }
+  unknown = unknown_past_note(assessment) + unknown_days_table(assessment.unknown_days)
+  if not unknown.is_empty() { sections.push(section("Unknown days", unknown)) }
 
   reclassifiable = open_days_table(assessment.open_days) + uncertainty_note(assessment)
   sections.push(section("Days that could still be reclassified", reclassifiable))
@@ -103,6 +102,11 @@ fn grant_lines(grant: Grant, assessment: Assessment) -> Text {
   if grant.may_be_withdrawn { text.add("It may be withdrawn if days are reclassified.\n") }
 
   text
+}
+
+fn unknown_past_note(assessment: Assessment) -> Text {
+  first_day = assessment.unknown_before else return ""
+  "Travel before {first_day} is unknown.\n"
 }
 
 fn unknown_days_table(stretches: [UnknownDays]) -> Text {

@@ -15,6 +15,7 @@ part proofs/residence
 pub data Assessment {
   periods: List<Period>,  // In order. Neighbors have different statuses.
   findings: List<Finding>,
+  unknown_before: Date?,  // The records' first day, if travel before it is unknown.
   unknown_days: List<UnknownDays>,
   open_days: List<OpenDays>,
   exemption: Exemption?,  // This is none if the rules have none.
@@ -68,6 +69,13 @@ pub fn assess(rules: Rules, traveler: Traveler) -> Assessment {
     list_unknown_days_until(result.unknown_days, given, given.timeline.end)
   }
 
+  // An unknown past is named too, with the records' first day.
+  claim if succeeds {
+    (result.unknown_before is not none) == (traveler.before is :unknown)
+  }
+
+  claim if succeeds and result.unknown_before is some(first) { first == traveler.records.from }
+
   // A day is listed as open just if later travel could reverse it, with the first day that could.
   claim if succeeds {
     list_open_days_until(result.open_days, given, given.timeline.end)
@@ -107,6 +115,7 @@ pub fn assess(rules: Rules, traveler: Traveler) -> Assessment {
   Assessment {
     periods,
     findings: findings(timeline, tests, readings),
+    unknown_before: if traveler.before is :unknown { traveler.records.from } else { none },
     unknown_days: unknown_days(facts),
     open_days: open_days(facts, statuses, openings),
     exemption: outcome,
