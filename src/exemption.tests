@@ -1,3 +1,4 @@
+import ./report { report }
 import ./residence { assess }
 import ./rules { Rules }
 import ./samples { date, new_zealand, traveler }
@@ -90,6 +91,35 @@ test "a home before the records was a residence, even if the rest of the past is
   lasting = `"homes": [{"from": "1980-01-01", "to": "2000-06-30"}]`
   expect outcome("{lasting}, \"arrivals\": [\"2021-01-01\"]", "unknown")
     == granted("2021-01-01", "2025-07-31")
+}
+
+fn report_for(rules: Rules, facts: Str) -> Text {
+  records = `"records": {"from": "2022-01-01", "to": "2023-12-31"}`
+  report(rules, assess(rules, traveler("{records}, {facts}")))
+}
+
+test "the wait runs from last_resident, and not from an older home" {
+  text = report_for(new_zealand(), `
+    "before": "abroad", "last_resident": "2015-06-30",
+    "homes": [{"from": "2000-01-01", "to": "2005-12-31"}], "arrivals": ["2022-03-01"]
+    `)
+  expect text == """
+    Residence periods
+      Dates                     Status        Days  Present  Absent  Unknown  With home
+      2022-01-01 to 2022-02-28  non-resident    59        0      59        0          0
+      2022-03-01 to 2023-12-31  resident       671      671       0        0          0
+
+    Day tests met
+      Met on      Count              Window                    Outcome
+      2022-08-31  184 present > 183  2021-09-01 to 2022-08-31  resident from 2022-03-01
+
+    Newcomer exemption
+      Not granted: no residence has begun after a long enough time as a non-resident.
+
+    Days that could still be reclassified
+      None.
+
+    """
 }
 
 test "missing records can leave just its end in doubt" {

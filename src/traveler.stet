@@ -19,6 +19,11 @@ spec fn Home.has(self, date: Date) -> Bool {
 
 // The last day with this home that's before `date`, if any is.
 fn Home.last_day_before(self, date: Date) -> Date? {
+  claim if result is some(last) { last < date and @has(last) }
+  claim every earlier: Date {
+    if earlier < date and @has(earlier) { result is some(last) and earlier <= last }
+  }
+
   eve = try date.plus_days(-1)
   if @from > eve { return none }
   if @to is some(last) and last < eve { last } else { eve }
@@ -44,8 +49,21 @@ pub data Traveler {
 
 pub Traveler is Json
 
-// The last day before the records that `last_resident` or a home shows to have been resident.
+pub spec fn Traveler.has_home_on(self, date: Date) -> Bool {
+  any home in @homes { home.has(date) }
+}
+
+// Whether `last_resident`, or a home before the records, shows that the date was resident.
+pub spec fn Traveler.states_residence_on(self, date: Date) -> Bool {
+  @last_resident == date or (date < @records.from and @has_home_on(date))
+}
+
 pub fn Traveler.last_stated_residence(self) -> Date? {
+  claim if result is some(last) { @states_residence_on(last) }
+  claim every date: Date {
+    if @states_residence_on(date) { result is some(last) and date <= last }
+  }
+
   var days = @homes.filter_map(home => home.last_day_before(@records.from))
   if @last_resident is some(last) { days.push(last) }
   days.max()
@@ -118,7 +136,7 @@ pub spec fn Traveler.left_too_recently(self, absence: DayTest) -> Bool {
   @last_resident is some(last)
     and @records.from.plus_days(-1) is some(eve)
     and absence.window.lasts(last, eve)
-    and not (any home in @homes { home.has(last) })
+    and not @has_home_on(last)
     and absence.backdate_to is not :day_met
 }
 
