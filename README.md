@@ -124,6 +124,10 @@ Proved of every assessment that `assess` returns (the claims of `residence.asses
   reverse it, and with the first date on which it could. No later window reaches the records.
 - Someone who had the exemption before isn't granted it. An assessment has room for only one grant.
   Up to its earliest end, a grant covers no assessed day that isn't resident.
+- For anyone else, the wait runs from the latest earlier residence, whether `last_resident`, a home or
+  the day counts show it. The exemption is decided by the first day on which residence could have
+  begun after a whole wait, and dated from it or from the records' first day. It's granted if neither
+  that residence nor the wait is in doubt, uncertain if one is, and not granted if there's no such day.
 
 It's also proved that contradictory facts and a `last_resident` that's too recent are refused, and
 that nothing else is unless a window or an exemption could leave the calendar. For the calendar, a
@@ -138,8 +142,7 @@ run time, and so is that a residence has a day on which it was earned.
 
 Only tested, by examples and against a plain model, on generated rules in days and in months, with
 complete records and with several lost at once:
-- Who qualifies for the exemption, its dates, and when it's uncertain. The proofs alone would allow
-  nobody to get it, or any resident who hasn't had it.
+- When the exemption ends.
 - That the tests and unknown days are listed in order, that nothing is listed twice, and that
   neighboring periods, or unknown days with one reason, are joined.
 

@@ -1,5 +1,6 @@
 // The one-time exemption for someone who becomes resident after a long time as a non-resident.
 import time { Date }
+import ./newcomers { Applicant }
 import ./readings { Reading, Readings, Status }
 import ./rules { ExemptionRule }
 import ./timeline { BeyondCalendar, Timeline }
@@ -36,7 +37,20 @@ pub spec fn expires_in_calendar(rule: ExemptionRule, date: Date) -> Bool {
 }
 
 pub fn exemption(rule: ExemptionRule, traveler: Traveler, history: History) -> Exemption {
+  proved require traveler.is_consistent()
+  proved require history.timeline.day(traveler.records.from) == history.timeline.first
+
+  spec applicant = Applicant {
+    wait: rule.non_resident_for,
+    traveler,
+    timeline: history.timeline,
+    statuses: history.statuses,
+  }
+
   claim if expires_in_calendar(rule, history.timeline.date(history.timeline.end - 1)) { succeeds }
+
+  // The wait runs from the latest earlier residence.
+  claim if succeeds and not traveler.had_exemption { applicant.is_due(result) }
 
   // Nobody gets it a second time.
   claim if traveler.had_exemption { succeeds and result is :already_used }
@@ -69,6 +83,10 @@ pub fn exemption(rule: ExemptionRule, traveler: Traveler, history: History) -> E
   first_candidate =
     statuses[..timeline.first + 1].find_last_where(status => status is :non_resident) else 0
   for day, status in statuses {
+    invariant applicant.was_last_resident(last_surely_resident, day)
+    invariant applicant.may_last_have_been_resident(last_maybe_resident, day)
+    invariant applicant.has_no_chance_before(day)
+
     if status is :non_resident { continue }
 
     date = timeline.date(day)

@@ -122,6 +122,35 @@ test "the wait runs from last_resident, and not from an older home" {
     """
 }
 
+test "the wait runs from the latest of several homes before the records" {
+  short_wait = ExemptionRule { non_resident_for: :months(3), months: 48 }
+  text = report_for(Rules { ..new_zealand(), exemption: short_wait }, `
+    "before": "unknown", "arrivals": ["2022-03-01", "2022-03-11"],
+    "homes": [{"from": "2021-01-01", "to": "2021-06-30"}, {"from": "2021-12-01"}]
+    `)
+  expect text == """
+    Residence periods
+      Dates                     Status    Days  Present  Absent  Unknown  With home
+      2022-01-01 to 2023-12-31  resident   730      662      59        9        730
+      A day with a permanent home is resident, whatever the day tests say.
+
+    Day tests met
+      Met on      Count              Window                    Outcome
+      2022-09-09  184 present > 183  2021-09-10 to 2022-09-09  resident from 2022-03-01  if absent on all unknown days
+
+    Newcomer exemption
+      Not granted: no residence has begun after a long enough time as a non-resident.
+
+    Unknown days
+      Travel before 2022-01-01 is unknown.
+      2022-03-02 to 2022-03-10  9 days  a departure is missing
+
+    Days that could still be reclassified
+      None.
+
+    """
+}
+
 test "missing records can leave just its end in doubt" {
   expect outcome(`"arrivals": ["2021-01-01", "2021-03-01"]`)
     == granted("2021-01-01", "2025-07-31", "2025-08-31")

@@ -3,6 +3,7 @@ import time { Date }
 import ./exemption { Exemption, History, exemption, expires_in_calendar }
 import ./facts { Facts, a_home_leaves_no_doubt }
 import ./findings { Finding, findings, list_reversals_until }
+import ./newcomers { Applicant }
 import ./readings { Status }
 import ./rules { Rules }
 import ./runs { Run, runs }
@@ -86,6 +87,18 @@ pub fn assess(rules: Rules, traveler: Traveler) -> Assessment {
 
   // Nobody gets the newcomer exemption a second time.
   claim if succeeds and traveler.had_exemption { result.exemption is none | some(:already_used) }
+
+  // Anyone else gets it just if they qualify, by a wait from their latest earlier residence.
+  claim if succeeds { (result.exemption is none) == (rules.exemption is none) }
+  claim if succeeds
+      and not traveler.had_exemption
+      and rules.exemption is some(rule)
+      and result.exemption is some(outcome) {
+    statuses = given.statuses(given.readings())
+    Applicant { wait: rule.non_resident_for, traveler, timeline: given.timeline, statuses }.is_due(
+      outcome
+    )
+  }
 
   // Up to its earliest end, it covers no day of the records that might not be resident.
   claim if succeeds and result.exemption is some(:granted(grant)) {
