@@ -30,6 +30,8 @@ SPEC.md is a brief, so these were decided here. The owner should confirm them.
 5. A day is called resident or non-resident only if no missing record could make it otherwise.
 6. A day that isn't listed as open to reclassification keeps its status, whatever travel follows.
 7. The newcomer exemption is granted at most once.
+8. The exemption is never granted to someone whom any recorded fact shows to have been resident
+   during the wait before it.
 
 ## Other rules that a user would notice
 - A window of months that ends on a date begins the day after that date's match in the earlier

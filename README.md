@@ -128,6 +128,8 @@ Proved of every assessment that `assess` returns (the claims of `residence.asses
   the day counts show it. The exemption is decided by the first day on which residence could have
   begun after a whole wait, and dated from it or from the records' first day. It's granted if neither
   that residence nor the wait is in doubt, uncertain if one is, and not granted if there's no such day.
+- The wait before a granted exemption has no `last_resident`, no day with a home, no day of an
+  `unknown` past, and no assessed day that's resident or uncertain.
 
 It's also proved that contradictory facts and a `last_resident` that's too recent are refused, and
 that nothing else is unless a window or an exemption could leave the calendar. For the calendar, a

@@ -1,11 +1,11 @@
 // `assess` turns rules and a traveler's facts into periods of residence.
 import time { Date }
-import ./exemption { Exemption, History, exemption, expires_in_calendar }
+import ./exemption { Exemption, Grant, History, exemption, expires_in_calendar }
 import ./facts { Facts, a_home_leaves_no_doubt }
 import ./findings { Finding, findings, list_reversals_until }
-import ./newcomers { Applicant }
+import ./newcomers { Applicant, is_too_late }
 import ./readings { Status }
-import ./rules { Rules }
+import ./rules { Length, Rules }
 import ./runs { Run, runs }
 import ./timeline { windows_fit_calendar }
 import ./traveler { Home, Span, Traveler }
@@ -100,6 +100,13 @@ pub fn assess(rules: Rules, traveler: Traveler) -> Assessment {
     )
   }
 
+  // It's never granted to someone whom a recorded fact shows as resident in the wait before it.
+  claim if succeeds
+      and rules.exemption is some(rule)
+      and result.exemption is some(:granted(grant)) {
+    waited_until(grant.from, rule.non_resident_for, traveler, given)
+  }
+
   // Up to its earliest end, it covers no day of the records that might not be resident.
   claim if succeeds and result.exemption is some(:granted(grant)) {
     every day in given.timeline.first..given.timeline.end {
@@ -121,6 +128,9 @@ pub fn assess(rules: Rules, traveler: Traveler) -> Assessment {
   openings = facts.openings(readings, statuses)
   history = History { timeline, statuses, openings, has_home, readings }
   outcome = rules.exemption.map(rule => exemption(rule, traveler, history))
+  proof if rules.exemption is some(rule) and outcome is some(:granted(grant)) {
+    a_grant_follows_the_wait(grant, rule.non_resident_for, traveler, facts, statuses)
+  }
 
   // Every other refusal comes first, even that of an exemption that would leave the calendar.
   traveler.check_time_abroad(rules.absence)
@@ -158,6 +168,22 @@ spec fn are_resident_with(periods: [Period], homes: [Home]) -> Bool {
 spec fn has_during(home: Home, span: Span) -> Bool {
   home.from.day_number() <= span.to.day_number()
     and (if home.to is some(last) { last.day_number() >= span.from.day_number() })
+}
+
+// Whether the wait before `from` has no `last_resident`, no home, no unknown past, and no day of
+// the records that could be resident.
+spec fn waited_until(from: Date, wait: Length, traveler: Traveler, facts: Facts) -> Bool {
+  opaque
+
+  every date: Date {
+    if date < from and is_too_late(wait, date, from) { is_away_on(date, traveler, facts) }
+  }
+}
+
+spec fn is_away_on(date: Date, traveler: Traveler, facts: Facts) -> Bool {
+  if traveler.last_resident == date or traveler.has_home_on(date) { return false }
+  if date < traveler.records.from { return traveler.before is not :unknown }
+  facts.has_status(facts.timeline.day(date), :non_resident)
 }
 
 spec fn have_true_statuses(periods: [Period], facts: Facts) -> Bool {

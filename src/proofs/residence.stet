@@ -15,3 +15,46 @@ proof fn homes_keep_residence(periods: [Period], facts: Facts, traveler: Travele
     a_home_leaves_no_doubt(facts, traveler, day, period.status)
   }
 }
+
+proof fn a_grant_follows_the_wait(
+  grant: Grant,
+  wait: Length,
+  traveler: Traveler,
+  facts: Facts,
+  statuses: [Status],
+) {
+  spec timeline = facts.timeline
+  spec applicant = Applicant { wait, traveler, timeline, statuses }
+
+  require facts.describe(traveler), facts.has_statuses(statuses), traveler.is_consistent()
+  require timeline.day(traveler.records.from) == timeline.first, applicant.is_due(:granted(grant))
+
+  claim waited_until(grant.from, wait, traveler, facts)
+
+  prove every day in 0..timeline.end {
+    if applicant.is_decided_on(day, :granted(grant)) {
+      waited_until(grant.from, wait, traveler, facts)
+    }
+  } by {
+    prove every date: Date {
+      if date < grant.from and is_too_late(wait, date, grant.from) {
+        is_away_on(date, traveler, facts)
+      }
+    } by {
+      waits_move_forward(wait, date, timeline.date(day), grant.from)
+      prove not applicant.may_have_been_resident(date, day)
+      if traveler.records.from <= date {
+        prove statuses[timeline.day(date)] is :non_resident
+        if timeline.has_home(traveler.homes, timeline.day(date)) {
+          a_home_leaves_no_doubt(facts, traveler, timeline.day(date), :non_resident)
+        }
+      }
+    }
+  }
+}
+
+proof fn waits_move_forward(wait: Length, date: Date, earlier: Date, later: Date) {
+  require earlier <= later, is_too_late(wait, date, later)
+
+  claim is_too_late(wait, date, earlier)
+}
