@@ -1,26 +1,14 @@
 # Notes
 
 ## Open questions
-SPEC.md is a brief, so these were decided here. The owner should confirm them.
-
-1. **Which test wins when the two reach back over the same days?** The one that was met later. If
-   the rules let both be met on one day, which New Zealand's numbers don't, presence wins.
-2. **Does residence outlast a permanent home?** Only if the day counts also make the traveler
-   resident. Someone who never met the presence test stops being resident when the home ends, with
-   no need to meet the absence test.
-3. **How is the newcomer exemption dated?** It begins with the backdated residence, but its months
-   are counted from the month in which the test was met or the home began. It ends early if
-   residence does. Opting out of it isn't modeled.
-4. **Where is a lost crossing, if a span of missing records could hold it?** On any day between the
-   two crossings that don't alternate, so all of those days are unknown. Taking it to be in the span
-   would leave less in doubt, but could call a day certain that isn't.
-5. **Should a longer presence window make `last_resident` too recent as well?** Only the absence
+1. **Should a longer presence window make `last_resident` too recent as well?** Only the absence
    test's window does. With a presence window of 24 months, someone who left on 2020-12-31 and
    visits from 2022-01-20 to 2022-03-31 is called non-resident by records from 2022, but resident
    until 2022-03-31 by records of the departure. New Zealand's two windows are the same.
-6. **Should every threshold that can't be met be refused?** One is only if it fills its window with
-   366 days to a year and 31 to any other month. So more than 184 days in 6 months is accepted, and
-   never met.
+2. **Does a `resident` past count against the exemption on days that an absence is backdated over?**
+   It doesn't, as the rules make those days non-resident. With `window_start`, a resident who leaves
+   on the records' first day, 2000-01-01, is non-resident from 1999-11-23, and so has waited ten
+   years on 2009-11-23. New Zealand's rules never backdate an absence that far.
 
 ## Rules that must always hold
 1. Each day has exactly one status.
@@ -34,6 +22,18 @@ SPEC.md is a brief, so these were decided here. The owner should confirm them.
    during the wait before it.
 
 ## Other rules that a user would notice
+- Where the two tests reach back over the same days, the one that was met later wins. If the rules
+  let both be met on one day, which New Zealand's numbers don't, presence wins.
+- Residence outlasts a permanent home only if the day counts also make the traveler resident. Someone
+  who never met the presence test stops being resident when the home ends, with no need to meet the
+  absence test.
+- The exemption begins with the backdated residence, but its months are counted from the month in
+  which the test was met or the home began. It ends early if residence does. Opting out of it isn't
+  modeled.
+- A lost crossing could be on any day between the two crossings that don't alternate, so all of those
+  days are unknown, even if a span of missing records could hold it.
+- A threshold is refused only if it fills its window, with 366 days to a year and 31 to any other
+  month. So more than 184 days in 6 months is accepted, and never met.
 - A window of months that ends on a date begins the day after that date's match in the earlier
   month, or after that month's last day if it's too short. The twelve months that end on 2025-02-28
   begin on 2024-02-29.
