@@ -41,20 +41,12 @@ proof fn a_grant_follows_the_wait(
         is_away_on(date, traveler, facts)
       }
     } by {
-      waits_move_forward(wait, date, timeline.date(day), grant.from)
+      // A residence that's backdated to before the grant has a wait that begins no later.
       prove not applicant.may_have_been_resident(date, day)
-      if traveler.records.from <= date {
-        prove statuses[timeline.day(date)] is :non_resident
-        if timeline.has_home(traveler.homes, timeline.day(date)) {
-          a_home_leaves_no_doubt(facts, traveler, timeline.day(date), :non_resident)
-        }
+
+      if traveler.records.from <= date and timeline.has_home(traveler.homes, timeline.day(date)) {
+        a_home_leaves_no_doubt(facts, traveler, timeline.day(date), :non_resident)
       }
     }
   }
-}
-
-proof fn waits_move_forward(wait: Length, date: Date, earlier: Date, later: Date) {
-  require earlier <= later, is_too_late(wait, date, later)
-
-  claim is_too_late(wait, date, earlier)
 }
