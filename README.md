@@ -125,9 +125,11 @@ Proved of every assessment that `assess` returns (the claims of `residence.asses
 - Someone who had the exemption before isn't granted it. An assessment has room for only one grant.
   Up to its earliest end, a grant covers no assessed day that isn't resident.
 - For anyone else, the wait runs from the latest earlier residence, whether `last_resident`, a home or
-  the day counts show it. The exemption is decided by the first day on which residence could have
-  begun after a whole wait, and dated from it or from the records' first day. It's granted if neither
-  that residence nor the wait is in doubt, uncertain if one is, and not granted if there's no such day.
+  the day counts show it. A `resident` past counts too, but not on days that an absence is backdated
+  over. The exemption is decided by the first day on which residence could have begun after a whole
+  wait, leaving out one that's over before the records, and it's dated no earlier than they are. It's
+  granted if neither that day's residence nor the wait is in doubt, uncertain if one is, and not
+  granted if there's no such day.
 - The wait before a granted exemption has no `last_resident`, no day with a home, no day of an
   `unknown` past, and no assessed day that's resident or uncertain.
 

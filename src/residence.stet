@@ -95,9 +95,8 @@ pub fn assess(rules: Rules, traveler: Traveler) -> Assessment {
       and rules.exemption is some(rule)
       and result.exemption is some(outcome) {
     statuses = given.statuses(given.readings())
-    Applicant { wait: rule.non_resident_for, traveler, timeline: given.timeline, statuses }.is_due(
-      outcome
-    )
+    wait = rule.non_resident_for
+    Applicant { wait, traveler, timeline: given.timeline, statuses }.is_due(outcome)
   }
 
   // It's never granted to someone whom a recorded fact shows as resident in the wait before it.

@@ -69,7 +69,7 @@ pub fn Traveler.last_stated_residence(self) -> Date? {
   days.max()
 }
 
-// Facts that contradict each other. Each is likely a mistyped date, so ignoring it could hide a
+// Facts that contradict each other. Each could be a mistyped date, so ignoring it could hide a
 // day that matters.
 pub type Contradiction =
   | outside_records(Date)
