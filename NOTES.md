@@ -1,14 +1,12 @@
 # Notes
 
 ## Open questions
-1. **Should a longer presence window make `last_resident` too recent as well?** Only the absence
-   test's window does. With a presence window of 24 months, someone who left on 2020-12-31 and
-   visits from 2022-01-20 to 2022-03-31 is called non-resident by records from 2022, but resident
-   until 2022-03-31 by records of the departure. New Zealand's two windows are the same.
-2. **Does a `resident` past count against the exemption on days that an absence is backdated over?**
-   It doesn't, as the rules make those days non-resident. With `window_start`, a resident who leaves
-   on the records' first day, 2000-01-01, is non-resident from 1999-11-23, and so has waited ten
-   years on 2009-11-23. New Zealand's rules never backdate an absence that far.
+1. **Should a contradictory `exempt_until` be refused when the rules have no exemption?** It is, as
+   it could be a mistyped date. One that agrees with the other facts has no effect there.
+2. **Should an uncertain exemption stop being possible once it has surely been used?** It doesn't, as
+   it may begin on any day that could be resident after a whole wait. If missing records hide only
+   the day on which a first exemption began, a return after another wait is `resident, may be exempt`
+   too, and its years are `uncertain`.
 
 ## Rules that must always hold
 1. Each day has exactly one status.
@@ -20,6 +18,10 @@
 7. The newcomer exemption is granted at most once.
 8. The exemption is never granted to someone whom any recorded fact shows to have been resident
    during the wait before it.
+9. In a tax year that's called final, every day keeps its basis, whatever travel follows and however
+   the unknown days were spent.
+10. Each day of the records is in exactly one row of one tax year, with a basis that agrees with its
+    status.
 
 ## Other rules that a user would notice
 - Where the two tests reach back over the same days, the one that was met later wins. If the rules
@@ -51,11 +53,24 @@
   That list supposes that the recorded crossings and homes are right.
 - A home before the records counts as earlier residence for the exemption, even if the rest of the
   past is `unknown`.
+- A `resident` past doesn't count against the exemption on days that an absence is backdated over.
+  With `window_start`, a resident who leaves on the records' first day, 2000-01-01, is non-resident
+  from 1999-11-23, and so has waited ten years on 2009-11-23.
 - If missing records could have begun the exemption on some day, it's uncertain, and no later
   residence is granted it.
 - A granted exemption warns that it may be withdrawn if later travel could reclassify its first day,
   or an earlier day on which the traveler might not qualify. The warning errs toward caution.
-- These are refused: an unknown field, a threshold that fills its whole window, a crossing or a span
-  of missing records that's outside the records, a home before the records of someone who was
-  abroad, unless `last_resident` covers those days, and a window or an exemption that leaves the
-  years 0 to 9999. Each of them comes before the refusal of a `last_resident` that's too recent.
+- An uncertain exemption's months are counted from a test or a home within the records. Months that
+  would run past the year 9999 aren't refused there, as no date is given for their end.
+- Only a day of the records can end an exemption that has `exempt_until`, or put it in doubt. An
+  `unknown` past doesn't, and nor does an absence that's backdated to before the records.
+- An uncertain day doesn't make a tax year open, as it has no status for later travel to reverse.
+- The date in `open until` counts every day on which the test could be met, and not just the first.
+- Only the absence test's window makes `last_resident` too recent, even if the presence test's is
+  longer.
+- These are refused: an unknown field, a threshold that fills its whole window, a `tax_year_begins`
+  that some year lacks, a crossing or a span of missing records that's outside the records, a home
+  before the records of someone who was abroad, unless `last_resident` covers those days, an
+  `exempt_until` that's before the records or is for someone who was abroad or hasn't had the
+  exemption, and a window, a granted exemption or a listed tax year that leaves the years 0 to 9999.
+  Each of them comes before the refusal of a `last_resident` that's too recent.
