@@ -10,6 +10,7 @@ import ./traveler { Traveler }
 pub type Exemption =
   | granted(Grant)
   | uncertain(earliest_start: Date)  // Missing records decide whether it began, or when.
+  | granted_before(until: Date)      // It was running when the records begin, and may end sooner.
   | already_used
   | not_eligible
 
@@ -36,6 +37,14 @@ pub spec fn expires_in_calendar(rule: ExemptionRule, date: Date) -> Bool {
   date.year * 12 + date.month + rule.months <= 9999 * 12 + 12
 }
 
+// Whether this only tells of an exemption from before the records, with the officer's date for it.
+pub spec fn Exemption.is_earlier_one(self, exempt_until: Date?) -> Bool {
+  match exempt_until {
+    some(until) => self == :granted_before(until)
+    none => self is :already_used
+  }
+}
+
 pub fn exemption(rule: ExemptionRule, traveler: Traveler, history: History) -> Exemption {
   proved require traveler.is_consistent()
   proved require history.timeline.day(traveler.records.from) == history.timeline.first
@@ -53,10 +62,10 @@ pub fn exemption(rule: ExemptionRule, traveler: Traveler, history: History) -> E
   claim if succeeds and not traveler.had_exemption { applicant.is_due(result) }
 
   // Nobody gets it a second time.
-  claim if traveler.had_exemption { succeeds and result is :already_used }
+  claim if traveler.had_exemption { succeeds and result.is_earlier_one(traveler.exempt_until) }
 
   // Nor is anyone wrongly told that they've had it.
-  claim if succeeds and result is :already_used { traveler.had_exemption }
+  claim if succeeds and result is :already_used | :granted_before(_) { traveler.had_exemption }
 
   // It covers only days of residence.
   claim if succeeds and result is :granted(given) {
@@ -67,6 +76,7 @@ pub fn exemption(rule: ExemptionRule, traveler: Traveler, history: History) -> E
     }
   }
 
+  if traveler.exempt_until is some(until) { return :granted_before(until) }
   if traveler.had_exemption { return :already_used }
 
   History { timeline, statuses, .. } = history

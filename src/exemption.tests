@@ -41,6 +41,21 @@ test "it isn't granted to someone who had it before the records" {
   expect assess(new_zealand(), facts).exemption == :already_used
 }
 
+test "one that's already running is reported with its date, and changes nothing else" {
+  over = Traveler { ..facts_of(`"departures": ["2001-06-30"]`, "resident"), had_exemption: true }
+  running = Traveler { ..over, exempt_until: date("2002-10-31") }
+  rules = Rules { presence: new_zealand().presence, absence: new_zealand().absence }
+  expect assess(rules, running) == assess(rules, over)
+
+  with_one = Rules { ..rules, exemption: new_zealand().exemption }
+  expect report(with_one, assess(with_one, running))
+    == report(with_one, assess(with_one, over)).replace(
+      "Not granted: the traveler has had it before.",
+      "Granted before the records, until 2002-10-31 at the latest.",
+    )
+  expect assess(with_one, running).exemption == :granted_before(date("2002-10-31"))
+}
+
 test "it takes ten whole years as a non-resident" {
   expect outcome(`"departures": ["2016-02-29"], "arrivals": ["2026-03-01"]`, "resident")
     == granted("2026-03-01", "2030-08-31")

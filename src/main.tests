@@ -64,6 +64,19 @@ test "someone who had only just left isn't assessed as abroad" with scenarios {
   })
 }
 
+test "an exempt_until for someone who hasn't had the exemption is refused" with scenarios {
+  facts = `
+    {"records": {"from": "2021-04-01", "to": "2025-03-31"}, "before": "resident",
+    "had_exemption": false, "exempt_until": "2024-10-31"}
+    `
+  message =
+    "exempt_until can't be before the records, needs had_exemption, and can't go with abroad"
+  with_traveler(facts, () => {
+    expect run_command("rules traveler")
+      == CommandResult { exit_code: 1, stderr: "residence: {message}\n" }
+  })
+}
+
 test "a file that can't be read is named" with scenarios {
   with_traveler(consultant, () => {
     expect run_command("rules x")

@@ -111,7 +111,7 @@ fn expect_only_truth(rules: Rules, world: World, reversals: [Date?], losses: [Lo
         and grant.earliest_end <= to <= grant.latest_end
       :uncertain(earliest) => if exempt is some((from, _)) { expect earliest <= from }
       :not_eligible => expect exempt is none
-      :already_used => panic("the traveler hasn't had it")
+      :granted_before(_) | :already_used => panic("the traveler hasn't had it")
     }
   }
 }

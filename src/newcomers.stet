@@ -62,7 +62,7 @@ pub spec fn Applicant.is_decided_on(self, day: Int, outcome: Exemption) -> Bool 
   @has_no_chance_before(day) and @may_qualify(day) and match outcome {
     :granted(grant) => @qualifies(day) and @timeline.day(grant.from) == @start(day)
     :uncertain(earliest) => not @qualifies(day) and @timeline.day(earliest) == @start(day)
-    :already_used | :not_eligible => false
+    :granted_before(_) | :already_used | :not_eligible => false
   }
 }
 

@@ -75,6 +75,7 @@ fn exemption_lines(outcome: Exemption, assessment: Assessment) -> Text {
     :granted(grant) => grant_lines(grant, assessment)
     :uncertain(earliest) =>
       "Uncertain: it may have begun on {earliest} or later, depending on missing records."
+    :granted_before(until) => "Granted before the records, until {until} at the latest."
     :already_used => "Not granted: the traveler has had it before."
     :not_eligible =>
       "Not granted: no residence has begun after a long enough time as a non-resident."

@@ -86,7 +86,9 @@ pub fn assess(rules: Rules, traveler: Traveler) -> Assessment {
   claim if succeeds { are_resident_with(result.periods, traveler.homes) }
 
   // Nobody gets the newcomer exemption a second time.
-  claim if succeeds and traveler.had_exemption { result.exemption is none | some(:already_used) }
+  claim if succeeds and traveler.had_exemption and result.exemption is some(outcome) {
+    outcome.is_earlier_one(traveler.exempt_until)
+  }
 
   // Anyone else gets it just if they qualify, by a wait from their latest earlier residence.
   claim if succeeds { (result.exemption is none) == (rules.exemption is none) }

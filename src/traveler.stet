@@ -41,6 +41,7 @@ pub data Traveler {
   before: Before,
   last_resident: Date? = none,  // For someone who was abroad. None means never.
   had_exemption: Bool,          // Before the records. It has no default, lest it be granted twice.
+  exempt_until: Date? = none,   // When that exemption runs out. None means that it's already over.
   arrivals: List<Date> = [],
   departures: List<Date> = [],
   homes: List<Home> = [],
@@ -76,6 +77,7 @@ pub type Contradiction =
   | home_while_abroad(Date)
   | misplaced_last_resident
   | recent_last_resident
+  | misplaced_exempt_until
 
 pub Contradiction is Shown {
   fn text(self) -> LogLine {
@@ -87,6 +89,8 @@ pub Contradiction is Shown {
         "last_resident has to be before the records, and is only for a traveler who was abroad"
       :recent_last_resident =>
         "last_resident is too recent: begin the records earlier, or say unknown and leave it out"
+      :misplaced_exempt_until =>
+        "exempt_until can't be before the records, needs had_exemption, and can't go with abroad"
     }
   }
 }
@@ -95,6 +99,9 @@ pub spec fn Traveler.is_consistent(self) -> Bool {
   (every date in @arrivals + @departures { @records.has(date) })
     and (every gap in @missing_records { @records.has(gap.from) and @records.has(gap.to) })
     and (if @last_resident is some(last) { @before is :abroad and last < @records.from })
+    and (if @exempt_until is some(until) {
+      @had_exemption and @before is not :abroad and @records.from <= until
+    })
     and (@before is not :abroad or every home in @homes { not @is_while_abroad(home) })
 }
 
@@ -119,6 +126,11 @@ pub fn Traveler.check(self) fails Contradiction {
 
   if @last_resident is some(last) and (@before is not :abroad or last >= @records.from) {
     fail Contradiction.misplaced_last_resident
+  }
+
+  if @exempt_until is some(until)
+      and (until < @records.from or not @had_exemption or @before is :abroad) {
+    fail Contradiction.misplaced_exempt_until
   }
 
   if @before is not :abroad { return }

@@ -47,3 +47,20 @@ test "the last day of an earlier residence comes before the records" {
   expect traveler("{year.replace("abroad", "resident")}, \"last_resident\": \"2020-01-01\"")
     .check() fails Contradiction.misplaced_last_resident
 }
+
+test "exempt_until is for an exemption that can be running when the records begin" {
+  running = Traveler {
+    ..traveler(year),
+    before: each(Before.resident, Before.unknown),
+    had_exemption: true,
+    exempt_until: date("2024-01-01"),
+  }
+
+  running.check()
+  mistaken = each(
+    Traveler { ..running, exempt_until: date("2023-12-31") },
+    Traveler { ..running, had_exemption: false },
+    Traveler { ..running, before: :abroad },
+  )
+  expect mistaken.check() fails Contradiction.misplaced_exempt_until
+}
