@@ -9,6 +9,7 @@ import ./src/readings
 import ./src/report as reports
 import ./src/residence
 import ./src/rules as rule_types
+import ./src/tax_years
 import ./src/timeline
 import ./src/traveler as travelers
 import ./src/whereabouts
@@ -23,6 +24,7 @@ pub type DayTest = rule_types.DayTest
 pub type Length = rule_types.Length
 pub type Backdate = rule_types.Backdate
 pub type ExemptionRule = rule_types.ExemptionRule
+pub type YearStart = rule_types.YearStart
 pub type Traveler = travelers.Traveler
 pub type Before = travelers.Before
 pub type Home = travelers.Home
@@ -41,6 +43,7 @@ pub type Gap = whereabouts.Gap
 pub type OpenDays = residence.OpenDays
 pub type Exemption = exemption.Exemption
 pub type Grant = exemption.Grant
+pub type TaxYear = tax_years.TaxYear
 
 // Why an assessment is refused.
 pub type Contradiction = travelers.Contradiction

@@ -77,6 +77,26 @@ test "an exempt_until for someone who hasn't had the exemption is refused" with 
   })
 }
 
+test "a tax_year_begins that some year lacks is refused" with scenarios {
+  (month, day) = each((2, 29), (4, 31), (1, 32), (1, 0), (0, 1), (13, 1), (-4, 1))
+  rules = `
+    {"presence": {"more_than": 183, "window": {"months": 12}, "backdate_to": "first_counted_day"},
+    "absence": {"more_than": 325, "window": {"months": 12}, "backdate_to": "first_counted_day"},
+    "exemption": {"non_resident_for": {"months": 120}, "months": 48},
+    "tax_year_begins": {"month": MONTH, "day": DAY}}
+    `
+  facts = `
+    {"records": {"from": "2024-01-01", "to": "2024-12-31"}, "before": "abroad",
+    "had_exemption": false}
+    `
+  message = `in the rules file: "tax_year_begins": has to be a day that every year has`
+  with_traveler(facts, () => {
+    write_file("rules", rules.replace("MONTH", "{month}").replace("DAY", "{day}"))
+    expect run_command("rules traveler")
+      == CommandResult { exit_code: 1, stderr: "residence: {message}\n" }
+  })
+}
+
 test "a file that can't be read is named" with scenarios {
   with_traveler(consultant, () => {
     expect run_command("rules x")

@@ -7,9 +7,11 @@ import ./newcomers { Applicant, is_too_late }
 import ./readings { Status }
 import ./rules { Length, Rules }
 import ./runs { Run, runs }
+import ./tax_years { TaxYear, tax_years }
 import ./timeline { windows_fit_calendar }
 import ./traveler { Home, Span, Traveler }
 import ./whereabouts { Gap, Whereabouts }
+import ./year_spans { years_fit_calendar }
 
 part proofs/residence
 
@@ -19,7 +21,8 @@ pub data Assessment {
   unknown_before: Date?,  // The records' first day, if travel before it is unknown.
   unknown_days: List<UnknownDays>,
   open_days: List<OpenDays>,
-  exemption: Exemption?,  // This is none if the rules have none.
+  exemption: Exemption?,     // This is none if the rules have none.
+  tax_years: List<TaxYear>,  // In order. This is empty if the rules have no `tax_year_begins`.
 }
 
 pub data Period { span: Span, status: Status, days: DayCounts }
@@ -43,7 +46,10 @@ pub fn assess(rules: Rules, traveler: Traveler) -> Assessment {
   // Only contradictions, and what would leave the calendar, are refused.
   claim if not is_valid { fails }
   claim if is_valid
-      and (if rules.exemption is some(rule) { expires_in_calendar(rule, traveler.records.to) }) {
+      and (if rules.exemption is some(rule) { expires_in_calendar(rule, traveler.records.to) })
+      and (if rules.tax_year_begins is some(begins) {
+        years_fit_calendar(begins, traveler.records)
+      }) {
     succeeds
   }
 
@@ -133,7 +139,10 @@ pub fn assess(rules: Rules, traveler: Traveler) -> Assessment {
     a_grant_follows_the_wait(grant, rule.non_resident_for, traveler, facts, statuses)
   }
 
-  // Every other refusal comes first, even that of an exemption that would leave the calendar.
+  var years = List<TaxYear>()
+  if rules.tax_year_begins is some(begins) { years = tax_years(begins, traveler.records) }
+
+  // Every other refusal comes first, even that of an exemption or a year that leaves the calendar.
   traveler.check_time_abroad(rules.absence)
 
   Assessment {
@@ -143,6 +152,7 @@ pub fn assess(rules: Rules, traveler: Traveler) -> Assessment {
     unknown_days: unknown_days(facts),
     open_days: open_days(facts, statuses, openings),
     exemption: outcome,
+    tax_years: years,
   }
 }
 

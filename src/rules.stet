@@ -66,10 +66,15 @@ pub data DayTest { more_than: Size, window: Length, backdate_to: Backdate }
 // after the one in which they qualified.
 pub data ExemptionRule { non_resident_for: Length, months: Size }
 
+// The day on which each tax year begins. The year 1 isn't a leap year, so all others have its days.
+pub data YearStart { month: Int, day: Int }
+  where Date.of(1, month, day) is not none, "has to be a day that every year has"
+
 pub data Rules {
   presence: DayTest,  // Counts days present, and begins residence.
   absence: DayTest,   // Counts days absent, and ends it.
   exemption: ExemptionRule? = none,
+  tax_year_begins: YearStart? = none,
 }
 
 pub Rules is Json
