@@ -2,6 +2,7 @@
 
 pub module
 
+import ./src/bases
 import ./src/day_counts
 import ./src/exemption
 import ./src/findings
@@ -44,6 +45,8 @@ pub type OpenDays = residence.OpenDays
 pub type Exemption = exemption.Exemption
 pub type Grant = exemption.Grant
 pub type TaxYear = tax_years.TaxYear
+pub type YearRow = tax_years.YearRow
+pub type Basis = bases.Basis
 
 // Why an assessment is refused.
 pub type Contradiction = travelers.Contradiction

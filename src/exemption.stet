@@ -80,9 +80,7 @@ pub fn exemption(rule: ExemptionRule, traveler: Traveler, history: History) -> E
   if traveler.had_exemption { return :already_used }
 
   History { timeline, statuses, .. } = history
-  last_stated = traveler.last_stated_residence()
-  long_ago = later_of(timeline.date(0), last_stated)
-  var last_surely_resident = if traveler.before is :resident { long_ago } else { last_stated }
+  var last_surely_resident = last_known_residence(traveler, timeline)
 
   // An unknown past could hide a home on any of its days, which no backdating would undo.
   eve = timeline.date(timeline.first - 1)
@@ -116,6 +114,12 @@ pub fn exemption(rule: ExemptionRule, traveler: Traveler, history: History) -> E
   }
 
   :not_eligible
+}
+
+// The last day that was resident, by the officer's facts alone.
+fn last_known_residence(traveler: Traveler, timeline: Timeline) -> Date? {
+  last_stated = traveler.last_stated_residence()
+  if traveler.before is :resident { later_of(timeline.date(0), last_stated) } else { last_stated }
 }
 
 fn later_of(date: Date, other: Date?) -> Date { max(date, other else date) }
@@ -165,7 +169,7 @@ fn History.expiry(self, rule: ExemptionRule, reading: Reading, start: Size) -> D
   claim if expires_in_calendar(rule, @timeline.date(@timeline.end - 1)) { succeeds }
 
   for day in start..@timeline.end {
-    if @has_home[day] or reading.verdicts[day]?.kind == :presence {
+    if @earns_residence(reading, day) {
       month = @timeline.date(day).year_month().plus_months(rule.months) else fail BeyondCalendar {}
       return month.last_day()
     }
@@ -174,8 +178,55 @@ fn History.expiry(self, rule: ExemptionRule, reading: Reading, start: Size) -> D
   panic("a residence begins with a home, or with a test that's met on or after its first day")
 }
 
+// Whether the day has a home, or meets the presence test.
+fn History.earns_residence(self, reading: Reading, day: Int) -> Bool {
+  @has_home[day] or reading.verdicts[day]?.kind == :presence
+}
+
 // The expiry, or the last day of a residence of `resident_days` from `start` if that comes first.
 fn History.cut_short(self, expiry: Date, start: Size, resident_days: Int?) -> Date {
   last = start + (resident_days else return expiry) - 1
   if last < @timeline.day(expiry) { @timeline.date(last) } else { expiry }
+}
+
+// What the records have of an exemption that began before them, and runs out on `until`. An end on
+// their eve means that they have none of it.
+pub fn History.running_grant(self, until: Date) -> Grant {
+  start = @timeline.first
+  may_end = @statuses[start..].find_where(status => status is not :resident)
+  must_end = @statuses[start..].find_where(status => status is :non_resident)
+  Grant {
+    from: @timeline.date(start),
+    earliest_end: @cut_short(until, start, may_end),
+    latest_end: @cut_short(until, start, must_end),
+  }
+}
+
+// For each day, whether it could be in an exemption that began on any day that could be resident
+// after a whole wait.
+pub fn History.could_be_exempt(self, rule: ExemptionRule, traveler: Traveler) -> List<Bool> {
+  var last_surely_resident = last_known_residence(traveler, @timeline)
+
+  // The one that could have begun last would also end last, so it's the only one to follow.
+  var has_begun = false, earned_on: Date? = none, days = List<Bool>()
+  for day, status in @statuses {
+    date = @timeline.date(day)
+    if status is :non_resident {
+      has_begun = false
+    } else if is_newcomer(rule, last_surely_resident, date) {
+      has_begun = true
+      earned_on = none
+    }
+
+    if earned_on is none and day >= @timeline.first and @earns_residence(@readings.least, day) {
+      earned_on = date
+    }
+
+    has_run_out = earned_on is some(earned)
+      and earned.year_month().months_until(date.year_month()) > rule.months
+    days.push(has_begun and not has_run_out)
+    if status is :resident { last_surely_resident = later_of(date, last_surely_resident) }
+  }
+
+  days
 }

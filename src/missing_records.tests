@@ -15,17 +15,17 @@ import ./worlds {
 }
 
 // Picks one of the days or crossings, modulo how many there are.
-type Position = Int where 0 <= it < 600
+pub type Position = Int where 0 <= it < 600
 
 // One way in which the officer's records fall short of the truth.
-type Loss =
+pub type Loss =
   | past
   | day(Position)
   | days(Position, Position)
   | arrival(Position)
   | departure(Position)
 
-fn Loss.apply(self, edit traveler: Traveler) {
+pub fn Loss.apply(self, edit traveler: Traveler) {
   match self {
     :past => {
       traveler.before = :unknown
@@ -193,7 +193,7 @@ test "the report names every stretch that's unknown, and has no doubt without on
 }
 
 // The world in which all that these records leave unknown was spent in one way.
-fn extreme(world: World, recorded: Traveler, assuming: Assumption) -> World {
+pub fn extreme(world: World, recorded: Traveler, assuming: Assumption) -> World {
   days = world.days.map(day => Day {
     ..day,
     is_present: match whereabouts_on(recorded, day.date) {
@@ -274,7 +274,7 @@ fn expect_same_findings(assessment: Assessment, if_absent: [Change], if_present:
 }
 
 // It's granted if both extremes grant it from the first day on which it could have begun.
-fn expected_exemption(rules: Rules, least: World, most: World) -> Exemption {
+pub fn expected_exemption(rules: Rules, least: World, most: World) -> Exemption {
   rule = rules.exemption else panic("the rules have one")
   surely = least.result(rules).is_resident
   maybe = most.result(rules).is_resident

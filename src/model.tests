@@ -94,6 +94,11 @@ pub fn residence_start(is_resident: [Bool], day: Int) -> Int {
   start
 }
 
+// Whether an exemption's months could be counted from this day.
+pub fn earns_residence(rules: Rules, days: [Day], day: Int) -> Bool {
+  days[day].has_home or met(rules.presence, days, day, true) is not none
+}
+
 // The exemption's first and last days.
 pub fn exemption(
   rules: Rules,
@@ -109,9 +114,7 @@ pub fn exemption(
     if not is_newcomer(rule, days, is_resident, last_resident, began) { continue }
 
     var qualified = start
-    while not days[qualified].has_home and met(rules.presence, days, qualified, true) is none {
-      qualified += 1
-    }
+    while not earns_residence(rules, days, qualified) { qualified += 1 }
 
     last_month = days[qualified].date.year * 12 + days[qualified].date.month + rule.months
     var last = days[start].date, day = start + 1

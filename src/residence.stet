@@ -1,5 +1,6 @@
 // `assess` turns rules and a traveler's facts into periods of residence.
 import time { Date }
+import ./bases { bases }
 import ./exemption { Exemption, Grant, History, exemption, expires_in_calendar }
 import ./facts { Facts, a_home_leaves_no_doubt }
 import ./findings { Finding, findings, list_reversals_until }
@@ -140,7 +141,10 @@ pub fn assess(rules: Rules, traveler: Traveler) -> Assessment {
   }
 
   var years = List<TaxYear>()
-  if rules.tax_year_begins is some(begins) { years = tax_years(begins, traveler.records) }
+  if rules.tax_year_begins is some(begins) {
+    daily_bases = bases(rules.exemption, outcome, traveler, history)
+    years = tax_years(begins, traveler.records, timeline, daily_bases)
+  }
 
   // Every other refusal comes first, even that of an exemption or a year that leaves the calendar.
   traveler.check_time_abroad(rules.absence)

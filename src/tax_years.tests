@@ -28,3 +28,14 @@ test "a tax year that leaves the calendar is refused, before a last_resident tha
   rules.tax_year_begins = none
   expect assess(rules, facts) fails Contradiction.recent_last_resident
 }
+
+test "a year has a row for each longest run of days with one basis" {
+  facts = Traveler { ..abroad("2023-06-01", "2024-02-29"), arrivals: [date("2023-07-01")] }
+  [year] = assess(by_april(), facts).tax_years else panic("the records are within one year")
+  expect year.rows == [
+    YearRow { span: span("2023-04-01", "2023-05-31"), basis: :outside_records },
+    YearRow { span: span("2023-06-01", "2023-06-30"), basis: :non_resident },
+    YearRow { span: span("2023-07-01", "2024-02-29"), basis: :exempt },
+    YearRow { span: span("2024-03-01", "2024-03-31"), basis: :outside_records },
+  ]
+}

@@ -1,5 +1,6 @@
 // Generated rules and travelers, for the tests that compare assessments with the model.
 import time { Date }
+import ./bases { Basis }
 import ./exemption { Exemption, Grant }
 import ./findings { Finding }
 import ./model { Change, Day }
@@ -260,4 +261,10 @@ pub fn change_of(finding: Finding) -> Change {
     count: finding.count,
     effective: finding.effective,
   }
+}
+
+pub fn basis_on(assessment: Assessment, day: Date) -> Basis {
+  [row] = assessment.tax_years.flat_map(year => year.rows.filter(each => each.span.has(day)))
+    else panic("a day is in one row of one year")
+  row.basis
 }

@@ -1,0 +1,50 @@
+// How each day is taxed: its status, and for a resident day, whether an exemption covers it.
+import ./exemption { Exemption, Grant, History }
+import ./readings { Status }
+import ./rules { ExemptionRule }
+import ./traveler { Traveler }
+
+pub type Basis = outside_records | non_resident | uncertain | resident | exempt | may_be_exempt
+
+// Whether an exemption covers a day, supposing that the day is resident.
+type Cover = covered | in_doubt | uncovered
+
+// The basis of each day until the records end.
+pub fn bases(
+  rule: ExemptionRule?,
+  outcome: Exemption?,
+  traveler: Traveler,
+  history: History,
+) -> List<Basis> {
+  History { timeline, statuses, .. } = history
+  covers = match (rule, outcome) {
+    (_, some(:granted(grant))) => covers_of(grant, history)
+    (_, some(:granted_before(until))) => covers_of(history.running_grant(until), history)
+    (some(terms), some(:uncertain(_))) => history.could_be_exempt(terms, traveler)
+      .map(could_be => if could_be { Cover.in_doubt } else { Cover.uncovered })
+    else => List.filled(timeline.end, Cover.uncovered)
+  }
+
+  List<Basis>.filled_by(timeline.end, day => {
+    if day < timeline.first { :outside_records } else { basis_of(statuses[day], covers[day]) }
+  })
+}
+
+fn covers_of(grant: Grant, history: History) -> List<Cover> {
+  timeline = history.timeline
+  first = timeline.day(grant.from)
+  last_sure = timeline.day(grant.earliest_end)
+  last = timeline.day(grant.latest_end)
+  List<Cover>.filled_by(timeline.end, day => {
+    if first <= day <= last_sure { return :covered }
+    if first <= day <= last { :in_doubt } else { :uncovered }
+  })
+}
+
+table basis_of(status: Status, cover: Cover) -> Basis {
+  :non_resident | _          => :non_resident
+  :uncertain    | _          => :uncertain
+  :resident     | :covered   => :exempt
+  :resident     | :in_doubt  => :may_be_exempt
+  :resident     | :uncovered => :resident
+}
