@@ -45,6 +45,7 @@ pub type OpenDays = residence.OpenDays
 pub type Exemption = exemption.Exemption
 pub type Grant = exemption.Grant
 pub type TaxYear = tax_years.TaxYear
+pub type Standing = tax_years.Standing
 pub type YearRow = tax_years.YearRow
 pub type Basis = bases.Basis
 

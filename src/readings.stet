@@ -142,6 +142,44 @@ fn Reading.furthest_reach(self, kind: TestKind, end: Size) -> Reach? {
   furthest
 }
 
+// For each day that has a status, the last day on which a test could be met that reverses it or any
+// earlier day, or none if no travel could.
+pub fn Readings.open_until(self, statuses: [Status], has_home: [Bool]) -> List<Size?> {
+  require statuses.size <= has_home.size, has_home.size == @least.verdicts.size
+
+  by_staying = @most.last_reaches(:presence, statuses.size)
+  by_leaving = @least.last_reaches(:absence, statuses.size)
+  var days = List<Size?>(), latest: Size? = none
+  for day, status in statuses {
+    last_reach = match status {
+      :non_resident => by_staying[day]
+      :resident => by_leaving[day]
+      :uncertain => none
+    }
+
+    if not has_home[day] and last_reach is some(met_on) { latest = max(met_on, latest else met_on) }
+    days.push(latest)
+  }
+
+  days
+}
+
+// For each day before `end`, the last day from `end` on with a verdict of this kind that applies to
+// it.
+fn Reading.last_reaches(self, kind: TestKind, end: Size) -> List<Size?> {
+  // Working back from the latest verdict decides each day once, however long the window is.
+  var days = List<Size?>.filled(end, none), decided_from = end
+  for met_on in reverse end..@verdicts.size {
+    verdict = @verdicts[met_on] else continue
+    if verdict.kind != kind { continue }
+
+    for day in verdict.outcome.effective..decided_from { days[day] = met_on }
+    decided_from = min(decided_from, verdict.outcome.effective)
+  }
+
+  days
+}
+
 // Whether a test of this kind that's met from `end` on applies to `day`.
 pub spec fn Reading.reaches(self, kind: TestKind, end: Size, day: Int) -> Bool {
   any met_on in end..@verdicts.size { is_reaching(@verdicts[met_on], kind, day) }

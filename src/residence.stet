@@ -143,7 +143,8 @@ pub fn assess(rules: Rules, traveler: Traveler) -> Assessment {
   var years = List<TaxYear>()
   if rules.tax_year_begins is some(begins) {
     daily_bases = bases(rules.exemption, outcome, traveler, history)
-    years = tax_years(begins, traveler.records, timeline, daily_bases)
+    open_until = readings.open_until(statuses, has_home)
+    years = tax_years(begins, traveler.records, timeline, daily_bases, open_until)
   }
 
   // Every other refusal comes first, even that of an exemption or a year that leaves the calendar.

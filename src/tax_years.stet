@@ -1,4 +1,4 @@
-// Cuts the records into tax years.
+// Cuts the records into tax years, and says which of them can be closed.
 import time { Date }
 import ./bases { Basis }
 import ./rules { YearStart }
@@ -9,26 +9,43 @@ import ./year_spans { year_spans }
 
 pub data TaxYear {
   span: Span,
+  standing: Standing,
   rows: List<YearRow>,  // In order, and covering the year. Neighbors have different bases.
 }
 
 pub data YearRow { span: Span, basis: Basis }
 
-// `bases` has one for each day until the records end.
+// A year has the first of these that applies.
+pub type Standing =
+  | incomplete        // It has a day outside the records.
+  | open_until(Date)  // A test that's met by then could reverse one of its days, or an earlier one.
+  | uncertain         // Missing records could change the basis of one of its days.
+  | final
+
+// `bases` and `open_until` have an answer for each day until the records end.
 pub fn tax_years(
   begins: YearStart,
   records: Span,
   timeline: Timeline,
   bases: [Basis],
+  open_until: [Size?],
 ) -> List<TaxYear> {
-  year_spans(begins, records).map(span => tax_year(span, timeline, bases))
+  year_spans(begins, records).map(span => tax_year(span, timeline, bases, open_until))
 }
 
-fn tax_year(span: Span, timeline: Timeline, bases: [Basis]) -> TaxYear {
+fn tax_year(span: Span, timeline: Timeline, bases: [Basis], open_until: [Size?]) -> TaxYear {
   // The first and last years can run off the timeline.
   first = timeline.day(span.from)
   days = List<Basis>.filled_by(span.days(), at => bases.get(first + at) else :outside_records)
-  TaxYear { span, rows: rows_of(span, days) }
+  last_test = open_until.get(timeline.day(span.to)) else none
+  standing = standing_of(days, last_test.map(day => timeline.date(day)))
+  TaxYear { span, standing, rows: rows_of(span, days) }
+}
+
+fn standing_of(days: [Basis], open_until: Date?) -> Standing {
+  if days.has(:outside_records) { return :incomplete }
+  if open_until is some(date) { return :open_until(date) }
+  if days.has(:uncertain) or days.has(:may_be_exempt) { :uncertain } else { :final }
 }
 
 fn rows_of(year: Span, days: [Basis]) -> List<YearRow> {

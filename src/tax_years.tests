@@ -2,7 +2,7 @@ import ./residence { assess }
 import ./rules { DayTest, Rules }
 import ./samples { date, new_zealand, span, traveler }
 import ./timeline { BeyondCalendar }
-import ./traveler as travelers { Contradiction, Traveler }
+import ./traveler as travelers { Contradiction, Home, Traveler }
 
 fn by_april() -> Rules {
   Rules { ..new_zealand(), tax_year_begins: YearStart { month: 4, day: 1 } }
@@ -38,4 +38,61 @@ test "a year has a row for each longest run of days with one basis" {
     YearRow { span: span("2023-07-01", "2024-02-29"), basis: :exempt },
     YearRow { span: span("2024-03-01", "2024-03-31"), basis: :outside_records },
   ]
+}
+
+fn standings(rules: Rules, facts: Traveler) -> List<Standing> {
+  assess(rules, facts).tax_years.map(year => year.standing)
+}
+
+test "one day outside the records makes a year incomplete" {
+  expect standings(by_april(), abroad("2023-04-01", "2024-03-31")) == [:final]
+  expect standings(by_april(), abroad("2023-04-02", "2024-03-31")) == [:incomplete]
+  expect standings(by_april(), abroad("2023-04-01", "2024-03-30")) == [:incomplete]
+}
+
+test "a year is open through the last day on which a test could reach it" {
+  visit = [date("2024-03-31")]
+  facts = Traveler { ..abroad("2023-04-01", "2025-03-29"), arrivals: visit, departures: visit }
+  expect standings(by_april(), facts) == [:final, :incomplete]
+
+  // By the end of 2024-09-28, there's just time for 183 more days present.
+  expect standings(by_april(), Traveler { ..facts, records: span("2023-04-01", "2024-09-28") })
+    == [:open_until(date("2025-03-30")), :incomplete]
+  expect standings(by_april(), Traveler { ..facts, records: span("2023-04-01", "2024-09-29") })
+    == [:final, :incomplete]
+}
+
+test "a day before the records keeps a year open, though a home settles its own days" {
+  var rules = by_april()
+  rules.presence = DayTest { more_than: 183, window: :months(24), backdate_to: :window_start }
+  facts = Traveler {
+    ..abroad("2023-04-01", "2024-03-31"),
+    homes: [Home { from: date("2023-04-01"), to: none }],
+  }
+
+  expect assess(rules, facts).open_days.is_empty()
+  expect standings(rules, facts) == [:open_until(date("2025-03-30"))]
+}
+
+test "a year with an uncertain day is uncertain, unless it's open" {
+  lost = Traveler {
+    ..abroad("2020-04-01", "2022-03-31"),
+    missing_records: [span("2020-05-01", "2020-12-31")],
+  }
+
+  back = Traveler { ..lost, arrivals: [date("2022-03-31")] }
+  expect standings(by_april(), back) == [:uncertain, :open_until(date("2023-03-30"))]
+
+  // With `day_met`, no presence is backdated over the uncertain days that come before it.
+  var rules = by_april()
+  rules.presence = DayTest { more_than: 30, window: :days(40), backdate_to: :day_met }
+  left = Traveler {
+    ..abroad("2020-04-01", "2021-03-31"),
+    missing_records: [span("2020-05-01", "2020-06-30")],
+    arrivals: [date("2020-12-01")],
+    departures: [date("2021-02-28")],
+  }
+
+  expect assess(rules, left).tax_years[0].rows.any(row => row.basis is :uncertain)
+  expect standings(rules, left) == [:open_until(date("2022-03-30"))]
 }
