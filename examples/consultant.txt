@@ -18,3 +18,19 @@ Unknown days
 
 Days that could still be reclassified
   2026-09-01 to 2026-12-31  122 days  could become resident, as soon as 2027-03-03
+
+Tax years
+  Year ending  Dates                     Basis                Days  Standing
+  2019-03-31   2018-04-01 to 2018-12-31  outside the records   275  incomplete
+               2019-01-01 to 2019-03-31  non-resident           90
+  2020-03-31   2019-04-01 to 2019-11-03  non-resident          217  final
+               2019-11-04 to 2020-03-31  resident, exempt      149
+  2021-03-31   2020-04-01 to 2021-03-31  resident, exempt      365  final
+  2022-03-31   2021-04-01 to 2022-03-31  resident, exempt      365  final
+  2023-03-31   2022-04-01 to 2023-03-31  resident, exempt      365  final
+  2024-03-31   2023-04-01 to 2024-03-31  resident, exempt      366  final
+  2025-03-31   2024-04-01 to 2024-06-30  resident, exempt       91  final
+               2024-07-01 to 2025-03-31  non-resident          274
+  2026-03-31   2025-04-01 to 2026-03-31  non-resident          365  final
+  2027-03-31   2026-04-01 to 2026-12-31  non-resident          275  incomplete
+               2027-01-01 to 2027-03-31  outside the records    90

@@ -19,3 +19,16 @@ Unknown days
 
 Days that could still be reclassified
   Any uncertain period could change when the missing records are found.
+
+Tax years
+  Year ending  Dates                     Basis                    Days  Standing
+  2023-03-31   2022-04-01 to 2022-12-31  outside the records       275  incomplete
+               2023-01-01 to 2023-02-28  non-resident               59
+               2023-03-01 to 2023-03-31  uncertain                  31
+  2024-03-31   2023-04-01 to 2024-01-31  uncertain                 306  uncertain
+               2024-02-01 to 2024-03-31  non-resident               60
+  2025-03-31   2024-04-01 to 2025-02-09  non-resident              315  uncertain
+               2025-02-10 to 2025-03-31  resident, may be exempt    50
+  2026-03-31   2025-04-01 to 2026-03-31  resident, may be exempt   365  uncertain
+  2027-03-31   2026-04-01 to 2026-12-31  resident, may be exempt   275  incomplete
+               2027-01-01 to 2027-03-31  outside the records        90

@@ -1,7 +1,7 @@
 import ./report { report }
 import ./residence { assess }
 import ./rules { Rules }
-import ./samples { date, new_zealand, traveler }
+import ./samples { date, new_zealand, traveler, without_tax_years }
 import ./worlds { Past, SmallDay, SmallRules, exemption_without_warning, plus, small_days }
 
 fn facts_of(facts: Str, before: Str = "abroad") -> Traveler {
@@ -114,7 +114,7 @@ fn report_for(rules: Rules, facts: Str) -> Text {
 }
 
 test "the wait runs from last_resident, and not from an older home" {
-  text = report_for(new_zealand(), `
+  text = report_for(without_tax_years(), `
     "before": "abroad", "last_resident": "2015-06-30",
     "homes": [{"from": "2000-01-01", "to": "2005-12-31"}], "arrivals": ["2022-03-01"]
     `)
@@ -139,7 +139,7 @@ test "the wait runs from last_resident, and not from an older home" {
 
 test "the wait runs from the latest of several homes before the records" {
   short_wait = ExemptionRule { non_resident_for: :months(3), months: 48 }
-  text = report_for(Rules { ..new_zealand(), exemption: short_wait }, `
+  text = report_for(Rules { ..without_tax_years(), exemption: short_wait }, `
     "before": "unknown", "arrivals": ["2022-03-01", "2022-03-11"],
     "homes": [{"from": "2021-01-01", "to": "2021-06-30"}, {"from": "2021-12-01"}]
     `)

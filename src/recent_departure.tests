@@ -4,7 +4,7 @@
 import ./report { report }
 import ./residence { assess }
 import ./rules { ExemptionRule, Rules }
-import ./samples { date, new_zealand }
+import ./samples { date, without_tax_years }
 import ./timeline { BeyondCalendar }
 import ./traveler { Contradiction, Span, Traveler }
 import ./worlds { SmallDay, SmallRules, Start, Stay, small_days, status_on }
@@ -53,7 +53,7 @@ test "a departure before the records gives those statuses by New Zealand's rules
 ) {
   for ago in [1, 17, 180, 325, 365, 366, 367, 800] {
     traveler = worlds.world_of_stays(:left(ago), start, stays, 0).traveler
-    expect_true_statuses(new_zealand(), traveler, ago <= 366)
+    expect_true_statuses(without_tax_years(), traveler, ago <= 366)
   }
 }
 
@@ -88,8 +88,8 @@ fn expect_too_recent(rules: Rules, traveler: Traveler) {
 }
 
 test "last_resident is too recent from the first day of the window that ends before the records" {
-  expect_never_resident(new_zealand(), visitor("2020-12-31"))
-  expect_too_recent(new_zealand(), visitor(each("2021-01-01", "2021-12-15", "2021-12-31")))
+  expect_never_resident(without_tax_years(), visitor("2020-12-31"))
+  expect_too_recent(without_tax_years(), visitor(each("2021-01-01", "2021-12-15", "2021-12-31")))
 }
 
 test "that window follows the calendar" {
@@ -106,27 +106,27 @@ test "that window follows the calendar" {
     had_exemption: false,
   }
 
-  expect_too_recent(new_zealand(), traveler)
+  expect_too_recent(without_tax_years(), traveler)
   if date(too_recent).plus_days(-1) is some(last_resident) {
-    expect assess(new_zealand(), Traveler { ..traveler, last_resident }) succeeds
+    expect assess(without_tax_years(), Traveler { ..traveler, last_resident }) succeeds
   }
 }
 
 test "a recent last_resident is accepted with a home on that very day" {
   from = each("2010-01-01", "2021-12-15")
   home = "\{\"from\": \"{from}\", \"to\": \"2021-12-15\"}"
-  expect_never_resident(new_zealand(), visitor("2021-12-15", home))
-  expect assess(new_zealand(), visitor("2021-12-31", `{"from": "2021-12-31"}`)) succeeds
+  expect_never_resident(without_tax_years(), visitor("2021-12-15", home))
+  expect assess(without_tax_years(), visitor("2021-12-31", `{"from": "2021-12-31"}`)) succeeds
 }
 
 test "a home on other days doesn't excuse it" {
   earlier = `{"from": "2010-01-01", "to": "2020-12-31"}`
-  expect_too_recent(new_zealand(), visitor("2021-01-01", earlier))
-  expect_too_recent(new_zealand(), visitor("2021-12-31", `{"from": "2022-01-01"}`))
+  expect_too_recent(without_tax_years(), visitor("2021-01-01", earlier))
+  expect_too_recent(without_tax_years(), visitor("2021-12-31", `{"from": "2022-01-01"}`))
 }
 
 test "it's accepted if the absence test isn't backdated, whatever the presence test is" {
-  var rules = new_zealand()
+  var rules = without_tax_years()
   rules.absence.backdate_to = :day_met
   expect_never_resident(rules, visitor("2021-10-15"))
 
@@ -136,7 +136,7 @@ test "it's accepted if the absence test isn't backdated, whatever the presence t
 }
 
 test "every other refusal comes first" {
-  rules = new_zealand()
+  rules = without_tax_years()
   recent = visitor("2021-12-15")
   mistyped = Traveler { ..recent, arrivals: [date("2024-01-01")] }
   expect assess(rules, mistyped) fails Contradiction.outside_records(_)

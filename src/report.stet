@@ -1,11 +1,13 @@
 // Writes an assessment for the officer to read.
 import time
 import unicode { Align }
+import ./bases { Basis }
 import ./exemption { Exemption, Grant }
 import ./findings { Finding }
 import ./readings { Status }
 import ./residence { Assessment, OpenDays, Period, UnknownDays }
 import ./rules { Rules }
+import ./tax_years { Standing, TaxYear }
 import ./traveler { Span }
 import ./whereabouts { Gap }
 
@@ -23,6 +25,10 @@ pub fn report(rules: Rules, assessment: Assessment) -> Text {
 
   reclassifiable = open_days_table(assessment.open_days) + uncertainty_note(assessment)
   sections.push(section("Days that could still be reclassified", reclassifiable))
+  if not assessment.tax_years.is_empty() {
+    sections.push(section("Tax years", tax_years_table(assessment.tax_years)))
+  }
+
   sections.join("\n")
 }
 
@@ -129,6 +135,31 @@ fn uncertainty_note(assessment: Assessment) -> Text {
   "Any uncertain period could change when the missing records are found.\n"
 }
 
+fn tax_years_table(years: [TaxYear]) -> Text {
+  var rows: List<List<Text>> = [["Year ending", "Dates", "Basis", "Days", "Standing"]]
+  for year in years {
+    for at, row in year.rows {
+      cells: List<Text> = [dates(row.span), basis_name(row.basis), "{row.span.days()}"]
+      if at == 0 {
+        rows.push(["{year.span.to}"] + cells + [standing_name(year.standing)])
+      } else {
+        rows.push([""] + cells)
+      }
+    }
+  }
+
+  unicode.format_table(rows, [:left, :left, :left, :right])
+}
+
+fn standing_name(standing: Standing) -> Text {
+  match standing {
+    :incomplete => "incomplete"
+    :open_until(date) => "open until {date}"
+    :uncertain => "uncertain"
+    :final => "final"
+  }
+}
+
 fn span_cells(span: Span) -> List<Text> { [dates(span), span.days().with_noun("day", "days")] }
 
 fn dates(span: Span) -> Text { "{span.from} to {span.to}" }
@@ -137,6 +168,15 @@ table status_name(status: Status) -> Text {
   :resident     => "resident"
   :non_resident => "non-resident"
   :uncertain    => "uncertain"
+}
+
+table basis_name(basis: Basis) -> Text {
+  :outside_records => "outside the records"
+  :non_resident    => "non-resident"
+  :uncertain       => "uncertain"
+  :resident        => "resident"
+  :exempt          => "resident, exempt"
+  :may_be_exempt   => "resident, may be exempt"
 }
 
 table explanation(gap: Gap) -> Text {

@@ -1,12 +1,14 @@
 import ./residence { assess }
-import ./samples { new_zealand, span, traveler }
+import ./samples { without_tax_years, span, traveler }
 import ./traveler as travelers { Traveler }
 
 fn facts_of(facts: Str) -> Traveler {
   traveler(`"records": {"from": "2020-01-01", "to": "2022-12-31"}, ` + facts)
 }
 
-fn report_for(facts: Traveler) -> Text { report(new_zealand(), assess(new_zealand(), facts)) }
+fn report_for(facts: Traveler) -> Text {
+  report(without_tax_years(), assess(without_tax_years(), facts))
+}
 
 test "a section with nothing in it says so" {
   expect report_for(facts_of(`"before": "abroad"`)) == """

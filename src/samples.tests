@@ -8,6 +8,9 @@ pub const new_zealand_json: [u8] = embed "../examples/new-zealand.json"
 
 pub fn new_zealand() -> Rules { json.decode_strict<Rules>(new_zealand_json) }
 
+// For tests of the sections that come before the tax years.
+pub fn without_tax_years() -> Rules { Rules { ..new_zealand(), tax_year_begins: none } }
+
 pub fn date(text: Str) -> Date { Date.parse(text) else panic("a test's date is valid") }
 
 pub fn span(from: Str, to: Str) -> Span { Span { from: date(from), to: date(to) } }

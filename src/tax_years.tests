@@ -1,12 +1,8 @@
 import ./residence { assess }
 import ./rules { DayTest, Rules }
-import ./samples { date, new_zealand, span, traveler }
+import ./samples { date, new_zealand, span, without_tax_years }
 import ./timeline { BeyondCalendar }
 import ./traveler as travelers { Contradiction, Home, Traveler }
-
-fn by_april() -> Rules {
-  Rules { ..new_zealand(), tax_year_begins: YearStart { month: 4, day: 1 } }
-}
 
 fn abroad(from: Str, to: Str) -> Traveler {
   Traveler { records: span(from, to), before: :abroad, had_exemption: false }
@@ -14,14 +10,14 @@ fn abroad(from: Str, to: Str) -> Traveler {
 
 test "tax years are listed only if the rules say when they begin" {
   facts = abroad("2024-01-01", "2024-12-31")
-  expect assess(by_april(), facts).tax_years.map(year => year.span)
+  expect assess(new_zealand(), facts).tax_years.map(year => year.span)
     == [span("2023-04-01", "2024-03-31"), span("2024-04-01", "2025-03-31")]
-  expect assess(Rules { ..by_april(), tax_year_begins: none }, facts).tax_years.is_empty()
+  expect assess(without_tax_years(), facts).tax_years.is_empty()
 }
 
 test "a tax year that leaves the calendar is refused, before a last_resident that's too recent" {
   week = DayTest { more_than: 3, window: :days(7), backdate_to: :window_start }
-  var rules = Rules { ..by_april(), presence: week, absence: week }
+  var rules = Rules { ..new_zealand(), presence: week, absence: week }
   facts = Traveler { ..abroad("9999-04-01", "9999-04-30"), last_resident: date("9999-03-31") }
   expect assess(rules, facts) fails BeyondCalendar {}
 
@@ -31,7 +27,7 @@ test "a tax year that leaves the calendar is refused, before a last_resident tha
 
 test "a year has a row for each longest run of days with one basis" {
   facts = Traveler { ..abroad("2023-06-01", "2024-02-29"), arrivals: [date("2023-07-01")] }
-  [year] = assess(by_april(), facts).tax_years else panic("the records are within one year")
+  [year] = assess(new_zealand(), facts).tax_years else panic("the records are within one year")
   expect year.rows == [
     YearRow { span: span("2023-04-01", "2023-05-31"), basis: :outside_records },
     YearRow { span: span("2023-06-01", "2023-06-30"), basis: :non_resident },
@@ -45,25 +41,25 @@ fn standings(rules: Rules, facts: Traveler) -> List<Standing> {
 }
 
 test "one day outside the records makes a year incomplete" {
-  expect standings(by_april(), abroad("2023-04-01", "2024-03-31")) == [:final]
-  expect standings(by_april(), abroad("2023-04-02", "2024-03-31")) == [:incomplete]
-  expect standings(by_april(), abroad("2023-04-01", "2024-03-30")) == [:incomplete]
+  expect standings(new_zealand(), abroad("2023-04-01", "2024-03-31")) == [:final]
+  expect standings(new_zealand(), abroad("2023-04-02", "2024-03-31")) == [:incomplete]
+  expect standings(new_zealand(), abroad("2023-04-01", "2024-03-30")) == [:incomplete]
 }
 
 test "a year is open through the last day on which a test could reach it" {
   visit = [date("2024-03-31")]
   facts = Traveler { ..abroad("2023-04-01", "2025-03-29"), arrivals: visit, departures: visit }
-  expect standings(by_april(), facts) == [:final, :incomplete]
+  expect standings(new_zealand(), facts) == [:final, :incomplete]
 
   // By the end of 2024-09-28, there's just time for 183 more days present.
-  expect standings(by_april(), Traveler { ..facts, records: span("2023-04-01", "2024-09-28") })
+  expect standings(new_zealand(), Traveler { ..facts, records: span("2023-04-01", "2024-09-28") })
     == [:open_until(date("2025-03-30")), :incomplete]
-  expect standings(by_april(), Traveler { ..facts, records: span("2023-04-01", "2024-09-29") })
+  expect standings(new_zealand(), Traveler { ..facts, records: span("2023-04-01", "2024-09-29") })
     == [:final, :incomplete]
 }
 
 test "a day before the records keeps a year open, though a home settles its own days" {
-  var rules = by_april()
+  var rules = new_zealand()
   rules.presence = DayTest { more_than: 183, window: :months(24), backdate_to: :window_start }
   facts = Traveler {
     ..abroad("2023-04-01", "2024-03-31"),
@@ -81,10 +77,10 @@ test "a year with an uncertain day is uncertain, unless it's open" {
   }
 
   back = Traveler { ..lost, arrivals: [date("2022-03-31")] }
-  expect standings(by_april(), back) == [:uncertain, :open_until(date("2023-03-30"))]
+  expect standings(new_zealand(), back) == [:uncertain, :open_until(date("2023-03-30"))]
 
   // With `day_met`, no presence is backdated over the uncertain days that come before it.
-  var rules = by_april()
+  var rules = new_zealand()
   rules.presence = DayTest { more_than: 30, window: :days(40), backdate_to: :day_met }
   left = Traveler {
     ..abroad("2020-04-01", "2021-03-31"),
