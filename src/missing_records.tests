@@ -55,7 +55,7 @@ fn lose_crossing(edit dates: List<Date>, at: Position) {
 // Whether the records show each loss. A crossing that's lost outside `missing_records` shows only
 // if it's the one thing lost between two days that place the traveler. Otherwise the same records
 // could come from someone who never made it, and nobody could tell.
-fn shows_its_losses(recorded: Traveler, real: Traveler) -> Bool {
+pub fn shows_its_losses(recorded: Traveler, real: Traveler) -> Bool {
   dates = recorded.records.from.through(recorded.records.to)
   moves = dates.filter(date => crossings(recorded, Span { from: date, to: date }) % 2 == 1)
   (real.arrivals + real.departures).all(date => {

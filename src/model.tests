@@ -50,14 +50,18 @@ fn met(rule: DayTest, days: [Day], today: Int, counts_presence: Bool) -> Change?
   }
 }
 
+// The test that's met today, even if it changes nothing.
+pub fn test_met(rules: Rules, days: [Day], today: Int) -> Change? {
+  met(rules.presence, days, today, true) else met(rules.absence, days, today, false)
+}
+
 // The records begin at `days[first]`, after more than a window of earlier days. The tests start on
 // the last of those, which can be known to be a day present even if the rest of the past is lost.
 pub fn residence(rules: Rules, days: [Day], first: Int, was_resident: Bool) -> Result {
   var by_counts = List.filled(first - 1, was_resident), changes = List<Change>()
   for today in first - 1..days.size {
     by_counts.push(by_counts[today - 1])
-    change = met(rules.presence, days, today, true) else met(rules.absence, days, today, false)
-    if change is some(found) and found.makes_resident != by_counts[today] {
+    if test_met(rules, days, today) is some(found) and found.makes_resident != by_counts[today] {
       if today >= first { changes.push(found) }
       for day in 0..=today {
         if days[day].date >= found.effective { by_counts[day] = found.makes_resident }

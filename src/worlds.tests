@@ -181,23 +181,30 @@ pub fn World.exemption(self, rules: Rules, is_resident: [Bool]) -> (Date, Date)?
   model.exemption(rules, @days, @first, is_resident, @last_resident())
 }
 
+// Every way of spending this many days after the records.
+fn World.futures(self, ahead: Int) -> List<List<Day>> {
+  var futures = List<List<Day>>()
+  for choices in 0..1 << ahead {
+    if @ends_here and choices % 2 == 0 { continue }  // The day of leaving is a day present.
+
+    futures.push(List.filled_by(ahead, at => Day {
+      date: plus(@traveler.records.to, at + 1),
+      is_present: (choices >> at) % 2 == 1,
+    }))
+  }
+
+  futures
+}
+
 // For each day, the first date on which any future travel reverses its status.
 pub fn World.reversals(self, rules: Rules) -> List<Date?> {
   now = @result(rules).is_resident
   var soonest = List<Date?>.filled(@days.size, none)
   for ahead in reverse 1..=longest_window + 1 {
-    for choices in 0..1 << ahead {
-      if @ends_here and choices % 2 == 0 { continue }  // The day of leaving is a day present.
-
-      today = @traveler.records.to
-      future = List.filled_by(ahead, at => Day {
-        date: plus(today, at + 1),
-        is_present: (choices >> at) % 2 == 1,
-      })
-
+    for future in @futures(ahead) {
       later = model.residence(rules, @days + future, @first, @was_resident).is_resident
       for day, was in now {
-        if later[day] != was { soonest[day] = plus(today, ahead) }
+        if later[day] != was { soonest[day] = plus(@traveler.records.to, ahead) }
       }
     }
   }
@@ -227,6 +234,19 @@ pub fn World.steady_reversals(self, rules: Rules) -> List<Date?> {
   }
 
   soonest
+}
+
+// Every test that any future travel could meet, until no small window reaches the records.
+pub fn World.future_tests(self, rules: Rules) -> List<Change> {
+  var tests = List<Change>()
+  for ahead in 1..=longest_window + 1 {
+    for future in @futures(ahead) {
+      days = @days + future
+      if model.test_met(rules, days, days.size - 1) is some(met) { tests.push_unique(met) }
+    }
+  }
+
+  tests
 }
 
 // The assessment, or none for a traveler whom the model refuses. Then `assess` has to refuse too.
