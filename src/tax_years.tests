@@ -68,6 +68,15 @@ test "a day before the records keeps a year open, though a home settles its own 
 
   expect assess(rules, facts).open_days.is_empty()
   expect standings(rules, facts) == [:open_until(date("2025-03-30"))]
+
+  // A home settles days before the records too.
+  longer_home = Traveler {
+    ..facts,
+    last_resident: date("2023-03-31"),
+    homes: [Home { from: date("2022-01-01"), to: none }],
+  }
+
+  expect standings(rules, longer_home) == [:final]
 }
 
 test "a year with an uncertain day is uncertain, unless it's open" {

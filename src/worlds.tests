@@ -105,6 +105,7 @@ pub fn world_of(past: Past, from: Date, happenings: [Happening], first: Int) -> 
 
   if past is :left_home(ago) {
     traveler.homes.push(Home { from: plus(from, -2 * ago), to: plus(from, -ago) })
+    for day in max(first - 2 * ago, 0)..=first - ago { days[day].has_home = true }
   }
 
   for at, happening in happenings {
