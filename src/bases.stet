@@ -6,6 +6,23 @@ import ./traveler { Traveler }
 
 pub type Basis = outside_records | non_resident | uncertain | resident | exempt | may_be_exempt
 
+// The status of a day that has this basis.
+pub spec fn Basis.status(self) -> Status? {
+  match self {
+    :outside_records => none
+    :non_resident => :non_resident
+    :uncertain => :uncertain
+    :resident | :exempt | :may_be_exempt => :resident
+  }
+}
+
+// Whether each day from `first` on has a basis that goes with its status.
+pub spec fn agree_with(bases: [Basis], statuses: [Status], first: Int) -> Bool {
+  bases.size == statuses.size and every day, basis in bases {
+    basis.status() == if day < first { none } else { statuses[day] }
+  }
+}
+
 // Whether an exemption covers a day, supposing that the day is resident.
 type Cover = covered | in_doubt | uncovered
 
@@ -16,6 +33,8 @@ pub fn bases(
   traveler: Traveler,
   history: History,
 ) -> List<Basis> {
+  claim agree_with(result, history.statuses, history.timeline.first)
+
   History { timeline, statuses, .. } = history
   covers = match (rule, outcome) {
     (_, some(:granted(grant))) => covers_of(grant, history)

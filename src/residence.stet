@@ -1,6 +1,6 @@
 // `assess` turns rules and a traveler's facts into periods of residence.
 import time { Date }
-import ./bases { bases }
+import ./bases { Basis, agree_with, bases }
 import ./exemption { Exemption, Grant, History, exemption, expires_in_calendar }
 import ./facts { Facts, a_home_leaves_no_doubt }
 import ./findings { Finding, findings, list_reversals_until }
@@ -8,11 +8,11 @@ import ./newcomers { Applicant, is_too_late }
 import ./readings { Status }
 import ./rules { Length, Rules }
 import ./runs { Run, runs }
-import ./tax_years { TaxYear, tax_years }
+import ./tax_years { TaxYear, is_tiled, shows, tax_years }
 import ./timeline { windows_fit_calendar }
 import ./traveler { Home, Span, Traveler }
 import ./whereabouts { Gap, Whereabouts }
-import ./year_spans { years_fit_calendar }
+import ./year_spans { are_years_of, years_fit_calendar }
 
 part proofs/residence
 
@@ -43,14 +43,12 @@ pub fn assess(rules: Rules, traveler: Traveler) -> Assessment {
   spec is_valid = traveler.is_consistent()
     and not traveler.left_too_recently(rules.absence)
     and windows_fit_calendar(rules, traveler.records)
+    and (if rules.tax_year_begins is some(begins) { years_fit_calendar(begins, traveler.records) })
 
   // Only contradictions, and what would leave the calendar, are refused.
   claim if not is_valid { fails }
   claim if is_valid
-      and (if rules.exemption is some(rule) { expires_in_calendar(rule, traveler.records.to) })
-      and (if rules.tax_year_begins is some(begins) {
-        years_fit_calendar(begins, traveler.records)
-      }) {
+      and (if rules.exemption is some(rule) { expires_in_calendar(rule, traveler.records.to) }) {
     succeeds
   }
 
@@ -124,6 +122,21 @@ pub fn assess(rules: Rules, traveler: Traveler) -> Assessment {
     }
   }
 
+  // Each day of the records is in exactly one row of one whole tax year, if the rules have those.
+  claim if succeeds and rules.tax_year_begins is none { result.tax_years.is_empty() }
+  claim if succeeds and rules.tax_year_begins is some(begins) {
+    are_years_of(result.tax_years.map(year => year.span), begins, traveler.records)
+  }
+
+  claim if succeeds {
+    every year in result.tax_years { is_tiled(year) }
+  }
+
+  // Its basis agrees with its status.
+  claim if succeeds {
+    every year in result.tax_years { agrees_with_statuses(year, given) }
+  }
+
   facts = Facts(rules, traveler)
   Facts { timeline, tests, has_home, .. } = facts
   readings = facts.readings()
@@ -145,6 +158,9 @@ pub fn assess(rules: Rules, traveler: Traveler) -> Assessment {
     daily_bases = bases(rules.exemption, outcome, traveler, history)
     open_until = readings.open_until(statuses, has_home)
     years = tax_years(begins, traveler.records, timeline, daily_bases, open_until)
+    prove every year in years { agrees_with_statuses(year, facts) } by {
+      rows_keep_statuses(year, daily_bases, facts, statuses)
+    }
   }
 
   // Every other refusal comes first, even that of an exemption or a year that leaves the calendar.
@@ -208,6 +224,18 @@ spec fn have_true_statuses(periods: [Period], facts: Facts) -> Bool {
   every period in periods {
     every day in facts.timeline.day(period.span.from)..=facts.timeline.day(period.span.to) {
       facts.has_status(day, period.status)
+    }
+  }
+}
+
+spec fn agrees_with_statuses(year: TaxYear, facts: Facts) -> Bool {
+  opaque
+
+  timeline = facts.timeline
+  every row in year.rows {
+    every day in timeline.day(row.span.from)..=timeline.day(row.span.to) {
+      (row.basis is :outside_records) == (day < timeline.first or day >= timeline.end)
+        and (if row.basis.status() is some(status) { facts.has_status(day, status) })
     }
   }
 }

@@ -9,6 +9,7 @@ pub fn runs<T: Equal + Plain>(values: [T], first: Size) -> List<Run> {
 
   claim result.size > 0 and result[0].first == first and result[result.size - 1].end == values.size
   claim every at in 1..result.size { result[at - 1].end == result[at].first }
+  claim every at in 1..result.size { values[result[at - 1].first] != values[result[at].first] }
   claim every run in result { first <= run.first and run.end <= values.size }
   claim every run in result {
     every day in run.first..run.end { values[day] == values[run.first] }

@@ -5,7 +5,7 @@ import ./rules { YearStart }
 import ./runs { runs }
 import ./timeline { Timeline }
 import ./traveler { Span }
-import ./year_spans { year_spans }
+import ./year_spans { are_years_of, year_spans, years_fit_calendar }
 
 pub data TaxYear {
   span: Span,
@@ -22,6 +22,31 @@ pub type Standing =
   | uncertain         // Missing records could change the basis of one of its days.
   | final
 
+// Whether the rows run from the year's first day to its last, with no gap or overlap, and each has
+// another basis than the one before.
+pub spec fn is_tiled(year: TaxYear) -> Bool {
+  opaque
+
+  year.rows.size > 0
+    and year.rows[0].span.from.day_number() == year.span.from.day_number()
+    and year.rows[year.rows.size - 1].span.to.day_number() == year.span.to.day_number()
+    and every at in 1..year.rows.size {
+      year.rows[at - 1].span.to.day_number() + 1 == year.rows[at].span.from.day_number()
+        and year.rows[at - 1].basis != year.rows[at].basis
+    }
+}
+
+// Whether each day of each row has the row's basis.
+pub spec fn shows(year: TaxYear, timeline: Timeline, bases: [Basis]) -> Bool {
+  opaque
+
+  every row in year.rows {
+    every day in timeline.day(row.span.from)..=timeline.day(row.span.to) {
+      row.basis == (bases.get(day) else :outside_records)
+    }
+  }
+}
+
 // `bases` and `open_until` have an answer for each day until the records end.
 pub fn tax_years(
   begins: YearStart,
@@ -30,10 +55,21 @@ pub fn tax_years(
   bases: [Basis],
   open_until: [Size?],
 ) -> List<TaxYear> {
-  year_spans(begins, records).map(span => tax_year(span, timeline, bases, open_until))
+  claim succeeds == years_fit_calendar(begins, records)
+  claim if succeeds { are_years_of(result.map(year => year.span), begins, records) }
+  claim if succeeds {
+    every year in result { is_tiled(year) and shows(year, timeline, bases) }
+  }
+
+  spans = year_spans(begins, records)
+  years = spans.map(span => tax_year(span, timeline, bases, open_until))
+  prove years.map(year => year.span) == spans
+  years
 }
 
 fn tax_year(span: Span, timeline: Timeline, bases: [Basis], open_until: [Size?]) -> TaxYear {
+  claim result.span == span and is_tiled(result) and shows(result, timeline, bases)
+
   // The first and last years can run off the timeline.
   first = timeline.day(span.from)
   days = List<Basis>.filled_by(span.days(), at => bases.get(first + at) else :outside_records)

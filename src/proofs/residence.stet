@@ -50,3 +50,10 @@ proof fn a_grant_follows_the_wait(
     }
   }
 }
+
+proof fn rows_keep_statuses(year: TaxYear, daily: [Basis], facts: Facts, statuses: [Status]) {
+  require facts.has_statuses(statuses), agree_with(daily, statuses, facts.timeline.first)
+  require shows(year, facts.timeline, daily)
+
+  claim agrees_with_statuses(year, facts)
+}
