@@ -2,7 +2,8 @@
 // written in these terms.
 import ./day_counts { TestKind, Tests }
 import ./readings {
-  Reading, Readings, Status, first_reach_is_first_reversal, is_possible, truth_is_between_readings,
+  Reading, Readings, Status, first_reach_is_first_reversal, is_possible, is_reaching,
+  readings_reach_furthest, truth_is_between_readings,
 }
 import ./rules { Rules }
 import ./timeline { Timeline, windows_fit_calendar, windows_move_forward }
@@ -207,4 +208,72 @@ pub fn Facts.openings(self, readings: Readings, statuses: [Status]) -> List<Size
   }
 
   openings
+}
+
+// Whether some course meets a test of this kind on `met_on`, that's backdated over `day`.
+spec fn Facts.could_meet(self, kind: TestKind, met_on: Int, day: Int) -> Bool {
+  opaque
+
+  0 <= met_on < @timeline.size and any course: Course {
+    is_possible(course.reading, course.is_present, @tests, @days, @before)
+      and is_reaching(course.reading.verdicts[met_on], kind, day)
+  }
+}
+
+// Whether later travel could meet a test on `met_on` that goes against the day's present status.
+spec fn Facts.could_contest(self, day: Int, met_on: Int) -> Bool {
+  opaque
+
+  0 <= day < @timeline.end <= met_on
+    and not @has_home[day]
+    and ((@has_status(day, :non_resident) and @could_meet(:presence, met_on, day))
+      or (@has_status(day, :resident) and @could_meet(:absence, met_on, day)))
+}
+
+// Whether `last` is the last day on which that could happen to `day` or an earlier one, or none if
+// it never could.
+pub spec fn Facts.is_open_until(self, day: Int, last: Int?) -> Bool {
+  opaque
+
+  (if last is some(met_on) {
+    any earlier in 0..=day { @could_contest(earlier, met_on) }
+  })
+    and every earlier in 0..=day {
+      every met_on in 0..@timeline.size {
+        if @could_contest(earlier, met_on) { last is some(latest) and met_on <= latest }
+      }
+    }
+}
+
+// Whether no travel could reverse `day` or any earlier one.
+pub spec fn Facts.is_settled_through(self, day: Int) -> Bool {
+  opaque
+
+  every earlier in 0..=day { @has_opening(earlier, none) }
+}
+
+pub spec fn Facts.are_open_until(self, days: [Size?]) -> Bool {
+  days.size == @timeline.end and every day, last in days {
+    @is_open_until(day, last) and (last is not none or @is_settled_through(day))
+  }
+}
+
+pub fn Facts.open_until(self, readings: Readings, statuses: [Status]) -> List<Size?> {
+  proved require @has_readings(readings), @has_statuses(statuses)
+  proved require @tests.presence.moves_forward(), @tests.absence.moves_forward()
+
+  claim @are_open_until(result)
+
+  days = readings.open_until(statuses, @has_home)
+  prove every day, last in days { @is_open_until(day, last) } by {
+    readings_show_last_contest(self, readings, statuses, day, last)
+  }
+
+  prove every day, last in days {
+    if last is none { @is_settled_through(day) }
+  } by {
+    uncontested_days_are_settled(self, readings, statuses, day)
+  }
+
+  days
 }

@@ -147,10 +147,16 @@ fn Reading.furthest_reach(self, kind: TestKind, end: Size) -> Reach? {
 pub fn Readings.open_until(self, statuses: [Status], has_home: [Bool]) -> List<Size?> {
   require statuses.size <= has_home.size, has_home.size == @least.verdicts.size
 
+  claim result.size == statuses.size
+  claim every day, last in result { @is_open_until(statuses, has_home, day, last) }
+
   by_staying = @most.last_reaches(:presence, statuses.size)
   by_leaving = @least.last_reaches(:absence, statuses.size)
   var days = List<Size?>(), latest: Size? = none
   for day, status in statuses {
+    invariant @is_open_until(statuses, has_home, day - 1, latest)
+    invariant every earlier, last in days { @is_open_until(statuses, has_home, earlier, last) }
+
     last_reach = match status {
       :non_resident => by_staying[day]
       :resident => by_leaving[day]
@@ -164,12 +170,58 @@ pub fn Readings.open_until(self, statuses: [Status], has_home: [Bool]) -> List<S
   days
 }
 
+// Whether the extreme that's worse for the day's status meets a test against it on `met_on`.
+pub spec fn Readings.contest(
+  self,
+  statuses: [Status],
+  has_home: [Bool],
+  day: Int,
+  met_on: Int,
+) -> Bool {
+  0 <= day < statuses.size <= met_on < @least.verdicts.size == has_home.size
+    and not has_home[day]
+    and match statuses[day] {
+      :non_resident => is_reaching(@most.verdicts[met_on], :presence, day)
+      :resident => is_reaching(@least.verdicts[met_on], :absence, day)
+      :uncertain => false
+    }
+}
+
+// Whether `last` is the last day on which `day`, or an earlier one, is contested.
+pub spec fn Readings.is_open_until(
+  self,
+  statuses: [Status],
+  has_home: [Bool],
+  day: Int,
+  last: Size?,
+) -> Bool {
+  (if last is some(met_on) {
+    any earlier in 0..=day { @contest(statuses, has_home, earlier, met_on) }
+  })
+    and every earlier in 0..=day {
+      every met_on in 0..has_home.size {
+        if @contest(statuses, has_home, earlier, met_on) {
+          last is some(latest) and met_on <= latest
+        }
+      }
+    }
+}
+
 // For each day before `end`, the last day from `end` on with a verdict of this kind that applies to
 // it.
 fn Reading.last_reaches(self, kind: TestKind, end: Size) -> List<Size?> {
+  claim result.size == end
+  claim every day, last in result { @reaches_last(kind, end, day, last) }
+
   // Working back from the latest verdict decides each day once, however long the window is.
   var days = List<Size?>.filled(end, none), decided_from = end
   for met_on in reverse end..@verdicts.size {
+    invariant every day in decided_from..end {
+      days[day] is not none and @reaches_last(kind, end, day, days[day])
+    }
+
+    invariant every day in 0..decided_from { days[day] is none and not @reaches(kind, met_on, day) }
+
     verdict = @verdicts[met_on] else continue
     if verdict.kind != kind { continue }
 
@@ -196,7 +248,15 @@ pub spec fn Reading.first_reaches(self, kind: TestKind, end: Size, day: Int, met
     }
 }
 
-spec fn is_reaching(verdict: Verdict?, kind: TestKind, day: Int) -> Bool {
+// Whether `last` is the last day from `end` on whose test of this kind applies to `day`.
+spec fn Reading.reaches_last(self, kind: TestKind, end: Size, day: Int, last: Size?) -> Bool {
+  some(met_on) = last else return not @reaches(kind, end, day)
+  end <= met_on < @verdicts.size
+    and is_reaching(@verdicts[met_on], kind, day)
+    and every later in met_on + 1..@verdicts.size { not is_reaching(@verdicts[later], kind, day) }
+}
+
+pub spec fn is_reaching(verdict: Verdict?, kind: TestKind, day: Int) -> Bool {
   verdict is some(given) and given.kind == kind and given.outcome.effective <= day
 }
 
@@ -253,6 +313,31 @@ pub proof fn truth_is_between_readings(
 
   // It has at most that of the reading with the most.
   residence_is_ordered(truth, readings.most, end, day)
+}
+
+// No test goes back further than it does in the extreme that favors it.
+pub proof fn readings_reach_furthest(
+  readings: Readings,
+  tests: Tests,
+  days: [Whereabouts],
+  before: Before,
+  truth: Reading,
+  is_present: [Bool],
+  met_on: Int,
+  day: Int,
+) {
+  require readings.are_of(tests, days, before), is_possible(truth, is_present, tests, days, before)
+  require 0 <= met_on < days.size
+
+  claim if is_reaching(truth.verdicts[met_on], :presence, day) {
+    is_reaching(readings.most.verdicts[met_on], :presence, day)
+  }
+
+  claim if is_reaching(truth.verdicts[met_on], :absence, day) {
+    is_reaching(readings.least.verdicts[met_on], :absence, day)
+  }
+
+  lies_between(readings, tests, days, before, truth, is_present)
 }
 
 // However the traveler really spent the unknown days, a status that's given is the true one.

@@ -8,7 +8,7 @@ import ./newcomers { Applicant, is_too_late }
 import ./readings { Status }
 import ./rules { Length, Rules }
 import ./runs { Run, runs }
-import ./tax_years { TaxYear, is_tiled, shows, tax_years }
+import ./tax_years { TaxYear, has_doubt, is_tiled, shows, stands_by, tax_years }
 import ./timeline { windows_fit_calendar }
 import ./traveler { Home, Span, Traveler }
 import ./whereabouts { Gap, Whereabouts }
@@ -137,6 +137,16 @@ pub fn assess(rules: Rules, traveler: Traveler) -> Assessment {
     every year in result.tax_years { agrees_with_statuses(year, given) }
   }
 
+  // A year has the first standing that applies, and the last date on which a test could reopen it.
+  claim if succeeds {
+    every year in result.tax_years { has_true_standing(year, given) }
+  }
+
+  // No travel or missing record can change a status in a final year, or reverse an earlier one.
+  claim if succeeds {
+    every year in result.tax_years { is_safe_to_close(year, given) }
+  }
+
   facts = Facts(rules, traveler)
   Facts { timeline, tests, has_home, .. } = facts
   readings = facts.readings()
@@ -156,10 +166,16 @@ pub fn assess(rules: Rules, traveler: Traveler) -> Assessment {
   var years = List<TaxYear>()
   if rules.tax_year_begins is some(begins) {
     daily_bases = bases(rules.exemption, outcome, traveler, history)
-    open_until = readings.open_until(statuses, has_home)
+    open_until = facts.open_until(readings, statuses)
     years = tax_years(begins, traveler.records, timeline, daily_bases, open_until)
     prove every year in years { agrees_with_statuses(year, facts) } by {
       rows_keep_statuses(year, daily_bases, facts, statuses)
+    }
+
+    prove every year in years {
+      has_true_standing(year, facts) and is_safe_to_close(year, facts)
+    } by {
+      standing_follows_facts(year, open_until, facts)
     }
   }
 
@@ -236,6 +252,30 @@ spec fn agrees_with_statuses(year: TaxYear, facts: Facts) -> Bool {
     every day in timeline.day(row.span.from)..=timeline.day(row.span.to) {
       (row.basis is :outside_records) == (day < timeline.first or day >= timeline.end)
         and (if row.basis.status() is some(status) { facts.has_status(day, status) })
+    }
+  }
+}
+
+spec fn has_true_standing(year: TaxYear, facts: Facts) -> Bool {
+  opaque
+
+  if any row in year.rows { row.basis is :outside_records } { return year.standing is :incomplete }
+  last = facts.timeline.day(year.span.to)
+  match year.standing {
+    :incomplete => false
+    :open_until(date) => facts.is_open_until(last, facts.timeline.day(date))
+    :uncertain => facts.is_open_until(last, none) and has_doubt(year)
+    :final => facts.is_open_until(last, none) and not has_doubt(year)
+  }
+}
+
+spec fn is_safe_to_close(year: TaxYear, facts: Facts) -> Bool {
+  opaque
+
+  if year.standing is not :final { return true }
+  facts.is_settled_through(facts.timeline.day(year.span.to)) and every row in year.rows {
+    every day in facts.timeline.day(row.span.from)..=facts.timeline.day(row.span.to) {
+      facts.has_status(day, :resident) or facts.has_status(day, :non_resident)
     }
   }
 }

@@ -47,6 +47,24 @@ pub spec fn shows(year: TaxYear, timeline: Timeline, bases: [Basis]) -> Bool {
   }
 }
 
+pub spec fn has_doubt(year: TaxYear) -> Bool {
+  any row in year.rows { row.basis is :uncertain | :may_be_exempt }
+}
+
+// Whether the year has the first standing that applies.
+pub spec fn stands_by(year: TaxYear, timeline: Timeline, open_until: [Size?]) -> Bool {
+  opaque
+
+  if any row in year.rows { row.basis is :outside_records } { return year.standing is :incomplete }
+  some(last_test) = open_until.get(timeline.day(year.span.to)) else return false
+  match year.standing {
+    :incomplete => false
+    :open_until(date) => last_test is some(day) and day == timeline.day(date)
+    :uncertain => last_test is none and has_doubt(year)
+    :final => last_test is none and not has_doubt(year)
+  }
+}
+
 // `bases` and `open_until` have an answer for each day until the records end.
 pub fn tax_years(
   begins: YearStart,
@@ -55,10 +73,14 @@ pub fn tax_years(
   bases: [Basis],
   open_until: [Size?],
 ) -> List<TaxYear> {
+  require bases.size == open_until.size
+
   claim succeeds == years_fit_calendar(begins, records)
   claim if succeeds { are_years_of(result.map(year => year.span), begins, records) }
   claim if succeeds {
-    every year in result { is_tiled(year) and shows(year, timeline, bases) }
+    every year in result {
+      is_tiled(year) and shows(year, timeline, bases) and stands_by(year, timeline, open_until)
+    }
   }
 
   spans = year_spans(begins, records)
@@ -68,20 +90,23 @@ pub fn tax_years(
 }
 
 fn tax_year(span: Span, timeline: Timeline, bases: [Basis], open_until: [Size?]) -> TaxYear {
+  require bases.size == open_until.size
+
   claim result.span == span and is_tiled(result) and shows(result, timeline, bases)
+  claim stands_by(result, timeline, open_until)
 
   // The first and last years can run off the timeline.
   first = timeline.day(span.from)
   days = List<Basis>.filled_by(span.days(), at => bases.get(first + at) else :outside_records)
+  rows = rows_of(span, days)
   last_test = open_until.get(timeline.day(span.to)) else none
-  standing = standing_of(days, last_test.map(day => timeline.date(day)))
-  TaxYear { span, standing, rows: rows_of(span, days) }
+  TaxYear { span, standing: standing_of(rows, last_test.map(day => timeline.date(day))), rows }
 }
 
-fn standing_of(days: [Basis], open_until: Date?) -> Standing {
-  if days.has(:outside_records) { return :incomplete }
+fn standing_of(rows: [YearRow], open_until: Date?) -> Standing {
+  if rows.any(row => row.basis is :outside_records) { return :incomplete }
   if open_until is some(date) { return :open_until(date) }
-  if days.has(:uncertain) or days.has(:may_be_exempt) { :uncertain } else { :final }
+  if rows.any(row => row.basis is :uncertain | :may_be_exempt) { :uncertain } else { :final }
 }
 
 fn rows_of(year: Span, days: [Basis]) -> List<YearRow> {

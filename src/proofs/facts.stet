@@ -86,3 +86,107 @@ proof fn opening_is_first_reversal(
     first_reach_is_first_reversal(facts.tests, reading, is_present, kind, end, day, opening)
   }
 }
+
+// The extreme that favors a test meets it whenever any course could.
+proof fn readings_meet_every_test(
+  facts: Facts,
+  readings: Readings,
+  kind: TestKind,
+  met_on: Int,
+  day: Int,
+) {
+  spec reading = if kind is :presence { readings.most } else { readings.least }
+
+  require facts.has_readings(readings), 0 <= met_on < facts.timeline.size
+
+  claim facts.could_meet(kind, met_on, day) == is_reaching(reading.verdicts[met_on], kind, day)
+
+  spec is_present = if kind is :presence {
+    facts.days.map(known => known is not :absent)
+  } else {
+    facts.days.map(known => known is :present)
+  }
+
+  course_shows_what_could_be_met(facts, Course { is_present, reading }, kind, met_on, day)
+  prove every course: Course {
+    if is_possible(course.reading, course.is_present, facts.tests, facts.days, facts.before)
+        and is_reaching(course.reading.verdicts[met_on], kind, day) {
+      is_reaching(reading.verdicts[met_on], kind, day)
+    }
+  } by {
+    readings_reach_furthest(
+      readings, facts.tests, facts.days, facts.before, course.reading, course.is_present, met_on,
+      day,
+    )
+  }
+}
+
+proof fn course_shows_what_could_be_met(
+  facts: Facts,
+  course: Course,
+  kind: TestKind,
+  met_on: Int,
+  day: Int,
+) {
+  require is_possible(course.reading, course.is_present, facts.tests, facts.days, facts.before)
+  require 0 <= met_on < facts.timeline.size
+
+  claim if is_reaching(course.reading.verdicts[met_on], kind, day) {
+    facts.could_meet(kind, met_on, day)
+  }
+}
+
+proof fn readings_show_every_contest(
+  facts: Facts,
+  readings: Readings,
+  statuses: [Status],
+  day: Int,
+  met_on: Int,
+) {
+  require facts.has_readings(readings), facts.has_statuses(statuses)
+  require 0 <= day < facts.timeline.end, 0 <= met_on < facts.timeline.size
+
+  claim facts.could_contest(day, met_on) == readings.contest(statuses, facts.has_home, day, met_on)
+
+  readings_meet_every_test(facts, readings, :presence, met_on, day)
+  readings_meet_every_test(facts, readings, :absence, met_on, day)
+}
+
+proof fn readings_show_last_contest(
+  facts: Facts,
+  readings: Readings,
+  statuses: [Status],
+  day: Int,
+  last: Size?,
+) {
+  require facts.has_readings(readings), facts.has_statuses(statuses), 0 <= day < facts.timeline.end
+  require readings.is_open_until(statuses, facts.has_home, day, last)
+
+  claim facts.is_open_until(day, last)
+
+  prove every earlier in 0..=day {
+    every met_on in 0..facts.timeline.size {
+      facts.could_contest(earlier, met_on)
+        == readings.contest(statuses, facts.has_home, earlier, met_on)
+    }
+  } by {
+    readings_show_every_contest(facts, readings, statuses, earlier, met_on)
+  }
+}
+
+proof fn uncontested_days_are_settled(
+  facts: Facts,
+  readings: Readings,
+  statuses: [Status],
+  day: Int,
+) {
+  require facts.has_readings(readings), facts.has_statuses(statuses), 0 <= day < facts.timeline.end
+  require facts.tests.presence.moves_forward(), facts.tests.absence.moves_forward()
+  require readings.is_open_until(statuses, facts.has_home, day, none)
+
+  claim facts.is_settled_through(day)
+
+  prove every earlier in 0..=day { facts.has_opening(earlier, none) } by {
+    opening_is_first_reversal(facts, readings, earlier, statuses[earlier], none)
+  }
+}

@@ -57,3 +57,10 @@ proof fn rows_keep_statuses(year: TaxYear, daily: [Basis], facts: Facts, statuse
 
   claim agrees_with_statuses(year, facts)
 }
+
+proof fn standing_follows_facts(year: TaxYear, open_until: [Size?], facts: Facts) {
+  require facts.are_open_until(open_until), stands_by(year, facts.timeline, open_until)
+  require agrees_with_statuses(year, facts)
+
+  claim has_true_standing(year, facts) and is_safe_to_close(year, facts)
+}
