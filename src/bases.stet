@@ -1,4 +1,5 @@
 // How each day is taxed: its status, and for a resident day, whether an exemption covers it.
+import ./exempt_days { Taxpayer }
 import ./exemption { Exemption, Grant, History }
 import ./readings { Status }
 import ./rules { ExemptionRule }
@@ -23,6 +24,20 @@ pub spec fn agree_with(bases: [Basis], statuses: [Status], first: Int) -> Bool {
   }
 }
 
+// Whether each resident day is as exempt as the rules say.
+pub spec fn follow_exemption(
+  bases: [Basis],
+  taxpayer: Taxpayer,
+  rule: ExemptionRule?,
+  outcome: Exemption?,
+) -> Bool {
+  opaque
+
+  every day, basis in bases {
+    if basis.status() == :resident { basis == taxpayer.basis(rule, outcome, day) }
+  }
+}
+
 // Whether an exemption covers a day, supposing that the day is resident.
 type Cover = covered | in_doubt | uncovered
 
@@ -33,7 +48,11 @@ pub fn bases(
   traveler: Traveler,
   history: History,
 ) -> List<Basis> {
+  proved require traveler.is_consistent()
+  proved require history.timeline.day(traveler.records.from) == history.timeline.first
+
   claim agree_with(result, history.statuses, history.timeline.first)
+  claim follow_exemption(result, history.taxpayer(traveler), rule, outcome)
 
   History { timeline, statuses, .. } = history
   covers = match (rule, outcome) {

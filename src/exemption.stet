@@ -1,5 +1,6 @@
 // The one-time exemption for someone who becomes resident after a long time as a non-resident.
 import time { Date }
+import ./exempt_days { Taxpayer }
 import ./newcomers { Applicant }
 import ./readings { Reading, Readings, Status }
 import ./rules { ExemptionRule }
@@ -31,6 +32,16 @@ pub data History {
   has_home: [Bool],
   readings: read Readings,
 } where statuses.size == timeline.end
+
+pub spec fn History.taxpayer(self, traveler: Traveler) -> Taxpayer {
+  Taxpayer {
+    traveler,
+    timeline: @timeline,
+    statuses: @statuses,
+    has_home: @has_home,
+    if_absent: @readings.least,
+  }
+}
 
 // Whether an exemption that's earned on `date`, or before it, ends by the year 9999.
 pub spec fn expires_in_calendar(rule: ExemptionRule, date: Date) -> Bool {
@@ -205,17 +216,41 @@ pub fn History.running_grant(self, until: Date) -> Grant {
 // For each day, whether it could be in an exemption that began on any day that could be resident
 // after a whole wait.
 pub fn History.could_be_exempt(self, rule: ExemptionRule, traveler: Traveler) -> List<Bool> {
+  proved require traveler.is_consistent(), @timeline.day(traveler.records.from) == @timeline.first
+
+  spec taxpayer = @taxpayer(traveler)
+  spec applicant = Applicant {
+    wait: rule.non_resident_for,
+    traveler,
+    timeline: @timeline,
+    statuses: @statuses,
+  }
+
+  claim result.size == @timeline.end
+  claim every day, could_be in result { could_be == taxpayer.could_be_exempt(rule, day) }
+
   var last_surely_resident = last_known_residence(traveler, @timeline)
 
   // The one that could have begun last would also end last, so it's the only one to follow.
   var has_begun = false, earned_on: Date? = none, days = List<Bool>()
+  spec var start = 0
   for day, status in @statuses {
+    invariant applicant.was_last_resident(last_surely_resident, day)
+    invariant if has_begun { taxpayer.may_run(rule, start, day - 1) }
+    invariant every other in 0..day {
+      if taxpayer.may_run(rule, other, day - 1) { has_begun and other <= start }
+    }
+
+    invariant 0 <= start <= day and taxpayer.is_first_earned(earned_on, start, day)
+    invariant every done, could_be in days { could_be == taxpayer.could_be_exempt(rule, done) }
+
     date = @timeline.date(day)
     if status is :non_resident {
       has_begun = false
     } else if is_newcomer(rule, last_surely_resident, date) {
       has_begun = true
       earned_on = none
+      spec start = day
     }
 
     if earned_on is none and day >= @timeline.first and @earns_residence(@readings.least, day) {

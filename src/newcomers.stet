@@ -39,9 +39,14 @@ pub spec fn Applicant.start(self, day: Int) -> Int { max(day, @timeline.first) }
 pub spec fn Applicant.may_qualify(self, day: Int) -> Bool {
   0 <= day < @timeline.end == @statuses.size
     and (every at in day..=@start(day) { @statuses[at] is not :non_resident })
-    and every date: Date {
-      if @was_resident(date, day) { not is_too_late(@wait, date, @timeline.date(day)) }
-    }
+    and @may_have_waited(day)
+}
+
+// Whether the wait before `day` has no day that's known to be resident.
+pub spec fn Applicant.may_have_waited(self, day: Int) -> Bool {
+  0 <= day < @timeline.end and every date: Date {
+    if @was_resident(date, day) { not is_too_late(@wait, date, @timeline.date(day)) }
+  }
 }
 
 // Whether one surely begins on `day`, after a wait with no day that could be resident.

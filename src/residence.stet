@@ -1,12 +1,13 @@
 // `assess` turns rules and a traveler's facts into periods of residence.
 import time { Date }
-import ./bases { Basis, agree_with, bases }
+import ./bases { Basis, agree_with, bases, follow_exemption }
+import ./exempt_days { Taxpayer }
 import ./exemption { Exemption, Grant, History, exemption, expires_in_calendar }
 import ./facts { Facts, a_home_leaves_no_doubt }
 import ./findings { Finding, findings, list_reversals_until }
 import ./newcomers { Applicant, is_too_late }
 import ./readings { Status }
-import ./rules { Length, Rules }
+import ./rules { ExemptionRule, Length, Rules }
 import ./runs { Run, runs }
 import ./tax_years { TaxYear, has_doubt, is_tiled, shows, stands_by, tax_years }
 import ./timeline { windows_fit_calendar }
@@ -137,6 +138,21 @@ pub fn assess(rules: Rules, traveler: Traveler) -> Assessment {
     every year in result.tax_years { agrees_with_statuses(year, given) }
   }
 
+  // A resident day is exempt, or may be, just as the exemption's rules say.
+  claim if succeeds {
+    taxpayer = Taxpayer {
+      traveler,
+      timeline: given.timeline,
+      statuses: given.statuses(given.readings()),
+      has_home: given.has_home,
+      if_absent: given.readings().least,
+    }
+
+    every year in result.tax_years {
+      has_true_exempt_days(year, taxpayer, rules.exemption, result.exemption)
+    }
+  }
+
   // A year has the first standing that applies, and the last date on which a test could reopen it.
   claim if succeeds {
     every year in result.tax_years { has_true_standing(year, given) }
@@ -170,6 +186,12 @@ pub fn assess(rules: Rules, traveler: Traveler) -> Assessment {
     years = tax_years(begins, traveler.records, timeline, daily_bases, open_until)
     prove every year in years { agrees_with_statuses(year, facts) } by {
       rows_keep_statuses(year, daily_bases, facts, statuses)
+    }
+
+    prove every year in years {
+      has_true_exempt_days(year, history.taxpayer(traveler), rules.exemption, outcome)
+    } by {
+      rows_keep_exempt_days(year, daily_bases, history.taxpayer(traveler), rules.exemption, outcome)
     }
 
     prove every year in years {
@@ -252,6 +274,21 @@ spec fn agrees_with_statuses(year: TaxYear, facts: Facts) -> Bool {
     every day in timeline.day(row.span.from)..=timeline.day(row.span.to) {
       (row.basis is :outside_records) == (day < timeline.first or day >= timeline.end)
         and (if row.basis.status() is some(status) { facts.has_status(day, status) })
+    }
+  }
+}
+
+spec fn has_true_exempt_days(
+  year: TaxYear,
+  taxpayer: Taxpayer,
+  rule: ExemptionRule?,
+  outcome: Exemption?,
+) -> Bool {
+  opaque
+
+  every row in year.rows {
+    every day in taxpayer.timeline.day(row.span.from)..=taxpayer.timeline.day(row.span.to) {
+      if row.basis.status() == :resident { row.basis == taxpayer.basis(rule, outcome, day) }
     }
   }
 }

@@ -58,6 +58,18 @@ proof fn rows_keep_statuses(year: TaxYear, daily: [Basis], facts: Facts, statuse
   claim agrees_with_statuses(year, facts)
 }
 
+proof fn rows_keep_exempt_days(
+  year: TaxYear,
+  daily: [Basis],
+  taxpayer: Taxpayer,
+  rule: ExemptionRule?,
+  outcome: Exemption?,
+) {
+  require follow_exemption(daily, taxpayer, rule, outcome), shows(year, taxpayer.timeline, daily)
+
+  claim has_true_exempt_days(year, taxpayer, rule, outcome)
+}
+
 proof fn standing_follows_facts(year: TaxYear, open_until: [Size?], facts: Facts) {
   require facts.are_open_until(open_until), stands_by(year, facts.timeline, open_until)
   require agrees_with_statuses(year, facts)

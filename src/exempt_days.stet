@@ -1,0 +1,84 @@
+// Which resident days are exempt. The claims of `bases` and `assess` are written in these terms.
+import time { Date }
+import ./bases { Basis }
+import ./exemption { Exemption }
+import ./newcomers { Applicant }
+import ./readings { Reading, Status }
+import ./rules { ExemptionRule, months_between }
+import ./timeline { Timeline }
+import ./traveler { Traveler }
+
+// `if_absent` is the reading that takes all unknown days as absent.
+pub spec data Taxpayer {
+  traveler: Traveler,
+  timeline: Timeline,
+  statuses: [Status],
+  has_home: [Bool],
+  if_absent: Reading,
+}
+
+// Whether an exemption that began on `start` has months left on `day`. They're counted from its
+// first day in the records that has a home, or meets the presence test.
+pub spec fn Taxpayer.has_months_left(self, months: Int, start: Int, day: Int) -> Bool {
+  0 <= day < @timeline.end and every earned in max(start, @timeline.first)..=day {
+    if @earns_residence(earned) {
+      months_between(@timeline.date(earned), @timeline.date(day)) <= months
+    }
+  }
+}
+
+pub spec fn Taxpayer.earns_residence(self, day: Int) -> Bool {
+  @has_home.get(day) == true
+    or (@if_absent.verdicts.get(day) is some(some(verdict)) and verdict.kind is :presence)
+}
+
+// Whether `first` is the first day that the months could be counted from, in `start..end`.
+pub spec fn Taxpayer.is_first_earned(self, first: Date?, start: Int, end: Int) -> Bool {
+  from = max(start, @timeline.first)
+  until = if first is some(date) { @timeline.day(date) } else { end }
+  (first is none or (from <= until < end and @earns_residence(until)))
+    and every day in from..until { not @earns_residence(day) }
+}
+
+// Whether an exemption could begin on `start`, and last until `day` as far as residence goes.
+pub spec fn Taxpayer.may_run(self, rule: ExemptionRule, start: Int, day: Int) -> Bool {
+  applicant = Applicant {
+    wait: rule.non_resident_for,
+    traveler: @traveler,
+    timeline: @timeline,
+    statuses: @statuses,
+  }
+
+  0 <= start <= day < @statuses.size
+    and applicant.may_have_waited(start)
+    and every at in start..=day { @statuses[at] is not :non_resident }
+}
+
+pub spec fn Taxpayer.could_be_exempt(self, rule: ExemptionRule, day: Int) -> Bool {
+  any start in 0..=day {
+    @may_run(rule, start, day) and @has_months_left(rule.months, start, day)
+  }
+}
+
+// The basis of a resident day of the records.
+pub spec fn Taxpayer.basis(self, rule: ExemptionRule?, outcome: Exemption?, day: Int) -> Basis {
+  opaque
+
+  if outcome is some(:granted(grant)) and @timeline.day(grant.from) <= day {
+    if day <= @timeline.day(grant.earliest_end) { return :exempt }
+    if day <= @timeline.day(grant.latest_end) { return :may_be_exempt }
+  }
+
+  if outcome is some(:granted_before(until)) and day <= @timeline.day(until) {
+    if every at in @timeline.first..=day { @statuses.get(at) == :resident } { return :exempt }
+    if every at in @timeline.first..=day { @statuses.get(at) != :non_resident } {
+      return :may_be_exempt
+    }
+  }
+
+  if outcome is some(:uncertain(_)) and rule is some(terms) and @could_be_exempt(terms, day) {
+    return :may_be_exempt
+  }
+
+  :resident
+}
