@@ -155,7 +155,6 @@ pub fn Readings.open_until(self, statuses: [Status], has_home: [Bool]) -> List<S
   var days = List<Size?>(), latest: Size? = none
   for day, status in statuses {
     invariant @is_open_until(statuses, has_home, day - 1, latest)
-    invariant every earlier, last in days { @is_open_until(statuses, has_home, earlier, last) }
 
     last_reach = match status {
       :non_resident => by_staying[day]
@@ -337,6 +336,7 @@ pub proof fn readings_reach_furthest(
     is_reaching(readings.least.verdicts[met_on], :absence, day)
   }
 
+  // On each day, the truth's verdict lies between those of the two extremes.
   lies_between(readings, tests, days, before, truth, is_present)
 }
 

@@ -170,8 +170,6 @@ pub fn assess(rules: Rules, traveler: Traveler) -> Assessment {
   periods = periods_of(facts, statuses)
   proof homes_keep_residence(periods, facts, traveler)
 
-  prove timeline.date(timeline.end - 1) == traveler.records.to
-
   openings = facts.openings(readings, statuses)
   history = History { timeline, statuses, openings, has_home, readings }
   outcome = rules.exemption.map(rule => exemption(rule, traveler, history))

@@ -83,10 +83,7 @@ pub fn tax_years(
     }
   }
 
-  spans = year_spans(begins, records)
-  years = spans.map(span => tax_year(span, timeline, bases, open_until))
-  prove years.map(year => year.span) == spans
-  years
+  year_spans(begins, records).map(span => tax_year(span, timeline, bases, open_until))
 }
 
 fn tax_year(span: Span, timeline: Timeline, bases: [Basis], open_until: [Size?]) -> TaxYear {

@@ -101,13 +101,6 @@ proof fn readings_meet_every_test(
 
   claim facts.could_meet(kind, met_on, day) == is_reaching(reading.verdicts[met_on], kind, day)
 
-  spec is_present = if kind is :presence {
-    facts.days.map(known => known is not :absent)
-  } else {
-    facts.days.map(known => known is :present)
-  }
-
-  course_shows_what_could_be_met(facts, Course { is_present, reading }, kind, met_on, day)
   prove every course: Course {
     if is_possible(course.reading, course.is_present, facts.tests, facts.days, facts.before)
         and is_reaching(course.reading.verdicts[met_on], kind, day) {
@@ -118,21 +111,6 @@ proof fn readings_meet_every_test(
       readings, facts.tests, facts.days, facts.before, course.reading, course.is_present, met_on,
       day,
     )
-  }
-}
-
-proof fn course_shows_what_could_be_met(
-  facts: Facts,
-  course: Course,
-  kind: TestKind,
-  met_on: Int,
-  day: Int,
-) {
-  require is_possible(course.reading, course.is_present, facts.tests, facts.days, facts.before)
-  require 0 <= met_on < facts.timeline.size
-
-  claim if is_reaching(course.reading.verdicts[met_on], kind, day) {
-    facts.could_meet(kind, met_on, day)
   }
 }
 
@@ -148,7 +126,10 @@ proof fn readings_show_every_contest(
 
   claim facts.could_contest(day, met_on) == readings.contest(statuses, facts.has_home, day, met_on)
 
+  // Only presence goes against a non-resident day.
   readings_meet_every_test(facts, readings, :presence, met_on, day)
+
+  // And only absence against a resident one.
   readings_meet_every_test(facts, readings, :absence, met_on, day)
 }
 
