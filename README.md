@@ -2,7 +2,8 @@
 
 A library, and a small command, that turn arrivals and departures into periods of tax residence.
 It finds when each sliding day count was first met, backdates the change, and says which days are
-uncertain and which could still be reclassified.
+uncertain and which could still be reclassified. It can also show each tax year, and whether it's
+final.
 
     stet build
     tmp/main examples/new-zealand.json examples/consultant.json
@@ -28,6 +29,22 @@ uncertain and which could still be reclassified.
     Days that could still be reclassified
       2026-09-01 to 2026-12-31  122 days  could become resident, as soon as 2027-03-03
 
+    Tax years
+      Year ending  Dates                     Basis                Days  Standing
+      2019-03-31   2018-04-01 to 2018-12-31  outside the records   275  incomplete
+                   2019-01-01 to 2019-03-31  non-resident           90
+      2020-03-31   2019-04-01 to 2019-11-03  non-resident          217  final
+                   2019-11-04 to 2020-03-31  resident, exempt      149
+      2021-03-31   2020-04-01 to 2021-03-31  resident, exempt      365  final
+      2022-03-31   2021-04-01 to 2022-03-31  resident, exempt      365  final
+      2023-03-31   2022-04-01 to 2023-03-31  resident, exempt      365  final
+      2024-03-31   2023-04-01 to 2024-03-31  resident, exempt      366  final
+      2025-03-31   2024-04-01 to 2024-06-30  resident, exempt       91  final
+                   2024-07-01 to 2025-03-31  non-resident          274
+      2026-03-31   2025-04-01 to 2026-03-31  non-resident          365  final
+      2027-03-31   2026-04-01 to 2026-12-31  non-resident          275  incomplete
+                   2027-01-01 to 2027-03-31  outside the records    90
+
 The command exits with 1 for a mistake in a file, 2 for a file that can't be read or a wrong command
 line, and 3 if it can't write the report.
 
@@ -36,7 +53,8 @@ line, and 3 if it can't write the report.
 {
   "presence": { "more_than": 183, "window": { "months": 12 }, "backdate_to": "first_counted_day" },
   "absence": { "more_than": 325, "window": { "months": 12 }, "backdate_to": "first_counted_day" },
-  "exemption": { "non_resident_for": { "months": 120 }, "months": 48 }
+  "exemption": { "non_resident_for": { "months": 120 }, "months": 48 },
+  "tax_year_begins": { "month": 4, "day": 1 }
 }
 ```
 - A test is met on a day if more than `more_than` days count in the window that ends on that day.
@@ -46,6 +64,8 @@ line, and 3 if it can't write the report.
   `day_met`.
 - `exemption` is optional. It goes to someone who becomes resident after `non_resident_for` without
   residence, and lasts to the end of the month that's `months` after the one they qualified in.
+- `tax_year_begins` is optional, and has to be a day that every year has. With it, the report ends
+  with "Tax years".
 
 ## The traveler file
 ```json
@@ -64,6 +84,7 @@ line, and 3 if it can't write the report.
 | `before` | How the traveler spent every day of a whole window before that: `abroad` (and non-resident), `resident` (and present) or `unknown`. If they traveled then, begin the records earlier or say `unknown`. |
 | `last_resident` | Optional, with `abroad`: the last day of an earlier residence. Leaving it out means never. It's refused if it's too recent (see below). |
 | `had_exemption` | Whether the exemption was granted before the records begin. |
+| `exempt_until` | Optional: the date on which that exemption runs out. Without it, an earlier exemption is taken to be over when the records begin. It's refused if it's before the records, if `had_exemption` is false or if `before` is `abroad`. It changes no status, and has no effect if the rules have no exemption. |
 | `arrivals`, `departures` | Dates, in any order, with one for each crossing. Any part of a day in the country is a day present. |
 | `homes` | Periods with a permanent home. Leave out `to` if it hasn't ended. |
 | `missing_records` | Spans (`from`, `to`) in which crossings may have gone unrecorded. |
@@ -87,10 +108,31 @@ list it on its likeliest date there, which then counts as a day present.
 Nothing shows that a whole trip or the very last crossing is missing, so list such times in
 `missing_records`. examples/lost-passport.json does.
 
+## Tax years
+Every tax year that shares a day with the records is listed whole, with a row for each longest run of
+days with one basis. A day's basis is `outside the records`, `non-resident` or `uncertain` if the day
+is. A resident day's is `resident`, except as follows.
+
+| The exemption | `resident, exempt` | `resident, may be exempt` |
+|-|-|-|
+| Granted | From its first day to its earliest end. | From there to its latest end. |
+| Uncertain | Never. | If one could cover the day. It may begin on any day that could be resident after a whole wait. It ends before the next non-resident day, or when its months run out, counted with all unknown days absent. |
+| Granted before the records | Through `exempt_until`, until the records' first day that isn't resident. | From their first uncertain day through `exempt_until`, until their first non-resident day. |
+
+A year's standing is the first of these that applies.
+1. `incomplete`: it has a day outside the records.
+2. `open until DATE`: later travel could reclassify one of its days, or any earlier day, even one
+   before the records. DATE is the last day on which a test could be met that's backdated over such a
+   day, against its present status. Look again then.
+3. `uncertain`: it has a day that's `uncertain` or `resident, may be exempt`.
+4. `final`: every day keeps its basis, whatever travel follows and however the unknown days were
+   spent. That supposes that the recorded crossings and homes are right.
+
 ## The library
 Add this folder to your project with `stet add DIR nz/tax_residence`. `assess` takes `Rules` and a
 `Traveler`, which you can build or read from JSON, and returns an `Assessment`. `report` writes that
-as text. tax_residence.stet lists the types.
+as text. Its `tax_years` have each year's span, standing and rows, and are empty without
+`tax_year_begins`. tax_residence.stet lists the types.
 ```stet
 import json
 import nz/tax_residence { Rules, Traveler, assess }
@@ -122,8 +164,9 @@ Proved of every assessment that `assess` returns (the claims of `residence.asses
   all as absent. Each has its true window, count and backdated day, and the right assumption.
 - A resident or non-resident day is listed as open just if travel in the next window's length could
   reverse it, and with the first date on which it could. No later window reaches the records.
-- Someone who had the exemption before isn't granted it. An assessment has room for only one grant.
-  Up to its earliest end, a grant covers no assessed day that isn't resident.
+- Someone who had the exemption before isn't granted it again, and is told of it with any
+  `exempt_until`. An assessment has room for only one grant. Up to its earliest end, a grant covers
+  no assessed day that isn't resident.
 - For anyone else, the wait runs from the latest earlier residence, whether `last_resident`, a home or
   the day counts show it. A `resident` past counts too, but not on days that an absence is backdated
   over. The exemption is decided by the first day on which residence could have begun after a whole
@@ -132,11 +175,20 @@ Proved of every assessment that `assess` returns (the claims of `residence.asses
   granted if there's no such day.
 - The wait before a granted exemption has no `last_resident`, no day with a home, no day of an
   `unknown` past, and no assessed day that's resident or uncertain.
+- The tax years are whole, in order, and just those that share a day with the records. A year's rows
+  cover it with no gap or overlap, and neighbors differ, so each day of the records is in exactly one
+  row. Its basis agrees with its status.
+- A resident day is exempt, or may be, just as the table above says. For a granted exemption, that's
+  by the grant's two ends, and finding those is only tested.
+- Each year has the first standing that applies, with the right date if it's open.
+- In a final year, every day is resident or non-resident however the unknown days were spent, and no
+  travel can reverse one of them or any earlier day. That its days also stay exempt, or not exempt,
+  is only tested.
 
-It's also proved that contradictory facts and a `last_resident` that's too recent are refused, and
-that nothing else is unless a window or an exemption could leave the calendar. For the calendar, a
-window's length is `Length.most_days`, which is proved to be long enough, but can be a few days over.
-Which reason is given is only tested.
+It's also proved that contradictory facts, a `last_resident` that's too recent and a listed tax year
+that leaves the calendar are refused, and that nothing else is unless a window or an exemption could
+leave it. For the calendar, a window's length is `Length.most_days`, which is proved to be long
+enough, but can be a few days over. Which reason is given is only tested.
 
 The proofs stop at the records. They suppose that a day which the records place was really spent
 there. That's proved to hold if every crossing outside `missing_records` is recorded, and only tested
@@ -154,5 +206,6 @@ Reading the files and writing the report are only tested, mostly by examples. Ge
 tests that a granted exemption later moves or is withdrawn only if the report warned of that, that
 who gets it doesn't depend on how early the records begin, that marking records as missing removes no
 doubt, and that a departure before the records is refused or gives the statuses that a recorded one
-would, within the limits above. Records of 10,000 years with three million crossings take about a
+would, within the limits above. It tests too that a final year keeps its rows when the lost records
+are found and more travel follows. Records of 10,000 years with three million crossings take about a
 second and 430 MB.
