@@ -1,12 +1,11 @@
 # Notes
 
 ## Open questions
-1. **Should a contradictory `exempt_until` be refused when the rules have no exemption?** It is, as
-   it could be a mistyped date. One that agrees with the other facts has no effect there.
-2. **Should an uncertain exemption stop being possible once it has surely been used?** It doesn't, as
-   it may begin on any day that could be resident after a whole wait. If missing records hide only
-   the day on which a first exemption began, a return after another wait is `resident, may be exempt`
-   too, and its years are `uncertain`.
+1. **Should a report as at an earlier date warn of a lost crossing that only later travel shows?** It
+   doesn't, as it's the report for records that end on that date, and those show no loss. With
+   arrivals on 2023-01-01 and 2023-12-01 and no departure, the days between are unknown in the
+   ordinary report. As at 2023-09-01 they're present, so the traveler is resident, and the year to
+   2023-03-31 is final where the ordinary report calls it uncertain.
 
 ## Rules that must always hold
 1. Each day has exactly one status.
@@ -22,6 +21,9 @@
    the unknown days were spent.
 10. Each day of the records is in exactly one row of one tax year, with a basis that agrees with its
     status.
+11. A report as at a date is the report for records that end on that date, under a heading. The rules
+    above hold of those records. As at the records' last day, it's the ordinary report.
+12. Contradictory facts are refused as at any date, even if they're after it.
 
 ## Other rules that a user would notice
 - Where the two tests reach back over the same days, the one that was met later wins. If the rules
@@ -62,6 +64,8 @@
   or an earlier day on which the traveler might not qualify. The warning errs toward caution.
 - An uncertain exemption's months are counted from a test or a home within the records. Months that
   would run past the year 9999 aren't refused there, as no date is given for their end.
+- An uncertain exemption may begin after any whole wait, even if an earlier one must have been used.
+- A contradictory `exempt_until` is refused even if the rules have no exemption.
 - Only a day of the records can end an exemption that has `exempt_until`, or put it in doubt. An
   `unknown` past doesn't, and nor does an absence that's backdated to before the records.
 - An uncertain day doesn't make a tax year open, as it has no status for later travel to reverse.
@@ -74,3 +78,5 @@
   `exempt_until` that's before the records or is for someone who was abroad or hasn't had the
   exemption, and a window, a granted exemption or a listed tax year that leaves the years 0 to 9999.
   Each of them comes before the refusal of a `last_resident` that's too recent.
+- An as-at date that's outside the records is refused before any contradiction in the facts. Whether
+  a window, an exemption or a tax year leaves the calendar is judged by the records up to that date.
