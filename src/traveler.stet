@@ -10,11 +10,21 @@ pub fn Span.has(self, date: Date) -> Bool { @from <= date <= @to }
 
 pub fn Span.days(self) -> Int { time.days_between(@from, @to) + 1 }
 
+// The part that's on or before `date`, if any is.
+fn Span.through(self, date: Date) -> Span? {
+  if @from > date { none } else { Span { from: @from, to: min(@to, date) } }
+}
+
 // A period with a permanent home in the country. `to` is none if the traveler still has it.
 pub data Home { from: Date, to: Date? } where from <= (to else from), "ends before it begins"
 
 spec fn Home.has(self, date: Date) -> Bool {
   @from <= date and (if @to is some(to) { date <= to })
+}
+
+// The part that's on or before `date`, if any is.
+fn Home.through(self, date: Date) -> Home? {
+  if @from > date { none } else { Home { from: @from, to: min(@to else date, date) } }
 }
 
 // The last day with this home that's before `date`, if any is.
@@ -163,4 +173,20 @@ pub fn Traveler.check_time_abroad(self, absence: DayTest) fails Contradiction {
   eve = @records.from.plus_days(-1) else return
   is_before_window = absence.window.before(eve) is some(day_before) and last <= day_before
   if not is_before_window { fail Contradiction.recent_last_resident }
+}
+
+// The facts for records that end on `date`. All of them are checked first, since a mistyped date
+// that's left out could belong to a day that's kept.
+pub fn Traveler.as_at(self, date: Date) -> Traveler fails Contradiction {
+  if not @records.has(date) { fail Contradiction.outside_records(date) }
+  @check()
+
+  Traveler {
+    ..self,
+    records: Span { from: @records.from, to: date },
+    arrivals: @arrivals.filter(day => day <= date),
+    departures: @departures.filter(day => day <= date),
+    homes: @homes.filter_map(home => home.through(date)),
+    missing_records: @missing_records.filter_map(gap => gap.through(date)),
+  }
 }

@@ -64,3 +64,50 @@ test "exempt_until is for an exemption that can be running when the records begi
   )
   expect mistaken.check() fails Contradiction.misplaced_exempt_until
 }
+
+const half_year = `"records": {"from": "2024-01-01", "to": "2024-06-30"}, "before": "abroad"`
+
+test "as at a date, its own crossings count and later ones don't" {
+  field = each("arrivals", "departures")
+  all = `["2024-07-01", "2024-06-30", "2024-02-01", "2024-12-31", "2024-06-30"]`
+  kept = `["2024-06-30", "2024-02-01", "2024-06-30"]`
+  expect traveler("{year}, \"{field}\": {all}").as_at(date("2024-06-30"))
+    == traveler("{half_year}, \"{field}\": {kept}")
+}
+
+test "as at a date, homes and missing records count up to and including it" {
+  field = each("homes", "missing_records")
+  all = `
+    [{"from": "2024-07-01", "to": "2024-07-01"}, {"from": "2024-06-30", "to": "2024-12-31"},
+    {"from": "2024-02-01", "to": "2024-06-29"}, {"from": "2024-03-01", "to": "2024-07-01"}]
+    `
+  kept = `
+    [{"from": "2024-06-30", "to": "2024-06-30"},
+    {"from": "2024-02-01", "to": "2024-06-29"}, {"from": "2024-03-01", "to": "2024-06-30"}]
+    `
+  expect traveler("{year}, \"{field}\": {all}").as_at(date("2024-06-30"))
+    == traveler("{half_year}, \"{field}\": {kept}")
+}
+
+test "as at a date, a home that hasn't ended counts only if it has begun" {
+  facts = `"homes": [{"from": "2024-07-01"}, {"from": "2024-03-01"}]`
+  expect traveler("{year}, {facts}").as_at(date("2024-06-30")).homes
+    == [Home { from: date("2024-03-01"), to: date("2024-06-30") }]
+}
+
+test "an as-at date outside the records is refused, before any other mistake" {
+  day = date(each("2023-12-31", "2025-01-01"))
+  facts = each(`"arrivals": []`, `"arrivals": ["2042-01-01"]`)
+  expect traveler("{year}, {facts}").as_at(day) fails Contradiction.outside_records(day)
+}
+
+test "a contradiction after the as-at date is still refused" {
+  facts = each(
+    `"arrivals": ["2025-01-01"]`,
+    `"departures": ["2025-01-01"]`,
+    `"missing_records": [{"from": "2024-05-01", "to": "2025-01-01"}]`,
+    `"missing_records": [{"from": "2024-08-01", "to": "2025-01-01"}]`,
+  )
+  mistaken = traveler("{year}, {facts}")
+  expect mistaken.as_at(date("2024-06-30")) fails Contradiction.outside_records(date("2025-01-01"))
+}
