@@ -2,6 +2,7 @@
 
 pub module
 
+import time { Date }
 import ./src/bases
 import ./src/day_counts
 import ./src/exemption
@@ -56,6 +57,13 @@ pub type BeyondCalendar = timeline.BeyondCalendar
 // Assesses the days that the records cover, as they stand at the end of the last one.
 pub fn assess(rules: Rules, traveler: Traveler) -> Assessment fails Contradiction | BeyondCalendar {
   residence.assess(rules, traveler)
+}
+
+// Assesses the days up to and including `date`, as if the records ended on it. A date that's
+// outside them is refused with `Contradiction.outside_records`.
+pub fn assess_as_at(rules: Rules, traveler: Traveler, date: Date) -> Assessment
+    fails Contradiction | BeyondCalendar {
+  residence.assess_as_at(rules, traveler, date)
 }
 
 // Writes an assessment by these rules for the officer to read.

@@ -29,6 +29,8 @@ pub fn report(rules: Rules, assessment: Assessment) -> Text {
     sections.push(section("Tax years", tax_years_table(assessment.tax_years)))
   }
 
+  if assessment.as_at is some(date) { sections.insert(0, "As at {date}\n") }
+
   sections.join("\n")
 }
 

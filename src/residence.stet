@@ -18,6 +18,7 @@ import ./year_spans { are_years_of, years_fit_calendar }
 part proofs/residence
 
 pub data Assessment {
+  as_at: Date? = none,    // The date that `assess_as_at` was given.
   periods: List<Period>,  // In order. Neighbors have different statuses.
   findings: List<Finding>,
   unknown_before: Date?,  // The records' first day, if travel before it is unknown.
@@ -211,6 +212,11 @@ pub fn assess(rules: Rules, traveler: Traveler) -> Assessment {
     exemption: outcome,
     tax_years: years,
   }
+}
+
+// Assesses the days up to and including `date`, as if the records ended on it.
+pub fn assess_as_at(rules: Rules, traveler: Traveler, date: Date) -> Assessment {
+  Assessment { ..assess(rules, traveler.as_at(date)), as_at: date }
 }
 
 // Whether the periods run from the first day of `whole` to its last, with no gap or overlap.
