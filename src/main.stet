@@ -3,15 +3,19 @@ import cli
 import io
 import json { Json }
 import system
-import /tax_residence { Rules, Traveler, assess, report }
+import time { Date }
+import /tax_residence { Rules, Traveler, assess, assess_as_at, report }
 
 // Works out a traveler's periods of tax residence.
 data Options {
   rules: cli.File,     // thresholds, windows and backdating rules, as JSON
   traveler: cli.File,  // travel dates and permanent homes, as JSON
+  as_at: Date?,        // show how things stood on this day of the records
 }
 
-Options is cli.Cli { rules as "RULES", traveler as "TRAVELER" }
+Options is cli.Cli {
+  rules as "RULES", traveler as "TRAVELER", as_at as "--as-at DATE"
+}
 
 type Failure { exit_code: u8, message: Text }
 
@@ -33,7 +37,10 @@ fn load<T: Json + Owned>(file: cli.File, role: Str) -> T {
 fn run(options: Options) {
   rules = load<Rules>(options.rules, "rules")
   traveler = load<Traveler>(options.traveler, "traveler")
-  assessment = assess(rules, traveler) catch e {
+  assessment = match options.as_at {
+    some(date) => assess_as_at(rules, traveler, date)
+    none => assess(rules, traveler)
+  } catch e {
     fail Failure { exit_code: invalid_input, message: "{e}" }
   }
 

@@ -97,6 +97,52 @@ test "a tax_year_begins that some year lacks is refused" with scenarios {
   })
 }
 
+const one_year = `
+  {"records": {"from": "2023-04-01", "to": "2024-03-31"}, "before": "abroad",
+  "had_exemption": false, "arrivals": ["2023-04-01"], "departures": ["2023-12-20"]}
+  `
+
+test "--as-at gives the report for a file that's trimmed by hand, under a heading" with scenarios {
+  with_traveler(one_year, () => {
+    write_file("trimmed", one_year.replace("2024-03-31", "2023-07-07").replace(`"2023-12-20"`, ""))
+    by_hand = run_command("rules trimmed").stdout
+    expect run_command("rules traveler --as-at 2023-07-07")
+      == CommandResult { stdout: "As at 2023-07-07\n\n{by_hand}" }
+  })
+}
+
+test "as at the records' last day, the report is the ordinary one" with scenarios {
+  with_traveler(consultant, () => {
+    expect run_command("rules traveler --as-at 2026-12-31")
+      == CommandResult { stdout: "As at 2026-12-31\n\n{consultant_report.utf8_lossy()}" }
+  })
+}
+
+test "an as-at date outside the records is refused" with scenarios {
+  day = each("2023-03-31", "2024-04-01", "0000-01-01", "9999-12-31")
+  message = "\"{day}\" is outside the span of the records"
+  with_traveler(one_year, () => {
+    expect run_command("rules traveler --as-at {day}")
+      == CommandResult { exit_code: 1, stderr: "residence: {message}\n" }
+  })
+}
+
+test "a mistake that's after the as-at date is still explained" with scenarios {
+  message = `"2042-01-05" is outside the span of the records`
+  with_traveler(one_year.replace(`["2023-04-01"]`, `["2023-04-01", "2042-01-05"]`), () => {
+    expect run_command("rules traveler --as-at 2023-07-07")
+      == CommandResult { exit_code: 1, stderr: "residence: {message}\n" }
+  })
+}
+
+test "an --as-at that isn't a date is a wrong command line" with scenarios {
+  word = each("2023-06-31", "2023-07", "yesterday", "")
+  with_traveler(one_year, () => {
+    outcome = run_command("rules traveler --as-at {word}")
+    expect outcome.exit_code == 2 and outcome.stdout == "" and outcome.stderr.contains("--as-at")
+  })
+}
+
 test "a file that can't be read is named" with scenarios {
   with_traveler(consultant, () => {
     expect run_command("rules x")

@@ -24,8 +24,13 @@ traveler = {
 }
 Path("traveler.json").write_text(json.dumps(traveler))
 
-command = [os.environ["PROGRAM"], rules, "traveler.json"]
-report = subprocess.run(command, check=True, capture_output=True, text=True, timeout=50).stdout
+
+def run(*options):
+    command = [os.environ["PROGRAM"], rules, "traveler.json", *options]
+    return subprocess.run(command, check=True, capture_output=True, text=True, timeout=50).stdout
+
+
+report = run()
 earlier_sections, tax_years = report.split("\nTax years\n")
 rows = [line.split() for line in earlier_sections.splitlines()]
 resident = [(row[0], row[2]) for row in rows if row[3:4] == ["resident"]]
@@ -47,3 +52,5 @@ assert [dates for dates, basis, _ in rows if basis == "resident, exempt"] == [
 ]
 recorded_days = sum(int(days) for _, basis, days in rows if basis != "outside the records")
 assert recorded_days == (date(9998, 12, 30) - date(1, 1, 1)).days + 1
+
+assert run("--as-at", "9998-12-30") == "As at 9998-12-30\n\n" + report
