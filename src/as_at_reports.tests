@@ -200,6 +200,15 @@ test "a last_resident that's too recent is still refused" {
   expect assess_as_at(new_zealand(), facts, day) fails Contradiction.recent_last_resident
 }
 
+test "a home before the records of someone who was abroad is still refused" {
+  facts = traveler(`
+    "records": {"from": "2023-01-01", "to": "2023-01-08"}, "before": "abroad",
+    "last_resident": "2022-12-30", "homes": [{"from": "2022-12-31"}]
+    `)
+  day = date("2023-01-08")
+  expect assess_as_at(new_zealand(), facts, day) fails Contradiction.home_while_abroad(_)
+}
+
 test "only the records up to the date have to fit the calendar" {
   facts = traveler(`"records": {"from": "2022-01-01", "to": "9999-12-31"}, "before": "abroad"`)
   day = date("2022-06-30")

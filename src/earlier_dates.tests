@@ -1,0 +1,63 @@
+// Compares assessments as at a date with ordinary ones, on generated travel.
+import ./missing_records { Loss }
+import ./report { report }
+import ./residence { Assessment, assess, assess_as_at }
+import ./rules { Rules, YearStart }
+import ./traveler { Contradiction, Home, Traveler }
+import ./worlds { LongRules, Past, SmallDay, SmallRules, Start, Stay, plus, small_days }
+
+fn with_tax_years(rules: Rules) -> Rules {
+  Rules { ..rules, tax_year_begins: YearStart { month: 2, day: 1 } }
+}
+
+// As at the last day of `earlier`, `whole` has to get the answer or the refusal that `earlier`
+// does.
+fn expect_same_answer(rules: Rules, whole: Traveler, earlier: Traveler) {
+  date = earlier.records.to
+  ordinary = assess(rules, earlier) catch Contradiction(reason) {
+    expect assess_as_at(rules, whole, date) fails Contradiction(given) and given == reason
+    return
+  }
+
+  assessment = assess_as_at(rules, whole, date)
+  expect assessment == Assessment { ..ordinary, as_at: date }
+  expect report(rules, assessment) == "As at {date}\n\n{report(rules, ordinary)}"
+}
+
+test "as at any day, the answer is the one that was given on that day" (
+  small: SmallRules,
+  past: Past,
+  days: [SmallDay; small_days],
+) {
+  whole = worlds.small_world(past, days).traveler
+  for count in 1..=days.size {
+    earlier = worlds.small_world(past, days[..count]).traveler
+    expect_same_answer(with_tax_years(small.rules()), whole, earlier)
+  }
+}
+
+// A home near the records' last day, on either side of it. It has no end if it has no `nights`.
+data LateHome { days_later: Int where -40 <= it <= 40, nights: Nights? }
+type Nights = Int where 0 <= it <= 80
+
+test "as at the last day, the answer is the ordinary one, even with lost records or later homes" (
+  long: LongRules,
+  past: Past,
+  start: Start,
+  stays: [Stay; 8],
+  homes: [LateHome; 2],
+  losses: [Loss; 3],
+) {
+  rules = with_tax_years(long.rules())
+  var facts = worlds.long_world(past, start, stays).traveler
+  for home in homes {
+    from = plus(facts.records.to, home.days_later)
+    facts.homes.push(Home { from, to: home.nights.map(nights => plus(from, nights)) })
+    expect_same_answer(rules, facts, facts)
+  }
+
+  for loss in losses {
+    loss.apply(edit facts)
+    expect_same_answer(rules, facts, facts)
+  }
+}
