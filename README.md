@@ -119,6 +119,10 @@ is. A resident day's is `resident`, except as follows.
 | Uncertain | Never. | If one could cover the day. It may begin on any day that could be resident after a whole wait. It ends before the next non-resident day, or when its months run out, counted with all unknown days absent. |
 | Granted before the records | Through `exempt_until`, until the records' first day that isn't resident. | From their first uncertain day through `exempt_until`, until their first non-resident day. |
 
+An uncertain exemption may begin after any whole wait, even if an earlier one must have been used. So
+if missing records hide only the day on which a first exemption began, a return after another wait is
+`resident, may be exempt` too, and its years aren't `final`, though nobody is granted it twice.
+
 A year's standing is the first of these that applies.
 1. `incomplete`: it has a day outside the records.
 2. `open until DATE`: later travel could reclassify one of its days, or any earlier day, even one

@@ -2,6 +2,7 @@ import ./report { report }
 import ./residence { assess }
 import ./rules { Rules }
 import ./samples { date, new_zealand, traveler, without_tax_years }
+import ./traveler as travelers { Contradiction }
 import ./worlds { Past, SmallDay, SmallRules, exemption_without_warning, plus, small_days }
 
 fn facts_of(facts: Str, before: Str = "abroad") -> Traveler {
@@ -177,6 +178,12 @@ test "missing records can leave just its end in doubt" {
 test "the rules needn't have one" {
   rules = Rules { ..new_zealand(), exemption: none }
   expect assess(rules, facts_of(`"arrivals": ["2021-01-01"]`)).exemption is none
+}
+
+test "a contradictory exempt_until is refused even if the rules have none" {
+  rules = Rules { ..new_zealand(), exemption: none }
+  facts = facts_of(`"exempt_until": "2021-01-01"`)
+  expect assess(rules, facts) fails Contradiction.misplaced_exempt_until
 }
 
 test "its end has to be in the calendar" {
