@@ -216,7 +216,40 @@ pub fn assess(rules: Rules, traveler: Traveler) -> Assessment {
 
 // Assesses the days up to and including `date`, as if the records ended on it.
 pub fn assess_as_at(rules: Rules, traveler: Traveler, date: Date) -> Assessment {
-  Assessment { ..assess(rules, traveler.as_at(date)), as_at: date }
+  spec is_valid = traveler.records.has(date)
+    and traveler.is_consistent()
+    and not traveler.left_too_recently(rules.absence)
+
+  // Only a date outside the records, a contradiction anywhere in the facts, and what would leave
+  // the calendar by that date are refused.
+  claim if not is_valid { fails }
+  claim if is_valid and fit_calendar(rules, Span { from: traveler.records.from, to: date }) {
+    succeeds
+  }
+
+  // It's the ordinary assessment of the facts up to the date, so the claims of `assess` hold of it.
+  claim if succeeds {
+    identical(result, Assessment { ..assess(rules, traveler.as_at(date)), as_at: date })
+  }
+
+  // Each day up to the date has exactly one status, and is resident if the whole file has a home.
+  claim if succeeds {
+    are_tiles_of(result.periods, Span { from: traveler.records.from, to: date })
+  }
+
+  claim if succeeds { are_resident_with(result.periods, traveler.homes) }
+
+  earlier = traveler.as_at(date)
+  assessment = assess(rules, earlier)
+  proof uncut_homes_keep_residence(assessment.periods, traveler, earlier)
+
+  Assessment { ..assessment, as_at: date }
+}
+
+spec fn fit_calendar(rules: Rules, records: Span) -> Bool {
+  windows_fit_calendar(rules, records)
+    and (if rules.tax_year_begins is some(begins) { years_fit_calendar(begins, records) })
+    and (if rules.exemption is some(rule) { expires_in_calendar(rule, records.to) })
 }
 
 // Whether the periods run from the first day of `whole` to its last, with no gap or overlap.

@@ -175,9 +175,55 @@ pub fn Traveler.check_time_abroad(self, absence: DayTest) fails Contradiction {
   if not is_before_window { fail Contradiction.recent_last_resident }
 }
 
+spec fn Traveler.lacks_records_on(self, date: Date) -> Bool {
+  any gap in @missing_records { gap.has(date) }
+}
+
 // The facts for records that end on `date`. All of them are checked first, since a mistyped date
 // that's left out could belong to a day that's kept.
 pub fn Traveler.as_at(self, date: Date) -> Traveler fails Contradiction {
+  claim succeeds == (@records.has(date) and @is_consistent())
+
+  // Later crossings are left out, and the facts from before the records stay as they're given.
+  claim if succeeds {
+    result == Traveler {
+      ..self,
+      records: Span { from: @records.from, to: date },
+      arrivals: @arrivals.filter(day => day <= date),
+      departures: @departures.filter(day => day <= date),
+      homes: result.homes,
+      missing_records: result.missing_records,
+    }
+  }
+
+  // No day up to the date gains or loses a home or a missing record, and no later day has one.
+  claim if succeeds {
+    every day: Date {
+      result.has_home_on(day) == (day <= date and @has_home_on(day))
+    }
+  }
+
+  claim if succeeds {
+    every day: Date {
+      result.lacks_records_on(day) == (day <= date and @lacks_records_on(day))
+    }
+  }
+
+  // On the records' last day, only a home can have days to leave out.
+  claim if succeeds
+      and date == @records.to
+      and @homes.all(home => home.to is some(to) and to <= date) {
+    result == self
+  }
+
+  // Leaving facts out makes no contradiction, and doesn't change who left too recently.
+  claim if succeeds { result.is_consistent() }
+  claim if succeeds {
+    every absence: DayTest {
+      result.left_too_recently(absence) == @left_too_recently(absence)
+    }
+  }
+
   if not @records.has(date) { fail Contradiction.outside_records(date) }
   @check()
 
