@@ -45,8 +45,30 @@ final.
       2027-03-31   2026-04-01 to 2026-12-31  non-resident          275  incomplete
                    2027-01-01 to 2027-03-31  outside the records    90
 
-The command exits with 1 for a mistake in a file, 2 for a file that can't be read or a wrong command
-line, and 3 if it can't write the report.
+The command exits with 1 for a mistake in a file or an `--as-at` date outside the records, 2 for a
+file that can't be read or a wrong command line, and 3 if it can't write the report.
+
+## How things stood on an earlier date
+
+    tmp/main examples/new-zealand.json examples/consultant.json --as-at 2020-07-07
+
+    As at 2020-07-07
+
+    Residence periods
+      Dates                     Status        Days  Present  Absent  Unknown  With home
+      2019-01-01 to 2020-07-07  non-resident   554      170     384        0          0
+    ...
+
+Under the heading is the report for records that end on that date, with all its usual sections. The
+date may be any day of the records, including the first and the last.
+- Crossings after it are left out. Those on it count.
+- A home or a span of missing records counts up to and including it.
+- `exempt_until` stays as it's given.
+- Contradictory facts are still refused, even if they're after it.
+
+What later crossings show of earlier days is left out with them. If only a second arrival after the
+date shows that a departure was lost, the days since the first arrival count as present, where the
+ordinary report calls them unknown. So go by the ordinary report to close a tax year.
 
 ## The rules file
 ```json
@@ -136,7 +158,8 @@ A year's standing is the first of these that applies.
 Add this folder to your project with `stet add DIR nz/tax_residence`. `assess` takes `Rules` and a
 `Traveler`, which you can build or read from JSON, and returns an `Assessment`. `report` writes that
 as text. Its `tax_years` have each year's span, standing and rows, and are empty without
-`tax_year_begins`. tax_residence.stet lists the types.
+`tax_year_begins`. `assess_as_at(rules, traveler, date)` gives the assessment as at a `time.Date`. It
+has that date in `as_at`, so `report` writes the heading. tax_residence.stet lists the types.
 ```stet
 import json
 import nz/tax_residence { Rules, Traveler, assess }
@@ -194,6 +217,17 @@ that leaves the calendar are refused, and that nothing else is unless a window o
 leave it. For the calendar, a window's length is `Length.most_days`, which is proved to be long
 enough, but can be a few days over. Which reason is given is only tested.
 
+Proved of `assess_as_at` (its claims, and those of `Traveler.as_at`):
+- It returns what `assess` does for records that end on the date, so all of the above holds of those
+  records. They have just the crossings, days with a home and days of missing records up to and
+  including the date, and the other facts as they're given.
+- Each day up to the date has exactly one status, and is resident if the whole file gives it a home.
+- A date outside the records, contradictory facts anywhere in the file and a `last_resident` that's
+  too recent are refused. Nothing else is, unless a window, an exemption or a tax year of the shorter
+  records could leave the calendar.
+- On the records' last day, it's the ordinary assessment if every home has ended by then. That a
+  home's days after the records make no difference is only tested.
+
 The proofs stop at the records. They suppose that a day which the records place was really spent
 there. That's proved to hold if every crossing outside `missing_records` is recorded, and only tested
 where a lost crossing shows as two arrivals or two departures. They also suppose that the recorded
@@ -212,4 +246,4 @@ who gets it doesn't depend on how early the records begin, that marking records 
 doubt, and that a departure before the records is refused or gives the statuses that a recorded one
 would, within the limits above. It tests too that a final year keeps its rows when the lost records
 are found and more travel follows. Records of 10,000 years with three million crossings take about a
-second and 430 MB.
+second and 430 MB, or up to 500 MB with `--as-at`.
