@@ -173,77 +173,109 @@ pub fn resident_days(rules_json: Str, traveler_json: Str) -> Int {
 ```
 
 ## What's proved, and what's only tested
-Proved of every assessment that `assess` returns (the claims of `residence.assess` and `Facts.new`):
-- The periods cover the records with no gap or overlap, so each day has exactly one status.
-- A day is resident if the rules make it so however the unknown days were spent, non-resident if
-  they never do, and uncertain only otherwise. By the rules, a test is met when the count in its
-  calendar window is over the threshold, and a day without a home follows the latest test that's
-  backdated to it or earlier.
-- Every period that shares a day with a permanent home is resident.
+### What the proofs suppose
+The proofs take the traveler's file at its word. If `before`, a home or another stated fact is wrong,
+so may the answer be, even in a `final` year. That includes `abroad` for someone who had only just
+left (see "The traveler file").
+
+They also suppose that a day which is counted as present or absent really was. That's proved if
+`before` is right and every crossing outside `missing_records` is recorded. It's only tested where a
+lost crossing shows as two arrivals or two departures. It can be false if nothing shows the loss, as
+with a whole trip or the last crossing.
+
+They don't rule out a crash. Some ranges and indexes are checked at run time, and so is that a
+granted exemption has a home or a test to count its months from.
+
+### Proved of every assessment
+These are the claims of `residence.assess` and `Facts.new`.
+
+Days present and absent:
 - A date with any number of crossings is one day present, and a period counts each of its days once.
 - A day with no crossing is unknown if the nearest evidence on its two sides disagrees, as between
-  two arrivals, whatever is marked as missing. Otherwise it's placed by the evidence that no missing
-  records cut it off from, and is unknown if there's none. A day whose records are missing is never
-  absent.
-- The listed unknown days are just the records' unknown ones, with their reasons. `unknown_before` is
-  the records' first day if the past is `unknown`, and otherwise none.
-- The listed tests are just those that reverse the counts, with all unknown days taken as present or
-  all as absent. Each has its true window, count and backdated day, and the right assumption.
-- A resident or non-resident day is listed as open just if travel in the next window's length could
-  reverse it, and with the first date on which it could. No later window reaches the records.
-- Someone who had the exemption before isn't granted it again, and is told of it with any
-  `exempt_until`. An assessment has room for only one grant. Up to its earliest end, a grant covers
-  no assessed day that isn't resident.
-- For anyone else, the wait runs from the latest earlier residence, whether `last_resident`, a home or
-  the day counts show it. A `resident` past counts too, but not on days that an absence is backdated
-  over. The exemption is decided by the first day on which residence could have begun after a whole
-  wait, leaving out one that's over before the records, and it's dated no earlier than they are. It's
-  granted if neither that day's residence nor the wait is in doubt, uncertain if one is, and not
-  granted if there's no such day.
+  two arrivals, whatever is marked as missing. Otherwise it follows the nearest evidence, without
+  looking past missing records, and is unknown if there's none.
+- A day whose records are missing is never absent.
+- Every unknown day of the records is listed with its reason, and no other day is. An `unknown` past
+  is named too, in `unknown_before`.
+
+Residence:
+- The periods cover the records with no gap or overlap, so each day has exactly one status.
+- A day with a permanent home is resident.
+- A test is met when the count in its window is over the threshold. A day without a home follows the
+  latest test that's backdated to it or earlier, or `before` if there's none.
+- A day is uncertain just if its status depends on the unknown days, or on an `unknown` past.
+- A test is listed just if it's met within the records and reverses what the counts said until then,
+  with all unknown days taken as present or all as absent. Its window, count, backdated day and
+  assumption are right.
+- A resident or non-resident day is listed as one that could be reclassified just if later travel
+  could reverse it, and with the first date on which it could.
+
+The exemption:
+- It's granted at most once. Someone who had it before the records is told so, with any
+  `exempt_until`.
+- For anyone else, it's decided by the first day on which residence could have begun after a whole
+  wait (`non_resident_for`). It's granted if neither that residence nor the wait is in doubt,
+  uncertain if one is, and not granted if there's no such day.
+- The wait runs from the latest earlier residence, whether `last_resident`, a home or the day counts
+  show it. A `resident` past counts too, but not on days that an absence is backdated over.
 - The wait before a granted exemption has no `last_resident`, no day with a home, no day of an
-  `unknown` past, and no assessed day that's resident or uncertain.
-- The tax years are whole, in order, and just those that share a day with the records. A year's rows
-  cover it with no gap or overlap, and neighbors differ, so each day of the records is in exactly one
-  row. Its basis agrees with its status.
-- A resident day is exempt, or may be, just as the table above says. For a granted exemption, that's
-  by the grant's two ends, and finding those is only tested.
+  `unknown` past, and no day of the records that's resident or uncertain.
+- It's dated no earlier than the records, and doesn't go to a residence that's over before them.
+- From its first day to its earliest end, every day of the records is resident. Finding its earliest
+  and latest ends is only tested.
+
+Tax years:
+- The years are whole, in order, and just those that share a day with the records.
+- Each day of the records is in exactly one row, with a basis that agrees with its status.
+  Neighboring rows of a year differ.
+- A resident day is exempt, or may be, just as the table in "Tax years" says, given those two ends.
 - Each year has the first standing that applies, with the right date if it's open.
-- In a final year, every day is resident or non-resident however the unknown days were spent, and no
-  travel can reverse one of them or any earlier day. That its days also stay exempt, or not exempt,
-  is only tested.
+- In a `final` year, no unknown day or later travel can change whether a day is resident. Nor can
+  travel reverse an earlier day, though it may settle one that's uncertain. That the year's days also
+  stay exempt, or not exempt, is only tested.
 
-It's also proved that contradictory facts, a `last_resident` that's too recent and a listed tax year
-that leaves the calendar are refused, and that nothing else is unless a window or an exemption could
-leave it. For the calendar, a window's length is `Length.most_days`, which is proved to be long
-enough, but can be a few days over. Which reason is given is only tested.
+### Proved of refusals
+`assess` refuses these contradictions:
+- A crossing or a span of missing records that's outside the records.
+- A `last_resident` that isn't before the records, or doesn't go with `abroad`, or is too recent.
+- With `abroad`, a home before the records on days that `last_resident` doesn't cover.
+- An `exempt_until` that's before the records, or without `had_exemption`, or with `abroad`.
 
-Proved of `assess_as_at` (its claims, and those of `Traveler.as_at`):
-- It returns what `assess` does for records that end on the date, so all of the above holds of those
-  records. They have just the crossings, days with a home and days of missing records up to and
-  including the date, and the other facts as they're given.
+It refuses no others. So it accepts an `exempt_until` that's later than the rules could give, and
+`had_exemption` for someone who was never resident.
+
+It also refuses a listed tax year that leaves the years 0 to 9999, and may refuse a window or an
+exemption that could leave them. For that, a window of months may be taken as a few days longer than
+it is. Everything else is assessed. Which reason a refusal gives is only tested.
+
+### Proved of an assessment as at a date
+These are the claims of `residence.assess_as_at` and `Traveler.as_at`.
+- It's the assessment of records that end on the date. They have just the crossings, days with a home
+  and days of missing records up to and including it, and the other facts as they're given.
+- So the rules above hold of those shorter records, and not of the whole file. If only later travel
+  shows a lost crossing, a year can be `final` here and `uncertain` in the ordinary report.
 - Each day up to the date has exactly one status, and is resident if the whole file gives it a home.
-- A date outside the records, contradictory facts anywhere in the file and a `last_resident` that's
-  too recent are refused. Nothing else is, unless a window, an exemption or a tax year of the shorter
-  records could leave the calendar.
+- A date outside the records is refused, and so are the contradictions above, anywhere in the file.
+  Nothing else is, unless the shorter records could leave the years 0 to 9999 as above.
 - On the records' last day, it's the ordinary assessment if every home has ended by then. That a
   home's days after the records make no difference is only tested.
 
-The proofs stop at the records. They suppose that a day which the records place was really spent
-there. That's proved to hold if every crossing outside `missing_records` is recorded, and only tested
-where a lost crossing shows as two arrivals or two departures. They also suppose that the recorded
-homes are right. They don't rule out a panic: ranges and indexes that aren't proved are checked at
-run time, and so is that a residence has a day on which it was earned.
+### Only tested
+Reading the files and the command line, and writing the report, are tested mostly by examples.
 
-Only tested, by examples and against a plain model, on generated rules in days and in months, with
-complete records and with several lost at once:
+These are tested against a plain model, on generated rules in days and in months, with complete
+records and with several lost at once:
 - When the exemption ends.
-- That the tests and unknown days are listed in order, that nothing is listed twice, and that
-  neighboring periods, or unknown days with one reason, are joined.
+- The tests and unknown days are listed in order, and nothing is listed twice.
+- Neighboring periods with one status are joined, as are unknown days with one reason.
 
-Reading the files and writing the report are only tested, mostly by examples. Generated travel also
-tests that a granted exemption later moves or is withdrawn only if the report warned of that, that
-who gets it doesn't depend on how early the records begin, that marking records as missing removes no
-doubt, and that a departure before the records is refused or gives the statuses that a recorded one
-would, within the limits above. It tests too that a final year keeps its rows when the lost records
-are found and more travel follows. Records of 10,000 years with three million crossings take about a
-second and 430 MB, or up to 500 MB with `--as-at`.
+These are tested on generated travel:
+- A granted exemption later moves or is withdrawn only if the report warned of that.
+- Who gets it doesn't depend on how early the records begin.
+- Marking records as missing removes no doubt.
+- A departure before the records is refused, or gives the statuses that a recorded one would, apart
+  from the cases in "The traveler file".
+- A `final` year keeps its rows when the lost records are found and more travel follows.
+
+Records of 10,000 years with three million crossings take about a second and 430 MB, or up to 500 MB
+with `--as-at`.
