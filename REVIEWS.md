@@ -50,3 +50,81 @@ Each was seen, and none goes against the tickets. The rules are New Zealand's, a
    2000-04-01 to 2018-03-31, missing from 2000-06-01 to 2000-06-10, with arrivals on 2000-06-10 and
    2014-06-01 and a departure on 2002-06-01. The return is `resident, may be exempt`, so none of its
    four years is `final`. The last ticket accepted this.
+
+## 2027-01-08, a second review, of c1fa105
+**One bug found.** The rules below are New Zealand's, and the traveler was `abroad` and hasn't had the
+exemption, unless it says otherwise.
+
+### Bug: an ordinary return undoes final years, if the departure is in `missing_records`
+A traveler arrives in 2020, and leaves during ten days of 2024 whose records are marked as missing.
+Every fact in the file is true, and every crossing outside those days is recorded.
+
+```json
+{
+  "records": { "from": "2020-04-01", "to": "2024-08-31" },
+  "before": "abroad",
+  "had_exemption": false,
+  "arrivals": ["2020-06-01"],
+  "missing_records": [{ "from": "2024-06-01", "to": "2024-06-10" }]
+}
+```
+The four years to 2024-03-31 are `final`, and `resident, exempt` from 2020-06-01. Only days from
+2024-06-02 could be reclassified, and nothing says that the exemption may be withdrawn.
+
+The traveler comes back the next day. So end the records on 2024-09-01, and add an arrival on it.
+
+- **The right answer:** those four years keep their rows. The tax years ticket, README.md and NOTES.md's
+  rule 9 all say that in a final year every day keeps its basis, whatever travel follows. Rule 6 says
+  so of statuses too. With the departure on any of the ten days, all four years are still `final`.
+- **What the program did:** 1,552 days become unknown, every day from 2020-06-01 is `uncertain`, and so
+  are all four years and the exemption.
+
+The second report does follow the rule that all days between two arrivals are unknown, even with a span
+of missing records there. But if that rule stands, the first report can't call those years `final`.
+The two rules conflict, and the owner has accepted both. Unlike gap 1 above, this needs no `--as-at`,
+and the officer has marked the loss just as README.md asks.
+
+### What was tried
+- 12,000 generated lives, continued with 315,000 futures: every future for windows of up to five days,
+  and six each for twelve months. Missing records stayed missing. Each later report was compared with
+  the earlier one's final years, open days and warnings. 113 lives changed without warning as in the
+  bug, 14 of them in a final year, and 10 as in gap 8. No day that wasn't open went from resident to
+  non-resident, or back.
+- About 3,000 `as soon as` dates. With complete records, the days changed on that date, and not on its eve.
+- About 22,000 files that begin partway through a life, with the earlier facts carried over. None that
+  was accepted contradicted the whole file. Splitting spans, and doubling or shuffling every list,
+  changed no report.
+- Odd spellings of numbers, dates, lengths and names, UTF-16, deep nesting, odd file names, a slow pipe,
+  both ends of the calendar, and windows of 3,000 years with 200,000 homes (1.5 s). Nothing went wrong.
+
+### More gaps for the owner to decide
+Each was seen, and none goes against the tickets.
+
+8. **One missing day can put a sure exemption in doubt for four years.** Take records from 2022-04-01 to
+   2028-03-31, missing on 2022-05-01, with an arrival and a home from 2022-06-01. However that day was
+   spent, the exemption runs to 2026-06-30. Yet it's all `resident, may be exempt`, and five years are
+   `uncertain`. As at 2022-07-01 it's granted, with a warning only that its dates may move or end
+   sooner. Should days that are exempt either way be called exempt?
+9. **A guessed crossing can make a wrong year final.** README.md says to list a lost crossing on its
+   likeliest date. Take records from 2021-04-01 to a departure on 2028-03-31, missing for March and
+   April 2022, and guess the arrival as 2022-03-01. The year to 2022-03-31 is `final`, with 31 resident
+   days. If the arrival was on 2022-04-20, it has none. Should the advice warn of that?
+10. **A departure on the records' first day is accepted for someone who was `abroad`.** Take records
+    from 2022-04-01 to 2025-03-31, a departure on 2022-04-01, and a visit from 2022-10-01 to 2022-11-30.
+    Every year is non-resident and `final`, with no word of a missing arrival. If `before` should have
+    been `resident`, 244 days are wrong. Should the report mention the mismatch?
+11. **One day between two homes can end the exemption for good.** Take records from 2022-04-01 to
+    2026-03-31, a stay from 2022-06-01 to 2022-09-30, and homes from 2022-06-01 to 2022-08-30 and from
+    2022-09-01. The traveler is present but non-resident on 2022-08-31, so the next 1,308 days aren't
+    exempt, in `final` years. Should residence by a home last until the absence test is met?
+12. **`exempt_until` outlasts an `unknown` past that may have ended it.** Take that past, `had_exemption`,
+    `exempt_until` 2024-10-31, and records from an arrival on 2022-04-01 to 2026-03-31. 945 days are
+    exempt, in `final` years. If earlier records show only a stay from 2020-04-15 to 2021-01-01, none
+    is. Should they be `resident, may be exempt`?
+13. **A longer presence window holds off the absence test.** With a presence window of 36 months, a
+    `resident` who leaves for good on the records' first day, 2020-04-01, stays resident for 548 more
+    days, since presence wins when both tests are met. The absence test is shown as met on 2022-10-01,
+    though the 326th day absent was 2021-02-21. Should the report say why?
+14. **A home that begins after the records is ignored without a word.** With records from 2022-04-01 to
+    2026-03-31, no travel, and 2032-06-01 typed for 2022-06-01, all four years are non-resident and
+    `final`. A crossing on that date would be refused. Should the home be too?
