@@ -240,3 +240,43 @@ test "a year that a home settles is open while an earlier one is" {
 
     """
 }
+
+test "a return leaves years final, if the departure could be in the missing records" {
+  text = report_for(new_zealand(), `
+    {"records": {"from": "2020-04-01", "to": "2024-09-01"}, "before": "abroad",
+    "had_exemption": false, "arrivals": ["2020-06-01", "2024-09-01"],
+    "missing_records": [{"from": "2024-06-01", "to": "2024-06-10"}]}
+    `)
+  expect text == """
+    Residence periods
+      Dates                     Status        Days  Present  Absent  Unknown  With home
+      2020-04-01 to 2020-05-31  non-resident    61        0      61        0          0
+      2020-06-01 to 2024-09-01  resident      1554     1463      82        9          0
+
+    Day tests met
+      Met on      Count              Window                    Outcome
+      2020-12-01  184 present > 183  2019-12-02 to 2020-12-01  resident from 2020-06-01
+
+    Newcomer exemption
+      Granted from 2020-06-01 to 2024-12-31.
+      It ends sooner if residence does.
+      Its dates may move if days are reclassified.
+
+    Unknown days
+      2024-06-02 to 2024-06-10  9 days  the records are marked as missing
+
+    Days that could still be reclassified
+      2024-06-02 to 2024-09-01  92 days  could become non-resident, as soon as 2025-04-25
+
+    Tax years
+      Year ending  Dates                     Basis                Days  Standing
+      2021-03-31   2020-04-01 to 2020-05-31  non-resident           61  final
+                   2020-06-01 to 2021-03-31  resident, exempt      304
+      2022-03-31   2021-04-01 to 2022-03-31  resident, exempt      365  final
+      2023-03-31   2022-04-01 to 2023-03-31  resident, exempt      365  final
+      2024-03-31   2023-04-01 to 2024-03-31  resident, exempt      366  final
+      2025-03-31   2024-04-01 to 2024-09-01  resident, exempt      154  incomplete
+                   2024-09-02 to 2025-03-31  outside the records   211
+
+    """
+}
