@@ -1,10 +1,10 @@
 // Checks that the officer can trust a year's standing.
 import time { Date }
 import ./facts { Facts }
-import ./missing_records { Loss, extreme, shows_its_losses }
+import ./missing_records { Loss, Position, extreme, shows_its_losses }
 import ./residence { Assessment }
 import ./rules { Backdate, DayTest, ExemptionRule, Rules, YearStart }
-import ./traveler { Traveler }
+import ./traveler { Span, Traveler }
 import ./worlds { Past, SmallDay, SmallRules, Start, Stay, World, basis_on, plus, small_days }
 
 // For each day of the records, the date until which a year that ended on it would be open. Small
@@ -107,6 +107,16 @@ fn compare_with_truth(
   }
 }
 
+// Each day that would leave its year final now has to have the same basis later.
+fn expect_bases_kept(now: Assessment, last_tests: [Date?], later: [Assessment]) {
+  for at, last_test in last_tests {
+    day = plus(now.periods[0].span.from, at)
+    basis = basis_on(now, day)
+    if last_test is not none or basis is :uncertain | :may_be_exempt { continue }
+    for assessment in later { expect basis_on(assessment, day) == basis }
+  }
+}
+
 test "a day that would leave its year final keeps its basis, whatever is found or follows" (
   small: SmallRules,
   past: Past,
@@ -116,12 +126,7 @@ test "a day that would leave its year final keeps its basis, whatever is found o
   rules = Rules { ..small.rules(), tax_year_begins: YearStart { month: 2, day: 1 } }
   stages = List.filled_by(days.size, last => worlds.small_world(past, days[..last + 1]))
   compare_with_truth(rules, stages, file, (traveler, now, truths) => {
-    for at, last_test in open_until(rules, traveler) {
-      day = plus(traveler.records.from, at)
-      basis = basis_on(now, day)
-      if last_test is not none or basis is :uncertain | :may_be_exempt { continue }
-      for truth in truths { expect basis_on(truth, day) == basis }
-    }
+    expect_bases_kept(now, open_until(rules, traveler), truths)
   })
 }
 
@@ -154,6 +159,13 @@ fn YearsRules.rules(self) -> Rules {
   }
 }
 
+fn expect_rows_kept(now: Assessment, later: [Assessment]) {
+  for at, year in now.tax_years {
+    if year.standing is not :final { continue }
+    for assessment in later { expect assessment.tax_years[at].rows == year.rows }
+  }
+}
+
 test "a final year keeps its rows, whatever is found or follows" (
   years: YearsRules,
   past: Past,
@@ -162,10 +174,70 @@ test "a final year keeps its rows, whatever is found or follows" (
   file: File,
 ) {
   stages = [4, 6, 8, 10, 12].map(count => worlds.world_of_stays(past, start, stays[..count], 1))
-  compare_with_truth(years.rules(), stages, file, (_, now, truths) => {
-    for at, year in now.tax_years {
-      if year.standing is not :final { continue }
-      for truth in truths { expect truth.tax_years[at].rows == year.rows }
+  compare_with_truth(years.rules(), stages, file, (_, now, truths) => expect_rows_kept(now, truths))
+}
+
+// Records that are missing for good, from some days before one crossing until some days after it.
+data Lapse { crossing: Position, days_before: Position, days_after: Position, keeps_arrivals: Bool }
+
+// The world's records, with every crossing outside the lapses. None runs for `reach` days beyond
+// its crossing.
+fn with_lapses(world: World, lapses: [Lapse], reach: Int) -> Traveler {
+  var traveler = copy world.traveler
+  crossings = world.traveler.arrivals + world.traveler.departures
+  if crossings.is_empty() { return traveler }
+
+  for lapse in lapses {
+    crossing = crossings[lapse.crossing % crossings.size]
+    lost = Span {
+      from: max(plus(crossing, -(lapse.days_before % reach)), traveler.records.from),
+      to: min(plus(crossing, lapse.days_after % reach), traveler.records.to),
     }
-  })
+
+    traveler.missing_records.push(lost)
+    traveler.departures.retain(day => not lost.has(day))
+    if not lapse.keeps_arrivals { traveler.arrivals.retain(day => not lost.has(day)) }
+  }
+
+  traveler
+}
+
+test "a day that would leave its year final keeps its basis, even if records stay missing" (
+  small: SmallRules,
+  past: Past,
+  days: [SmallDay; small_days],
+  lapses: [Lapse; 2],
+  is_past_lost: Bool,
+) {
+  rules = Rules { ..small.rules(), tax_year_begins: YearStart { month: 2, day: 1 } }
+  var whole = with_lapses(worlds.small_world(past, days), lapses, 3)
+  if is_past_lost { Loss.past.apply(edit whole) }
+
+  stages = whole.records.from.through(whole.records.to).map(last => worlds.trimmed(whole, last))
+  assessments = stages.filter_map(traveler => worlds.assess_unless_too_recent(rules, traveler))
+  for at, now in assessments {
+    expect_bases_kept(now, open_until(rules, stages[at]), assessments[at + 1..])
+  }
+}
+
+// The dates on which the records change most: each crossing, its eve, and their last day.
+fn turning_points(traveler: Traveler) -> List<Date> {
+  dates = (traveler.arrivals + traveler.departures).flat_map(day => [plus(day, -1), day])
+  (dates.filter(day => traveler.records.has(day)) + [traveler.records.to]).sorted()
+}
+
+test "a final year keeps its rows, even if records stay missing" (
+  years: YearsRules,
+  past: Past,
+  start: Start,
+  stays: [Stay; 12],
+  lapses: [Lapse; 2],
+  is_past_lost: Bool,
+) {
+  var whole = with_lapses(worlds.world_of_stays(past, start, stays, 1), lapses, 100)
+  if is_past_lost { Loss.past.apply(edit whole) }
+
+  assessments = turning_points(whole)
+    .filter_map(last => worlds.assess_unless_too_recent(years.rules(), worlds.trimmed(whole, last)))
+  for at, now in assessments { expect_rows_kept(now, assessments[at + 1..]) }
 }

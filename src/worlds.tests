@@ -250,6 +250,22 @@ pub fn World.future_tests(self, rules: Rules) -> List<Change> {
   tests
 }
 
+// The file that the officer had at the end of `last`.
+pub fn trimmed(traveler: Traveler, last: Date) -> Traveler {
+  Traveler {
+    ..traveler,
+    records: Span { from: traveler.records.from, to: last },
+    arrivals: traveler.arrivals.filter(day => day <= last),
+    departures: traveler.departures.filter(day => day <= last),
+    homes: traveler.homes
+      .filter(home => home.from <= last)
+      .map(home => Home { from: home.from, to: min(home.to else last, last) }),
+    missing_records: traveler.missing_records
+      .filter(gap => gap.from <= last)
+      .map(gap => Span { from: gap.from, to: min(gap.to, last) }),
+  }
+}
+
 // The assessment, or none for a traveler whom the model refuses. Then `assess` has to refuse too.
 pub fn assess_unless_too_recent(rules: Rules, traveler: Traveler) -> Assessment? {
   if not model.is_too_recent(rules, traveler) { return assess(rules, traveler) }
