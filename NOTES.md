@@ -18,7 +18,8 @@
 8. The exemption is never granted to someone whom any recorded fact shows to have been resident
    during the wait before it.
 9. In a tax year that's called final, every day keeps its basis, whatever travel follows and however
-   the unknown days were spent.
+   the unknown days were spent. If every crossing outside `missing_records` is recorded, later reports
+   keep its rows, even if those records are never found.
 10. Each day of the records is in exactly one row of one tax year, with a basis that agrees with its
     status.
 11. A report as at a date is the report for records that end on that date, under a heading. The rules
@@ -34,8 +35,8 @@
 - The exemption begins with the backdated residence, but its months are counted from the month in
   which the test was met or the home began. It ends early if residence does. Opting out of it isn't
   modeled.
-- A lost crossing could be on any day between the two crossings that don't alternate, so all of those
-  days are unknown, even if a span of missing records could hold it.
+- If several spans of missing records could hold a lost crossing, it may be in any of them, so the
+  days between the spans are unknown too.
 - A threshold is refused only if it fills its window, with 366 days to a year and 31 to any other
   month. So more than 184 days in 6 months is accepted, and never met.
 - A window of months that ends on a date begins the day after that date's match in the earlier

@@ -124,9 +124,13 @@ If `before` is `unknown`, the report's "Unknown days" begin with a line such as 
 2022-01-01 is unknown.", and the assessment has that date in `unknown_before`. A test that's met "if
 present on all unknown days", or absent, counts those days too.
 
-Two arrivals with no departure between them, or the reverse, make all the days between them unknown,
-even if a span of `missing_records` lies there. If you know that the lost crossing was in that span,
-list it on its likeliest date there, which then counts as a day present.
+A crossing has been lost if two don't alternate, or the first contradicts `before`. It's taken to be
+in any `missing_records` between them, their own dates included, and other days follow the nearest
+evidence. With no such span, all the days between are unknown.
+
+So here alone, marking a span may remove doubt. If the crossing was really lost outside that span,
+days can get the wrong status, even in a `final` year. Mark every day on which it could have been.
+
 Nothing shows that a whole trip or the very last crossing is missing, so list such times in
 `missing_records`. examples/lost-passport.json does.
 
@@ -180,8 +184,9 @@ left (see "The traveler file").
 
 They also suppose that a day which is counted as present or absent really was. That's proved if
 `before` is right and every crossing outside `missing_records` is recorded. It's only tested where a
-lost crossing shows as two arrivals or two departures. It can be false if nothing shows the loss, as
-with a whole trip or the last crossing.
+lost crossing shows as two arrivals or two departures, with no missing records between them. It can be
+false if nothing shows the loss, as with a whole trip or the last crossing, or if a span of missing
+records is wrongly taken to hold it.
 
 They don't rule out a crash. Some ranges and indexes are checked at run time, and so is that a
 granted exemption has a home or a test to count its months from.
@@ -191,9 +196,8 @@ These are the claims of `residence.assess` and `Facts.new`.
 
 Days present and absent:
 - A date with any number of crossings is one day present, and a period counts each of its days once.
-- A day with no crossing is unknown if the nearest evidence on its two sides disagrees, as between
-  two arrivals, whatever is marked as missing. Otherwise it follows the nearest evidence, without
-  looking past missing records, and is unknown if there's none.
+- A day with no crossing follows the nearest evidence on its two sides, without looking past missing
+  records. It's unknown if there's none, or if the two disagree, as between two arrivals.
 - A day whose records are missing is never absent.
 - Every unknown day of the records is listed with its reason, and no other day is. An `unknown` past
   is named too, in `unknown_before`.
@@ -272,10 +276,10 @@ records and with several lost at once:
 These are tested on generated travel:
 - A granted exemption later moves or is withdrawn only if the report warned of that.
 - Who gets it doesn't depend on how early the records begin.
-- Marking records as missing removes no doubt.
+- Marking records as missing removes no doubt, unless they could hold a lost crossing.
 - A departure before the records is refused, or gives the statuses that a recorded one would, apart
   from the cases in "The traveler file".
-- A `final` year keeps its rows when the lost records are found and more travel follows.
+- A `final` year keeps its rows as more travel follows, whether or not its missing records are found.
 
 Records of 10,000 years with three million crossings take about a second and 430 MB, or up to 500 MB
 with `--as-at`.

@@ -7,7 +7,7 @@ import ./readings {
 }
 import ./rules { Rules }
 import ./timeline { Timeline, windows_fit_calendar, windows_move_forward }
-import ./traveler { Before, Span, Traveler }
+import ./traveler { Before, Traveler }
 import ./whereabouts { Entry, Whereabouts, locate, whereabouts_on }
 
 part proofs/facts
@@ -60,39 +60,13 @@ pub fn Facts.new(rules: Rules, traveler: Traveler) -> Facts {
 
 fn daily_whereabouts(timeline: Timeline, traveler: Traveler) -> List<Whereabouts> {
   claim result.size == timeline.size
-  claim every day, known in result { is_shown_by_records(timeline, traveler, day, known) }
+  claim every day, known in result { known == whereabouts_on(entries_of(timeline, traveler), day) }
   claim every date in traveler.arrivals + traveler.departures {
     day = timeline.day(date)
     if timeline.first <= day < timeline.end { result[day] is :present }
   }
 
-  by_crossings = locate(timeline.entries(traveler, []))
-  by_all_records = locate(timeline.entries(traveler, traveler.missing_records))
-  prove timeline.entries(traveler, []) == entries_of(timeline, traveler, [])
-  prove timeline.entries(traveler, traveler.missing_records)
-    == entries_of(timeline, traveler, traveler.missing_records)
-  List.filled_by(timeline.size, day => match by_crossings[day] {
-    :unknown(:missing_arrival | :missing_departure) => by_crossings[day]
-    else => by_all_records[day]
-  })
-}
-
-// Where crossings don't alternate, the lost one could be on any day between them. A span of missing
-// records doesn't narrow that down, as nothing says that the crossing was lost there.
-spec fn is_shown_by_records(
-  timeline: Timeline,
-  traveler: Traveler,
-  day: Int,
-  known: Whereabouts,
-) -> Bool {
-  require 0 <= day < timeline.size
-
-  by_crossings = whereabouts_on(entries_of(timeline, traveler, []), day)
-  if by_crossings is :unknown(:missing_arrival | :missing_departure) {
-    return known == by_crossings
-  }
-
-  known == whereabouts_on(entries_of(timeline, traveler, traveler.missing_records), day)
+  locate(timeline.entries(traveler))
 }
 
 pub spec fn Facts.follow(self, rules: Rules) -> Bool {
@@ -108,16 +82,18 @@ pub spec fn Facts.describe(self, traveler: Traveler) -> Bool {
   opaque
 
   @before == traveler.before
-    and every day, known in @days { is_shown_by_records(@timeline, traveler, day, known) }
+    and every day, known in @days {
+      known == whereabouts_on(entries_of(@timeline, traveler), day)
+    }
     and every day, has_home in @has_home { has_home == @timeline.has_home(traveler.homes, day) }
 }
 
-spec fn entries_of(timeline: Timeline, traveler: Traveler, missing: [Span]) -> [Entry] {
+spec fn entries_of(timeline: Timeline, traveler: Traveler) -> [Entry] {
   opaque
 
   claim result.size == timeline.size
 
-  range_list(0, timeline.size).map(day => timeline.entry_on(traveler, missing, day))
+  range_list(0, timeline.size).map(day => timeline.entry_on(traveler, day))
 }
 
 // One way that the traveler might have spent every day, with the verdicts that follow from it.

@@ -53,8 +53,8 @@ fn lose_crossing(edit dates: List<Date>, at: Position) {
 }
 
 // Whether the records show each loss. A crossing that's lost outside `missing_records` shows only
-// if it's the one thing lost between two days that place the traveler. Otherwise the same records
-// could come from someone who never made it, and nobody could tell.
+// if it's the one thing lost or marked between two days that place the traveler. Otherwise the same
+// records could come from someone who never made it, or made it on a marked day.
 pub fn shows_its_losses(recorded: Traveler, real: Traveler) -> Bool {
   dates = recorded.records.from.through(recorded.records.to)
   moves = dates.filter(date => crossings(recorded, Span { from: date, to: date }) % 2 == 1)
@@ -68,6 +68,7 @@ pub fn shows_its_losses(recorded: Traveler, real: Traveler) -> Bool {
     around = Span { from: previous else recorded.records.from, to: next }
     (previous is not none or recorded.before is not :unknown)
       and crossings(recorded, around) + 1 == crossings(real, around)
+      and recorded.missing_records.all(span => span.to < around.from or around.to < span.from)
   })
 }
 
@@ -139,8 +140,8 @@ test "whatever is said despite missing records is true, by rules in months" (
 
 type FewDays = Int where 0 <= it <= 3
 
-// No model is involved, so a mistake that the model shares can't hide here.
-test "marking more records as missing removes no doubt, and reverses no status" (
+// The model only finds the exception, so another mistake that it shares can't hide here.
+test "marking records as missing reverses no status, and only a lost crossing's doubt can go" (
   small: SmallRules,
   past: Past,
   days: [SmallDay; small_days],
@@ -154,12 +155,17 @@ test "marking more records as missing removes no doubt, and reverses no status" 
   for from in records.from.through(plus(records.to, -extra_days)) {
     missing_records = traveler.missing_records + [Span { from, to: plus(from, extra_days) }]
     marked = assess(small.rules(), Traveler { ..traveler, missing_records })
+    holds_lost_crossing = plus(from, -1)
+      .through(plus(from, extra_days))
+      .any(date => model.is_night_in_gap(traveler, date))
     for date in records.from.through(records.to) {
       status = status_on(marked, date)
-      expect status is :uncertain or status == status_on(unmarked, date)
-      if unmarked.unknown_days.any(gap => gap.span.has(date)) {
-        expect marked.unknown_days.any(gap => gap.span.has(date))
-      }
+      was = status_on(unmarked, date)
+      expect status is :uncertain or status == was or (holds_lost_crossing and was is :uncertain)
+
+      unknown = unmarked.unknown_days.first_where(gap => gap.span.has(date)) else continue
+      if holds_lost_crossing and unknown.gap is :missing_arrival | :missing_departure { continue }
+      expect marked.unknown_days.any(gap => gap.span.has(date))
     }
   }
 }

@@ -2,7 +2,7 @@
 // when a test is met, and calls none of the real code.
 import time { Date }
 import ./rules { DayTest, ExemptionRule, Length, Rules }
-import ./traveler { Span, Traveler }
+import ./traveler { Traveler }
 import ./whereabouts { Whereabouts }
 
 pub data Day { date: Date, is_present: Bool, has_home: Bool = false }
@@ -143,18 +143,18 @@ pub fn is_too_recent(rules: Rules, traveler: Traveler) -> Bool {
     and rules.absence.backdate_to is :first_counted_day | :window_start
 }
 
-fn is_unrecorded(traveler: Traveler, missing: [Span], date: Date) -> Bool {
+fn is_unrecorded(traveler: Traveler, date: Date) -> Bool {
   if date < traveler.records.from { return traveler.before is :unknown }
-  date > traveler.records.to or missing.any(span => span.from <= date <= span.to)
+  date > traveler.records.to or traveler.missing_records.any(span => span.from <= date <= span.to)
 }
 
 // Whether the nearest evidence puts the traveler in the country on `date`. It searches later days
-// if `step` is 1, and earlier ones if it's -1, as far as any of the `missing` spans.
-fn seems_here(traveler: Traveler, missing: [Span], date: Date, step: Int) -> Bool? {
+// if `step` is 1, and earlier ones if it's -1, as far as any missing records.
+fn seems_here(traveler: Traveler, date: Date, step: Int) -> Bool? {
   var other = date
   loop {
     other = other.plus_days(step) else panic("that's in the calendar")
-    if is_unrecorded(traveler, missing, other) { return none }
+    if is_unrecorded(traveler, other) { return none }
     if other < traveler.records.from { return traveler.before is :resident }
 
     arrivals = traveler.arrivals.count(day => day == other)
@@ -171,17 +171,22 @@ pub fn whereabouts_on(traveler: Traveler, date: Date) -> Whereabouts {
 
   if traveler.arrivals.has(date) or traveler.departures.has(date) { return :present }
 
-  was_here = seems_here(traveler, [], date, -1)
-  will_be_here = seems_here(traveler, [], date, 1)
-  if was_here == true and will_be_here == false { return :unknown(:missing_departure) }
-  if was_here == false and will_be_here == true { return :unknown(:missing_arrival) }
-
-  earlier = seems_here(traveler, traveler.missing_records, date, -1)
-  later = seems_here(traveler, traveler.missing_records, date, 1)
-  if is_unrecorded(traveler, traveler.missing_records, date) {
+  earlier = seems_here(traveler, date, -1)
+  later = seems_here(traveler, date, 1)
+  if is_unrecorded(traveler, date) {
     return if earlier == true or later == true { :present } else { :unknown(:incomplete_records) }
   }
 
+  if earlier == true and later == false { return :unknown(:missing_departure) }
+  if earlier == false and later == true { return :unknown(:missing_arrival) }
+
   is_here = earlier else later else return :unknown(:no_evidence)
   if is_here { :present } else { :absent }
+}
+
+// Whether the date's night is between crossings that don't alternate, or before a first one that
+// contradicts `before`, with no missing records to hold the lost one.
+pub fn is_night_in_gap(traveler: Traveler, date: Date) -> Bool {
+  next = date.plus_days(1) else panic("that's in the calendar")
+  seems_here(traveler, next, -1) is some(was_here) and seems_here(traveler, date, 1) == not was_here
 }

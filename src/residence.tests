@@ -64,16 +64,26 @@ test "a missing departure leaves the days that depend on it uncertain" {
     == [UnknownDays { span: span("2020-03-02", "2022-05-31"), gap: :missing_departure }]
 }
 
-test "a day of missing records doesn't say when a lost departure was" {
+test "a lost departure is taken to be on a day of missing records" {
   assessment = assessed(`
     "arrivals": ["2020-03-01", "2022-06-01"],
     "missing_records": [{"from": "2020-03-10", "to": "2020-03-10"}]
     `)
-  expect assessment.changes()
-    == ["2020-01-01 non_resident", "2020-03-01 uncertain", "2022-06-01 resident"]
-  expect assessment.unknown_days
-    == [UnknownDays { span: span("2020-03-02", "2022-05-31"), gap: :missing_departure }]
-  expect assessment.exemption == :uncertain(date("2020-03-01"))
+  expect assessment.changes() == ["2020-01-01 non_resident", "2022-06-01 resident"]
+  expect assessment.unknown_days == []
+  expect assessment.exemption is some(:granted(grant)) and grant.from == date("2022-06-01")
+}
+
+test "missing records hold a lost crossing on its neighbors' own dates, but not beyond them" {
+  (marked, present, unknown) = each(
+    ("2024-12-20", 3, 9),
+    ("2024-12-21", 3, 0),
+    ("2024-12-30", 10, 1),  // Nothing then shows where the last day was spent.
+    ("2024-12-31", 3, 8),
+  )
+  missing = `"missing_records": [{"from": "DAY", "to": "DAY"}]`.replace("DAY", marked)
+  days = assessed(`"arrivals": ["2024-12-21", "2024-12-30"], ` + missing).periods[0].days
+  expect (days.present, days.unknown) == (present, unknown)
 }
 
 test "a departure that's listed among missing records leaves only those in doubt" {

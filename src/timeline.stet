@@ -191,8 +191,8 @@ pub fn Timeline.home_days(self, homes: [Home]) -> List<Bool> {
   @covered(homes.map(home => Span { from: home.from, to: home.to else for_good }))
 }
 
-// What the traveler's records say of a day, if those of the future and of `missing` are incomplete.
-pub spec fn Timeline.entry_on(self, traveler: Traveler, missing: [Span], day: Int) -> Entry {
+// What the traveler's records say of a day. Those of the future are incomplete.
+pub spec fn Timeline.entry_on(self, traveler: Traveler, day: Int) -> Entry {
   arrivals = traveler.arrivals.count(date => @day(date) == day)
   departures = traveler.departures.count(date => @day(date) == day)
   if day < @first {
@@ -201,7 +201,7 @@ pub spec fn Timeline.entry_on(self, traveler: Traveler, missing: [Span], day: In
       :resident => :stated(:here)
       :unknown => :incomplete(false)
     }
-  } else if day >= @end or @is_in(missing, day) {
+  } else if day >= @end or @is_in(traveler.missing_records, day) {
     :incomplete(arrivals + departures > 0)
   } else if arrivals == departures {
     if arrivals == 0 { :quiet } else { :round_trip }
@@ -210,9 +210,9 @@ pub spec fn Timeline.entry_on(self, traveler: Traveler, missing: [Span], day: In
   }
 }
 
-pub fn Timeline.entries(self, traveler: Traveler, missing: [Span]) -> List<Entry> {
+pub fn Timeline.entries(self, traveler: Traveler) -> List<Entry> {
   claim result.size == @size
-  claim every day, entry in result { entry == @entry_on(traveler, missing, day) }
+  claim every day, entry in result { entry == @entry_on(traveler, day) }
   claim every date in traveler.arrivals + traveler.departures {
     if @first <= @day(date) < @end { result[@day(date)].has_crossing() }
   }
@@ -225,7 +225,7 @@ pub fn Timeline.entries(self, traveler: Traveler, missing: [Span]) -> List<Entry
 
   arrivals = @per_day(traveler.arrivals)
   departures = @per_day(traveler.departures)
-  is_missing = @covered(missing)
+  is_missing = @covered(traveler.missing_records)
   List<Entry>.filled_by(@size, day => {
     if day < @first { return earlier }
     Entry.of(arrivals[day], departures[day], is_missing[day] or day >= @end)

@@ -51,6 +51,5 @@ test "each day gets the entry for its crossings" {
     :incomplete(false),
     :incomplete(false),
   ]
-  expect timeline.entries(facts, facts.missing_records)[timeline.first - 1..timeline.end + 1]
-    == expected
+  expect timeline.entries(facts)[timeline.first - 1..timeline.end + 1] == expected
 }
