@@ -227,3 +227,86 @@ test "a lost crossing doesn't show until the date of the crossing that reveals i
   expect status_on(assess_as_at(rules, facts, date("2023-12-01")), day) == :uncertain
   expect status_on(assess(rules, facts), day) == :uncertain
 }
+
+test "a departure that later travel shows to be lost leaves its days unknown" {
+  text = report_as_at(
+    new_zealand(),
+    "2024-07-07",
+    `
+      {"records": {"from": "2022-04-01", "to": "2025-03-31"}, "before": "abroad",
+      "had_exemption": false, "arrivals": ["2022-06-01", "2024-09-12"]}
+      `,
+  )
+  expect text == """
+    As at 2024-07-07
+
+    Residence periods
+      Dates                     Status        Days  Present  Absent  Unknown  With home
+      2022-04-01 to 2022-05-31  non-resident    61        0      61        0          0
+      2022-06-01 to 2024-07-07  uncertain      768        1       0      767          0
+
+    Day tests met
+      Met on      Count              Window                    Outcome
+      2022-12-01  184 present > 183  2021-12-02 to 2022-12-01  resident from 2022-06-01  if present on all unknown days
+
+    Newcomer exemption
+      Uncertain: it may have begun on 2022-06-01 or later, depending on missing records.
+
+    Unknown days
+      2022-06-02 to 2024-07-07  767 days  a departure is missing
+
+    Days that could still be reclassified
+      Any uncertain period could change when the missing records are found.
+
+    Tax years
+      Year ending  Dates                     Basis                Days  Standing
+      2023-03-31   2022-04-01 to 2022-05-31  non-resident           61  uncertain
+                   2022-06-01 to 2023-03-31  uncertain             304
+      2024-03-31   2023-04-01 to 2024-03-31  uncertain             366  uncertain
+      2025-03-31   2024-04-01 to 2024-07-07  uncertain              98  incomplete
+                   2024-07-08 to 2025-03-31  outside the records   267
+
+    """
+}
+
+test "so does a lost arrival" {
+  text = report_as_at(
+    new_zealand(),
+    "2024-07-07",
+    `
+      {"records": {"from": "2022-04-01", "to": "2025-03-31"}, "before": "resident",
+      "had_exemption": true, "exempt_until": "2027-04-30",
+      "departures": ["2022-06-01", "2024-09-12"], "homes": [{"from": "2025-03-31"}]}
+      `,
+  )
+  expect text == """
+    As at 2024-07-07
+
+    Residence periods
+      Dates                     Status     Days  Present  Absent  Unknown  With home
+      2022-04-01 to 2022-06-01  resident     62       62       0        0          0
+      2022-06-02 to 2024-07-07  uncertain   767        0       0      767          0
+
+    Day tests met
+      Met on      Count             Window                    Outcome
+      2023-04-23  326 absent > 325  2022-04-24 to 2023-04-23  non-resident from 2022-06-02  if absent on all unknown days
+
+    Newcomer exemption
+      Granted before the records, until 2027-04-30 at the latest.
+
+    Unknown days
+      2022-06-02 to 2024-07-07  767 days  an arrival is missing
+
+    Days that could still be reclassified
+      Any uncertain period could change when the missing records are found.
+
+    Tax years
+      Year ending  Dates                     Basis                Days  Standing
+      2023-03-31   2022-04-01 to 2022-06-01  resident, exempt       62  uncertain
+                   2022-06-02 to 2023-03-31  uncertain             303
+      2024-03-31   2023-04-01 to 2024-03-31  uncertain             366  uncertain
+      2025-03-31   2024-04-01 to 2024-07-07  uncertain              98  incomplete
+                   2024-07-08 to 2025-03-31  outside the records   267
+
+    """
+}
