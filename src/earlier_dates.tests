@@ -1,10 +1,14 @@
 // Compares assessments as at a date with ordinary ones, on generated travel.
+import time { Date }
 import ./missing_records { Loss }
 import ./report { report }
 import ./residence { Assessment, assess, assess_as_at }
 import ./rules { Rules, YearStart }
 import ./traveler { Contradiction, Home, Traveler }
-import ./worlds { LongRules, Past, SmallDay, SmallRules, Start, Stay, plus, small_days }
+import ./whereabouts { Gap }
+import ./worlds {
+  LongRules, Past, SmallDay, SmallRules, Start, Stay, opening_on, plus, small_days, status_on,
+}
 
 fn with_tax_years(rules: Rules) -> Rules {
   Rules { ..rules, tax_year_begins: YearStart { month: 2, day: 1 } }
@@ -59,5 +63,33 @@ test "as at the last day, the answer is the ordinary one, even with lost records
   for loss in losses {
     loss.apply(edit facts)
     expect_same_answer(rules, facts, facts)
+  }
+}
+
+// Which crossing the assessment lists as missing on the day, if any.
+fn lost_crossing_on(assessment: Assessment, day: Date) -> Gap? {
+  gap = try assessment.unknown_days.first_where(unknown => unknown.span.has(day))?.gap
+  if gap is :missing_arrival | :missing_departure { gap } else { none }
+}
+
+test "as at any day, nothing is sure that the whole file doubts or contradicts" (
+  small: SmallRules,
+  past: Past,
+  days: [SmallDay; small_days],
+  losses: [Loss; 3],
+) {
+  var whole = worlds.small_world(past, days).traveler
+  for loss in losses {
+    loss.apply(edit whole)
+    ordinary = worlds.assess_unless_too_recent(small.rules(), whole) else continue
+    for date in whole.records.from.through(whole.records.to) {
+      earlier = assess_as_at(small.rules(), whole, date)
+      for day in whole.records.from.through(date) {
+        expect lost_crossing_on(earlier, day) == lost_crossing_on(ordinary, day)
+        if status_on(earlier, day) is not :uncertain and opening_on(earlier, day) is none {
+          expect status_on(earlier, day) == status_on(ordinary, day)
+        }
+      }
+    }
   }
 }

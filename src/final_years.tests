@@ -241,3 +241,20 @@ test "a final year keeps its rows, even if records stay missing" (
     .filter_map(last => worlds.assess_unless_too_recent(years.rules(), worlds.trimmed(whole, last)))
   for at, now in assessments { expect_rows_kept(now, assessments[at + 1..]) }
 }
+
+test "a year that's final as at any date has the same rows in the ordinary report" (
+  years: YearsRules,
+  past: Past,
+  start: Start,
+  stays: [Stay; 12],
+  lapse: Lapse,
+  losses: [Loss; 3],
+) {
+  var whole = with_lapses(worlds.world_of_stays(past, start, stays, 1), [lapse], 100)
+  for loss in losses { loss.apply(edit whole) }
+
+  ordinary = worlds.assess_unless_too_recent(years.rules(), whole) else return
+  for date in turning_points(whole) {
+    expect_rows_kept(residence.assess_as_at(years.rules(), whole, date), [ordinary])
+  }
+}
