@@ -1,11 +1,7 @@
 # Notes
 
 ## Open questions
-1. **Should a report as at an earlier date warn of a lost crossing that only later travel shows?** It
-   doesn't, as it's the report for records that end on that date, and those show no loss. With
-   arrivals on 2023-01-01 and 2023-12-01 and no departure, the days between are unknown in the
-   ordinary report. As at 2023-09-01 they're present, so the traveler is resident, and the year to
-   2023-03-31 is final where the ordinary report calls it uncertain.
+None.
 
 ## Rules that must always hold
 1. Each day has exactly one status.
@@ -22,8 +18,10 @@
    keep its rows, even if those records are never found.
 10. Each day of the records is in exactly one row of one tax year, with a basis that agrees with its
     status.
-11. A report as at a date is the report for records that end on that date, under a heading. The rules
-    above hold of those records. As at the records' last day, it's the ordinary report.
+11. A report as at a date is the report for records that end on that date, under a heading, except
+    that a crossing which the whole file shows to be lost stays lost. Rules 5, 6 and 9 hold of the
+    whole file, so a year that's final as at any date has the same rows in the ordinary report. As at
+    the records' last day, it's the ordinary report.
 12. Contradictory facts are refused as at any date, even if they're after it.
 
 ## Other rules that a user would notice
@@ -81,3 +79,5 @@
   Each of them comes before the refusal of a `last_resident` that's too recent.
 - An as-at date that's outside the records is refused before any contradiction in the facts. Whether
   a window, an exemption or a tax year leaves the calendar is judged by the records up to that date.
+- An as-at date's night is in a lost crossing's gap whenever it lies between the two crossings, even
+  if they're on consecutive dates and so leave no day unknown.

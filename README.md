@@ -66,9 +66,10 @@ date may be any day of the records, including the first and the last.
 - `exempt_until` stays as it's given.
 - Contradictory facts are still refused, even if they're after it.
 
-What later crossings show of earlier days is left out with them. If only a second arrival after the
-date shows that a departure was lost, the days since the first arrival count as present, where the
-ordinary report calls them unknown. So go by the ordinary report to close a tax year.
+Later crossings count for one thing: showing that a crossing was lost. Days up to the date that the
+ordinary report lists as "a departure is missing" or "an arrival is missing" stay unknown. If the
+date's night is in such a gap, the next day isn't taken as present. So a year that's `final` as at any
+date has the same rows in the ordinary report.
 
 ## The rules file
 ```json
@@ -192,7 +193,8 @@ They don't rule out a crash. Some ranges and indexes are checked at run time, an
 granted exemption has a home or a test to count its months from.
 
 ### Proved of every assessment
-These are the claims of `residence.assess` and `Facts.new`.
+These are the claims of `residence.assess_as_at` and `Facts.new`. `assess` just calls the first with
+the records' last day.
 
 Days present and absent:
 - A date with any number of crossings is one day present, and a period counts each of its days once.
@@ -253,16 +255,12 @@ exemption that could leave them. For that, a window of months may be taken as a 
 it is. Everything else is assessed. Which reason a refusal gives is only tested.
 
 ### Proved of an assessment as at a date
-These are the claims of `residence.assess_as_at` and `Traveler.as_at`.
-- It's the assessment of records that end on the date. They have just the crossings, days with a home
-  and days of missing records up to and including it, and the other facts as they're given.
-- So the rules above hold of those shorter records, and not of the whole file. If only later travel
-  shows a lost crossing, a year can be `final` here and `uncertain` in the ordinary report.
-- Each day up to the date has exactly one status, and is resident if the whole file gives it a home.
+- The rules above hold of the days up to the date. They're placed by the crossings and missing records
+  up to and including it, except that a gap which the whole file shows stays unknown, as described.
+- A day is taken as present or absent only if the whole file shows that it was. That includes the
+  day after the date.
 - A date outside the records is refused, and so are the contradictions above, anywhere in the file.
-  Nothing else is, unless the shorter records could leave the years 0 to 9999 as above.
-- On the records' last day, it's the ordinary assessment if every home has ended by then. That a
-  home's days after the records make no difference is only tested.
+  Nothing else is, unless the days up to the date could leave the years 0 to 9999 as above.
 
 ### Only tested
 Reading the files and the command line, and writing the report, are tested mostly by examples.
@@ -280,6 +278,8 @@ These are tested on generated travel:
 - A departure before the records is refused, or gives the statuses that a recorded one would, apart
   from the cases in "The traveler file".
 - A `final` year keeps its rows as more travel follows, whether or not its missing records are found.
+- A year that's `final` as at a date has the same rows in the ordinary report.
+- Unless its night is in a lost crossing's gap, the report as at a date is that of a trimmed file.
 
 Records of 10,000 years with three million crossings take about a second and 430 MB, or up to 500 MB
 with `--as-at`.

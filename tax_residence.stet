@@ -59,8 +59,8 @@ pub fn assess(rules: Rules, traveler: Traveler) -> Assessment fails Contradictio
   residence.assess(rules, traveler)
 }
 
-// Assesses the days up to and including `date`, as if the records ended on it. A date that's
-// outside them is refused with `Contradiction.outside_records`.
+// Assesses the days up to and including `date`. Later crossings only show whether one was lost. A
+// date that's outside the records is refused with `Contradiction.outside_records`.
 pub fn assess_as_at(rules: Rules, traveler: Traveler, date: Date) -> Assessment
     fails Contradiction | BeyondCalendar {
   residence.assess_as_at(rules, traveler, date)

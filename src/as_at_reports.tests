@@ -216,14 +216,14 @@ test "only the records up to the date have to fit the calendar" {
   expect assess_as_at(new_zealand(), facts, date("9999-12-31")) fails BeyondCalendar {}
 }
 
-test "a lost crossing doesn't show until the date of the crossing that reveals it" {
+test "a lost crossing shows even before the date of the crossing that reveals it" {
   rules = new_zealand()
   facts = traveler(`
     "records": {"from": "2022-04-01", "to": "2025-03-31"}, "before": "abroad",
     "arrivals": ["2023-01-01", "2023-12-01"]
     `)
   day = date("2023-03-31")
-  expect status_on(assess_as_at(rules, facts, date("2023-11-30")), day) == :resident
+  expect status_on(assess_as_at(rules, facts, date("2023-11-30")), day) == :uncertain
   expect status_on(assess_as_at(rules, facts, date("2023-12-01")), day) == :uncertain
   expect status_on(assess(rules, facts), day) == :uncertain
 }

@@ -1,6 +1,7 @@
 // Compares assessments as at a date with ordinary ones, on generated travel.
 import time { Date }
 import ./missing_records { Loss }
+import ./model
 import ./report { report }
 import ./residence { Assessment, assess, assess_as_at }
 import ./rules { Rules, YearStart }
@@ -37,6 +38,20 @@ test "as at any day, the answer is the one that was given on that day" (
   for count in 1..=days.size {
     earlier = worlds.small_world(past, days[..count]).traveler
     expect_same_answer(with_tax_years(small.rules()), whole, earlier)
+  }
+}
+
+test "with lost records, it's the trimmed file's answer, unless that night is in a gap" (
+  small: SmallRules,
+  past: Past,
+  days: [SmallDay; small_days],
+  losses: [Loss; 3],
+) {
+  var whole = worlds.small_world(past, days).traveler
+  for loss in losses { loss.apply(edit whole) }
+  for date in whole.records.from.through(whole.records.to) {
+    if model.is_night_in_gap(whole, date) { continue }
+    expect_same_answer(with_tax_years(small.rules()), whole, worlds.trimmed(whole, date))
   }
 }
 

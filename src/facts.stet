@@ -1,5 +1,6 @@
 // All that's known of each day, and what the rules could make of it. The claims of `assess` are
 // written in these terms.
+import time { Date }
 import ./day_counts { TestKind, Tests }
 import ./readings {
   Reading, Readings, Status, first_reach_is_first_reversal, is_possible, is_reaching,
@@ -7,8 +8,8 @@ import ./readings {
 }
 import ./rules { Rules }
 import ./timeline { Timeline, windows_fit_calendar, windows_move_forward }
-import ./traveler { Before, Traveler }
-import ./whereabouts { Entry, Whereabouts, locate, whereabouts_on }
+import ./traveler { Before, Contradiction, Span, Traveler }
+import ./whereabouts { Entry, Whereabouts, locate_until, whereabouts_on, whereabouts_until }
 
 part proofs/facts
 
@@ -20,8 +21,12 @@ pub data Facts {
   before: Before,
 } where timeline.size == tests.day_count() == days.size == has_home.size
 
-pub fn Facts.new(rules: Rules, traveler: Traveler) -> Facts {
-  claim succeeds == (traveler.is_consistent() and windows_fit_calendar(rules, traveler.records))
+// The facts as they stand at the end of `last`.
+pub fn Facts.new(rules: Rules, traveler: Traveler, last: Date) -> Facts {
+  claim succeeds
+    == (traveler.records.has(last)
+      and traveler.is_consistent()
+      and windows_fit_calendar(rules, Span { from: traveler.records.from, to: last }))
   claim if succeeds { result.follow(rules) and result.describe(traveler) }
   claim if succeeds {
     result.tests.presence.moves_forward() and result.tests.absence.moves_forward()
@@ -31,20 +36,26 @@ pub fn Facts.new(rules: Rules, traveler: Traveler) -> Facts {
     result.timeline.day(traveler.records.from) == result.timeline.first
   }
 
-  claim if succeeds {
-    result.timeline.day(traveler.records.to) == result.timeline.end - 1
-  }
+  claim if succeeds { result.timeline.day(last) == result.timeline.end - 1 }
 
   // A date with any number of crossings is one day present.
   claim if succeeds {
     every date in traveler.arrivals + traveler.departures {
       day = result.timeline.day(date)
-      result.timeline.first <= day < result.timeline.end and result.days[day] is :present
+      if date <= last {
+        result.timeline.first <= day < result.timeline.end and result.days[day] is :present
+      }
     }
   }
 
+  // A day is taken as present or absent only if the whole file shows that it was.
+  claim if succeeds { are_borne_out(result.days, result.timeline, traveler) }
+
+  if not traveler.records.has(last) { fail Contradiction.outside_records(last) }
+
+  // Later facts are checked too, since a mistyped date could belong to a day that's assessed.
   traveler.check()
-  timeline = Timeline(rules, traveler.records)
+  timeline = Timeline(rules, Span { from: traveler.records.from, to: last })
   days = daily_whereabouts(timeline, traveler)
   has_home = timeline.home_days(traveler.homes)
   tests = timeline.tests(rules)
@@ -60,13 +71,28 @@ pub fn Facts.new(rules: Rules, traveler: Traveler) -> Facts {
 
 fn daily_whereabouts(timeline: Timeline, traveler: Traveler) -> List<Whereabouts> {
   claim result.size == timeline.size
-  claim every day, known in result { known == whereabouts_on(entries_of(timeline, traveler), day) }
+  claim every day, known in result {
+    known == whereabouts_until(entries_of(timeline, traveler), timeline.end, day)
+  }
+
+  claim are_borne_out(result, timeline, traveler)
   claim every date in traveler.arrivals + traveler.departures {
     day = timeline.day(date)
     if timeline.first <= day < timeline.end { result[day] is :present }
   }
 
-  locate(timeline.entries(traveler))
+  entries = timeline.reaching(traveler.records.to).entries(traveler)
+  var days = locate_until(entries, timeline.end)
+  days.truncate(timeline.size)
+  days
+}
+
+spec fn are_borne_out(days: [Whereabouts], timeline: Timeline, traveler: Traveler) -> Bool {
+  opaque
+
+  days.size == timeline.size and every day, known in days {
+    known is :unknown(_) or known == whereabouts_on(entries_of(timeline, traveler), day)
+  }
 }
 
 pub spec fn Facts.follow(self, rules: Rules) -> Bool {
@@ -83,17 +109,19 @@ pub spec fn Facts.describe(self, traveler: Traveler) -> Bool {
 
   @before == traveler.before
     and every day, known in @days {
-      known == whereabouts_on(entries_of(@timeline, traveler), day)
+      known == whereabouts_until(entries_of(@timeline, traveler), @timeline.end, day)
     }
     and every day, has_home in @has_home { has_home == @timeline.has_home(traveler.homes, day) }
 }
 
+// What the whole file says of each day of the timeline, and of any later day of the records.
 spec fn entries_of(timeline: Timeline, traveler: Traveler) -> [Entry] {
   opaque
 
-  claim result.size == timeline.size
+  claim result.size >= timeline.size
 
-  range_list(0, timeline.size).map(day => timeline.entry_on(traveler, day))
+  whole = timeline.reaching(traveler.records.to)
+  range_list(0, whole.size).map(day => whole.entry_on(traveler, day))
 }
 
 // One way that the traveler might have spent every day, with the verdicts that follow from it.

@@ -10,7 +10,7 @@ import ./worlds { Past, SmallDay, SmallRules, Start, Stay, World, basis_on, plus
 // For each day of the records, the date until which a year that ended on it would be open. Small
 // worlds are too short to hold a whole year.
 fn open_until(rules: Rules, traveler: Traveler) -> List<Date?> {
-  facts = Facts(rules, traveler)
+  facts = Facts(rules, traveler, traveler.records.to)
   readings = facts.readings()
   days = readings.open_until(facts.statuses(readings), facts.has_home)
   days[facts.timeline.first..].map(last => last.map(day => facts.timeline.date(day)))

@@ -40,22 +40,34 @@ pub data OpenDays { span: Span, status: Status, as_soon_as: Date }
 
 // Assesses the days that the records cover, as they stand at the end of the last one.
 pub fn assess(rules: Rules, traveler: Traveler) -> Assessment {
-  // The claims of `Facts.new` tie these to the rules and the records.
-  spec given = Facts(rules, traveler)
-  spec is_valid = traveler.is_consistent()
-    and not traveler.left_too_recently(rules.absence)
-    and windows_fit_calendar(rules, traveler.records)
-    and (if rules.tax_year_begins is some(begins) { years_fit_calendar(begins, traveler.records) })
+  claim if succeeds { are_tiles_of(result.periods, traveler.records) }
 
-  // Only contradictions, and what would leave the calendar, are refused.
+  Assessment { ..assess_as_at(rules, traveler, traveler.records.to), as_at: none }
+}
+
+// Assesses the days up to and including `date`, as they stand at its end. Later crossings only show
+// whether one was lost.
+pub fn assess_as_at(rules: Rules, traveler: Traveler, date: Date) -> Assessment {
+  // The claims of `Facts.new` tie these to the rules and the records.
+  spec given = Facts(rules, traveler, date)
+  spec assessed = Span { from: min(traveler.records.from, date), to: date }
+  spec is_valid = traveler.records.has(date)
+    and traveler.is_consistent()
+    and not traveler.left_too_recently(rules.absence)
+    and windows_fit_calendar(rules, assessed)
+    and (if rules.tax_year_begins is some(begins) { years_fit_calendar(begins, assessed) })
+
+  // Only a date outside the records, a contradiction anywhere in the facts, and what would leave
+  // the calendar by that date are refused.
   claim if not is_valid { fails }
-  claim if is_valid
-      and (if rules.exemption is some(rule) { expires_in_calendar(rule, traveler.records.to) }) {
+  claim if is_valid and (if rules.exemption is some(rule) { expires_in_calendar(rule, date) }) {
     succeeds
   }
 
+  claim if succeeds { result.as_at == date }
+
   // Each day has exactly one status.
-  claim if succeeds { are_tiles_of(result.periods, traveler.records) }
+  claim if succeeds { are_tiles_of(result.periods, assessed) }
 
   // A status is what the rules give however the unknown days were spent, or else it's uncertain.
   claim if succeeds { have_true_statuses(result.periods, given) }
@@ -127,7 +139,7 @@ pub fn assess(rules: Rules, traveler: Traveler) -> Assessment {
   // Each day of the records is in exactly one row of one whole tax year, if the rules have those.
   claim if succeeds and rules.tax_year_begins is none { result.tax_years.is_empty() }
   claim if succeeds and rules.tax_year_begins is some(begins) {
-    are_years_of(result.tax_years.map(year => year.span), begins, traveler.records)
+    are_years_of(result.tax_years.map(year => year.span), begins, assessed)
   }
 
   claim if succeeds {
@@ -164,7 +176,7 @@ pub fn assess(rules: Rules, traveler: Traveler) -> Assessment {
     every year in result.tax_years { is_safe_to_close(year, given) }
   }
 
-  facts = Facts(rules, traveler)
+  facts = Facts(rules, traveler, date)
   Facts { timeline, tests, has_home, .. } = facts
   readings = facts.readings()
   statuses = facts.statuses(readings)
@@ -182,7 +194,8 @@ pub fn assess(rules: Rules, traveler: Traveler) -> Assessment {
   if rules.tax_year_begins is some(begins) {
     daily_bases = bases(rules.exemption, outcome, traveler, history)
     open_until = facts.open_until(readings, statuses)
-    years = tax_years(begins, traveler.records, timeline, daily_bases, open_until)
+    days = Span { from: traveler.records.from, to: date }
+    years = tax_years(begins, days, timeline, daily_bases, open_until)
     prove every year in years { agrees_with_statuses(year, facts) } by {
       rows_keep_statuses(year, daily_bases, facts, statuses)
     }
@@ -204,6 +217,7 @@ pub fn assess(rules: Rules, traveler: Traveler) -> Assessment {
   traveler.check_time_abroad(rules.absence)
 
   Assessment {
+    as_at: date,
     periods,
     findings: findings(timeline, tests, readings),
     unknown_before: if traveler.before is :unknown { traveler.records.from } else { none },
@@ -212,44 +226,6 @@ pub fn assess(rules: Rules, traveler: Traveler) -> Assessment {
     exemption: outcome,
     tax_years: years,
   }
-}
-
-// Assesses the days up to and including `date`, as if the records ended on it.
-pub fn assess_as_at(rules: Rules, traveler: Traveler, date: Date) -> Assessment {
-  spec is_valid = traveler.records.has(date)
-    and traveler.is_consistent()
-    and not traveler.left_too_recently(rules.absence)
-
-  // Only a date outside the records, a contradiction anywhere in the facts, and what would leave
-  // the calendar by that date are refused.
-  claim if not is_valid { fails }
-  claim if is_valid and fit_calendar(rules, Span { from: traveler.records.from, to: date }) {
-    succeeds
-  }
-
-  // It's the ordinary assessment of the facts up to the date, so the claims of `assess` hold of it.
-  claim if succeeds {
-    identical(result, Assessment { ..assess(rules, traveler.as_at(date)), as_at: date })
-  }
-
-  // Each day up to the date has exactly one status, and is resident if the whole file has a home.
-  claim if succeeds {
-    are_tiles_of(result.periods, Span { from: traveler.records.from, to: date })
-  }
-
-  claim if succeeds { are_resident_with(result.periods, traveler.homes) }
-
-  earlier = traveler.as_at(date)
-  assessment = assess(rules, earlier)
-  proof uncut_homes_keep_residence(assessment.periods, traveler, earlier)
-
-  Assessment { ..assessment, as_at: date }
-}
-
-spec fn fit_calendar(rules: Rules, records: Span) -> Bool {
-  windows_fit_calendar(rules, records)
-    and (if rules.tax_year_begins is some(begins) { years_fit_calendar(begins, records) })
-    and (if rules.exemption is some(rule) { expires_in_calendar(rule, records.to) })
 }
 
 // Whether the periods run from the first day of `whole` to its last, with no gap or overlap.

@@ -9,7 +9,7 @@ import ./whereabouts { Entry }
 
 part proofs/timeline
 
-// The records cover the days `first..end`. Before them is a margin for the first windows to look
+// The days to assess are `first..end`. Before them is a margin for the first windows to look
 // back over, and after them is as much of the future as could reach back into them.
 pub data Timeline { origin: DayNumber, first: Size, end: Size, size: Size }
   where 0 < first < end < size and origin + size - 1 <= last_day_number
@@ -62,6 +62,11 @@ pub fn Timeline.new(rules: Rules, records: Span) -> Timeline {
 
   end = records.to.day_number() + 1 - origin
   Timeline { origin, first: margin, end, size: end + margin }
+}
+
+// The same timeline, with as many more days as it takes to have `date`.
+pub fn Timeline.reaching(self, date: Date) -> Timeline {
+  Timeline { ..self, size: max(@size, @day(date) + 1) }
 }
 
 // The date's position, which may be off either end.
@@ -191,7 +196,7 @@ pub fn Timeline.home_days(self, homes: [Home]) -> List<Bool> {
   @covered(homes.map(home => Span { from: home.from, to: home.to else for_good }))
 }
 
-// What the traveler's records say of a day. Those of the future are incomplete.
+// What the traveler's records say of a day. Those after their last day are incomplete.
 pub spec fn Timeline.entry_on(self, traveler: Traveler, day: Int) -> Entry {
   arrivals = traveler.arrivals.count(date => @day(date) == day)
   departures = traveler.departures.count(date => @day(date) == day)
@@ -201,7 +206,7 @@ pub spec fn Timeline.entry_on(self, traveler: Traveler, day: Int) -> Entry {
       :resident => :stated(:here)
       :unknown => :incomplete(false)
     }
-  } else if day >= @end or @is_in(traveler.missing_records, day) {
+  } else if day > @day(traveler.records.to) or @is_in(traveler.missing_records, day) {
     :incomplete(arrivals + departures > 0)
   } else if arrivals == departures {
     if arrivals == 0 { :quiet } else { :round_trip }
@@ -226,9 +231,10 @@ pub fn Timeline.entries(self, traveler: Traveler) -> List<Entry> {
   arrivals = @per_day(traveler.arrivals)
   departures = @per_day(traveler.departures)
   is_missing = @covered(traveler.missing_records)
+  last = @day(traveler.records.to)
   List<Entry>.filled_by(@size, day => {
     if day < @first { return earlier }
-    Entry.of(arrivals[day], departures[day], is_missing[day] or day >= @end)
+    Entry.of(arrivals[day], departures[day], is_missing[day] or day > last)
   })
 }
 

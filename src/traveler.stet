@@ -10,21 +10,11 @@ pub fn Span.has(self, date: Date) -> Bool { @from <= date <= @to }
 
 pub fn Span.days(self) -> Int { time.days_between(@from, @to) + 1 }
 
-// The part that's on or before `date`, if any is.
-fn Span.through(self, date: Date) -> Span? {
-  if @from > date { none } else { Span { from: @from, to: min(@to, date) } }
-}
-
 // A period with a permanent home in the country. `to` is none if the traveler still has it.
 pub data Home { from: Date, to: Date? } where from <= (to else from), "ends before it begins"
 
 spec fn Home.has(self, date: Date) -> Bool {
   @from <= date and (if @to is some(to) { date <= to })
-}
-
-// The part that's on or before `date`, if any is.
-fn Home.through(self, date: Date) -> Home? {
-  if @from > date { none } else { Home { from: @from, to: min(@to else date, date) } }
 }
 
 // The last day with this home that's before `date`, if any is.
@@ -173,66 +163,4 @@ pub fn Traveler.check_time_abroad(self, absence: DayTest) fails Contradiction {
   eve = @records.from.plus_days(-1) else return
   is_before_window = absence.window.before(eve) is some(day_before) and last <= day_before
   if not is_before_window { fail Contradiction.recent_last_resident }
-}
-
-spec fn Traveler.lacks_records_on(self, date: Date) -> Bool {
-  any gap in @missing_records { gap.has(date) }
-}
-
-// The facts for records that end on `date`. All of them are checked first, since a mistyped date
-// that's left out could belong to a day that's kept.
-pub fn Traveler.as_at(self, date: Date) -> Traveler fails Contradiction {
-  claim succeeds == (@records.has(date) and @is_consistent())
-
-  // Later crossings are left out, and the facts from before the records stay as they're given.
-  claim if succeeds {
-    result == Traveler {
-      ..self,
-      records: Span { from: @records.from, to: date },
-      arrivals: @arrivals.filter(day => day <= date),
-      departures: @departures.filter(day => day <= date),
-      homes: result.homes,
-      missing_records: result.missing_records,
-    }
-  }
-
-  // No day up to the date gains or loses a home or a missing record, and no later day has one.
-  claim if succeeds {
-    every day: Date {
-      result.has_home_on(day) == (day <= date and @has_home_on(day))
-    }
-  }
-
-  claim if succeeds {
-    every day: Date {
-      result.lacks_records_on(day) == (day <= date and @lacks_records_on(day))
-    }
-  }
-
-  // On the records' last day, only a home can have days to leave out.
-  claim if succeeds
-      and date == @records.to
-      and @homes.all(home => home.to is some(to) and to <= date) {
-    result == self
-  }
-
-  // Leaving facts out makes no contradiction, and doesn't change who left too recently.
-  claim if succeeds { result.is_consistent() }
-  claim if succeeds {
-    every absence: DayTest {
-      result.left_too_recently(absence) == @left_too_recently(absence)
-    }
-  }
-
-  if not @records.has(date) { fail Contradiction.outside_records(date) }
-  @check()
-
-  Traveler {
-    ..self,
-    records: Span { from: @records.from, to: date },
-    arrivals: @arrivals.filter(day => day <= date),
-    departures: @departures.filter(day => day <= date),
-    homes: @homes.filter_map(home => home.through(date)),
-    missing_records: @missing_records.filter_map(gap => gap.through(date)),
-  }
 }

@@ -1,4 +1,5 @@
-import ./samples { date, traveler }
+import ./residence { assess_as_at }
+import ./samples { date, new_zealand, traveler }
 
 test "facts that agree are accepted" {
   traveler(`
@@ -67,12 +68,18 @@ test "exempt_until is for an exemption that can be running when the records begi
 
 const half_year = `"records": {"from": "2024-01-01", "to": "2024-06-30"}, "before": "abroad"`
 
+fn expect_same_at_half_year(whole: Str, kept: Str) {
+  day = date("2024-06-30")
+  expect assess_as_at(new_zealand(), traveler("{year}, {whole}"), day)
+    == assess_as_at(new_zealand(), traveler("{half_year}, {kept}"), day)
+}
+
 test "as at a date, its own crossings count and later ones don't" {
-  field = each("arrivals", "departures")
+  (field, other) = each(("arrivals", "departures"), ("departures", "arrivals"))
   all = `["2024-07-01", "2024-06-30", "2024-02-01", "2024-12-31", "2024-06-30"]`
   kept = `["2024-06-30", "2024-02-01", "2024-06-30"]`
-  expect traveler("{year}, \"{field}\": {all}").as_at(date("2024-06-30"))
-    == traveler("{half_year}, \"{field}\": {kept}")
+  returns = `["2024-07-01", "2024-07-01"]`  // So no crossing is lost over the date's night.
+  expect_same_at_half_year("\"{field}\": {all}, \"{other}\": {returns}", "\"{field}\": {kept}")
 }
 
 test "as at a date, homes and missing records count up to and including it" {
@@ -85,20 +92,22 @@ test "as at a date, homes and missing records count up to and including it" {
     [{"from": "2024-06-30", "to": "2024-06-30"},
     {"from": "2024-02-01", "to": "2024-06-29"}, {"from": "2024-03-01", "to": "2024-06-30"}]
     `
-  expect traveler("{year}, \"{field}\": {all}").as_at(date("2024-06-30"))
-    == traveler("{half_year}, \"{field}\": {kept}")
+  expect_same_at_half_year("\"{field}\": {all}", "\"{field}\": {kept}")
 }
 
 test "as at a date, a home that hasn't ended counts only if it has begun" {
   facts = `"homes": [{"from": "2024-07-01"}, {"from": "2024-03-01"}]`
-  expect traveler("{year}, {facts}").as_at(date("2024-06-30")).homes
-    == [Home { from: date("2024-03-01"), to: date("2024-06-30") }]
+  expect_same_at_half_year(facts, `"homes": [{"from": "2024-03-01", "to": "2024-06-30"}]`)
 }
 
 test "an as-at date outside the records is refused, before any other mistake" {
   day = date(each("2023-12-31", "2025-01-01"))
   facts = each(`"arrivals": []`, `"arrivals": ["2042-01-01"]`)
-  expect traveler("{year}, {facts}").as_at(day) fails Contradiction.outside_records(day)
+  expect assess_as_at(
+    new_zealand(),
+    traveler("{year}, {facts}"),
+    day,
+  ) fails Contradiction.outside_records(day)
 }
 
 test "a contradiction after the as-at date is still refused" {
@@ -109,5 +118,9 @@ test "a contradiction after the as-at date is still refused" {
     `"missing_records": [{"from": "2024-08-01", "to": "2025-01-01"}]`,
   )
   mistaken = traveler("{year}, {facts}")
-  expect mistaken.as_at(date("2024-06-30")) fails Contradiction.outside_records(date("2025-01-01"))
+  expect assess_as_at(
+    new_zealand(),
+    mistaken,
+    date("2024-06-30"),
+  ) fails Contradiction.outside_records(date("2025-01-01"))
 }

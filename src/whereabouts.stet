@@ -162,6 +162,79 @@ pub fn locate(entries: [Entry]) -> List<Whereabouts> {
   days
 }
 
+// Whether the nearest evidence on the two sides of the night before `day` disagrees.
+spec fn is_gap_before(entries: [Entry], day: Int) -> Bool {
+  place_before(entries, day) is some(before)
+    and place_after(entries, day - 1) is some(after)
+    and before != after
+}
+
+// The entries without those from `end` on.
+spec fn entries_until(entries: [Entry], end: Int) -> [Entry] {
+  range_list(0, entries.size).map(day => if day < end { entries[day] } else { :incomplete(false) })
+}
+
+// What's shown of one day once the days before `end` are over. Later entries only show whether a
+// crossing was lost.
+pub spec fn whereabouts_until(entries: [Entry], end: Int, day: Int) -> Whereabouts {
+  require 0 <= day < entries.size
+
+  by_all = whereabouts_on(entries, day)
+  if day < end and by_all is :unknown(:missing_arrival | :missing_departure) { return by_all }
+  if day == end and is_gap_before(entries, end) { return :unknown(:incomplete_records) }
+  whereabouts_on(entries_until(entries, end), day)
+}
+
+// Locates each day as things stand once the days before `end` are over.
+pub fn locate_until(entries: [Entry], end: Size) -> List<Whereabouts> {
+  require 0 < end < entries.size
+
+  claim result.size == entries.size
+  claim every day, found in result { found == whereabouts_until(entries, end, day) }
+
+  // Leaving later entries out never makes a day surer, or changes where it was spent.
+  claim every day, found in result {
+    found is :unknown(_) or found == whereabouts_on(entries, day)
+  } by {
+    fewer_entries_show_no_more(entries, end, day)
+  }
+
+  by_all = locate(entries)
+  var days = locate(List<Entry>.filled_by(entries.size, day => if day < end {
+    entries[day]
+  } else {
+    :incomplete(false)
+  }))
+
+  for day in 0..end {
+    if by_all[day] is :unknown(:missing_arrival | :missing_departure) { days[day] = by_all[day] }
+  }
+
+  if has_gap_before(entries, end) { days[end] = :unknown(:incomplete_records) }
+  days
+}
+
+fn has_gap_before(entries: [Entry], end: Size) -> Bool {
+  require 0 < end < entries.size
+
+  claim result == is_gap_before(entries, end)
+
+  var by_earlier: Place? = none, by_later: Place? = none
+  for day in 0..end {
+    invariant by_earlier == place_before(entries, day)
+
+    by_earlier = entries[day].night(by_earlier)
+  }
+
+  for day in reverse end..entries.size {
+    invariant by_later == place_after(entries, day - 1)
+
+    by_later = entries[day].morning(by_later)
+  }
+
+  by_earlier is not none and by_later is not none and by_earlier != by_later
+}
+
 // A day with no crossing, between two days of travel with complete records from one to the other,
 // is known if they alternate. Between two arrivals, or two departures, it's unknown.
 pub proof fn quiet_days_follow_their_crossings(

@@ -39,6 +39,21 @@ test "incomplete records hide only their own days, if crossings place the rest" 
   expect located("o-?!?--") == "..i#inn"
 }
 
+test "later entries only show that a crossing was lost, and then the next day isn't present" {
+  (entries, end, expected) = each(
+    ("oA---D", 3, ".###ii"),
+    ("oA---A", 3, ".#diii"),
+    ("oA---A", 2, ".#iiii"),
+    ("oA---A", 5, ".#dddi"),
+    ("oA-TTA", 4, ".#d#ii"),
+    ("oAA---", 2, ".#iiii"),
+    ("oA--?A", 3, ".###ii"),
+    ("o----D", 3, ".aaiii"),
+    ("o?---D", 3, ".iniii"),
+  )
+  expect locate_until(entries.bytes.map(entry_for), end).map(letter_for).join("") == expected
+}
+
 test "only the balance of a day's crossings matters" {
   expect Entry.of(2, 1, false) == :arrived
   expect Entry.of(0, 2, false) == :departed

@@ -16,38 +16,6 @@ proof fn homes_keep_residence(periods: [Period], facts: Facts, traveler: Travele
   }
 }
 
-// A day that a period shares with a home is within the earlier records, so they have a home on it
-// too.
-proof fn uncut_homes_keep_residence(periods: [Period], whole: Traveler, earlier: Traveler) {
-  require are_tiles_of(periods, earlier.records), are_resident_with(periods, earlier.homes)
-  require every day: Date {
-    earlier.has_home_on(day) == (day <= earlier.records.to and whole.has_home_on(day))
-  }
-
-  claim are_resident_with(periods, whole.homes)
-
-  prove every at, period in periods { period.span.to <= earlier.records.to } by {
-    a_tile_ends_within(periods, earlier.records, at)
-  }
-
-  prove every period in periods {
-    every home in whole.homes {
-      if has_during(home, period.span) { period.status is :resident }
-    }
-  } by {
-    prove earlier.has_home_on(max(home.from, period.span.from))
-  }
-}
-
-proof fn a_tile_ends_within(periods: [Period], whole: Span, at: Int) {
-  require are_tiles_of(periods, whole), 0 <= at < periods.size
-  decreases periods.size - at
-
-  claim periods[at].span.to <= whole.to
-
-  if at + 1 < periods.size { a_tile_ends_within(periods, whole, at + 1) }
-}
-
 proof fn a_grant_follows_the_wait(
   grant: Grant,
   wait: Length,

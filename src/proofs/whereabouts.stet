@@ -28,3 +28,34 @@ proof fn place_after_is_true(entries: [Entry], mornings: [Place], is_present: [B
 
   if day < entries.size - 1 { place_after_is_true(entries, mornings, is_present, day + 1) }
 }
+
+proof fn fewer_entries_show_no_more(entries: [Entry], end: Int, day: Int) {
+  require 0 < end < entries.size, 0 <= day < entries.size
+
+  spec found = whereabouts_until(entries, end, day)
+
+  claim found is :unknown(_) or found == whereabouts_on(entries, day)
+
+  if day <= end { earlier_evidence_stays(entries, end, day) }
+  later_evidence_stays_or_goes(entries, end, day)
+}
+
+proof fn earlier_evidence_stays(entries: [Entry], end: Int, day: Int) {
+  decreases day
+  require 0 <= day <= end < entries.size
+
+  claim place_before(entries_until(entries, end), day) == place_before(entries, day)
+
+  if day > 0 { earlier_evidence_stays(entries, end, day - 1) }
+}
+
+proof fn later_evidence_stays_or_goes(entries: [Entry], end: Int, day: Int) {
+  decreases entries.size - day
+  require 0 <= day < entries.size
+
+  claim if place_after(entries_until(entries, end), day) is some(place) {
+    place_after(entries, day) == place
+  }
+
+  if day < entries.size - 1 { later_evidence_stays_or_goes(entries, end, day + 1) }
+}
