@@ -1,9 +1,10 @@
 import time { Date }
-import ./missing_records { Loss, expected_exemption, extreme }
+import ./missing_records { Loss, expected_exemption, extreme, first_chance }
 import ./model
 import ./residence { assess }
 import ./rules { Rules, YearStart }
 import ./samples { date, new_zealand, traveler }
+import ./traveler as travelers { Span }
 import ./worlds {
   LongRules, Past, SmallDay, SmallRules, Start, Stay, World, basis_on, plus, small_days,
 }
@@ -102,12 +103,48 @@ fn possibly_exempt(rules: Rules, least: World, surely: [Bool], maybe: [Bool]) ->
   dates
 }
 
+// Whether an absence could be met after the presence test first could, from `start` on, and be
+// backdated to before `resident_on`. Leaving for good is the later travel that favors one most.
+fn could_end_first(rules: Rules, least: World, most: World, start: Int, resident_on: Date) -> Bool {
+  leaving = least.days + least.steady_future(false)
+  var has_begun = false
+  for day in start..leaving.size {
+    if not has_begun {
+      has_begun = model.test_met(rules, most.days, day)?.makes_resident == true
+    } else if model.test_met(rules, leaving, day) is some(met) {
+      if not met.makes_resident and met.effective < resident_on { return true }
+    }
+  }
+
+  false
+}
+
+// The days that an uncertain exemption covers all the same.
+fn surely_exempt(rules: Rules, least: World, most: World, surely: [Bool], maybe: [Bool]) -> Span? {
+  rule = rules.exemption else panic("the rules have one")
+  chance = try first_chance(rule, least, surely, maybe)
+  if not model.is_newcomer(rule, most.days, maybe, most.last_resident(), chance) { return none }
+
+  start = max(chance, least.first)
+  sure = start + (try surely[start..].find(true))
+  from = least.days[sure].date
+  if maybe[start..sure].has(false) or could_end_first(rules, least, most, start, from) {
+    return none
+  }
+
+  (_, soonest_end) = most.exemption(rules, maybe) else panic("that extreme grants it")
+  resident_days = surely[sure..].find(false) else (surely.size - sure)
+  to = min(plus(from, resident_days - 1), soonest_end)
+  if from <= to { Span { from, to } } else { none }
+}
+
 // The basis of each day of the records, from the model's two extremes.
 fn expected_bases(rules: Rules, least: World, most: World) -> List<Basis> {
   surely = least.result(rules).is_resident
   maybe = most.result(rules).is_resident
   outcome = expected_exemption(rules, least, most)
   possible = possibly_exempt(rules, least, surely, maybe)
+  sure = surely_exempt(rules, least, most, surely, maybe)
   List<Basis>.filled_by(least.days.size - least.first, at => {
     day = least.first + at
     today = least.days[day].date
@@ -122,6 +159,7 @@ fn expected_bases(rules: Rules, least: World, most: World) -> List<Basis> {
     match outcome {
       :granted(grant) if grant.from <= today <= grant.earliest_end => :exempt
       :granted(grant) if grant.earliest_end < today <= grant.latest_end => :may_be_exempt
+      :uncertain(_) if sure is some(span) and span.has(today) => :exempt
       :uncertain(_) if possible.has(today) => :may_be_exempt
       else => :resident
     }
@@ -167,4 +205,79 @@ test "each day has the model's basis, by rules in months" (
   days_left: DaysLeft?,
 ) {
   expect_same_bases(long.rules(), worlds.long_world(past, start, stays), losses, days_left)
+}
+
+// A first stay, with records missing shortly before it. Other worlds seldom leave just the start of
+// an exemption in doubt.
+data Newcomer {
+  missing_from: Int where 0 <= it <= 2,
+  missing_days: Int where 1 <= it <= 5,
+  days_away: Int where 0 <= it <= 3,
+  stay: Int where 1 <= it <= 10,
+  has_home: Bool,
+  days_after: Int where 0 <= it <= 5,
+}
+
+// The world, with the records that the officer has of it.
+fn Newcomer.world(self, past: Past) -> World {
+  arrival = @missing_from + @missing_days + @days_away
+  days = List.filled_by(arrival + @stay + @days_after, day => SmallDay {
+    crossings: 1,
+    is_quiet: day != arrival and day != arrival + @stay,
+    home: if @has_home and day >= arrival { 5 } else { 0 },
+  })
+
+  var world = worlds.small_world(past, days)
+  Loss.days(@missing_from, @missing_from + @missing_days - 1).apply(edit world.traveler)
+  world
+}
+
+test "a newcomer whose first days are in doubt has the model's bases" (
+  small: SmallRules,
+  past: Past,
+  newcomer: Newcomer,
+) {
+  expect_same_bases(small.rules(), newcomer.world(past), [], none)
+}
+
+const most_days_varied = 7
+
+// Tries every way of spending the first few unknown days of the records, with the rest at each
+// extreme. This uses no rule for an uncertain exemption, only the one for known days.
+fn expect_exempt_however_spent(rules: Rules, world: World, facts: Traveler) {
+  by_year = Rules { ..rules, tax_year_begins: february }
+  assessment = worlds.assess_unless_too_recent(by_year, facts) else return
+  dates = facts.records.from.through(facts.records.to)
+  exempt = dates.filter(day => basis_on(assessment, day) is :exempt)
+  if exempt.is_empty() { return }
+
+  unknown = dates.filter(day => model.whereabouts_on(facts, day) is :unknown(_))
+  varied = unknown.first_items(most_days_varied)
+  for rest in [extreme(world, facts, :absent), extreme(world, facts, :present)] {
+    for choices in 0..1 << varied.size {
+      var spent = copy rest
+      for edit day in spent.days {
+        if varied.find(day.date) is some(at) { day.is_present = (choices >> at) % 2 == 1 }
+      }
+
+      expect spent.exemption(rules, spent.result(rules).is_resident) is some((from, to))
+        and exempt.all(day => from <= day <= to)
+    }
+  }
+}
+
+test "a day that's called exempt is exempt however the unknown days were spent" (
+  small: SmallRules,
+  past: Past,
+  newcomer: Newcomer,
+  days: [SmallDay; small_days],
+  losses: [Loss; 3],
+) {
+  for world in [newcomer.world(past), worlds.small_world(past, days)] {
+    var facts = copy world.traveler
+    for taken in 0..=losses.size {
+      if taken > 0 { losses[taken - 1].apply(edit facts) }
+      expect_exempt_however_spent(small.rules(), world, facts)
+    }
+  }
 }

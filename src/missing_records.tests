@@ -7,7 +7,7 @@ import ./model { Change, Day, whereabouts_on }
 import ./readings { Status }
 import ./report { report }
 import ./residence { Assessment, DayCounts, UnknownDays, assess }
-import ./rules { Rules }
+import ./rules { ExemptionRule, Rules }
 import ./traveler { Span, Traveler }
 import ./worlds {
   LongRules, Past, SmallDay, SmallRules, Start, Stay, World, change_of, opening_on, plus,
@@ -279,31 +279,36 @@ fn expect_same_findings(assessment: Assessment, if_absent: [Change], if_present:
     == expected.sorted_by(((change, _)) => change.met_on)
 }
 
+// The first day on which residence could have begun after a whole wait.
+pub fn first_chance(rule: ExemptionRule, least: World, surely: [Bool], maybe: [Bool]) -> Int? {
+  for day in model.residence_start(maybe, least.first)..least.days.size {
+    if maybe[day] and model.is_newcomer(rule, least.days, surely, least.last_resident(), day) {
+      return day
+    }
+  }
+
+  none
+}
+
 // It's granted if both extremes grant it from the first day on which it could have begun.
 pub fn expected_exemption(rules: Rules, least: World, most: World) -> Exemption {
   rule = rules.exemption else panic("the rules have one")
   surely = least.result(rules).is_resident
   maybe = most.result(rules).is_resident
-  for day in model.residence_start(maybe, least.first)..least.days.size {
-    if not maybe[day] { continue }
-    if not model.is_newcomer(rule, least.days, surely, least.last_resident(), day) { continue }
+  day = first_chance(rule, least, surely, maybe) else return :not_eligible
 
-    from = least.days[max(day, least.first)].date
-    starts = [least.exemption(rules, surely), most.exemption(rules, maybe)]
-    if model.residence_start(surely, max(day, least.first)) != day
-        or not starts.all(dates => dates is some((start, _)) and start == from) {
-      return :uncertain(from)
-    }
-
-    // It ends soonest with the earliest qualifying day and the shortest residence.
-    shortest = model.exemption(rules, most.days, most.first, surely, least.last_resident())
-    longest = model.exemption(rules, least.days, least.first, maybe, most.last_resident())
-    (some((_, earliest_end)), some((_, latest_end))) =
-      (shortest, longest) else panic("both grant it")
-    return :granted(Grant { from, earliest_end, latest_end })
+  from = least.days[max(day, least.first)].date
+  starts = [least.exemption(rules, surely), most.exemption(rules, maybe)]
+  if model.residence_start(surely, max(day, least.first)) != day
+      or not starts.all(dates => dates is some((start, _)) and start == from) {
+    return :uncertain(from)
   }
 
-  :not_eligible
+  // It ends soonest with the earliest qualifying day and the shortest residence.
+  shortest = model.exemption(rules, most.days, most.first, surely, least.last_resident())
+  longest = model.exemption(rules, least.days, least.first, maybe, most.last_resident())
+  (some((_, earliest_end)), some((_, latest_end))) = (shortest, longest) else panic("both grant it")
+  :granted(Grant { from, earliest_end, latest_end })
 }
 
 // Takes every loss, even one that the records don't show, and checks the assessment after each.

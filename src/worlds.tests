@@ -213,18 +213,22 @@ pub fn World.reversals(self, rules: Rules) -> List<Date?> {
   soonest
 }
 
-// The same for windows that have too many futures to try. It only tries staying for good and
+// More than a window of days after the records, for someone who stays or leaves for good.
+pub fn World.steady_future(self, stays: Bool) -> List<Day> {
+  List.filled_by(@first + 1, at => Day {
+    date: plus(@traveler.records.to, at + 1),
+    is_present: stays or (at == 0 and @ends_here),
+  })
+}
+
+// `reversals` for windows that have too many futures to try. It only tries staying for good and
 // leaving for good, which small worlds show to be enough.
 pub fn World.steady_reversals(self, rules: Rules) -> List<Date?> {
   now = @result(rules).is_resident
   today = @traveler.records.to
   var soonest = List<Date?>.filled(@days.size, none)
   for stays in [true, false] {
-    future = List.filled_by(@first + 1, at => Day {
-      date: plus(today, at + 1),
-      is_present: stays or (at == 0 and @ends_here),
-    })
-
+    future = @steady_future(stays)
     changes = model.residence(rules, @days + future, @first, @was_resident).changes
     change =
       changes.first_where(met => met.met_on > today and met.makes_resident == stays) else continue

@@ -280,3 +280,130 @@ test "a return leaves years final, if the departure could be in the missing reco
 
     """
 }
+
+test "one missing day before a sure residence leaves it exempt" {
+  text = report_for(new_zealand(), `
+    {"records": {"from": "2022-04-01", "to": "2028-03-31"}, "before": "abroad",
+    "had_exemption": false, "arrivals": ["2022-06-01"], "homes": [{"from": "2022-06-01"}],
+    "missing_records": [{"from": "2022-05-01", "to": "2022-05-01"}]}
+    `)
+  expect text == """
+    Residence periods
+      Dates                     Status        Days  Present  Absent  Unknown  With home
+      2022-04-01 to 2022-04-30  non-resident    30        0      30        0          0
+      2022-05-01 to 2022-05-31  uncertain       31        0      30        1          0
+      2022-06-01 to 2028-03-31  resident      2131     2131       0        0       2131
+      A day with a permanent home is resident, whatever the day tests say.
+
+    Day tests met
+      Met on      Count              Window                    Outcome
+      2022-11-30  184 present > 183  2021-12-01 to 2022-11-30  resident from 2022-05-01  if present on all unknown days
+      2022-12-01  184 present > 183  2021-12-02 to 2022-12-01  resident from 2022-06-01  if absent on all unknown days
+
+    Newcomer exemption
+      Uncertain: it may have begun on 2022-05-01 or later, depending on missing records.
+
+    Unknown days
+      2022-05-01 to 2022-05-01  1 day  the records are marked as missing
+
+    Days that could still be reclassified
+      Any uncertain period could change when the missing records are found.
+
+    Tax years
+      Year ending  Dates                     Basis             Days  Standing
+      2023-03-31   2022-04-01 to 2022-04-30  non-resident        30  uncertain
+                   2022-05-01 to 2022-05-31  uncertain           31
+                   2022-06-01 to 2023-03-31  resident, exempt   304
+      2024-03-31   2023-04-01 to 2024-03-31  resident, exempt   366  final
+      2025-03-31   2024-04-01 to 2025-03-31  resident, exempt   365  final
+      2026-03-31   2025-04-01 to 2026-03-31  resident, exempt   365  final
+      2027-03-31   2026-04-01 to 2026-06-30  resident, exempt    91  final
+                   2026-07-01 to 2027-03-31  resident           274
+      2028-03-31   2027-04-01 to 2028-03-31  resident           366  final
+
+    """
+}
+
+test "a lost first arrival leaves only the exemption's two ends in doubt" {
+  text = report_for(new_zealand(), `
+    {"records": {"from": "2021-04-01", "to": "2028-03-31"}, "before": "abroad",
+    "had_exemption": false, "departures": ["2028-03-31"],
+    "missing_records": [{"from": "2022-03-01", "to": "2022-04-30"}]}
+    `)
+  expect text == """
+    Residence periods
+      Dates                     Status        Days  Present  Absent  Unknown  With home
+      2021-04-01 to 2022-02-28  non-resident   334        0     334        0          0
+      2022-03-01 to 2022-04-29  uncertain       60        0       0       60          0
+      2022-04-30 to 2028-03-31  resident      2163     2163       0        0          0
+
+    Day tests met
+      Met on      Count              Window                    Outcome
+      2022-08-31  184 present > 183  2021-09-01 to 2022-08-31  resident from 2022-03-01  if present on all unknown days
+      2022-10-30  184 present > 183  2021-10-31 to 2022-10-30  resident from 2022-04-30  if absent on all unknown days
+
+    Newcomer exemption
+      Uncertain: it may have begun on 2022-03-01 or later, depending on missing records.
+
+    Unknown days
+      2022-03-01 to 2022-04-29  60 days  the records are marked as missing
+
+    Days that could still be reclassified
+      Any uncertain period could change when the missing records are found.
+
+    Tax years
+      Year ending  Dates                     Basis                    Days  Standing
+      2022-03-31   2021-04-01 to 2022-02-28  non-resident              334  uncertain
+                   2022-03-01 to 2022-03-31  uncertain                  31
+      2023-03-31   2022-04-01 to 2022-04-29  uncertain                  29  uncertain
+                   2022-04-30 to 2023-03-31  resident, exempt          336
+      2024-03-31   2023-04-01 to 2024-03-31  resident, exempt          366  final
+      2025-03-31   2024-04-01 to 2025-03-31  resident, exempt          365  final
+      2026-03-31   2025-04-01 to 2026-03-31  resident, exempt          365  final
+      2027-03-31   2026-04-01 to 2026-08-31  resident, exempt          153  uncertain
+                   2026-09-01 to 2026-10-31  resident, may be exempt    61
+                   2026-11-01 to 2027-03-31  resident                  151
+      2028-03-31   2027-04-01 to 2028-03-31  resident                  366  final
+
+    """
+}
+
+test "an exemption stays in doubt if a whole residence could have come first" {
+  text = report_for(new_zealand(), `
+    {"records": {"from": "2020-04-01", "to": "2025-03-31"}, "before": "abroad",
+    "had_exemption": false, "arrivals": ["2022-06-01"],
+    "missing_records": [{"from": "2020-05-01", "to": "2022-05-31"}]}
+    `)
+  expect text == """
+    Residence periods
+      Dates                     Status        Days  Present  Absent  Unknown  With home
+      2020-04-01 to 2020-04-30  non-resident    30        0      30        0          0
+      2020-05-01 to 2022-05-31  uncertain      761        0       0      761          0
+      2022-06-01 to 2025-03-31  resident      1035     1035       0        0          0
+
+    Day tests met
+      Met on      Count              Window                    Outcome
+      2020-10-31  184 present > 183  2019-11-01 to 2020-10-31  resident from 2020-05-01  if present on all unknown days
+      2022-12-01  184 present > 183  2021-12-02 to 2022-12-01  resident from 2022-06-01  if absent on all unknown days
+
+    Newcomer exemption
+      Uncertain: it may have begun on 2020-05-01 or later, depending on missing records.
+
+    Unknown days
+      2020-05-01 to 2022-05-31  761 days  the records are marked as missing
+
+    Days that could still be reclassified
+      Any uncertain period could change when the missing records are found.
+
+    Tax years
+      Year ending  Dates                     Basis                    Days  Standing
+      2021-03-31   2020-04-01 to 2020-04-30  non-resident               30  uncertain
+                   2020-05-01 to 2021-03-31  uncertain                 335
+      2022-03-31   2021-04-01 to 2022-03-31  uncertain                 365  uncertain
+      2023-03-31   2022-04-01 to 2022-05-31  uncertain                  61  uncertain
+                   2022-06-01 to 2023-03-31  resident, may be exempt   304
+      2024-03-31   2023-04-01 to 2024-03-31  resident, may be exempt   366  uncertain
+      2025-03-31   2024-04-01 to 2025-03-31  resident, may be exempt   365  uncertain
+
+    """
+}
