@@ -23,6 +23,7 @@ None.
     whole file, so a year that's final as at any date has the same rows in the ordinary report. As at
     the records' last day, it's the ordinary report.
 12. Contradictory facts are refused as at any date, even if they're after it.
+13. A day that's called exempt is exempt however the unknown days of the records were spent.
 
 ## Other rules that a user would notice
 - Where the two tests reach back over the same days, the one that was met later wins. If the rules
@@ -64,6 +65,9 @@ None.
 - An uncertain exemption's months are counted from a test or a home within the records. Months that
   would run past the year 9999 aren't refused there, as no date is given for their end.
 - An uncertain exemption may begin after any whole wait, even if an earlier one must have been used.
+- In asking whether a residence could have begun and ended before an uncertain exemption's first
+  resident day, only a presence test from its first possible day on counts. An earlier residence that
+  the wait follows doesn't.
 - A contradictory `exempt_until` is refused even if the rules have no exemption.
 - Only a day of the records can end an exemption that has `exempt_until`, or put it in doubt. An
   `unknown` past doesn't, and nor does an absence that's backdated to before the records.

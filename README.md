@@ -143,8 +143,14 @@ is. A resident day's is `resident`, except as follows.
 | The exemption | `resident, exempt` | `resident, may be exempt` |
 |-|-|-|
 | Granted | From its first day to its earliest end. | From there to its latest end. |
-| Uncertain | Never. | If one could cover the day. It may begin on any day that could be resident after a whole wait. It ends before the next non-resident day, or when its months run out, counted with all unknown days absent. |
+| Uncertain | From the first resident day after its first possible day, while days stay resident, until the earliest date on which its months could run out. See the conditions below. | Otherwise, if one could cover the day. It may begin on any day that could be resident after a whole wait. It ends before the next non-resident day, or when its months run out, counted with all unknown days absent. |
 | Granted before the records | Through `exempt_until`, until the records' first day that isn't resident. | From their first uncertain day through `exempt_until`, until their first non-resident day. |
+
+An uncertain exemption makes days exempt only if the wait before its first possible day isn't in
+doubt, and only uncertain days lie between that day and the resident one. Nor does it where a residence
+could have begun and ended first: the absence test could be met after the presence test first could,
+even by later travel, and be backdated to before the resident day. The report still calls the
+exemption "Uncertain", as its first day is.
 
 An uncertain exemption may begin after any whole wait, even if an earlier one must have been used. So
 if missing records hide only the day on which a first exemption began, a return after another wait is
@@ -273,7 +279,8 @@ records and with several lost at once:
 
 These are tested on generated travel:
 - A granted exemption later moves or is withdrawn only if the report warned of that.
-- Who gets it doesn't depend on how early the records begin.
+- A day that's called exempt is exempt however the unknown days of the records were spent.
+- Who gets the exemption doesn't depend on how early the records begin.
 - Marking records as missing removes no doubt, unless they could hold a lost crossing.
 - A departure before the records is refused, or gives the statuses that a recorded one would, apart
   from the cases in "The traveler file".

@@ -58,8 +58,7 @@ pub fn bases(
   covers = match (rule, outcome) {
     (_, some(:granted(grant))) => covers_of(grant, history)
     (_, some(:granted_before(until))) => covers_of(history.running_grant(until), history)
-    (some(terms), some(:uncertain(_))) => history.could_be_exempt(terms, traveler)
-      .map(could_be => if could_be { Cover.in_doubt } else { Cover.uncovered })
+    (some(terms), some(:uncertain(_))) => uncertain_covers(terms, traveler, history)
     else => List.filled(timeline.end, Cover.uncovered)
   }
 
@@ -76,6 +75,18 @@ fn covers_of(grant: Grant, history: History) -> List<Cover> {
   List<Cover>.filled_by(timeline.end, day => {
     if first <= day <= last_sure { return :covered }
     if first <= day <= last { :in_doubt } else { :uncovered }
+  })
+}
+
+fn uncertain_covers(rule: ExemptionRule, traveler: Traveler, history: History) -> List<Cover> {
+  proved require traveler.is_consistent()
+  proved require history.timeline.day(traveler.records.from) == history.timeline.first
+
+  must_be = history.must_be_exempt(rule, traveler)
+  could_be = history.could_be_exempt(rule, traveler)
+  List<Cover>.filled_by(history.timeline.end, day => {
+    if must_be[day] { return :covered }
+    if could_be[day] { :in_doubt } else { :uncovered }
   })
 }
 

@@ -106,11 +106,12 @@ fn possibly_exempt(rules: Rules, least: World, surely: [Bool], maybe: [Bool]) ->
 // Whether an absence could be met after the presence test first could, from `start` on, and be
 // backdated to before `resident_on`. Leaving for good is the later travel that favors one most.
 fn could_end_first(rules: Rules, least: World, most: World, start: Int, resident_on: Date) -> Bool {
+  staying = most.days + most.steady_future(true)
   leaving = least.days + least.steady_future(false)
   var has_begun = false
   for day in start..leaving.size {
     if not has_begun {
-      has_begun = model.test_met(rules, most.days, day)?.makes_resident == true
+      has_begun = model.test_met(rules, staying, day)?.makes_resident == true
     } else if model.test_met(rules, leaving, day) is some(met) {
       if not met.makes_resident and met.effective < resident_on { return true }
     }

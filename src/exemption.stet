@@ -1,7 +1,6 @@
 // The one-time exemption for someone who becomes resident after a long time as a non-resident.
 import time { Date }
-import ./exempt_days { Taxpayer }
-import ./newcomers { Applicant }
+import ./exempt_days { Taxpayer, could_begin_and_end }
 import ./readings { Reading, Readings, Status }
 import ./rules { ExemptionRule }
 import ./timeline { BeyondCalendar, Timeline }
@@ -40,6 +39,7 @@ pub spec fn History.taxpayer(self, traveler: Traveler) -> Taxpayer {
     statuses: @statuses,
     has_home: @has_home,
     if_absent: @readings.least,
+    if_present: @readings.most,
   }
 }
 
@@ -60,12 +60,7 @@ pub fn exemption(rule: ExemptionRule, traveler: Traveler, history: History) -> E
   proved require traveler.is_consistent()
   proved require history.timeline.day(traveler.records.from) == history.timeline.first
 
-  spec applicant = Applicant {
-    wait: rule.non_resident_for,
-    traveler,
-    timeline: history.timeline,
-    statuses: history.statuses,
-  }
+  spec applicant = history.taxpayer(traveler).applicant(rule)
 
   claim if expires_in_calendar(rule, history.timeline.date(history.timeline.end - 1)) { succeeds }
 
@@ -90,41 +85,62 @@ pub fn exemption(rule: ExemptionRule, traveler: Traveler, history: History) -> E
   if traveler.exempt_until is some(until) { return :granted_before(until) }
   if traveler.had_exemption { return :already_used }
 
-  History { timeline, statuses, .. } = history
-  var last_surely_resident = last_known_residence(traveler, timeline)
+  chance = history.first_chance(rule, traveler) else return :not_eligible
+  start = max(chance.day, history.timeline.first)
+  if history.has_sure_wait(rule, chance)
+      and history.statuses[chance.day..start + 1].all(status => status is :resident) {
+    return :granted(history.grant(rule, start, chance.last_maybe_resident))
+  }
+
+  // If it may have been granted here, no later arrival is sure of it either.
+  :uncertain(history.timeline.date(start))
+}
+
+// A day on which residence may have begun after a whole wait.
+data Chance { day: Size, last_maybe_resident: Date? }
+
+fn History.first_chance(self, rule: ExemptionRule, traveler: Traveler) -> Chance? {
+  proved require traveler.is_consistent(), @timeline.day(traveler.records.from) == @timeline.first
+
+  spec applicant = @taxpayer(traveler).applicant(rule)
+
+  claim applicant.has_no_chance_before(result?.day else @timeline.end)
+  claim if result is some(chance) {
+    applicant.may_qualify(chance.day)
+      and applicant.may_last_have_been_resident(chance.last_maybe_resident, chance.day)
+  }
+
+  var last_surely_resident = last_known_residence(traveler, @timeline)
 
   // An unknown past could hide a home on any of its days, which no backdating would undo.
-  eve = timeline.date(timeline.first - 1)
+  eve = @timeline.date(@timeline.first - 1)
   var last_maybe_resident = if traveler.before is :unknown { eve } else { last_surely_resident }
 
   // Backdating can begin or end a residence before the records. One that's over by then wasn't
   // exempt, as `had_exemption` is false.
   first_candidate =
-    statuses[..timeline.first + 1].find_last_where(status => status is :non_resident) else 0
-  for day, status in statuses {
+    @statuses[..@timeline.first + 1].find_last_where(status => status is :non_resident) else 0
+  for day, status in @statuses {
     invariant applicant.was_last_resident(last_surely_resident, day)
     invariant applicant.may_last_have_been_resident(last_maybe_resident, day)
     invariant applicant.has_no_chance_before(day)
 
     if status is :non_resident { continue }
 
-    date = timeline.date(day)
-    if day >= first_candidate {
-      start = max(day, timeline.first)
-      if is_newcomer(rule, last_maybe_resident, date)
-          and statuses[day..start + 1].all(later => later is :resident) {
-        return :granted(history.grant(rule, start, last_maybe_resident))
-      }
-
-      // If it may have been granted here, no later arrival is sure of it either.
-      if is_newcomer(rule, last_surely_resident, date) { return :uncertain(timeline.date(start)) }
+    date = @timeline.date(day)
+    if day >= first_candidate and is_newcomer(rule, last_surely_resident, date) {
+      return Chance { day, last_maybe_resident }
     }
 
     last_maybe_resident = later_of(date, last_maybe_resident)
     if status is :resident { last_surely_resident = later_of(date, last_surely_resident) }
   }
 
-  :not_eligible
+  none
+}
+
+fn History.has_sure_wait(self, rule: ExemptionRule, chance: Chance) -> Bool {
+  is_newcomer(rule, chance.last_maybe_resident, @timeline.date(chance.day))
 }
 
 // The last day that was resident, by the officer's facts alone.
@@ -179,14 +195,20 @@ fn History.may_withdraw(self, rule: ExemptionRule, start: Size, last_resident: D
 fn History.expiry(self, rule: ExemptionRule, reading: Reading, start: Size) -> Date {
   claim if expires_in_calendar(rule, @timeline.date(@timeline.end - 1)) { succeeds }
 
+  earned = @first_earned(reading, start) else panic(
+    "a residence begins with a home, or with a test that's met on or after its first day"
+  )
+  month = earned.year_month().plus_months(rule.months) else fail BeyondCalendar {}
+  month.last_day()
+}
+
+// The first day from `start` on that the months could be counted from.
+fn History.first_earned(self, reading: Reading, start: Size) -> Date? {
   for day in start..@timeline.end {
-    if @earns_residence(reading, day) {
-      month = @timeline.date(day).year_month().plus_months(rule.months) else fail BeyondCalendar {}
-      return month.last_day()
-    }
+    if @earns_residence(reading, day) { return @timeline.date(day) }
   }
 
-  panic("a residence begins with a home, or with a test that's met on or after its first day")
+  none
 }
 
 // Whether the day has a home, or meets the presence test.
@@ -219,12 +241,7 @@ pub fn History.could_be_exempt(self, rule: ExemptionRule, traveler: Traveler) ->
   proved require traveler.is_consistent(), @timeline.day(traveler.records.from) == @timeline.first
 
   spec taxpayer = @taxpayer(traveler)
-  spec applicant = Applicant {
-    wait: rule.non_resident_for,
-    traveler,
-    timeline: @timeline,
-    statuses: @statuses,
-  }
+  spec applicant = taxpayer.applicant(rule)
 
   claim result.size == @timeline.end
   claim every day, could_be in result { could_be == taxpayer.could_be_exempt(rule, day) }
@@ -257,11 +274,55 @@ pub fn History.could_be_exempt(self, rule: ExemptionRule, traveler: Traveler) ->
       earned_on = date
     }
 
-    has_run_out = earned_on is some(earned)
-      and earned.year_month().months_until(date.year_month()) > rule.months
-    days.push(has_begun and not has_run_out)
+    days.push(has_begun and not has_run_out(rule, earned_on, date))
     if status is :resident { last_surely_resident = later_of(date, last_surely_resident) }
   }
 
   days
+}
+
+// Whether the months are over by `date`, if they've begun to count.
+fn has_run_out(rule: ExemptionRule, earned_on: Date?, date: Date) -> Bool {
+  earned_on is some(earned) and earned.year_month().months_until(date.year_month()) > rule.months
+}
+
+// For each day, whether an uncertain exemption covers it, whichever day that began on.
+pub fn History.must_be_exempt(self, rule: ExemptionRule, traveler: Traveler) -> List<Bool> {
+  proved require traveler.is_consistent(), @timeline.day(traveler.records.from) == @timeline.first
+
+  spec taxpayer = @taxpayer(traveler)
+
+  claim result.size == @timeline.end
+  claim every day, must_be in result { must_be == taxpayer.must_be_exempt(rule, day) }
+
+  no_days = List.filled(@timeline.end, false)
+  chance = @first_chance(rule, traveler) else return no_days
+  if not @has_sure_wait(rule, chance) { return no_days }
+
+  start = max(chance.day, @timeline.first)
+  sure_from = @next_other_than(:uncertain, start)
+  sure_until = @next_other_than(:resident, sure_from)
+  if @could_end_before(start, sure_from) { return no_days }
+
+  // The months run out soonest if all the unknown days were spent here.
+  earned_on = @first_earned(@readings.most, start)
+  List.filled_by(@timeline.end, day => {
+    sure_from <= day < sure_until and not has_run_out(rule, earned_on, @timeline.date(day))
+  })
+}
+
+// The first day from `start` on that has another status, or the end of the records if none does.
+fn History.next_other_than(self, status: Status, start: Size) -> Size {
+  start + (@statuses[start..].find_where(other => other != status) else return @timeline.end)
+}
+
+// Whether a residence from `start` on could be over before `day`, even by later travel.
+fn History.could_end_before(self, start: Size, day: Size) -> Bool {
+  claim result == could_begin_and_end(@readings.most, @readings.least, start, day)
+
+  days_to_meet = @readings.most.verdicts[start..].find_where(verdict => verdict?.kind == :presence)
+  first_met = start + (days_to_meet else return false)
+  @readings.least.verdicts[first_met + 1..].any(verdict => {
+    verdict is some(met) and met.kind is :absence and met.outcome.effective < day
+  })
 }

@@ -53,9 +53,14 @@ pub spec fn Applicant.may_have_waited(self, day: Int) -> Bool {
 pub spec fn Applicant.qualifies(self, day: Int) -> Bool {
   0 <= day < @timeline.end == @statuses.size
     and (every at in day..=@start(day) { @statuses[at] is :resident })
-    and every date: Date {
-      if @may_have_been_resident(date, day) { not is_too_late(@wait, date, @timeline.date(day)) }
-    }
+    and @has_waited(day)
+}
+
+// Whether the wait before `day` has no day that could be resident.
+pub spec fn Applicant.has_waited(self, day: Int) -> Bool {
+  0 <= day < @timeline.end and every date: Date {
+    if @may_have_been_resident(date, day) { not is_too_late(@wait, date, @timeline.date(day)) }
+  }
 }
 
 pub spec fn Applicant.has_no_chance_before(self, end: Int) -> Bool {

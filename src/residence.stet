@@ -159,6 +159,7 @@ pub fn assess_as_at(rules: Rules, traveler: Traveler, date: Date) -> Assessment 
       statuses: given.statuses(given.readings()),
       has_home: given.has_home,
       if_absent: given.readings().least,
+      if_present: given.readings().most,
     }
 
     every year in result.tax_years {
