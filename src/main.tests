@@ -77,6 +77,19 @@ test "an exempt_until for someone who hasn't had the exemption is refused" with 
   })
 }
 
+test "an exempt_until that's later than the rules could give is refused" with scenarios {
+  facts = `
+    {"records": {"from": "2022-04-01", "to": "2028-03-31"}, "before": "resident",
+    "had_exemption": true, "exempt_until": "2027-05-01"}
+    `
+  option = each("", " --as-at 2022-04-01")
+  message = `exempt_until can't be after "2027-04-30", the latest end that the rules could give`
+  with_traveler(facts, () => {
+    expect run_command("rules traveler{option}")
+      == CommandResult { exit_code: 1, stderr: "residence: {message}\n" }
+  })
+}
+
 test "a tax_year_begins that some year lacks is refused" with scenarios {
   (month, day) = each((2, 29), (4, 31), (1, 32), (1, 0), (0, 1), (13, 1), (-4, 1))
   rules = `
