@@ -54,6 +54,7 @@ pub fn assess_as_at(rules: Rules, traveler: Traveler, date: Date) -> Assessment 
   spec is_valid = traveler.records.has(date)
     and traveler.is_consistent()
     and not traveler.left_too_recently(rules.absence)
+    and not traveler.is_exempt_too_long(rules)
     and windows_fit_calendar(rules, assessed)
     and (if rules.tax_year_begins is some(begins) { years_fit_calendar(begins, assessed) })
 

@@ -1,7 +1,7 @@
 // What the officer knows of one traveler.
 import json { Json }
 import time { Date }
-import ./rules { DayTest }
+import ./rules { DayTest, Rules, months_between }
 
 // Both ends are included.
 pub data Span { from: Date, to: Date } where from <= to, "ends before it begins"
@@ -163,4 +163,15 @@ pub fn Traveler.check_time_abroad(self, absence: DayTest) fails Contradiction {
   eve = @records.from.plus_days(-1) else return
   is_before_window = absence.window.before(eve) is some(day_before) and last <= day_before
   if not is_before_window { fail Contradiction.recent_last_resident }
+}
+
+// Whether `exempt_until` is later than the end for someone who qualified one presence window after
+// the records' first day. No test that's met later could be backdated to before them.
+pub spec fn Traveler.is_exempt_too_long(self, rules: Rules) -> Bool {
+  (some(until), some(rule)) = (@exempt_until, rules.exemption) else return false
+  match rules.presence.window {
+    :months(months) => months_between(@records.from, until) > months + rule.months
+    :days(days) => @records.from.plus_days(days) is some(qualified)
+      and months_between(qualified, until) > rule.months
+  }
 }
