@@ -68,7 +68,10 @@ None.
 - In asking whether a residence could have begun and ended before an uncertain exemption's first
   resident day, only a presence test from its first possible day on counts. An earlier residence that
   the wait follows doesn't.
-- A contradictory `exempt_until` is refused even if the rules have no exemption.
+- An `exempt_until` that contradicts the traveler's other facts is refused even if the rules have no
+  exemption.
+- The limit on `exempt_until` allows a whole presence window, whatever its `backdate_to`. Twelve months
+  after 2024-02-29 is 2025-02-28.
 - Only a day of the records can end an exemption that has `exempt_until`, or put it in doubt. An
   `unknown` past doesn't, and nor does an absence that's backdated to before the records.
 - An uncertain day doesn't make a tax year open, as it has no status for later travel to reverse.
@@ -80,7 +83,8 @@ None.
   before the records of someone who was abroad, unless `last_resident` covers those days, an
   `exempt_until` that's before the records or is for someone who was abroad or hasn't had the
   exemption, and a window, a granted exemption or a listed tax year that leaves the years 0 to 9999.
-  Each of them comes before the refusal of a `last_resident` that's too recent.
+  Each of them comes before the refusal of a `last_resident` that's too recent. After that
+  comes an `exempt_until` that's too late.
 - An as-at date that's outside the records is refused before any contradiction in the facts. Whether
   a window, an exemption or a tax year leaves the calendar is judged by the records up to that date.
 - An as-at date's night is in a lost crossing's gap whenever it lies between the two crossings, even

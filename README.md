@@ -107,7 +107,7 @@ date has the same rows in the ordinary report.
 | `before` | How the traveler spent every day of a whole window before that: `abroad` (and non-resident), `resident` (and present) or `unknown`. If they traveled then, begin the records earlier or say `unknown`. |
 | `last_resident` | Optional, with `abroad`: the last day of an earlier residence. Leaving it out means never. It's refused if it's too recent (see below). |
 | `had_exemption` | Whether the exemption was granted before the records begin. |
-| `exempt_until` | Optional: the date on which that exemption runs out. Without it, an earlier exemption is taken to be over when the records begin. It's refused if it's before the records, if `had_exemption` is false or if `before` is `abroad`. It changes no status, and has no effect if the rules have no exemption. |
+| `exempt_until` | Optional: the date on which that exemption runs out. It means that the exemption is still running when the records begin, even with an `unknown` past. Without it, an earlier exemption is taken to be over by then. It's refused if it's before the records or too late (see below), if `had_exemption` is false or if `before` is `abroad`. It changes no status, and has no effect if the rules have no exemption. |
 | `arrivals`, `departures` | Dates, in any order, with one for each crossing. Any part of a day in the country is a day present. |
 | `homes` | Periods with a permanent home. Leave out `to` if it hasn't ended. |
 | `missing_records` | Spans (`from`, `to`) in which crossings may have gone unrecorded. |
@@ -120,6 +120,10 @@ leave `last_resident` out.
 It's still accepted if a recorded home includes that date, or if the absence test's `backdate_to` is
 `day_met`. There `abroad` is taken at its word, so someone who had only just left can wrongly be
 called non-resident. The same goes for a date that only a longer presence window reaches.
+
+`exempt_until` is too late if it's after the end for someone who qualified one presence window after
+the records' first day. By New Zealand's rules, and with records from 2022-04-01, the last date that's
+accepted is 2027-04-30. Rules with no exemption set no limit.
 
 If `before` is `unknown`, the report's "Unknown days" begin with a line such as "Travel before
 2022-01-01 is unknown.", and the assessment has that date in `unknown_before`. A test that's met "if
@@ -252,9 +256,9 @@ Tax years:
 - A `last_resident` that isn't before the records, or doesn't go with `abroad`, or is too recent.
 - With `abroad`, a home before the records on days that `last_resident` doesn't cover.
 - An `exempt_until` that's before the records, or without `had_exemption`, or with `abroad`.
+- An `exempt_until` that's too late.
 
-It refuses no others. So it accepts an `exempt_until` that's later than the rules could give, and
-`had_exemption` for someone who was never resident.
+It refuses no others. So it accepts `had_exemption` for someone who was never resident.
 
 It also refuses a listed tax year that leaves the years 0 to 9999, and may refuse a window or an
 exemption that could leave them. For that, a window of months may be taken as a few days longer than

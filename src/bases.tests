@@ -61,7 +61,10 @@ test "a running exemption includes its last day, and needs the rules to have one
   expect changes(facts) == ["2000-01-01 exempt", "2000-01-02 resident"]
   expect changes(facts, Rules { ..new_zealand(), exemption: none }) == ["2000-01-01 resident"]
   expect changes(Traveler { ..facts, exempt_until: none }) == ["2000-01-01 resident"]
-  expect changes(exempt_until("9999-12-31", `"before": "resident"`)) == ["2000-01-01 exempt"]
+
+  endless = ExemptionRule { non_resident_for: :months(120), months: 1 << 56 }
+  for_good = exempt_until("9999-12-31", `"before": "resident"`)
+  expect changes(for_good, Rules { ..new_zealand(), exemption: endless }) == ["2000-01-01 exempt"]
 }
 
 test "a running exemption is in doubt after an uncertain day, and over after a non-resident one" {
@@ -176,7 +179,8 @@ fn expect_same_bases(rules: Rules, world: World, losses: [Loss], days_left: Days
     if taken > 0 { losses[taken - 1].apply(edit facts) }
     if days_left is some(days) and facts.before is not :abroad {
       facts.had_exemption = true
-      facts.exempt_until = plus(facts.records.from, days % facts.records.days())
+      until = plus(facts.records.from, days % facts.records.days())
+      facts.exempt_until = min(until, model.latest_exempt_until(rules, facts.records.from))
     }
 
     by_year = Rules { ..rules, tax_year_begins: february }

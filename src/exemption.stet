@@ -198,8 +198,7 @@ fn History.expiry(self, rule: ExemptionRule, reading: Reading, start: Size) -> D
   earned = @first_earned(reading, start) else panic(
     "a residence begins with a home, or with a test that's met on or after its first day"
   )
-  month = earned.year_month().plus_months(rule.months) else fail BeyondCalendar {}
-  month.last_day()
+  rule.last_day(earned) else fail BeyondCalendar {}
 }
 
 // The first day from `start` on that the months could be counted from.

@@ -1,8 +1,8 @@
 import ./report { report }
 import ./residence { assess }
-import ./rules { Rules }
-import ./samples { date, new_zealand, traveler, without_tax_years }
-import ./traveler as travelers { Contradiction }
+import ./rules { DayTest, Length, Rules }
+import ./samples { date, new_zealand, span, traveler, without_tax_years }
+import ./traveler as travelers { Before, Contradiction }
 import ./worlds { Past, SmallDay, SmallRules, exemption_without_warning, plus, small_days }
 
 fn facts_of(facts: Str, before: Str = "abroad") -> Traveler {
@@ -184,6 +184,29 @@ test "a contradictory exempt_until is refused even if the rules have none" {
   rules = Rules { ..new_zealand(), exemption: none }
   facts = facts_of(`"exempt_until": "2021-01-01"`)
   expect assess(rules, facts) fails Contradiction.misplaced_exempt_until
+}
+
+test "exempt_until may be as late as for someone who qualified a presence window into the records" {
+  (from, window, latest) = each(
+    ("2022-04-01", Length.months(12), "2027-04-30"),
+    ("2024-02-29", Length.months(12), "2029-02-28"),
+    ("2022-04-01", Length.days(29), "2026-04-30"),
+    ("2022-04-01", Length.days(30), "2026-05-31"),
+  )
+  presence = DayTest { more_than: 20, window, backdate_to: :day_met }
+  rules = Rules { ..new_zealand(), presence }
+  var facts = Traveler {
+    records: span(from, "2025-12-31"),
+    before: each(Before.resident, Before.unknown),
+    had_exemption: true,
+    exempt_until: date(latest),
+  }
+
+  expect assess(rules, facts).exemption == :granted_before(date(latest))
+
+  facts.exempt_until = plus(date(latest), 1)
+  expect assess(rules, facts) fails Contradiction.late_exempt_until(date(latest))
+  expect assess(Rules { ..rules, exemption: none }, facts).exemption is none
 }
 
 test "its end has to be in the calendar" {

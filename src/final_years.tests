@@ -2,6 +2,7 @@
 import time { Date }
 import ./facts { Facts }
 import ./missing_records { Loss, Position, extreme, shows_its_losses }
+import ./model
 import ./residence { Assessment }
 import ./rules { Backdate, DayTest, ExemptionRule, Rules, YearStart }
 import ./traveler { Span, Traveler }
@@ -60,26 +61,27 @@ test "a year is open until the last test that any future could meet against a da
 
 type ExemptDays = Int where 0 <= it < 1500
 
-// How the officer's file differs from a world's complete records. No model is involved from here
-// on, so a mistake that the model shares can't hide.
+// How the officer's file differs from a world's complete records. No model gives an answer from
+// here on, so a mistake that the model shares can't hide.
 data File {
   losses: [Loss; 3],
   exempt_days: ExemptDays?,  // What's left of an earlier exemption, for a resident.
 }
 
-fn File.complete(self, world: World) -> Traveler {
+fn File.complete(self, rules: Rules, world: World) -> Traveler {
   some(days) = @exempt_days else return world.traveler
   if not world.was_resident { return world.traveler }
+  from = world.traveler.records.from
   Traveler {
     ..world.traveler,
     had_exemption: true,
-    exempt_until: plus(world.traveler.records.from, days),
+    exempt_until: min(plus(from, days), model.latest_exempt_until(rules, from)),
   }
 }
 
 // The complete records, and then those after each loss that they would show.
-fn File.versions(self, world: World) -> List<Traveler> {
-  var versions: List<Traveler> = [@complete(world)]
+fn File.versions(self, rules: Rules, world: World) -> List<Traveler> {
+  var versions: List<Traveler> = [@complete(rules, world)]
   for loss in @losses {
     var poorer = copy versions[versions.size - 1]
     loss.apply(edit poorer)
@@ -97,11 +99,12 @@ fn compare_with_truth(
   file: File,
   check: fn(Traveler, Assessment, [Assessment]),
 ) {
-  truths = stages.filter_map(world => worlds.assess_unless_too_recent(rules, file.complete(world)))
+  truths =
+    stages.filter_map(world => worlds.assess_unless_too_recent(rules, file.complete(rules, world)))
   if truths.is_empty() { return }
 
   for at, world in stages {
-    for traveler in file.versions(world) {
+    for traveler in file.versions(rules, world) {
       check(traveler, residence.assess(rules, traveler), truths[at..])
     }
   }

@@ -83,7 +83,7 @@ test "an exempt_until that's later than the rules could give is refused" with sc
     "had_exemption": true, "exempt_until": "2027-05-01"}
     `
   option = each("", " --as-at 2022-04-01")
-  message = `exempt_until can't be after "2027-04-30", the latest end that the rules could give`
+  message = `exempt_until can't be after 2027-04-30, the latest end that the rules could give`
   with_traveler(facts, () => {
     expect run_command("rules traveler{option}")
       == CommandResult { exit_code: 1, stderr: "residence: {message}\n" }

@@ -134,6 +134,18 @@ pub fn exemption(
   none
 }
 
+// The last `exempt_until` that's accepted for records that begin on `from`.
+pub fn latest_exempt_until(rules: Rules, from: Date) -> Date {
+  rule = rules.exemption else panic("the rules have one")
+  qualified = match rules.presence.window {
+    :days(days) => from.plus_days(days).map(day => day.year_month())
+    :months(months) => from.year_month().plus_months(months)
+  }
+
+  last_month = qualified?.plus_months(rule.months) else panic("that's in the calendar")
+  last_month.last_day()
+}
+
 // Whether `last_resident` is too recent for the traveler to be assessed.
 pub fn is_too_recent(rules: Rules, traveler: Traveler) -> Bool {
   last = traveler.last_resident else return false

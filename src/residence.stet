@@ -217,6 +217,7 @@ pub fn assess_as_at(rules: Rules, traveler: Traveler, date: Date) -> Assessment 
 
   // Every other refusal comes first, even that of an exemption or a year that leaves the calendar.
   traveler.check_time_abroad(rules.absence)
+  traveler.check_exempt_until(rules)
 
   Assessment {
     as_at: date,

@@ -36,6 +36,14 @@ pub fn Length.before(self, date: Date) -> Date? {
   }
 }
 
+// The same for the date this long after `date`.
+pub fn Length.after(self, date: Date) -> Date? {
+  match self {
+    :days(days) => date.plus_days(days)
+    :months(months) => date.plus_months(months)
+  }
+}
+
 // No stretch of this length has more days, wherever in the calendar it falls.
 pub fn Length.most_days(self) -> Size {
   match self {
@@ -65,6 +73,11 @@ pub data DayTest { more_than: Size, window: Length, backdate_to: Backdate }
 // A newcomer is exempt from the first day of residence until the end of the month that's `months`
 // after the one in which they qualified.
 pub data ExemptionRule { non_resident_for: Length, months: Size }
+
+// When it runs out, or none if the calendar does first.
+pub fn ExemptionRule.last_day(self, qualified: Date) -> Date? {
+  qualified.year_month().plus_months(@months).map(month => month.last_day())
+}
 
 // The day on which each tax year begins. The year 1 isn't a leap year, so all others have its days.
 pub data YearStart { month: Int, day: Int }

@@ -78,6 +78,7 @@ pub type Contradiction =
   | misplaced_last_resident
   | recent_last_resident
   | misplaced_exempt_until
+  | late_exempt_until(latest: Date)
 
 pub Contradiction is Shown {
   fn text(self) -> LogLine {
@@ -91,6 +92,8 @@ pub Contradiction is Shown {
         "last_resident is too recent: begin the records earlier, or say unknown and leave it out"
       :misplaced_exempt_until =>
         "exempt_until can't be before the records, needs had_exemption, and can't go with abroad"
+      :late_exempt_until(latest) =>
+        "exempt_until can't be after {latest}, the latest end that the rules could give"
     }
   }
 }
@@ -174,4 +177,15 @@ pub spec fn Traveler.is_exempt_too_long(self, rules: Rules) -> Bool {
     :days(days) => @records.from.plus_days(days) is some(qualified)
       and months_between(qualified, until) > rule.months
   }
+}
+
+pub fn Traveler.check_exempt_until(self, rules: Rules) fails Contradiction {
+  claim fails == @is_exempt_too_long(rules)
+
+  (some(until), some(rule)) = (@exempt_until, rules.exemption) else return
+
+  // No date is later than an end that's beyond the calendar.
+  qualified = rules.presence.window.after(@records.from) else return
+  latest = rule.last_day(qualified) else return
+  if until > latest { fail Contradiction.late_exempt_until(latest) }
 }
