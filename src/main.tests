@@ -90,6 +90,19 @@ test "an exempt_until that's later than the rules could give is refused" with sc
   })
 }
 
+test "a home that begins after the records is refused" with scenarios {
+  facts = `
+    {"records": {"from": "2022-04-01", "to": "2026-03-31"}, "before": "abroad",
+    "had_exemption": false, "homes": [{"from": "2026-04-01"}]}
+    `
+  option = each("", " --as-at 2024-03-31")
+  message = `the home from "2026-04-01" begins after the records`
+  with_traveler(facts, () => {
+    expect run_command("rules traveler{option}")
+      == CommandResult { exit_code: 1, stderr: "residence: {message}\n" }
+  })
+}
+
 test "a tax_year_begins that some year lacks is refused" with scenarios {
   (month, day) = each((2, 29), (4, 31), (1, 32), (1, 0), (0, 1), (13, 1), (-4, 1))
   rules = `
