@@ -55,6 +55,7 @@ pub fn assess_as_at(rules: Rules, traveler: Traveler, date: Date) -> Assessment 
     and traveler.is_consistent()
     and not traveler.left_too_recently(rules.absence)
     and not traveler.is_exempt_too_long(rules)
+    and (every home in traveler.homes { home.from <= traveler.records.to })
     and windows_fit_calendar(rules, assessed)
     and (if rules.tax_year_begins is some(begins) { years_fit_calendar(begins, assessed) })
 
