@@ -109,7 +109,7 @@ date has the same rows in the ordinary report.
 | `had_exemption` | Whether the exemption was granted before the records begin. |
 | `exempt_until` | Optional: the date on which that exemption runs out. It means that the exemption is still running when the records begin, even with an `unknown` past. Without it, an earlier exemption is taken to be over by then. It's refused if it's before the records or too late (see below), if `had_exemption` is false or if `before` is `abroad`. It changes no status, and has no effect if the rules have no exemption. |
 | `arrivals`, `departures` | Dates, in any order, with one for each crossing. Any part of a day in the country is a day present. |
-| `homes` | Periods with a permanent home. Leave out `to` if it hasn't ended. |
+| `homes` | Periods with a permanent home. Leave out `to` if it hasn't ended. One may end after the records, but is refused if it begins after them. |
 | `missing_records` | Spans (`from`, `to`) in which crossings may have gone unrecorded. |
 
 `last_resident` is too recent if it's in the absence test's window that ends on the day before the
@@ -257,6 +257,7 @@ Tax years:
 - With `abroad`, a home before the records on days that `last_resident` doesn't cover.
 - An `exempt_until` that's before the records, or without `had_exemption`, or with `abroad`.
 - An `exempt_until` that's too late.
+- A home that begins after the records.
 
 It refuses no others. So it accepts `had_exemption` for someone who was never resident.
 

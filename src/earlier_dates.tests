@@ -55,11 +55,11 @@ test "with lost records, it's the trimmed file's answer, unless that night is in
   }
 }
 
-// A home near the records' last day, on either side of it. It has no end if it has no `nights`.
-data LateHome { days_later: Int where -40 <= it <= 40, nights: Nights? }
+// A home that begins on or just before the records' last day. It has no end if it has no `nights`.
+data LateHome { days_later: Int where -40 <= it <= 0, nights: Nights? }
 type Nights = Int where 0 <= it <= 80
 
-test "as at the last day, the answer is the ordinary one, even with lost records or later homes" (
+test "as at the last day, the answer is the ordinary one, even with lost records or lasting homes" (
   long: LongRules,
   past: Past,
   start: Start,

@@ -96,7 +96,7 @@ test "a home that begins after the records is refused" with scenarios {
     "had_exemption": false, "homes": [{"from": "2026-04-01"}]}
     `
   option = each("", " --as-at 2024-03-31")
-  message = `the home from "2026-04-01" begins after the records`
+  message = `the home from 2026-04-01 begins after the records`
   with_traveler(facts, () => {
     expect run_command("rules traveler{option}")
       == CommandResult { exit_code: 1, stderr: "residence: {message}\n" }

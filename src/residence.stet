@@ -216,9 +216,10 @@ pub fn assess_as_at(rules: Rules, traveler: Traveler, date: Date) -> Assessment 
     }
   }
 
-  // Every other refusal comes first, even that of an exemption or a year that leaves the calendar.
+  // These refusals come last, even after that of an exemption or a year that leaves the calendar.
   traveler.check_time_abroad(rules.absence)
   traveler.check_exempt_until(rules)
+  traveler.check_homes_begun()
 
   Assessment {
     as_at: date,

@@ -51,8 +51,7 @@ test "residence lasts until the day after the home ends" {
 }
 
 test "a home alone makes its own days resident" {
-  expect assessed(`"homes": [{"from": "2021-01-01", "to": "2021-01-31"}, {"from": "2030-01-01"}]`)
-      .changes()
+  expect assessed(`"homes": [{"from": "2021-01-01", "to": "2021-01-31"}]`).changes()
     == ["2020-01-01 non_resident", "2021-01-01 resident", "2021-02-01 non_resident"]
 }
 

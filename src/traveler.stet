@@ -79,6 +79,7 @@ pub type Contradiction =
   | recent_last_resident
   | misplaced_exempt_until
   | late_exempt_until(latest: Date)
+  | home_after_records(Date)
 
 pub Contradiction is Shown {
   fn text(self) -> LogLine {
@@ -94,6 +95,7 @@ pub Contradiction is Shown {
         "exempt_until can't be before the records, needs had_exemption, and can't go with abroad"
       :late_exempt_until(latest) =>
         "exempt_until can't be after {latest}, the latest end that the rules could give"
+      :home_after_records(date) => "the home from {date} begins after the records"
     }
   }
 }
@@ -188,4 +190,9 @@ pub fn Traveler.check_exempt_until(self, rules: Rules) fails Contradiction {
   qualified = rules.presence.window.after(@records.from) else return
   latest = rule.last_day(qualified) else return
   if until > latest { fail Contradiction.late_exempt_until(latest) }
+}
+
+pub fn Traveler.check_homes_begun(self) fails Contradiction {
+  late = @homes.first_where(home => home.from > @records.to) else return
+  fail Contradiction.home_after_records(late.from)
 }

@@ -1,4 +1,4 @@
-import ./residence { assess_as_at }
+import ./residence { assess, assess_as_at }
 import ./samples { date, new_zealand, traveler }
 
 test "facts that agree are accepted" {
@@ -64,6 +64,36 @@ test "exempt_until is for an exemption that can be running when the records begi
     Traveler { ..running, before: :abroad },
   )
   expect mistaken.check() fails Contradiction.misplaced_exempt_until
+}
+
+test "a home may end after the records, but not begin after them" {
+  lasting = `{"from": "2024-12-31", "to": "2032-06-01"}`
+  expect assess(new_zealand(), traveler("{year}, \"homes\": [{lasting}]")) succeeds
+
+  late = each(`{"from": "2025-01-01"}`, `{"from": "2025-01-01", "to": "2025-06-30"}`)
+  facts = traveler("{year}, \"homes\": [{lasting}, {late}]")
+  expect assess(new_zealand(), facts) fails Contradiction.home_after_records(date("2025-01-01"))
+}
+
+test "other contradictions come before a late exempt_until, and that before a late home" {
+  late_home = traveler(year + `, "homes": [{"from": "2025-01-01"}]`)
+  both = Traveler {
+    ..late_home,
+    before: :resident,
+    had_exemption: true,
+    exempt_until: date("2042-10-31"),
+  }
+
+  (facts, expected) = each(
+    (
+      Traveler { ..late_home, last_resident: date("2023-12-15") },
+      Contradiction.recent_last_resident,
+    ),
+    (Traveler { ..both, had_exemption: false }, Contradiction.misplaced_exempt_until),
+    (both, Contradiction.late_exempt_until(date("2029-01-31"))),
+  )
+  day = date(each("2024-06-30", "2024-12-31"))
+  expect assess_as_at(new_zealand(), facts, day) fails Contradiction(given) and given == expected
 }
 
 const half_year = `"records": {"from": "2024-01-01", "to": "2024-06-30"}, "before": "abroad"`
