@@ -122,8 +122,10 @@ fn History.first_chance(self, rule: ExemptionRule, traveler: Traveler) -> Chance
     @statuses[..@timeline.first + 1].find_last_where(status => status is :non_resident) else 0
   for day, status in @statuses {
     invariant applicant.was_last_resident(last_surely_resident, day)
-    invariant applicant.may_last_have_been_resident(last_maybe_resident, day)
     invariant applicant.has_no_chance_before(day)
+
+    // This is what tells a sure wait from one that's in doubt.
+    invariant applicant.may_last_have_been_resident(last_maybe_resident, day)
 
     if status is :non_resident { continue }
 

@@ -100,5 +100,7 @@ proof fn later_tests_go_back_no_further(
 
   // The later window begins no earlier, and so neither does its first counted day.
   prove tests.presence.window_starts[earlier] <= tests.presence.window_starts[later]
+
+  // The same goes for the absence test.
   prove tests.absence.window_starts[earlier] <= tests.absence.window_starts[later]
 }

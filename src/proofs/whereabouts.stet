@@ -36,17 +36,7 @@ proof fn fewer_entries_show_no_more(entries: [Entry], end: Int, day: Int) {
 
   claim found is :unknown(_) or found == whereabouts_on(entries, day)
 
-  if day <= end { earlier_evidence_stays(entries, end, day) }
   later_evidence_stays_or_goes(entries, end, day)
-}
-
-proof fn earlier_evidence_stays(entries: [Entry], end: Int, day: Int) {
-  decreases day
-  require 0 <= day <= end < entries.size
-
-  claim place_before(entries_until(entries, end), day) == place_before(entries, day)
-
-  if day > 0 { earlier_evidence_stays(entries, end, day - 1) }
 }
 
 proof fn later_evidence_stays_or_goes(entries: [Entry], end: Int, day: Int) {
