@@ -49,6 +49,19 @@ test "an uncertain exemption may begin after any whole wait" {
   ]
 }
 
+test "a residence that ended before the wait doesn't keep an uncertain exemption in doubt" {
+  facts = facts_of(`
+    "before": "resident", "departures": ["2001-12-31"], "arrivals": ["2020-06-01"],
+    "missing_records": [{"from": "2020-05-01", "to": "2020-05-01"}]
+    `)
+  expect changes(facts)[2..] == [
+    "2020-05-01 uncertain",
+    "2020-06-01 exempt",
+    "2024-12-01 may_be_exempt",
+    "2025-01-01 resident",
+  ]
+}
+
 test "an uncertain exemption needn't run out within the calendar" {
   endless = ExemptionRule { non_resident_for: :months(120), months: 1 << 56 }
   facts = facts_of(`"before": "unknown", "arrivals": ["2002-01-01"]`)

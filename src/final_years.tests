@@ -10,8 +10,8 @@ import ./worlds { Past, SmallDay, SmallRules, Start, Stay, World, basis_on, plus
 
 // For each day of the records, the date until which a year that ended on it would be open. Small
 // worlds are too short to hold a whole year.
-fn open_until(rules: Rules, traveler: Traveler) -> List<Date?> {
-  facts = Facts(rules, traveler, traveler.records.to)
+fn open_until(rules: Rules, traveler: Traveler, as_at: Date? = none) -> List<Date?> {
+  facts = Facts(rules, traveler, as_at else traveler.records.to)
   readings = facts.readings()
   days = readings.open_until(facts.statuses(readings), facts.has_home)
   days[facts.timeline.first..].map(last => last.map(day => facts.timeline.date(day)))
@@ -243,6 +243,24 @@ test "a final year keeps its rows, even if records stay missing" (
   assessments = turning_points(whole)
     .filter_map(last => worlds.assess_unless_too_recent(years.rules(), worlds.trimmed(whole, last)))
   for at, now in assessments { expect_rows_kept(now, assessments[at + 1..]) }
+}
+
+test "a day that would leave its year final as at any date has the ordinary report's basis" (
+  small: SmallRules,
+  past: Past,
+  days: [SmallDay; small_days],
+  losses: [Loss; 3],
+) {
+  rules = Rules { ..small.rules(), tax_year_begins: YearStart { month: 2, day: 1 } }
+  var whole = worlds.small_world(past, days).traveler
+  for loss in losses {
+    loss.apply(edit whole)
+    ordinary = worlds.assess_unless_too_recent(rules, whole) else continue
+    for date in whole.records.from.through(whole.records.to) {
+      earlier = residence.assess_as_at(rules, whole, date)
+      expect_bases_kept(earlier, open_until(rules, whole, date), [ordinary])
+    }
+  }
 }
 
 test "a year that's final as at any date has the same rows in the ordinary report" (
