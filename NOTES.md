@@ -83,8 +83,8 @@ None.
   before the records of someone who was abroad, unless `last_resident` covers those days, an
   `exempt_until` that's before the records or is for someone who was abroad or hasn't had the
   exemption, and a window, a granted exemption or a listed tax year that leaves the years 0 to 9999.
-  Each of them comes before the refusal of a `last_resident` that's too recent. After that
-  comes an `exempt_until` that's too late, and then the first listed home that begins after the records.
+  Each of them comes before the refusal of a `last_resident` that's too recent. After that comes an
+  `exempt_until` that's too late, and then the first listed home that begins after the records.
 - An as-at date that's outside the records is refused before any contradiction in the facts. Whether
   a window, an exemption or a tax year leaves the calendar is judged by the records up to that date.
 - An as-at date's night is in a lost crossing's gap whenever it lies between the two crossings, even

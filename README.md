@@ -61,7 +61,7 @@ file that can't be read or a wrong command line, and 3 if it can't write the rep
 
 Under the heading is the report for records that end on that date, with all its usual sections. The
 date may be any day of the records, including the first and the last.
-- Crossings after it are left out. Those on it count.
+- Crossings after it are left out, except as below. Those on it count.
 - A home or a span of missing records counts up to and including it.
 - `exempt_until` stays as it's given.
 - Contradictory facts are still refused, even if they're after it.
@@ -293,5 +293,5 @@ These are tested on generated travel:
 - A year that's `final` as at a date has the same rows in the ordinary report.
 - Unless its night is in a lost crossing's gap, the report as at a date is that of a trimmed file.
 
-Records of 10,000 years with three million crossings take about a second and 430 MB, or up to 500 MB
-with `--as-at`.
+Records of 10,000 years with three million crossings take about a second and 450 MB, with or without
+`--as-at`.

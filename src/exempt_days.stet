@@ -1,4 +1,5 @@
-// Which resident days are exempt. The claims of `bases` and `assess` are written in these terms.
+// Which resident days are exempt. The claims of `bases` and `assess_as_at` are written in these
+// terms.
 import time { Date }
 import ./bases { Basis }
 import ./exemption { Exemption }

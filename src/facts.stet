@@ -1,5 +1,5 @@
-// All that's known of each day, and what the rules could make of it. The claims of `assess` are
-// written in these terms.
+// All that's known of each day, and what the rules could make of it. The claims of
+// `assess_as_at` are written in these terms.
 import time { Date }
 import ./day_counts { TestKind, Tests }
 import ./readings {

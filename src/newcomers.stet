@@ -1,5 +1,5 @@
-// Who qualifies for the newcomer exemption. The claims of `exemption` and `assess` are written in
-// these terms.
+// Who qualifies for the newcomer exemption. The claims of `exemption` and `assess_as_at` are
+// written in these terms.
 import time { Date }
 import ./exemption { Exemption }
 import ./readings { Status }

@@ -133,11 +133,8 @@ test "as at a date, a home that hasn't ended counts only if it has begun" {
 test "an as-at date outside the records is refused, before any other mistake" {
   day = date(each("2023-12-31", "2025-01-01"))
   facts = each(`"arrivals": []`, `"arrivals": ["2042-01-01"]`)
-  expect assess_as_at(
-    new_zealand(),
-    traveler("{year}, {facts}"),
-    day,
-  ) fails Contradiction.outside_records(day)
+  mistaken = traveler("{year}, {facts}")
+  expect assess_as_at(new_zealand(), mistaken, day) fails Contradiction.outside_records(day)
 }
 
 test "a contradiction after the as-at date is still refused" {
@@ -148,9 +145,6 @@ test "a contradiction after the as-at date is still refused" {
     `"missing_records": [{"from": "2024-08-01", "to": "2025-01-01"}]`,
   )
   mistaken = traveler("{year}, {facts}")
-  expect assess_as_at(
-    new_zealand(),
-    mistaken,
-    date("2024-06-30"),
-  ) fails Contradiction.outside_records(date("2025-01-01"))
+  (day, late) = (date("2024-06-30"), date("2025-01-01"))
+  expect assess_as_at(new_zealand(), mistaken, day) fails Contradiction.outside_records(late)
 }

@@ -199,13 +199,10 @@ pub fn locate_until(entries: [Entry], end: Size) -> List<Whereabouts> {
     fewer_entries_show_no_more(entries, end, day)
   }
 
+  unrecorded = Entry.incomplete(false)
+  so_far = List.filled_by(entries.size, day => if day < end { entries[day] } else { unrecorded })
   by_all = locate(entries)
-  var days = locate(List<Entry>.filled_by(entries.size, day => if day < end {
-    entries[day]
-  } else {
-    :incomplete(false)
-  }))
-
+  var days = locate(so_far)
   for day in 0..end {
     if by_all[day] is :unknown(:missing_arrival | :missing_departure) { days[day] = by_all[day] }
   }
