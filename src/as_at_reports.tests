@@ -310,3 +310,38 @@ test "so does a lost arrival" {
 
     """
 }
+
+test "a night between arrivals on consecutive dates doesn't make the next day present" {
+  text = report_as_at(
+    new_zealand(),
+    "2024-11-23",
+    `
+      {"records": {"from": "2023-04-01", "to": "2025-03-31"}, "before": "resident",
+      "had_exemption": false, "departures": ["2024-11-01"],
+      "arrivals": ["2024-11-23", "2024-11-24"]}
+      `,
+  )
+  expect text == """
+    As at 2024-11-23
+
+    Residence periods
+      Dates                     Status    Days  Present  Absent  Unknown  With home
+      2023-04-01 to 2024-11-23  resident   603      582      21        0          0
+
+    Day tests met
+      None.
+
+    Newcomer exemption
+      Not granted: no residence has begun after a long enough time as a non-resident.
+
+    Days that could still be reclassified
+      2024-11-02 to 2024-11-23  22 days  could become non-resident, as soon as 2025-09-24
+
+    Tax years
+      Year ending  Dates                     Basis                Days  Standing
+      2024-03-31   2023-04-01 to 2024-03-31  resident              366  final
+      2025-03-31   2024-04-01 to 2024-11-23  resident              237  incomplete
+                   2024-11-24 to 2025-03-31  outside the records   128
+
+    """
+}

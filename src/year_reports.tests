@@ -2,7 +2,7 @@
 import json
 import ./report { report }
 import ./residence { assess }
-import ./rules { DayTest, Rules, YearStart }
+import ./rules { DayTest, ExemptionRule, Rules, YearStart }
 import ./samples { new_zealand }
 import ./traveler { Traveler }
 
@@ -403,6 +403,195 @@ test "an exemption stays in doubt if a whole residence could have come first" {
       2023-03-31   2022-04-01 to 2022-05-31  uncertain                  61  uncertain
                    2022-06-01 to 2023-03-31  resident, may be exempt   304
       2024-03-31   2023-04-01 to 2024-03-31  resident, may be exempt   366  uncertain
+      2025-03-31   2024-04-01 to 2025-03-31  resident, may be exempt   365  uncertain
+
+    """
+}
+
+test "an exemption that a home began may be withdrawn, while an earlier arrival is open" {
+  text = report_for(new_zealand(), `
+    {"records": {"from": "2021-04-01", "to": "2022-12-31"}, "before": "abroad",
+    "had_exemption": false, "last_resident": "2012-08-01", "arrivals": ["2022-08-01"],
+    "homes": [{"from": "2022-09-01"}]}
+    `)
+  expect text == """
+    Residence periods
+      Dates                     Status        Days  Present  Absent  Unknown  With home
+      2021-04-01 to 2022-08-31  non-resident   518       31     487        0          0
+      2022-09-01 to 2022-12-31  resident       122      122       0        0        122
+      A day with a permanent home is resident, whatever the day tests say.
+
+    Day tests met
+      None.
+
+    Newcomer exemption
+      Granted from 2022-09-01 to 2026-09-30.
+      It ends sooner if residence does.
+      Its dates may move if days are reclassified.
+      It may be withdrawn if days are reclassified.
+
+    Days that could still be reclassified
+      2022-08-01 to 2022-08-31  31 days  could become resident, as soon as 2023-01-31
+
+    Tax years
+      Year ending  Dates                     Basis                Days  Standing
+      2022-03-31   2021-04-01 to 2022-03-31  non-resident          365  final
+      2023-03-31   2022-04-01 to 2022-08-31  non-resident          153  incomplete
+                   2022-09-01 to 2022-12-31  resident, exempt      122
+                   2023-01-01 to 2023-03-31  outside the records    90
+
+    """
+}
+
+test "two round trips on one date begin a residence, which gets no second exemption" {
+  text = report_for(new_zealand(), `
+    {"records": {"from": "2022-04-01", "to": "2024-03-31"}, "before": "abroad",
+    "had_exemption": true, "last_resident": "2008-06-30",
+    "arrivals": ["2022-09-01", "2022-05-10", "2022-05-10"],
+    "departures": ["2022-05-10", "2022-05-10"]}
+    `)
+  expect text == """
+    Residence periods
+      Dates                     Status        Days  Present  Absent  Unknown  With home
+      2022-04-01 to 2022-05-09  non-resident    39        0      39        0          0
+      2022-05-10 to 2024-03-31  resident       692      579     113        0          0
+
+    Day tests met
+      Met on      Count              Window                    Outcome
+      2023-03-02  184 present > 183  2022-03-03 to 2023-03-02  resident from 2022-05-10
+
+    Newcomer exemption
+      Not granted: the traveler has had it before.
+
+    Days that could still be reclassified
+      None.
+
+    Tax years
+      Year ending  Dates                     Basis         Days  Standing
+      2023-03-31   2022-04-01 to 2022-05-09  non-resident    39  final
+                   2022-05-10 to 2023-03-31  resident       326
+      2024-03-31   2023-04-01 to 2024-03-31  resident       366  final
+
+    """
+}
+
+test "with no crossing and an unknown past, only a home's days are resident" {
+  text = report_for(new_zealand(), `
+    {"records": {"from": "2022-04-01", "to": "2024-03-31"}, "before": "unknown",
+    "had_exemption": false, "homes": [{"from": "2023-01-01", "to": "2023-06-30"}]}
+    `)
+  expect text == """
+    Residence periods
+      Dates                     Status     Days  Present  Absent  Unknown  With home
+      2022-04-01 to 2022-12-31  uncertain   275        0       0      275          0
+      2023-01-01 to 2023-06-30  resident    181        0       0      181        181
+      2023-07-01 to 2024-03-31  uncertain   275        0       0      275          0
+      A day with a permanent home is resident, whatever the day tests say.
+
+    Day tests met
+      None.
+
+    Newcomer exemption
+      Uncertain: it may have begun on 2022-04-01 or later, depending on missing records.
+
+    Unknown days
+      Travel before 2022-04-01 is unknown.
+      2022-04-01 to 2024-03-31  731 days  no crossing shows where the traveler was
+
+    Days that could still be reclassified
+      Any uncertain period could change when the missing records are found.
+
+    Tax years
+      Year ending  Dates                     Basis                    Days  Standing
+      2023-03-31   2022-04-01 to 2022-12-31  uncertain                 275  uncertain
+                   2023-01-01 to 2023-03-31  resident, may be exempt    90
+      2024-03-31   2023-04-01 to 2023-06-30  resident, may be exempt    91  uncertain
+                   2023-07-01 to 2024-03-31  uncertain                 275
+
+    """
+}
+
+test "rules in days can backdate to a window's start, even before the records" {
+  rules = Rules {
+    presence: DayTest { more_than: 183, window: :days(365), backdate_to: :window_start },
+    absence: DayTest { more_than: 325, window: :days(365), backdate_to: :window_start },
+    exemption: ExemptionRule { non_resident_for: :days(3650), months: 12 },
+    tax_year_begins: YearStart { month: 4, day: 6 },
+  }
+
+  text = report_for(rules, `
+    {"records": {"from": "2022-04-06", "to": "2025-04-05"}, "before": "abroad",
+    "had_exemption": false, "arrivals": ["2022-06-01"], "departures": ["2024-02-29"]}
+    `)
+  expect text == """
+    Residence periods
+      Dates                     Status        Days  Present  Absent  Unknown  With home
+      2022-04-06 to 2024-01-21  resident       656      600      56        0          0
+      2024-01-22 to 2025-04-05  non-resident   440       39     401        0          0
+
+    Day tests met
+      Met on      Count              Window                    Outcome
+      2022-12-01  184 present > 183  2021-12-02 to 2022-12-01  resident from 2021-12-02
+      2025-01-20  326 absent > 325   2024-01-22 to 2025-01-20  non-resident from 2024-01-22
+
+    Newcomer exemption
+      Granted from 2022-04-06 to 2023-12-31.
+
+    Days that could still be reclassified
+      2024-10-07 to 2025-04-05  181 days  could become resident, as soon as 2025-10-06
+
+    Tax years
+      Year ending  Dates                     Basis             Days  Standing
+      2023-04-05   2022-04-06 to 2023-04-05  resident, exempt   365  final
+      2024-04-05   2023-04-06 to 2023-12-31  resident, exempt   270  final
+                   2024-01-01 to 2024-01-21  resident            21
+                   2024-01-22 to 2024-04-05  non-resident        75
+      2025-04-05   2024-04-06 to 2025-04-05  non-resident       365  open until 2026-04-04
+
+    """
+}
+
+test "a lost crossing may be in either of two marked spans, so the days between are unknown" {
+  text = report_for(new_zealand(), `
+    {"records": {"from": "2021-04-01", "to": "2025-03-31"}, "before": "abroad",
+    "had_exemption": false, "arrivals": ["2021-06-01", "2024-02-01"],
+    "missing_records": [{"from": "2022-08-01", "to": "2022-08-10"},
+    {"from": "2023-05-01", "to": "2023-05-10"}]}
+    `)
+  expect text == """
+    Residence periods
+      Dates                     Status        Days  Present  Absent  Unknown  With home
+      2021-04-01 to 2021-05-31  non-resident    61        0      61        0          0
+      2021-06-01 to 2022-08-01  resident       427      427       0        0          0
+      2022-08-02 to 2024-01-31  uncertain      548        0     266      282          0
+      2024-02-01 to 2025-03-31  resident       425      425       0        0          0
+
+    Day tests met
+      Met on      Count              Window                    Outcome
+      2021-12-01  184 present > 183  2020-12-02 to 2021-12-01  resident from 2021-06-01
+      2023-06-23  326 absent > 325   2022-06-24 to 2023-06-23  non-resident from 2022-08-02  if absent on all unknown days
+      2024-08-02  184 present > 183  2023-08-03 to 2024-08-02  resident from 2024-02-01      if absent on all unknown days
+
+    Newcomer exemption
+      Granted from 2021-06-01 to a day between 2022-08-01 and 2025-12-31, depending on missing records.
+      It ends sooner if residence does.
+
+    Unknown days
+      2022-08-02 to 2022-08-10    9 days  the records are marked as missing
+      2022-08-11 to 2023-04-30  263 days  no crossing shows where the traveler was
+      2023-05-01 to 2023-05-10   10 days  the records are marked as missing
+
+    Days that could still be reclassified
+      Any uncertain period could change when the missing records are found.
+
+    Tax years
+      Year ending  Dates                     Basis                    Days  Standing
+      2022-03-31   2021-04-01 to 2021-05-31  non-resident               61  final
+                   2021-06-01 to 2022-03-31  resident, exempt          304
+      2023-03-31   2022-04-01 to 2022-08-01  resident, exempt          123  uncertain
+                   2022-08-02 to 2023-03-31  uncertain                 242
+      2024-03-31   2023-04-01 to 2024-01-31  uncertain                 306  uncertain
+                   2024-02-01 to 2024-03-31  resident, may be exempt    60
       2025-03-31   2024-04-01 to 2025-03-31  resident, may be exempt   365  uncertain
 
     """
