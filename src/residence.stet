@@ -40,6 +40,14 @@ pub data OpenDays { span: Span, status: Status, as_soon_as: Date }
 
 // Assesses the days that the records cover, as they stand at the end of the last one.
 pub fn assess(rules: Rules, traveler: Traveler) -> Assessment {
+  spec as_at_last_day = assess_as_at(rules, traveler, traveler.records.to)
+
+  // The answer or the refusal is the one as at the last day, so all that's claimed of that holds.
+  claim if as_at_last_day returns answer {
+    succeeds and result == Assessment { ..answer, as_at: none }
+  }
+
+  claim if as_at_last_day fails reason { fails reason }
   claim if succeeds { are_tiles_of(result.periods, traveler.records) }
 
   Assessment { ..assess_as_at(rules, traveler, traveler.records.to), as_at: none }
@@ -193,28 +201,7 @@ pub fn assess_as_at(rules: Rules, traveler: Traveler, date: Date) -> Assessment 
     a_grant_follows_the_wait(grant, rule.non_resident_for, traveler, facts, statuses)
   }
 
-  var years = List<TaxYear>()
-  if rules.tax_year_begins is some(begins) {
-    daily_bases = bases(rules.exemption, outcome, traveler, history)
-    open_until = facts.open_until(readings, statuses)
-    days = Span { from: traveler.records.from, to: date }
-    years = tax_years(begins, days, timeline, daily_bases, open_until)
-    prove every year in years { agrees_with_statuses(year, facts) } by {
-      rows_keep_statuses(year, daily_bases, facts, statuses)
-    }
-
-    prove every year in years {
-      has_true_exempt_days(year, history.taxpayer(traveler), rules.exemption, outcome)
-    } by {
-      rows_keep_exempt_days(year, daily_bases, history.taxpayer(traveler), rules.exemption, outcome)
-    }
-
-    prove every year in years {
-      has_true_standing(year, facts) and is_safe_to_close(year, facts)
-    } by {
-      standing_follows_facts(year, open_until, facts)
-    }
-  }
+  years = years_of(rules, traveler, facts, history, outcome)
 
   // These refusals come last, even after that of an exemption or a year that leaves the calendar.
   traveler.check_time_abroad(rules.absence)
@@ -333,6 +320,63 @@ spec fn is_safe_to_close(year: TaxYear, facts: Facts) -> Bool {
       facts.has_status(day, :resident) or facts.has_status(day, :non_resident)
     }
   }
+}
+
+// The tax years that share a day with those assessed, if the rules have tax years.
+fn years_of(
+  rules: Rules,
+  traveler: Traveler,
+  facts: Facts,
+  history: History,
+  outcome: Exemption?,
+) -> List<TaxYear> {
+  proved require traveler.is_consistent(), history.timeline == facts.timeline
+  proved require facts.timeline.day(traveler.records.from) == facts.timeline.first
+  proved require facts.has_readings(history.readings), facts.has_statuses(history.statuses)
+  proved require facts.tests.presence.moves_forward(), facts.tests.absence.moves_forward()
+
+  spec assessed = facts.timeline.assessed()
+  spec taxpayer = history.taxpayer(traveler)
+
+  claim if rules.tax_year_begins is none { succeeds and result.is_empty() }
+  claim if rules.tax_year_begins is some(begins) {
+    succeeds == years_fit_calendar(begins, assessed)
+      and (if succeeds {
+        are_years_of(result.map(year => year.span), begins, assessed)
+      })
+  }
+
+  claim if succeeds {
+    every year in result {
+      is_tiled(year)
+        and agrees_with_statuses(year, facts)
+        and has_true_exempt_days(year, taxpayer, rules.exemption, outcome)
+        and has_true_standing(year, facts)
+        and is_safe_to_close(year, facts)
+    }
+  }
+
+  begins = rules.tax_year_begins else return []
+  daily_bases = bases(rules.exemption, outcome, traveler, history)
+  open_until = facts.open_until(history.readings, history.statuses)
+  years = tax_years(begins, facts.timeline.assessed(), facts.timeline, daily_bases, open_until)
+  prove every year in years { agrees_with_statuses(year, facts) } by {
+    rows_keep_statuses(year, daily_bases, facts, history.statuses)
+  }
+
+  prove every year in years {
+    has_true_exempt_days(year, taxpayer, rules.exemption, outcome)
+  } by {
+    rows_keep_exempt_days(year, daily_bases, taxpayer, rules.exemption, outcome)
+  }
+
+  prove every year in years {
+    has_true_standing(year, facts) and is_safe_to_close(year, facts)
+  } by {
+    standing_follows_facts(year, open_until, facts)
+  }
+
+  years
 }
 
 spec fn have_true_counts(periods: [Period], facts: Facts) -> Bool {

@@ -86,6 +86,9 @@ pub fn Timeline.span(self, run: Run) -> Span {
   Span { from: @date(run.first), to: @date(run.end - 1) }
 }
 
+// The dates of the days to assess.
+pub fn Timeline.assessed(self) -> Span { @span(Run { first: @first, end: @end }) }
+
 // Whether `test` is the officer's rule, with each window beginning where the calendar says.
 pub spec fn Timeline.lays_out(self, rule: DayTest, test: SlidingTest) -> Bool {
   opaque
