@@ -48,7 +48,7 @@ pub fn bases(
   traveler: Traveler,
   history: History,
 ) -> List<Basis> {
-  proved require traveler.is_consistent()
+  proved require traveler.has_consistent_past()
   proved require history.timeline.day(traveler.records.from) == history.timeline.first
 
   claim agree_with(result, history.statuses, history.timeline.first)
@@ -79,7 +79,7 @@ fn covers_of(grant: Grant, history: History) -> List<Cover> {
 }
 
 fn uncertain_covers(rule: ExemptionRule, traveler: Traveler, history: History) -> List<Cover> {
-  proved require traveler.is_consistent()
+  proved require traveler.has_consistent_past()
   proved require history.timeline.day(traveler.records.from) == history.timeline.first
 
   must_be = history.must_be_exempt(rule, traveler)

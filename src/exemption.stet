@@ -57,7 +57,7 @@ pub spec fn Exemption.is_earlier_one(self, exempt_until: Date?) -> Bool {
 }
 
 pub fn exemption(rule: ExemptionRule, traveler: Traveler, history: History) -> Exemption {
-  proved require traveler.is_consistent()
+  proved require traveler.has_consistent_past()
   proved require history.timeline.day(traveler.records.from) == history.timeline.first
 
   spec applicant = history.taxpayer(traveler).applicant(rule)
@@ -100,7 +100,8 @@ pub fn exemption(rule: ExemptionRule, traveler: Traveler, history: History) -> E
 data Chance { day: Size, last_maybe_resident: Date? }
 
 fn History.first_chance(self, rule: ExemptionRule, traveler: Traveler) -> Chance? {
-  proved require traveler.is_consistent(), @timeline.day(traveler.records.from) == @timeline.first
+  proved require traveler.has_consistent_past(),
+    @timeline.day(traveler.records.from) == @timeline.first
 
   spec applicant = @taxpayer(traveler).applicant(rule)
 
@@ -239,7 +240,8 @@ pub fn History.running_grant(self, until: Date) -> Grant {
 // For each day, whether it could be in an exemption that began on any day that could be resident
 // after a whole wait.
 pub fn History.could_be_exempt(self, rule: ExemptionRule, traveler: Traveler) -> List<Bool> {
-  proved require traveler.is_consistent(), @timeline.day(traveler.records.from) == @timeline.first
+  proved require traveler.has_consistent_past(),
+    @timeline.day(traveler.records.from) == @timeline.first
 
   spec taxpayer = @taxpayer(traveler)
   spec applicant = taxpayer.applicant(rule)
@@ -289,7 +291,8 @@ fn has_run_out(rule: ExemptionRule, earned_on: Date?, date: Date) -> Bool {
 
 // For each day, whether an uncertain exemption covers it, whichever day that began on.
 pub fn History.must_be_exempt(self, rule: ExemptionRule, traveler: Traveler) -> List<Bool> {
-  proved require traveler.is_consistent(), @timeline.day(traveler.records.from) == @timeline.first
+  proved require traveler.has_consistent_past(),
+    @timeline.day(traveler.records.from) == @timeline.first
 
   spec taxpayer = @taxpayer(traveler)
 

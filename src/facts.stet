@@ -8,7 +8,7 @@ import ./readings {
 }
 import ./rules { Rules }
 import ./timeline { Timeline, windows_fit_calendar, windows_move_forward }
-import ./traveler { Before, Contradiction, Span, Traveler }
+import ./traveler { Before, Span, Traveler }
 import ./whereabouts { Entry, Whereabouts, locate_until, whereabouts_on, whereabouts_until }
 
 part proofs/facts
@@ -23,10 +23,9 @@ pub data Facts {
 
 // The facts as they stand at the end of `last`.
 pub fn Facts.new(rules: Rules, traveler: Traveler, last: Date) -> Facts {
-  claim succeeds
-    == (traveler.records.has(last)
-      and traveler.is_consistent()
-      and windows_fit_calendar(rules, Span { from: traveler.records.from, to: last }))
+  proved require traveler.records.has(last), traveler.has_travel_in_records()
+
+  claim succeeds == windows_fit_calendar(rules, Span { from: traveler.records.from, to: last })
   claim if succeeds { result.follow(rules) and result.describe(traveler) }
   claim if succeeds {
     result.tests.presence.moves_forward() and result.tests.absence.moves_forward()
@@ -51,10 +50,6 @@ pub fn Facts.new(rules: Rules, traveler: Traveler, last: Date) -> Facts {
   // A day is taken as present or absent only if the whole file shows that it was.
   claim if succeeds { are_borne_out(result.days, result.timeline, traveler) }
 
-  if not traveler.records.has(last) { fail Contradiction.outside_records(last) }
-
-  // Later facts are checked too, since a mistyped date could belong to a day that's assessed.
-  traveler.check()
   timeline = Timeline(rules, Span { from: traveler.records.from, to: last })
   days = daily_whereabouts(timeline, traveler)
   has_home = timeline.home_days(traveler.homes)

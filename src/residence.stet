@@ -10,7 +10,7 @@ import ./readings { Status }
 import ./rules { ExemptionRule, Length, Rules }
 import ./runs { Run, runs }
 import ./tax_years { TaxYear, has_doubt, is_tiled, shows, stands_by, tax_years }
-import ./timeline { windows_fit_calendar }
+import ./timeline { BeyondCalendar, windows_fit_calendar }
 import ./traveler { Home, Span, Traveler }
 import ./whereabouts { Gap, Whereabouts }
 import ./year_spans { are_years_of, years_fit_calendar }
@@ -60,7 +60,8 @@ pub fn assess_as_at(rules: Rules, traveler: Traveler, date: Date) -> Assessment 
   spec given = Facts(rules, traveler, date)
   spec assessed = Span { from: min(traveler.records.from, date), to: date }
   spec is_valid = traveler.records.has(date)
-    and traveler.is_consistent()
+    and traveler.has_travel_in_records()
+    and traveler.has_consistent_past()
     and not traveler.left_too_recently(rules.absence)
     and not traveler.is_exempt_too_long(rules)
     and (every home in traveler.homes { home.from <= traveler.records.to })
@@ -187,6 +188,25 @@ pub fn assess_as_at(rules: Rules, traveler: Traveler, date: Date) -> Assessment 
     every year in result.tax_years { is_safe_to_close(year, given) }
   }
 
+  // These are all the refusals, and the first that applies is given. Each check reads the whole
+  // file, since a mistyped later date could belong to a day that's assessed.
+  traveler.check_in_records(date)
+  traveler.check_travel_in_records()
+  traveler.check_past()
+  assessment = assess_within_calendar(rules, traveler, date)
+  traveler.check_time_abroad(rules.absence)
+  traveler.check_exempt_until(rules)
+  traveler.check_homes_begun()
+  assessment
+}
+
+// The steps of an assessment. Only taking them shows whether a window, a granted exemption or a tax
+// year leaves the calendar.
+fn assess_within_calendar(rules: Rules, traveler: Traveler, date: Date) -> Assessment
+    fails BeyondCalendar {
+  proved require traveler.records.has(date)
+  proved require traveler.has_travel_in_records(), traveler.has_consistent_past()
+
   facts = Facts(rules, traveler, date)
   Facts { timeline, tests, has_home, .. } = facts
   readings = facts.readings()
@@ -201,13 +221,6 @@ pub fn assess_as_at(rules: Rules, traveler: Traveler, date: Date) -> Assessment 
     a_grant_follows_the_wait(grant, rule.non_resident_for, traveler, facts, statuses)
   }
 
-  years = years_of(rules, traveler, facts, history, outcome)
-
-  // These refusals come last, even after that of an exemption or a year that leaves the calendar.
-  traveler.check_time_abroad(rules.absence)
-  traveler.check_exempt_until(rules)
-  traveler.check_homes_begun()
-
   Assessment {
     as_at: date,
     periods,
@@ -216,7 +229,7 @@ pub fn assess_as_at(rules: Rules, traveler: Traveler, date: Date) -> Assessment 
     unknown_days: unknown_days(facts),
     open_days: open_days(facts, statuses, openings),
     exemption: outcome,
-    tax_years: years,
+    tax_years: years_of(rules, traveler, facts, history, outcome),
   }
 }
 
@@ -330,7 +343,7 @@ fn years_of(
   history: History,
   outcome: Exemption?,
 ) -> List<TaxYear> {
-  proved require traveler.is_consistent(), history.timeline == facts.timeline
+  proved require traveler.has_consistent_past(), history.timeline == facts.timeline
   proved require facts.timeline.day(traveler.records.from) == facts.timeline.first
   proved require facts.has_readings(history.readings), facts.has_statuses(history.statuses)
   proved require facts.tests.presence.moves_forward(), facts.tests.absence.moves_forward()

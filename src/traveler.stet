@@ -100,10 +100,28 @@ pub Contradiction is Shown {
   }
 }
 
-pub spec fn Traveler.is_consistent(self) -> Bool {
+// Each check below finds only some contradictions. `residence.assess_as_at` gives their order.
+
+// Whether every crossing and every span of missing records is within the records.
+pub spec fn Traveler.has_travel_in_records(self) -> Bool {
   (every date in @arrivals + @departures { @records.has(date) })
-    and (every gap in @missing_records { @records.has(gap.from) and @records.has(gap.to) })
-    and (if @last_resident is some(last) { @before is :abroad and last < @records.from })
+    and every gap in @missing_records { @records.has(gap.from) and @records.has(gap.to) }
+}
+
+internal fn Traveler.check_travel_in_records(self) fails Contradiction {
+  claim succeeds == @has_travel_in_records()
+
+  gap_ends = @missing_records.flat_map(span => [span.from, span.to])
+  for date in @arrivals + @departures + gap_ends { @check_in_records(date) }
+}
+
+internal fn Traveler.check_in_records(self, date: Date) fails Contradiction {
+  if not @records.has(date) { fail Contradiction.outside_records(date) }
+}
+
+// Whether the file's facts about the time before the records agree with each other.
+pub spec fn Traveler.has_consistent_past(self) -> Bool {
+  (if @last_resident is some(last) { @before is :abroad and last < @records.from })
     and (if @exempt_until is some(until) {
       @had_exemption and @before is not :abroad and @records.from <= until
     })
@@ -118,16 +136,8 @@ spec fn Traveler.is_while_abroad(self, home: Home) -> Bool {
     })
 }
 
-pub fn Traveler.check(self) fails Contradiction {
-  claim succeeds == @is_consistent()
-  claim if succeeds {
-    every date in @arrivals + @departures { @records.has(date) }
-  }
-
-  gap_ends = @missing_records.flat_map(span => [span.from, span.to])
-  for date in @arrivals + @departures + gap_ends {
-    if not @records.has(date) { fail Contradiction.outside_records(date) }
-  }
+internal fn Traveler.check_past(self) fails Contradiction {
+  claim succeeds == @has_consistent_past()
 
   if @last_resident is some(last) and (@before is not :abroad or last >= @records.from) {
     fail Contradiction.misplaced_last_resident
@@ -195,4 +205,12 @@ pub fn Traveler.check_exempt_until(self, rules: Rules) fails Contradiction {
 pub fn Traveler.check_homes_begun(self) fails Contradiction {
   late = @homes.first_where(home => home.from > @records.to) else return
   fail Contradiction.home_after_records(late.from)
+}
+
+// For a caller of the library who has no rules yet. `assess` may still refuse a file that passes.
+pub fn Traveler.check(self) fails Contradiction {
+  claim succeeds == (@has_travel_in_records() and @has_consistent_past())
+
+  @check_travel_in_records()
+  @check_past()
 }

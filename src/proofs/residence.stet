@@ -26,7 +26,7 @@ proof fn a_grant_follows_the_wait(
   spec timeline = facts.timeline
   spec applicant = Applicant { wait, traveler, timeline, statuses }
 
-  require facts.describe(traveler), facts.has_statuses(statuses), traveler.is_consistent()
+  require facts.describe(traveler), facts.has_statuses(statuses), traveler.has_consistent_past()
   require timeline.day(traveler.records.from) == timeline.first, applicant.is_due(:granted(grant))
 
   claim waited_until(grant.from, wait, traveler, facts)
