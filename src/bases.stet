@@ -1,8 +1,8 @@
 // How each day is taxed: its status, and for a resident day, whether an exemption covers it.
-import ./exempt_days { Taxpayer }
 import ./exemption { Exemption, Grant, History }
 import ./readings { Status }
 import ./rules { ExemptionRule }
+import ./specs/taxpayer { Taxpayer }
 import ./traveler { Traveler }
 
 pub type Basis = outside_records | non_resident | uncertain | resident | exempt | may_be_exempt

@@ -1,8 +1,8 @@
 // The one-time exemption for someone who becomes resident after a long time as a non-resident.
 import time { Date }
-import ./exempt_days { Taxpayer, could_begin_and_end }
 import ./readings { Reading, Readings, Status }
 import ./rules { ExemptionRule }
+import ./specs/taxpayer { Taxpayer, could_begin_and_end }
 import ./timeline { BeyondCalendar, Timeline }
 import ./traveler { Traveler }
 

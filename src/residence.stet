@@ -1,14 +1,14 @@
 // `assess` turns rules and a traveler's facts into periods of residence.
 import time { Date }
 import ./bases { Basis, agree_with, bases, follow_exemption }
-import ./exempt_days { Taxpayer }
 import ./exemption { Exemption, Grant, History, exemption, expires_in_calendar }
 import ./facts { Facts, a_home_leaves_no_doubt }
 import ./findings { Finding, findings, list_reversals_until }
-import ./newcomers { Applicant, is_too_late }
 import ./readings { Status }
 import ./rules { ExemptionRule, Length, Rules }
 import ./runs { Run, runs }
+import ./specs/applicant { Applicant, is_too_late }
+import ./specs/taxpayer { Taxpayer }
 import ./tax_years { TaxYear, has_doubt, is_tiled, shows, stands_by, tax_years }
 import ./timeline { BeyondCalendar, windows_fit_calendar }
 import ./traveler { Home, Span, Traveler }

@@ -1,11 +1,11 @@
-// Who qualifies for the newcomer exemption. The claims of `exemption` and `assess_as_at` are
-// written in these terms.
+// Specifies who qualifies for the newcomer exemption. Nothing here runs: the claims of `exemption`
+// and `assess_as_at` are written in these terms.
 import time { Date }
-import ./exemption { Exemption }
-import ./readings { Status }
-import ./rules { Length }
-import ./timeline { Timeline }
-import ./traveler { Traveler }
+import ../exemption { Exemption }
+import ../readings { Status }
+import ../rules { Length }
+import ../timeline { Timeline }
+import ../traveler { Traveler }
 
 // `wait` is the time as a non-resident that the exemption needs.
 pub spec data Applicant { wait: Length, traveler: Traveler, timeline: Timeline, statuses: [Status] }

@@ -1,13 +1,13 @@
-// Which resident days are exempt. The claims of `bases` and `assess_as_at` are written in these
-// terms.
+// Specifies which resident days are exempt. Nothing here runs: the claims of `bases` and
+// `assess_as_at` are written in these terms.
 import time { Date }
-import ./bases { Basis }
-import ./exemption { Exemption }
-import ./newcomers { Applicant }
-import ./readings { Reading, Status, is_reaching }
-import ./rules { ExemptionRule, months_between }
-import ./timeline { Timeline }
-import ./traveler { Traveler }
+import ../bases { Basis }
+import ../exemption { Exemption }
+import ../readings { Reading, Status, is_reaching }
+import ../rules { ExemptionRule, months_between }
+import ../timeline { Timeline }
+import ../traveler { Traveler }
+import ./applicant { Applicant }
 
 // `if_absent` is the reading that takes all unknown days as absent, and `if_present` is the other.
 pub spec data Taxpayer {
