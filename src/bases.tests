@@ -94,23 +94,25 @@ test "an unknown past doesn't put a running exemption in doubt" {
 }
 
 // Tries each start in turn, and follows that exemption to its end.
-fn possibly_exempt(rules: Rules, least: World, surely: [Bool], maybe: [Bool]) -> Set<Date> {
+fn possibly_exempt(rules: Rules, if_absent: World, surely: [Bool], maybe: [Bool]) -> Set<Date> {
   rule = rules.exemption else panic("the rules have one")
   var dates = Set<Date>()
-  for start in 0..least.days.size {
+  for start in 0..if_absent.days.size {
     if not maybe[start] { continue }
-    if not model.is_newcomer(rule, least.days, surely, least.last_resident(), start) { continue }
+    if not model.is_newcomer(rule, if_absent.days, surely, if_absent.last_resident(), start) {
+      continue
+    }
 
     var last_month: Int? = none
-    for day in start..least.days.size {
-      today = least.days[day]
+    for day in start..if_absent.days.size {
+      today = if_absent.days[day]
       month = today.date.year * 12 + today.date.month
       if not maybe[day] or month > (last_month else month) { break }
 
       dates.add(today.date)
       if last_month is none
-          and day >= least.first
-          and model.earns_residence(rules, least.days, day) {
+          and day >= if_absent.first
+          and model.earns_residence(rules, if_absent.days, day) {
         last_month = month + rule.months
       }
     }
@@ -121,9 +123,15 @@ fn possibly_exempt(rules: Rules, least: World, surely: [Bool], maybe: [Bool]) ->
 
 // Whether an absence could be met after the presence test first could, from `start` on, and be
 // backdated to before `resident_on`. Leaving for good is the later travel that favors one most.
-fn could_end_first(rules: Rules, least: World, most: World, start: Int, resident_on: Date) -> Bool {
-  staying = most.days + most.steady_future(true)
-  leaving = least.days + least.steady_future(false)
+fn could_end_first(
+  rules: Rules,
+  if_absent: World,
+  if_present: World,
+  start: Int,
+  resident_on: Date,
+) -> Bool {
+  staying = if_present.days + if_present.steady_future(true)
+  leaving = if_absent.days + if_absent.steady_future(false)
   var has_begun = false
   for day in start..leaving.size {
     if not has_begun {
@@ -137,40 +145,48 @@ fn could_end_first(rules: Rules, least: World, most: World, start: Int, resident
 }
 
 // The days that an uncertain exemption covers all the same.
-fn surely_exempt(rules: Rules, least: World, most: World, surely: [Bool], maybe: [Bool]) -> Span? {
+fn surely_exempt(
+  rules: Rules,
+  if_absent: World,
+  if_present: World,
+  surely: [Bool],
+  maybe: [Bool],
+) -> Span? {
   rule = rules.exemption else panic("the rules have one")
-  chance = try first_chance(rule, least, surely, maybe)
-  if not model.is_newcomer(rule, most.days, maybe, most.last_resident(), chance) { return none }
-
-  start = max(chance, least.first)
-  sure = start + (try surely[start..].find(true))
-  from = least.days[sure].date
-  if maybe[start..sure].has(false) or could_end_first(rules, least, most, start, from) {
+  chance = try first_chance(rule, if_absent, surely, maybe)
+  if not model.is_newcomer(rule, if_present.days, maybe, if_present.last_resident(), chance) {
     return none
   }
 
-  (_, soonest_end) = most.exemption(rules, maybe) else panic("that extreme grants it")
+  start = max(chance, if_absent.first)
+  sure = start + (try surely[start..].find(true))
+  from = if_absent.days[sure].date
+  if maybe[start..sure].has(false) or could_end_first(rules, if_absent, if_present, start, from) {
+    return none
+  }
+
+  (_, soonest_end) = if_present.exemption(rules, maybe) else panic("that extreme grants it")
   resident_days = surely[sure..].find(false) else (surely.size - sure)
   to = min(plus(from, resident_days - 1), soonest_end)
   if from <= to { Span { from, to } } else { none }
 }
 
 // The basis of each day of the records, from the model's two extremes.
-fn expected_bases(rules: Rules, least: World, most: World) -> List<Basis> {
-  surely = least.result(rules).is_resident
-  maybe = most.result(rules).is_resident
-  outcome = expected_exemption(rules, least, most)
-  possible = possibly_exempt(rules, least, surely, maybe)
-  sure = surely_exempt(rules, least, most, surely, maybe)
-  List<Basis>.filled_by(least.days.size - least.first, at => {
-    day = least.first + at
-    today = least.days[day].date
+fn expected_bases(rules: Rules, if_absent: World, if_present: World) -> List<Basis> {
+  surely = if_absent.result(rules).is_resident
+  maybe = if_present.result(rules).is_resident
+  outcome = expected_exemption(rules, if_absent, if_present)
+  possible = possibly_exempt(rules, if_absent, surely, maybe)
+  sure = surely_exempt(rules, if_absent, if_present, surely, maybe)
+  List<Basis>.filled_by(if_absent.days.size - if_absent.first, at => {
+    day = if_absent.first + at
+    today = if_absent.days[day].date
     if not maybe[day] { return :non_resident }
     if not surely[day] { return :uncertain }
 
-    if least.traveler.exempt_until is some(until) {
-      if today > until or maybe[least.first..day].has(false) { return :resident }
-      return if surely[least.first..day].has(false) { :may_be_exempt } else { :exempt }
+    if if_absent.traveler.exempt_until is some(until) {
+      if today > until or maybe[if_absent.first..day].has(false) { return :resident }
+      return if surely[if_absent.first..day].has(false) { :may_be_exempt } else { :exempt }
     }
 
     match outcome {

@@ -38,8 +38,8 @@ pub spec fn History.taxpayer(self, traveler: Traveler) -> Taxpayer {
     timeline: @timeline,
     statuses: @statuses,
     has_home: @has_home,
-    if_absent: @readings.least,
-    if_present: @readings.most,
+    if_absent: @readings.if_absent,
+    if_present: @readings.if_present,
   }
 }
 
@@ -173,8 +173,8 @@ fn History.grant(self, rule: ExemptionRule, start: Size, last_resident: Date?) -
   }
 
   // More days present would meet the test sooner, but could also make the residence last longer.
-  earliest_expiry = @expiry(rule, @readings.most, start)
-  latest_expiry = @expiry(rule, @readings.least, start)
+  earliest_expiry = @expiry(rule, @readings.if_present, start)
+  latest_expiry = @expiry(rule, @readings.if_absent, start)
   may_end = @statuses[start..].find_where(status => status is not :resident)
   must_end = @statuses[start..].find_where(status => status is :non_resident)
   Grant {
@@ -273,7 +273,7 @@ pub fn History.could_be_exempt(self, rule: ExemptionRule, traveler: Traveler) ->
       spec start = day
     }
 
-    if earned_on is none and day >= @timeline.first and @earns_residence(@readings.least, day) {
+    if earned_on is none and day >= @timeline.first and @earns_residence(@readings.if_absent, day) {
       earned_on = date
     }
 
@@ -309,7 +309,7 @@ pub fn History.must_be_exempt(self, rule: ExemptionRule, traveler: Traveler) -> 
   if @could_end_before(start, sure_from) { return no_days }
 
   // The months run out soonest if all the unknown days were spent here.
-  earned_on = @first_earned(@readings.most, start)
+  earned_on = @first_earned(@readings.if_present, start)
   List.filled_by(@timeline.end, day => {
     sure_from <= day < sure_until and not has_run_out(rule, earned_on, @timeline.date(day))
   })
@@ -322,11 +322,12 @@ fn History.next_other_than(self, status: Status, start: Size) -> Size {
 
 // Whether a residence from `start` on could be over before `day`, even by later travel.
 fn History.could_end_before(self, start: Size, day: Size) -> Bool {
-  claim result == could_begin_and_end(@readings.most, @readings.least, start, day)
+  claim result == could_begin_and_end(@readings.if_present, @readings.if_absent, start, day)
 
-  days_to_meet = @readings.most.verdicts[start..].find_where(verdict => verdict?.kind == :presence)
+  days_to_meet =
+    @readings.if_present.verdicts[start..].find_where(verdict => verdict?.kind == :presence)
   first_met = start + (days_to_meet else return false)
-  @readings.least.verdicts[first_met + 1..].any(verdict => {
+  @readings.if_absent.verdicts[first_met + 1..].any(verdict => {
     verdict is some(met) and met.kind is :absence and met.outcome.effective < day
   })
 }

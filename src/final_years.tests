@@ -18,11 +18,11 @@ fn open_until(rules: Rules, traveler: Traveler, as_at: Date? = none) -> List<Dat
 }
 
 // The same by the model, which tries every future with both extremes of the unknown days.
-fn expected_open_until(rules: Rules, least: World, most: World) -> List<Date?> {
-  surely = least.result(rules).is_resident
-  maybe = most.result(rules).is_resident
-  var latest = List<Date?>.filled(least.days.size, none)
-  for world in [least, most] {
+fn expected_open_until(rules: Rules, if_absent: World, if_present: World) -> List<Date?> {
+  surely = if_absent.result(rules).is_resident
+  maybe = if_present.result(rules).is_resident
+  var latest = List<Date?>.filled(if_absent.days.size, none)
+  for world in [if_absent, if_present] {
     for change in world.future_tests(rules) {
       for day, today in world.days {
         is_reversed = today.date >= change.effective
@@ -36,7 +36,7 @@ fn expected_open_until(rules: Rules, least: World, most: World) -> List<Date?> {
     }
   }
 
-  latest[least.first..]
+  latest[if_absent.first..]
 }
 
 type LastDay = Int where 0 <= it < small_days
@@ -53,9 +53,9 @@ test "a year is open until the last test that any future could meet against a da
   var traveler = copy world.traveler
   for taken in 0..=losses.size {
     if taken > 0 { losses[taken - 1].apply(edit traveler) }
-    least = extreme(world, traveler, :absent)
-    most = extreme(world, traveler, :present)
-    expect open_until(rules, traveler) == expected_open_until(rules, least, most)
+    if_absent = extreme(world, traveler, :absent)
+    if_present = extreme(world, traveler, :present)
+    expect open_until(rules, traveler) == expected_open_until(rules, if_absent, if_present)
   }
 }
 

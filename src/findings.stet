@@ -44,8 +44,8 @@ spec fn Finding.reports(self, timeline: Timeline, tests: Tests, reversal: Verdic
 
 spec fn Finding.is_true(self, timeline: Timeline, tests: Tests, readings: Readings) -> Bool {
   day = timeline.day(@window.to)
-  if_present = reversal_on(readings.most, day)
-  if_absent = reversal_on(readings.least, day)
+  if_present = reversal_on(readings.if_present, day)
+  if_absent = reversal_on(readings.if_absent, day)
   timeline.first <= day < timeline.end
     and (@assuming is none) == (if_present == if_absent)
     and @reports(timeline, tests, if @assuming == :absent { if_absent } else { if_present })
@@ -63,8 +63,9 @@ pub spec fn list_reversals_until(
 
   (every listed in found { listed.is_true(timeline, tests, readings) })
     and every day in timeline.first..end {
-      (reversal_on(readings.most, day) is none or has_finding(found, timeline, day, :present))
-        and (reversal_on(readings.least, day) is none or has_finding(found, timeline, day, :absent))
+      (reversal_on(readings.if_present, day) is none or has_finding(found, timeline, day, :present))
+        and (reversal_on(readings.if_absent, day) is none
+          or has_finding(found, timeline, day, :absent))
     }
 }
 
@@ -79,8 +80,8 @@ pub fn findings(timeline: Timeline, tests: Tests, readings: Readings) -> List<Fi
   claim list_reversals_until(result, timeline, tests, readings, timeline.end)
 
   var found = List<Finding>()
-  if_present = reversals(readings.most)
-  if_absent = reversals(readings.least)
+  if_present = reversals(readings.if_present)
+  if_absent = reversals(readings.if_absent)
   for day in timeline.first..timeline.end {
     invariant list_reversals_until(found, timeline, tests, readings, day)
 

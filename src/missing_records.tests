@@ -248,19 +248,19 @@ fn expect_same_days(assessment: Assessment, recorded: Traveler) {
   expect assessment.unknown_days == unknown
 }
 
-fn expect_same_statuses(assessment: Assessment, rules: Rules, least: World, most: World) {
-  surely = least.result(rules).is_resident
-  maybe = most.result(rules).is_resident
-  by_leaving = least.steady_reversals(rules)
-  by_staying = most.steady_reversals(rules)
-  for day in least.first..least.days.size {
+fn expect_same_statuses(assessment: Assessment, rules: Rules, if_absent: World, if_present: World) {
+  surely = if_absent.result(rules).is_resident
+  maybe = if_present.result(rules).is_resident
+  by_leaving = if_absent.steady_reversals(rules)
+  by_staying = if_present.steady_reversals(rules)
+  for day in if_absent.first..if_absent.days.size {
     expected: (Status, Date?) = match (surely[day], maybe[day]) {
       (true, true) => (:resident, by_leaving[day])
       (false, false) => (:non_resident, by_staying[day])
       else => (:uncertain, none)
     }
 
-    date = least.days[day].date
+    date = if_absent.days[day].date
     expect (status_on(assessment, date), opening_on(assessment, date)) == expected
   }
 }
@@ -280,9 +280,10 @@ fn expect_same_findings(assessment: Assessment, if_absent: [Change], if_present:
 }
 
 // The first day on which residence could have begun after a whole wait.
-pub fn first_chance(rule: ExemptionRule, least: World, surely: [Bool], maybe: [Bool]) -> Int? {
-  for day in model.residence_start(maybe, least.first)..least.days.size {
-    if maybe[day] and model.is_newcomer(rule, least.days, surely, least.last_resident(), day) {
+pub fn first_chance(rule: ExemptionRule, if_absent: World, surely: [Bool], maybe: [Bool]) -> Int? {
+  for day in model.residence_start(maybe, if_absent.first)..if_absent.days.size {
+    if maybe[day]
+        and model.is_newcomer(rule, if_absent.days, surely, if_absent.last_resident(), day) {
       return day
     }
   }
@@ -291,22 +292,24 @@ pub fn first_chance(rule: ExemptionRule, least: World, surely: [Bool], maybe: [B
 }
 
 // It's granted if both extremes grant it from the first day on which it could have begun.
-pub fn expected_exemption(rules: Rules, least: World, most: World) -> Exemption {
+pub fn expected_exemption(rules: Rules, if_absent: World, if_present: World) -> Exemption {
   rule = rules.exemption else panic("the rules have one")
-  surely = least.result(rules).is_resident
-  maybe = most.result(rules).is_resident
-  day = first_chance(rule, least, surely, maybe) else return :not_eligible
+  surely = if_absent.result(rules).is_resident
+  maybe = if_present.result(rules).is_resident
+  day = first_chance(rule, if_absent, surely, maybe) else return :not_eligible
 
-  from = least.days[max(day, least.first)].date
-  starts = [least.exemption(rules, surely), most.exemption(rules, maybe)]
-  if model.residence_start(surely, max(day, least.first)) != day
+  from = if_absent.days[max(day, if_absent.first)].date
+  starts = [if_absent.exemption(rules, surely), if_present.exemption(rules, maybe)]
+  if model.residence_start(surely, max(day, if_absent.first)) != day
       or not starts.all(dates => dates is some((start, _)) and start == from) {
     return :uncertain(from)
   }
 
   // It ends soonest with the earliest qualifying day and the shortest residence.
-  shortest = model.exemption(rules, most.days, most.first, surely, least.last_resident())
-  longest = model.exemption(rules, least.days, least.first, maybe, most.last_resident())
+  shortest =
+    model.exemption(rules, if_present.days, if_present.first, surely, if_absent.last_resident())
+  longest =
+    model.exemption(rules, if_absent.days, if_absent.first, maybe, if_present.last_resident())
   (some((_, earliest_end)), some((_, latest_end))) = (shortest, longest) else panic("both grant it")
   :granted(Grant { from, earliest_end, latest_end })
 }
@@ -317,12 +320,17 @@ fn expect_exact_doubt(rules: Rules, world: World, losses: [Loss]) {
   for loss in losses {
     loss.apply(edit traveler)
     assessment = worlds.assess_unless_too_recent(rules, traveler) else continue
-    least = extreme(world, traveler, :absent)
-    most = extreme(world, traveler, :present)
+    if_absent = extreme(world, traveler, :absent)
+    if_present = extreme(world, traveler, :present)
     expect_same_days(assessment, traveler)
-    expect_same_statuses(assessment, rules, least, most)
-    expect_same_findings(assessment, least.result(rules).changes, most.result(rules).changes)
-    expect worlds.exemption_without_warning(assessment) == expected_exemption(rules, least, most)
+    expect_same_statuses(assessment, rules, if_absent, if_present)
+    expect_same_findings(
+      assessment,
+      if_absent.result(rules).changes,
+      if_present.result(rules).changes,
+    )
+    expect worlds.exemption_without_warning(assessment)
+      == expected_exemption(rules, if_absent, if_present)
   }
 }
 

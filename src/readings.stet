@@ -14,7 +14,9 @@ pub type Status = resident | non_resident | uncertain
 // One way of filling in what's unknown. It has a verdict, or none, for each day.
 pub data Reading { was_resident: Bool, verdicts: List<Verdict?> }
 
-pub data Readings { least: Reading, most: Reading } where least.verdicts.size == most.verdicts.size
+// The two extremes: absent on all the unknown days, and present on all of them.
+pub data Readings { if_absent: Reading, if_present: Reading }
+  where if_absent.verdicts.size == if_present.verdicts.size
 
 // Whether the reading follows the rules for these days present.
 pub spec fn Reading.follows(self, tests: Tests, is_present: [Bool]) -> Bool {
@@ -31,10 +33,10 @@ pub spec fn fills_in(is_present: [Bool], days: [Whereabouts]) -> Bool {
 
 // Whether these are the two extreme readings of the days.
 pub spec fn Readings.are_of(self, tests: Tests, days: [Whereabouts], before: Before) -> Bool {
-  @least.was_resident == (before is :resident)
-    and @most.was_resident == (before is not :abroad)
-    and @least.follows(tests, days.map(day => day is :present))
-    and @most.follows(tests, days.map(day => day is not :absent))
+  @if_absent.was_resident == (before is :resident)
+    and @if_present.was_resident == (before is not :abroad)
+    and @if_absent.follows(tests, days.map(day => day is :present))
+    and @if_present.follows(tests, days.map(day => day is not :absent))
 }
 
 pub fn Readings.new(tests: Tests, days: [Whereabouts], before: Before) -> Readings {
@@ -43,11 +45,11 @@ pub fn Readings.new(tests: Tests, days: [Whereabouts], before: Before) -> Readin
   claim result.are_of(tests, days, before)
 
   Readings {
-    least: Reading {
+    if_absent: Reading {
       was_resident: before is :resident,
       verdicts: tests.verdicts(days.map(day => day is :present)),
     },
-    most: Reading {
+    if_present: Reading {
       was_resident: before is not :abroad,
       verdicts: tests.verdicts(days.map(day => day is not :absent)),
     },
@@ -56,7 +58,7 @@ pub fn Readings.new(tests: Tests, days: [Whereabouts], before: Before) -> Readin
 
 // The status of each day before `end`, as those days stand.
 pub fn Readings.statuses(self, has_home: [Bool], end: Size) -> List<Status> {
-  require end <= has_home.size, has_home.size == @least.verdicts.size
+  require end <= has_home.size, has_home.size == @if_absent.verdicts.size
 
   claim result.size == end
   claim every day in 0..end {
@@ -64,12 +66,16 @@ pub fn Readings.statuses(self, has_home: [Bool], end: Size) -> List<Status> {
   }
 
   claim every day, status in result {
-    status == status_of(has_home[day], @least.is_resident(end, day), @most.is_resident(end, day))
+    status == status_of(
+      has_home[day],
+      @if_absent.is_resident(end, day),
+      @if_present.is_resident(end, day),
+    )
   }
 
-  least = resident_days(@least.verdicts[..end], @least.was_resident)
-  most = resident_days(@most.verdicts[..end], @most.was_resident)
-  List.filled_by(end, day => status_of(has_home[day], least[day], most[day]))
+  if_absent = resident_days(@if_absent.verdicts[..end], @if_absent.was_resident)
+  if_present = resident_days(@if_present.verdicts[..end], @if_present.was_resident)
+  List.filled_by(end, day => status_of(has_home[day], if_absent[day], if_present[day]))
 }
 
 table status_of(has_home: Bool, is_surely_resident: Bool, may_be_resident: Bool) -> Status {
@@ -82,7 +88,7 @@ table status_of(has_home: Bool, is_surely_resident: Bool, may_be_resident: Bool)
 // For each day that has a status, the first later day on which a test could reverse it, or none if
 // no travel could. An uncertain day has no status to reverse.
 pub fn Readings.openings(self, statuses: [Status], has_home: [Bool]) -> List<Size?> {
-  require statuses.size <= has_home.size, has_home.size == @least.verdicts.size
+  require statuses.size <= has_home.size, has_home.size == @if_absent.verdicts.size
 
   claim result.size == statuses.size
   claim every day, opening in result {
@@ -91,8 +97,8 @@ pub fn Readings.openings(self, statuses: [Status], has_home: [Bool]) -> List<Siz
 
   claim every day, opening in result {
     (opening is not none) == match statuses[day] {
-      :non_resident => not has_home[day] and @most.reaches(:presence, statuses.size, day)
-      :resident => not has_home[day] and @least.reaches(:absence, statuses.size, day)
+      :non_resident => not has_home[day] and @if_present.reaches(:presence, statuses.size, day)
+      :resident => not has_home[day] and @if_absent.reaches(:absence, statuses.size, day)
       :uncertain => false
     }
   }
@@ -100,15 +106,15 @@ pub fn Readings.openings(self, statuses: [Status], has_home: [Bool]) -> List<Siz
   claim every day, opening in result {
     if opening is some(met_on) {
       if statuses[day] is :resident {
-        @least.first_reaches(:absence, statuses.size, day, met_on)
+        @if_absent.first_reaches(:absence, statuses.size, day, met_on)
       } else {
-        @most.first_reaches(:presence, statuses.size, day, met_on)
+        @if_present.first_reaches(:presence, statuses.size, day, met_on)
       }
     }
   }
 
-  by_staying = @most.furthest_reach(:presence, statuses.size)
-  by_leaving = @least.furthest_reach(:absence, statuses.size)
+  by_staying = @if_present.furthest_reach(:presence, statuses.size)
+  by_leaving = @if_absent.furthest_reach(:absence, statuses.size)
   List<Size?>.filled_by(statuses.size, day => {
     if has_home[day] { return none }
     reach = try match statuses[day] {
@@ -145,13 +151,13 @@ fn Reading.furthest_reach(self, kind: TestKind, end: Size) -> Reach? {
 // For each day that has a status, the last day on which a test could be met that reverses it or any
 // earlier day, or none if no travel could.
 pub fn Readings.open_until(self, statuses: [Status], has_home: [Bool]) -> List<Size?> {
-  require statuses.size <= has_home.size, has_home.size == @least.verdicts.size
+  require statuses.size <= has_home.size, has_home.size == @if_absent.verdicts.size
 
   claim result.size == statuses.size
   claim every day, last in result { @is_open_until(statuses, has_home, day, last) }
 
-  by_staying = @most.last_reaches(:presence, statuses.size)
-  by_leaving = @least.last_reaches(:absence, statuses.size)
+  by_staying = @if_present.last_reaches(:presence, statuses.size)
+  by_leaving = @if_absent.last_reaches(:absence, statuses.size)
   var days = List<Size?>(), latest: Size? = none
   for day, status in statuses {
     invariant @is_open_until(statuses, has_home, day - 1, latest)
@@ -177,11 +183,11 @@ pub spec fn Readings.contest(
   day: Int,
   met_on: Int,
 ) -> Bool {
-  0 <= day < statuses.size <= met_on < @least.verdicts.size == has_home.size
+  0 <= day < statuses.size <= met_on < @if_absent.verdicts.size == has_home.size
     and not has_home[day]
     and match statuses[day] {
-      :non_resident => is_reaching(@most.verdicts[met_on], :presence, day)
-      :resident => is_reaching(@least.verdicts[met_on], :absence, day)
+      :non_resident => is_reaching(@if_present.verdicts[met_on], :presence, day)
+      :resident => is_reaching(@if_absent.verdicts[met_on], :absence, day)
       :uncertain => false
     }
 }
@@ -281,12 +287,12 @@ pub spec fn is_possible(
 
 // Whether `truth` gives the day at least the one reading's residence, and at most the other's.
 pub spec fn Readings.enclose(self, truth: Reading, end: Int, day: Int) -> Bool {
-  require 0 <= end <= truth.verdicts.size, end <= @least.verdicts.size
+  require 0 <= end <= truth.verdicts.size, end <= @if_absent.verdicts.size
 
   if truth.is_resident(end, day) {
-    @most.is_resident(end, day)
+    @if_present.is_resident(end, day)
   } else {
-    not @least.is_resident(end, day)
+    not @if_absent.is_resident(end, day)
   }
 }
 
@@ -308,10 +314,10 @@ pub proof fn truth_is_between_readings(
   lies_between(readings, tests, days, before, truth, is_present)
 
   // The truth has at least the residence of the reading with the fewest days present.
-  residence_is_ordered(readings.least, truth, end, day)
+  residence_is_ordered(readings.if_absent, truth, end, day)
 
   // It has at most that of the reading with the most.
-  residence_is_ordered(truth, readings.most, end, day)
+  residence_is_ordered(truth, readings.if_present, end, day)
 }
 
 // No test goes back further than it does in the extreme that favors it.
@@ -329,11 +335,11 @@ pub proof fn readings_reach_furthest(
   require 0 <= met_on < days.size
 
   claim if is_reaching(truth.verdicts[met_on], :presence, day) {
-    is_reaching(readings.most.verdicts[met_on], :presence, day)
+    is_reaching(readings.if_present.verdicts[met_on], :presence, day)
   }
 
   claim if is_reaching(truth.verdicts[met_on], :absence, day) {
-    is_reaching(readings.least.verdicts[met_on], :absence, day)
+    is_reaching(readings.if_absent.verdicts[met_on], :absence, day)
   }
 
   // On each day, the truth's verdict lies between those of the two extremes.
@@ -380,19 +386,19 @@ pub proof fn only_unknown_days_leave_doubt(
   claim readings.statuses(has_home, end)[day] is not :uncertain
 
   prove every earlier in 0..end {
-    is_ordered(readings.most.verdicts[earlier], readings.least.verdicts[earlier])
+    is_ordered(readings.if_present.verdicts[earlier], readings.if_absent.verdicts[earlier])
   } by {
     verdicts_are_ordered(
       tests,
-      readings.most,
+      readings.if_present,
       days.map(known => known is not :absent),
-      readings.least,
+      readings.if_absent,
       days.map(known => known is :present),
       earlier,
     )
   }
 
-  residence_is_ordered(readings.most, readings.least, end, day)
+  residence_is_ordered(readings.if_present, readings.if_absent, end, day)
 }
 
 // A certain status that has no opening is still the true one on any later day, whatever the
@@ -420,10 +426,10 @@ pub proof fn settled_statuses_never_change(
   truth_is_between_readings(readings, tests, days, before, truth, is_present, later, day)
 
   // With no opening, the lower bound on a resident day can't fall.
-  only_a_test_reverses(readings.least, statuses.size, later, day)
+  only_a_test_reverses(readings.if_absent, statuses.size, later, day)
 
   // Nor can the upper bound on a non-resident day rise.
-  only_a_test_reverses(readings.most, statuses.size, later, day)
+  only_a_test_reverses(readings.if_present, statuses.size, later, day)
 }
 
 // Whether `opening` is the first day from `end` on whose counts reverse `day`, or none if none do.

@@ -169,8 +169,8 @@ pub fn assess_as_at(rules: Rules, traveler: Traveler, date: Date) -> Assessment 
       timeline: given.timeline,
       statuses: given.statuses(given.readings()),
       has_home: given.has_home,
-      if_absent: given.readings().least,
-      if_present: given.readings().most,
+      if_absent: given.readings().if_absent,
+      if_present: given.readings().if_present,
     }
 
     every year in result.tax_years {

@@ -7,26 +7,26 @@ proof fn readings_stand_for_every_course(facts: Facts, readings: Readings, day: 
   require 0 <= day < end <= facts.timeline.size
 
   claim facts.could_be(true, day, end)
-    == (facts.has_home[day] or readings.most.is_resident(end, day))
+    == (facts.has_home[day] or readings.if_present.is_resident(end, day))
   claim facts.could_be(false, day, end)
-    != (facts.has_home[day] or readings.least.is_resident(end, day))
-  claim if readings.least.is_resident(end, day) { readings.most.is_resident(end, day) }
+    != (facts.has_home[day] or readings.if_absent.is_resident(end, day))
+  claim if readings.if_absent.is_resident(end, day) { readings.if_present.is_resident(end, day) }
 
-  spec least = Course {
+  spec if_absent = Course {
     is_present: facts.days.map(known => known is :present),
-    reading: readings.least,
+    reading: readings.if_absent,
   }
 
-  spec most = Course {
+  spec if_present = Course {
     is_present: facts.days.map(known => known is not :absent),
-    reading: readings.most,
+    reading: readings.if_present,
   }
 
   // The traveler could really have been absent on every unknown day.
-  course_shows_what_could_be(facts, least, day, end)
+  course_shows_what_could_be(facts, if_absent, day, end)
 
   // Or present on every one.
-  course_shows_what_could_be(facts, most, day, end)
+  course_shows_what_could_be(facts, if_present, day, end)
 
   // Every other course lies between those two.
   prove every course: Course {
@@ -55,7 +55,7 @@ proof fn opening_is_first_reversal(
   opening: Size?,
 ) {
   spec end = facts.timeline.end
-  spec reading = if status is :resident { readings.least } else { readings.most }
+  spec reading = if status is :resident { readings.if_absent } else { readings.if_present }
   spec kind = if status is :resident { TestKind.absence } else { TestKind.presence }
 
   require facts.has_readings(readings), 0 <= day < end, facts.has_status(day, status)
@@ -95,7 +95,7 @@ proof fn readings_meet_every_test(
   met_on: Int,
   day: Int,
 ) {
-  spec reading = if kind is :presence { readings.most } else { readings.least }
+  spec reading = if kind is :presence { readings.if_present } else { readings.if_absent }
 
   require facts.has_readings(readings), 0 <= met_on < facts.timeline.size
 

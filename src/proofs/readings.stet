@@ -52,21 +52,21 @@ proof fn lies_between(
 ) {
   require readings.are_of(tests, days, before), is_possible(truth, is_present, tests, days, before)
 
-  claim are_ordered(readings.least, truth, days.size)
-  claim are_ordered(truth, readings.most, days.size)
+  claim are_ordered(readings.if_absent, truth, days.size)
+  claim are_ordered(truth, readings.if_present, days.size)
 
   spec surely = days.map(known => known is :present)
   prove every day in 0..days.size {
-    is_ordered(readings.least.verdicts[day], truth.verdicts[day])
+    is_ordered(readings.if_absent.verdicts[day], truth.verdicts[day])
   } by {
-    verdicts_are_ordered(tests, readings.least, surely, truth, is_present, day)
+    verdicts_are_ordered(tests, readings.if_absent, surely, truth, is_present, day)
   }
 
   spec possibly = days.map(known => known is not :absent)
   prove every day in 0..days.size {
-    is_ordered(truth.verdicts[day], readings.most.verdicts[day])
+    is_ordered(truth.verdicts[day], readings.if_present.verdicts[day])
   } by {
-    verdicts_are_ordered(tests, truth, is_present, readings.most, possibly, day)
+    verdicts_are_ordered(tests, truth, is_present, readings.if_present, possibly, day)
   }
 }
 

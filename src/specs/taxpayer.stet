@@ -9,7 +9,6 @@ import ../timeline { Timeline }
 import ../traveler { Traveler }
 import ./applicant { Applicant }
 
-// `if_absent` is the reading that takes all unknown days as absent, and `if_present` is the other.
 pub spec data Taxpayer {
   traveler: Traveler,
   timeline: Timeline,
