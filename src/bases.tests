@@ -1,5 +1,5 @@
 import time { Date }
-import ./missing_records { Loss, expected_exemption, extreme, first_chance }
+import ./missing_records { Loss, expected_exemption, extreme }
 import ./model
 import ./residence { assess }
 import ./rules { Rules, YearStart }
@@ -153,7 +153,7 @@ fn surely_exempt(
   maybe: [Bool],
 ) -> Span? {
   rule = rules.exemption else panic("the rules have one")
-  chance = try first_chance(rule, if_absent, surely, maybe)
+  chance = try missing_records.first_chance(rule, if_absent, surely, maybe)
   if not model.is_newcomer(rule, if_present.days, maybe, if_present.last_resident(), chance) {
     return none
   }

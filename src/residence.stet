@@ -1,9 +1,10 @@
 // `assess` turns rules and a traveler's facts into periods of residence.
 import time { Date }
 import ./bases { Basis, agree_with, bases, follow_exemption }
-import ./exemption { Exemption, Grant, History, exemption, expires_in_calendar }
+import ./exemption { Exemption, Grant, exemption, expires_in_calendar }
 import ./facts { Facts, a_home_leaves_no_doubt }
 import ./findings { Finding, findings, list_reversals_until }
+import ./history { History }
 import ./readings { Status }
 import ./rules { ExemptionRule, Length, Rules }
 import ./runs { Run, runs }

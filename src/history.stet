@@ -1,0 +1,51 @@
+// What has been worked out about each day, by the time that the exemption is considered.
+import time { Date }
+import ./readings { Reading, Readings, Status }
+import ./specs/taxpayer { Taxpayer }
+import ./timeline { Timeline }
+import ./traveler { Traveler }
+
+// The days until the records end, as the exemption needs them.
+pub data History {
+  timeline: Timeline,
+  statuses: [Status],
+  openings: [Size?],
+  has_home: [Bool],
+  readings: read Readings,
+} where statuses.size == timeline.end
+
+pub spec fn History.taxpayer(self, traveler: Traveler) -> Taxpayer {
+  Taxpayer {
+    traveler,
+    timeline: @timeline,
+    statuses: @statuses,
+    has_home: @has_home,
+    if_absent: @readings.if_absent,
+    if_present: @readings.if_present,
+  }
+}
+
+// The first day from `start` on that the months could be counted from.
+pub fn History.first_earned(self, reading: Reading, start: Size) -> Date? {
+  for day in start..@timeline.end {
+    if @earns_residence(reading, day) { return @timeline.date(day) }
+  }
+
+  none
+}
+
+// Whether the day has a home, or meets the presence test.
+pub fn History.earns_residence(self, reading: Reading, day: Int) -> Bool {
+  @has_home[day] or reading.verdicts[day]?.kind == :presence
+}
+
+// The expiry, or the last day of a residence of `resident_days` from `start` if that comes first.
+pub fn History.cut_short(self, expiry: Date, start: Size, resident_days: Int?) -> Date {
+  last = start + (resident_days else return expiry) - 1
+  if last < @timeline.day(expiry) { @timeline.date(last) } else { expiry }
+}
+
+// The first day from `start` on that has another status, or the end of the records if none does.
+pub fn History.next_other_than(self, status: Status, start: Size) -> Size {
+  start + (@statuses[start..].find_where(other => other != status) else return @timeline.end)
+}
