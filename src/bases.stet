@@ -1,11 +1,13 @@
 // How each day is taxed: its status, and for a resident day, whether an exemption covers it.
 import time { Date }
-import ./exemption { Exemption, Grant }
+import ./exemption { Exemption }
 import ./history { History }
 import ./newcomers { first_chance, has_sure_wait, is_newcomer, last_known_residence, later_of }
 import ./readings { Readings, Status }
-import ./rules { ExemptionRule }
+import ./rules { ExemptionRule, months_between }
+import ./runs { Run }
 import ./specs/taxpayer { Taxpayer, could_begin_and_end }
+import ./timeline { Timeline }
 import ./traveler { Traveler }
 
 pub type Basis = outside_records | non_resident | uncertain | resident | exempt | may_be_exempt
@@ -59,37 +61,16 @@ pub fn bases(
 
   History { timeline, statuses, .. } = history
   covers = match (rule, outcome) {
-    (_, some(:granted(grant))) => covers_of(grant, history)
-    (_, some(:granted_before(until))) => covers_of(running_grant(history, until), history)
-    (some(terms), some(:uncertain(_))) => uncertain_covers(terms, traveler, history)
+    (_, some(:granted(grant))) =>
+      dated_covers(timeline, timeline.day(grant.from), (grant.earliest_end, grant.latest_end))
+    (_, some(:granted_before(until))) =>
+      dated_covers(timeline, timeline.first, history.ends(timeline.first, until, until))
+    (some(terms), some(:uncertain(_))) => uncertain_covers(history, terms, traveler)
     else => List.filled(timeline.end, Cover.uncovered)
   }
 
   List<Basis>.filled_by(timeline.end, day => {
     if day < timeline.first { :outside_records } else { basis_of(statuses[day], covers[day]) }
-  })
-}
-
-fn covers_of(grant: Grant, history: History) -> List<Cover> {
-  timeline = history.timeline
-  first = timeline.day(grant.from)
-  last_sure = timeline.day(grant.earliest_end)
-  last = timeline.day(grant.latest_end)
-  List<Cover>.filled_by(timeline.end, day => {
-    if first <= day <= last_sure { return :covered }
-    if first <= day <= last { :in_doubt } else { :uncovered }
-  })
-}
-
-fn uncertain_covers(rule: ExemptionRule, traveler: Traveler, history: History) -> List<Cover> {
-  proved require traveler.has_consistent_past()
-  proved require history.timeline.day(traveler.records.from) == history.timeline.first
-
-  must_be = must_be_exempt(history, rule, traveler)
-  could_be = could_be_exempt(history, rule, traveler)
-  List<Cover>.filled_by(history.timeline.end, day => {
-    if must_be[day] { return :covered }
-    if could_be[day] { :in_doubt } else { :uncovered }
   })
 }
 
@@ -101,22 +82,29 @@ table basis_of(status: Status, cover: Cover) -> Basis {
   :resident     | :uncovered => :resident
 }
 
-// What the records have of an exemption that began before them, and runs out on `until`. An end on
-// their eve means that they have none of it.
-fn running_grant(history: History, until: Date) -> Grant {
-  start = history.timeline.first
-  may_end = history.statuses[start..].find_where(status => status is not :resident)
-  must_end = history.statuses[start..].find_where(status => status is :non_resident)
-  Grant {
-    from: history.timeline.date(start),
-    earliest_end: history.cut_short(until, start, may_end),
-    latest_end: history.cut_short(until, start, must_end),
-  }
+// Each day's cover by an exemption that begins on `first`, and has these earliest and latest ends.
+fn dated_covers(timeline: Timeline, first: Int, ends: (Date, Date)) -> List<Cover> {
+  last_sure = timeline.day(ends.0)
+  last = timeline.day(ends.1)
+  List<Cover>.filled_by(timeline.end, day => {
+    if first <= day <= last_sure { return :covered }
+    if first <= day <= last { :in_doubt } else { :uncovered }
+  })
 }
 
-// For each day, whether it could be in an exemption that began on any day that could be resident
-// after a whole wait.
-fn could_be_exempt(history: History, rule: ExemptionRule, traveler: Traveler) -> List<Bool> {
+fn uncertain_covers(history: History, rule: ExemptionRule, traveler: Traveler) -> List<Cover> {
+  proved require traveler.has_consistent_past()
+  proved require history.timeline.day(traveler.records.from) == history.timeline.first
+
+  var covers = possible_covers(history, rule, traveler)
+  sure = surely_covered(history, rule, traveler) else return covers
+  for day in sure.first..sure.end { covers[day] = :covered }
+  covers
+}
+
+// Puts each day in doubt that an exemption could cover, if it began on any day that could be
+// resident after a whole wait.
+fn possible_covers(history: History, rule: ExemptionRule, traveler: Traveler) -> List<Cover> {
   proved require traveler.has_consistent_past()
   proved require history.timeline.day(traveler.records.from) == history.timeline.first
 
@@ -124,14 +112,17 @@ fn could_be_exempt(history: History, rule: ExemptionRule, traveler: Traveler) ->
   spec applicant = taxpayer.applicant(rule)
 
   claim result.size == history.timeline.end
-  claim every day, could_be in result { could_be == taxpayer.could_be_exempt(rule, day) }
+  claim every day, cover in result {
+    cover is not :covered and (cover is :in_doubt) == taxpayer.could_be_exempt(rule, day)
+  }
 
   History { timeline, statuses, readings, .. } = history
   var last_surely_resident = last_known_residence(traveler, timeline)
 
   // The one that could have begun last would also end last, so it's the only one to follow.
-  var has_begun = false, earned_on: Date? = none, days = List<Bool>()
+  var has_begun = false, runs_out: Int? = none, covers = List<Cover>()
   spec var start = 0
+  spec var earned_on: Date? = none
   for day, status in statuses {
     invariant applicant.was_last_resident(last_surely_resident, day)
     invariant if has_begun { taxpayer.may_run(rule, start, day - 1) }
@@ -140,60 +131,66 @@ fn could_be_exempt(history: History, rule: ExemptionRule, traveler: Traveler) ->
     }
 
     invariant 0 <= start <= day and taxpayer.is_first_earned(earned_on, start, day)
-    invariant every done, could_be in days { could_be == taxpayer.could_be_exempt(rule, done) }
+    invariant (earned_on is none) == (runs_out is none)
+    invariant if earned_on is some(earned) and runs_out is some(end) {
+      is_after_months(timeline, rule, earned, end)
+    }
+
+    invariant every done, cover in covers {
+      cover is not :covered and (cover is :in_doubt) == taxpayer.could_be_exempt(rule, done)
+    }
 
     date = timeline.date(day)
     if status is :non_resident {
       has_begun = false
     } else if is_newcomer(rule, last_surely_resident, date) {
       has_begun = true
-      earned_on = none
+      runs_out = none
+      spec earned_on = none
       spec start = day
     }
 
-    if earned_on is none
+    if runs_out is none
         and day >= timeline.first
         and history.earns_residence(readings.if_absent, day) {
-      earned_on = date
+      runs_out = day_after_months(timeline, rule, date)
+      spec earned_on = date
     }
 
-    days.push(has_begun and not has_run_out(rule, earned_on, date))
+    has_run_out = runs_out is some(end) and day >= end
+    covers.push(if has_begun and not has_run_out { :in_doubt } else { :uncovered })
     if status is :resident { last_surely_resident = later_of(date, last_surely_resident) }
   }
 
-  days
+  covers
 }
 
-// Whether the months are over by `date`, if they've begun to count.
-fn has_run_out(rule: ExemptionRule, earned_on: Date?, date: Date) -> Bool {
-  earned_on is some(earned) and earned.year_month().months_until(date.year_month()) > rule.months
-}
-
-// For each day, whether an uncertain exemption covers it, whichever day that began on.
-fn must_be_exempt(history: History, rule: ExemptionRule, traveler: Traveler) -> List<Bool> {
+// The days that an uncertain exemption covers whichever day it began on, if there are any.
+fn surely_covered(history: History, rule: ExemptionRule, traveler: Traveler) -> Run? {
   proved require traveler.has_consistent_past()
   proved require history.timeline.day(traveler.records.from) == history.timeline.first
 
   spec taxpayer = history.taxpayer(traveler)
 
-  claim result.size == history.timeline.end
-  claim every day, must_be in result { must_be == taxpayer.must_be_exempt(rule, day) }
+  claim every day in 0..history.timeline.end {
+    (result is some(sure) and sure.first <= day < sure.end) == taxpayer.must_be_exempt(rule, day)
+  }
 
   History { timeline, readings, .. } = history
-  no_days = List.filled(timeline.end, false)
-  chance = first_chance(history, rule, traveler) else return no_days
-  if not has_sure_wait(history, rule, chance) { return no_days }
+  chance = try first_chance(history, rule, traveler)
+  if not has_sure_wait(history, rule, chance) { return none }
 
   start = max(chance.day, timeline.first)
-  sure_from = history.next_other_than(:uncertain, start)
-  sure_until = history.next_other_than(:resident, sure_from)
-  if could_end_before(readings, start, sure_from) { return no_days }
+  first = history.next_other_than(:uncertain, start)
+  if could_end_before(readings, start, first) { return none }
 
   // The months run out soonest if all the unknown days were spent here.
-  earned_on = history.first_earned(readings.if_present, start)
-  List.filled_by(timeline.end, day => {
-    sure_from <= day < sure_until and not has_run_out(rule, earned_on, timeline.date(day))
-  })
+  var end: Int = history.next_other_than(:resident, first)
+  if history.first_earned(readings.if_present, start) is some(earned) {
+    end = min(end, day_after_months(timeline, rule, earned))
+  }
+
+  if first < end { Run { first, end } } else { none }
 }
 
 // Whether a residence from `start` on could be over before `day`, even by later travel.
@@ -206,4 +203,19 @@ fn could_end_before(readings: Readings, start: Size, day: Size) -> Bool {
   readings.if_absent.verdicts[first_met + 1..].any(verdict => {
     verdict is some(met) and met.kind is :absence and met.outcome.effective < day
   })
+}
+
+// Whether months that are counted from `earned` include just the assessed days before `end`.
+spec fn is_after_months(timeline: Timeline, rule: ExemptionRule, earned: Date, end: Int) -> Bool {
+  every day in 0..timeline.end {
+    (day < end) == (months_between(earned, timeline.date(day)) <= rule.months)
+  }
+}
+
+// Months that outlast the calendar last for all the days to assess.
+fn day_after_months(timeline: Timeline, rule: ExemptionRule, earned: Date) -> Int {
+  claim is_after_months(timeline, rule, earned, result)
+
+  last = rule.last_day(earned) else return timeline.end
+  timeline.day(last) + 1
 }

@@ -92,12 +92,11 @@ fn grant(history: History, rule: ExemptionRule, start: Size, last_resident: Date
   // More days present would meet the test sooner, but could also make the residence last longer.
   earliest_expiry = expiry(history, rule, history.readings.if_present, start)
   latest_expiry = expiry(history, rule, history.readings.if_absent, start)
-  may_end = history.statuses[start..].find_where(status => status is not :resident)
-  must_end = history.statuses[start..].find_where(status => status is :non_resident)
+  (earliest_end, latest_end) = history.ends(start, earliest_expiry, latest_expiry)
   Grant {
     from: history.timeline.date(start),
-    earliest_end: history.cut_short(earliest_expiry, start, may_end),
-    latest_end: history.cut_short(latest_expiry, start, must_end),
+    earliest_end,
+    latest_end,
     may_be_withdrawn: may_withdraw(history, rule, start, last_resident),
   }
 }

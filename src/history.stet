@@ -39,8 +39,16 @@ pub fn History.earns_residence(self, reading: Reading, day: Int) -> Bool {
   @has_home[day] or reading.verdicts[day]?.kind == :presence
 }
 
+// The earliest and latest last days of an exemption that's running on `start`, as it ends with the
+// residence. An end on the eve of `start` means that it has no day left.
+pub fn History.ends(self, start: Size, earliest_expiry: Date, latest_expiry: Date) -> (Date, Date) {
+  may_end = @statuses[start..].find_where(status => status is not :resident)
+  must_end = @statuses[start..].find_where(status => status is :non_resident)
+  (@cut_short(earliest_expiry, start, may_end), @cut_short(latest_expiry, start, must_end))
+}
+
 // The expiry, or the last day of a residence of `resident_days` from `start` if that comes first.
-pub fn History.cut_short(self, expiry: Date, start: Size, resident_days: Int?) -> Date {
+fn History.cut_short(self, expiry: Date, start: Size, resident_days: Int?) -> Date {
   last = start + (resident_days else return expiry) - 1
   if last < @timeline.day(expiry) { @timeline.date(last) } else { expiry }
 }
