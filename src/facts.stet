@@ -65,6 +65,8 @@ pub fn Facts.new(rules: Rules, traveler: Traveler, last: Date) -> Facts {
 }
 
 fn daily_whereabouts(timeline: Timeline, traveler: Traveler) -> List<Whereabouts> {
+  proved require traveler.has_travel_in_records()
+
   claim result.size == timeline.size
   claim every day, known in result {
     known == whereabouts_until(entries_of(timeline, traveler), timeline.end, day)
@@ -76,6 +78,8 @@ fn daily_whereabouts(timeline: Timeline, traveler: Traveler) -> List<Whereabouts
     if timeline.first <= day < timeline.end { result[day] is :present }
   }
 
+  // As at an early date, the timeline can end before the records do. A crossing beyond it can still
+  // show that one was lost by then, so the whole file is located, and the extra days are dropped.
   entries = timeline.reaching(traveler.records.to).entries(traveler)
   var days = locate_until(entries, timeline.end)
   days.truncate(timeline.size)

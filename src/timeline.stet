@@ -199,7 +199,7 @@ pub fn Timeline.home_days(self, homes: [Home]) -> List<Bool> {
   @covered(homes.map(home => Span { from: home.from, to: home.to else for_good }))
 }
 
-// What the traveler's records say of a day. Those after their last day are incomplete.
+// What the traveler's records say of a day.
 pub spec fn Timeline.entry_on(self, traveler: Traveler, day: Int) -> Entry {
   arrivals = traveler.arrivals.count(date => @day(date) == day)
   departures = traveler.departures.count(date => @day(date) == day)
@@ -207,10 +207,12 @@ pub spec fn Timeline.entry_on(self, traveler: Traveler, day: Int) -> Entry {
     match traveler.before {
       :abroad => :stated(:abroad)
       :resident => :stated(:here)
-      :unknown => :incomplete(false)
+      :unknown => :unknown_past
     }
-  } else if day > @day(traveler.records.to) or @is_in(traveler.missing_records, day) {
-    :incomplete(arrivals + departures > 0)
+  } else if day > @day(traveler.records.to) {
+    :future
+  } else if @is_in(traveler.missing_records, day) {
+    :marked(arrivals + departures > 0)
   } else if arrivals == departures {
     if arrivals == 0 { :quiet } else { :round_trip }
   } else {
@@ -219,6 +221,8 @@ pub spec fn Timeline.entry_on(self, traveler: Traveler, day: Int) -> Entry {
 }
 
 pub fn Timeline.entries(self, traveler: Traveler) -> List<Entry> {
+  proved require traveler.has_travel_in_records()
+
   claim result.size == @size
   claim every day, entry in result { entry == @entry_on(traveler, day) }
   claim every date in traveler.arrivals + traveler.departures {
@@ -228,7 +232,7 @@ pub fn Timeline.entries(self, traveler: Traveler) -> List<Entry> {
   earlier: Entry = match traveler.before {
     :abroad => :stated(:abroad)
     :resident => :stated(:here)
-    :unknown => :incomplete(false)
+    :unknown => :unknown_past
   }
 
   arrivals = @per_day(traveler.arrivals)
@@ -237,7 +241,8 @@ pub fn Timeline.entries(self, traveler: Traveler) -> List<Entry> {
   last = @day(traveler.records.to)
   List<Entry>.filled_by(@size, day => {
     if day < @first { return earlier }
-    Entry.of(arrivals[day], departures[day], is_missing[day] or day > last)
+    if day > last { return :future }
+    Entry.of(arrivals[day], departures[day], is_missing[day])
   })
 }
 

@@ -48,8 +48,9 @@ test "each day gets the entry for its crossings" {
     :quiet,
     :round_trip,
     :departed,
-    :incomplete(false),
-    :incomplete(false),
+    :marked(false),
+    :future,
   ]
   expect timeline.entries(facts)[timeline.first - 1..timeline.end + 1] == expected
+  expect timeline.entries(Traveler { ..facts, before: :unknown })[0] == :unknown_past
 }

@@ -5,30 +5,35 @@ pub type Place = here | abroad
 
 // What the records say of one day. Crossings have no times, so only their balance is kept.
 pub type Entry =
-  | quiet             // The records are complete, and have no crossing.
-  | arrived           // More arrivals than departures.
-  | departed          // More departures than arrivals.
-  | round_trip        // As many of each, so the day ends where it began.
-  | incomplete(Bool)  // Records may be missing. It holds whether a crossing is known.
-  | stated(Place)     // The officer says where the whole day was spent.
+  | quiet                       // The records are complete, and have no crossing.
+  | arrived                     // More arrivals than departures.
+  | departed                    // More departures than arrivals.
+  | round_trip                  // As many of each, so the day ends where it began.
+  | marked(has_crossing: Bool)  // The day is in `missing_records`, though some may have been kept.
+  | stated(Place)               // The officer says where the whole day was spent.
+  | unknown_past                // Before the records, if the officer can't say that.
+  | future                      // After the records, or after the as-at date.
 
-// Why a day is unknown.
+// Why a day is unknown. `incomplete_records` is for any day that may hide crossings, but only the
+// marked ones are ever assessed, and so reported.
 pub type Gap = missing_arrival | missing_departure | incomplete_records | no_evidence
 
 pub type Whereabouts = present | absent | unknown(Gap)
 
-pub fn Entry.of(arrivals: Size, departures: Size, is_incomplete: Bool) -> Entry {
+pub fn Entry.of(arrivals: Size, departures: Size, is_marked: Bool) -> Entry {
   claim result.has_crossing() == (arrivals + departures > 0)
 
-  if is_incomplete { return :incomplete(arrivals > 0 or departures > 0) }
+  if is_marked { return :marked(arrivals > 0 or departures > 0) }
   if arrivals > departures { return :arrived }
   if departures > arrivals { return :departed }
   if arrivals > 0 { :round_trip } else { :quiet }
 }
 
 pub spec fn Entry.has_crossing(self) -> Bool {
-  self is :arrived | :departed | :round_trip | :incomplete(true)
+  self is :arrived | :departed | :round_trip | :marked(true)
 }
+
+pub spec fn Entry.may_hide_crossings(self) -> Bool { self is :marked(_) | :unknown_past | :future }
 
 // Where the day ends, given where it began. None stands for a place that isn't known.
 fn Entry.night(self, morning: Place?) -> Place? {
@@ -36,7 +41,7 @@ fn Entry.night(self, morning: Place?) -> Place? {
     :quiet | :round_trip => morning
     :arrived => :here
     :departed => :abroad
-    :incomplete(_) => none
+    :marked(_) | :unknown_past | :future => none
     :stated(place) => place
   }
 }
@@ -47,7 +52,7 @@ fn Entry.morning(self, night: Place?) -> Place? {
     :quiet | :round_trip => night
     :arrived => :abroad
     :departed => :here
-    :incomplete(_) => none
+    :marked(_) | :unknown_past | :future => none
     :stated(place) => place
   }
 }
@@ -56,10 +61,13 @@ fn Entry.morning(self, night: Place?) -> Place? {
 // Any part of a day in the country makes it a day present.
 fn Entry.whereabouts(self, morning: Place?, night: Place?) -> Whereabouts {
   match self {
-    :arrived | :departed | :round_trip | :incomplete(true) | :stated(:here) => :present
+    :arrived | :departed | :round_trip | :marked(true) | :stated(:here) => :present
     :stated(:abroad) => :absent
-    :incomplete(false) if morning == :here or night == :here => :present
-    :incomplete(false) => :unknown(:incomplete_records)
+    :marked(false) | :unknown_past | :future => if morning == :here or night == :here {
+      :present
+    } else {
+      :unknown(:incomplete_records)
+    }
     :quiet => on_quiet_day(morning, night)
   }
 }
@@ -84,7 +92,7 @@ pub spec fn place_before(entries: [Entry], day: Int) -> Place? {
   match entries[day - 1] {
     :arrived | :stated(:here) => :here
     :departed | :stated(:abroad) => :abroad
-    :incomplete(_) => none
+    :marked(_) | :unknown_past | :future => none
     :quiet | :round_trip => place_before(entries, day - 1)
   }
 }
@@ -97,7 +105,7 @@ pub spec fn place_after(entries: [Entry], day: Int) -> Place? {
   match entries[day + 1] {
     :departed | :stated(:here) => :here
     :arrived | :stated(:abroad) => :abroad
-    :incomplete(_) => none
+    :marked(_) | :unknown_past | :future => none
     :quiet | :round_trip => place_after(entries, day + 1)
   }
 }
@@ -114,7 +122,7 @@ pub spec fn whereabouts_on(entries: [Entry], day: Int) -> Whereabouts {
   after = place_after(entries, day)
   seems_here = before == :here or after == :here
   seems_abroad = before == :abroad or after == :abroad
-  if entry is :incomplete(_) {
+  if entry.may_hide_crossings() {
     if seems_here { :present } else { :unknown(:incomplete_records) }
   } else if seems_here and seems_abroad {
     :unknown(if before == :here { :missing_departure } else { :missing_arrival })
@@ -139,7 +147,7 @@ pub fn locate(entries: [Entry]) -> List<Whereabouts> {
 
   // A day whose records may be missing is never taken to be a day absent.
   claim every day, entry in entries {
-    if entry is :incomplete(_) { result[day] is not :absent }
+    if entry.may_hide_crossings() { result[day] is not :absent }
   }
 
   var nights = List<Place?>.filled(entries.size, none)
@@ -171,7 +179,7 @@ spec fn is_gap_before(entries: [Entry], day: Int) -> Bool {
 
 // The entries without those from `end` on.
 spec fn entries_until(entries: [Entry], end: Int) -> [Entry] {
-  range_list(0, entries.size).map(day => if day < end { entries[day] } else { :incomplete(false) })
+  range_list(0, entries.size).map(day => if day < end { entries[day] } else { :future })
 }
 
 // What's shown of one day once the days before `end` are over. Later entries only show whether a
@@ -199,14 +207,15 @@ pub fn locate_until(entries: [Entry], end: Size) -> List<Whereabouts> {
     fewer_entries_show_no_more(entries, end, day)
   }
 
-  unrecorded = Entry.incomplete(false)
-  so_far = List.filled_by(entries.size, day => if day < end { entries[day] } else { unrecorded })
+  so_far = List.filled_by(entries.size, day => if day < end { entries[day] } else { :future })
   by_all = locate(entries)
   var days = locate(so_far)
   for day in 0..end {
     if by_all[day] is :unknown(:missing_arrival | :missing_departure) { days[day] = by_all[day] }
   }
 
+  // Earlier entries alone may have the traveler here overnight, which would make the next day
+  // present. But the lost crossing could have come first, so it's as unknown as any future day.
   if has_gap_before(entries, end) { days[end] = :unknown(:incomplete_records) }
   days
 }
@@ -256,7 +265,7 @@ pub proof fn quiet_days_follow_their_crossings(
 pub spec fn Entry.is_true_of(self, morning: Place, night: Place, is_present: Bool) -> Bool {
   was_surely_here = morning is :here or night is :here or @has_crossing()
   match self {
-    :incomplete(_) => is_present or not was_surely_here
+    :marked(_) | :unknown_past | :future => is_present or not was_surely_here
     :arrived => is_present and morning is :abroad and night is :here
     :departed => is_present and morning is :here and night is :abroad
     :quiet | :round_trip => is_present == was_surely_here and morning == night

@@ -2,8 +2,8 @@ table entry_for(letter: u8) -> Entry {
   'A'  => :arrived
   'D'  => :departed
   'T'  => :round_trip
-  '?'  => :incomplete(false)
-  '!'  => :incomplete(true)
+  '?'  => :marked(false)
+  '!'  => :marked(true)
   'h'  => :stated(:here)
   'o'  => :stated(:abroad)
   else => :quiet
@@ -59,7 +59,7 @@ test "only the balance of a day's crossings matters" {
   expect Entry.of(0, 2, false) == :departed
   expect Entry.of(3, 3, false) == :round_trip
   expect Entry.of(0, 0, false) == :quiet
-  expect Entry.of(1, 0, true) == :incomplete(true)
+  expect Entry.of(1, 0, true) == :marked(true)
 }
 
 data TrueDay { crossings: Int where 0 <= it <= 3, is_lost: Bool }
