@@ -10,6 +10,7 @@ import ./specs/taxpayer { Taxpayer, could_begin_and_end }
 import ./timeline { Timeline }
 import ./traveler { Traveler }
 
+// `outside_records` is for any day that isn't assessed, so it includes those after an as-at date.
 pub type Basis = outside_records | non_resident | uncertain | resident | exempt | may_be_exempt
 
 // The status of a day that has this basis.
@@ -46,7 +47,7 @@ pub spec fn follow_exemption(
 // Whether an exemption covers a day, supposing that the day is resident.
 type Cover = covered | in_doubt | uncovered
 
-// The basis of each day until the records end.
+// The basis of each day of the timeline, through the last one that's assessed.
 pub fn bases(
   rule: ExemptionRule?,
   outcome: Exemption?,
@@ -212,7 +213,7 @@ spec fn is_after_months(timeline: Timeline, rule: ExemptionRule, earned: Date, e
   }
 }
 
-// Months that outlast the calendar last for all the days to assess.
+// Months that outlast the calendar last for all the assessed days.
 fn day_after_months(timeline: Timeline, rule: ExemptionRule, earned: Date) -> Int {
   claim is_after_months(timeline, rule, earned, result)
 

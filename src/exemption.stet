@@ -15,8 +15,8 @@ pub type Exemption =
   | already_used
   | not_eligible
 
-// The two last days differ if missing records could move the end. One that's after the records
-// supposes that residence continues until then.
+// The two last days differ if missing records could move the end. One that's after the assessed
+// days supposes that residence continues until then.
 pub data Grant {
   from: Date,
   earliest_end: Date,

@@ -5,7 +5,7 @@ import ./specs/taxpayer { Taxpayer }
 import ./timeline { Timeline }
 import ./traveler { Traveler }
 
-// The days until the records end, as the exemption needs them.
+// `statuses` and `openings` stop with the last assessed day. The others go on into the future.
 pub data History {
   timeline: Timeline,
   statuses: [Status],
@@ -53,7 +53,7 @@ fn History.cut_short(self, expiry: Date, start: Size, resident_days: Int?) -> Da
   if last < @timeline.day(expiry) { @timeline.date(last) } else { expiry }
 }
 
-// The first day from `start` on that has another status, or the end of the records if none does.
+// The first day from `start` on that has another status, or `timeline.end` if none does.
 pub fn History.next_other_than(self, status: Status, start: Size) -> Size {
   start + (@statuses[start..].find_where(other => other != status) else return @timeline.end)
 }

@@ -139,7 +139,7 @@ pub fn assess_as_at(rules: Rules, traveler: Traveler, date: Date) -> Assessment 
     waited_until(grant.from, rule.non_resident_for, traveler, given)
   }
 
-  // Up to its earliest end, it covers no day of the records that might not be resident.
+  // Up to its earliest end, it covers no assessed day that might not be resident.
   claim if succeeds and result.exemption is some(:granted(grant)) {
     every day in given.timeline.first..given.timeline.end {
       if given.timeline.day(grant.from) <= day <= given.timeline.day(grant.earliest_end) {
@@ -148,7 +148,7 @@ pub fn assess_as_at(rules: Rules, traveler: Traveler, date: Date) -> Assessment 
     }
   }
 
-  // Each day of the records is in exactly one row of one whole tax year, if the rules have those.
+  // Each assessed day is in exactly one row of one whole tax year, if the rules have those.
   claim if succeeds and rules.tax_year_begins is none { result.tax_years.is_empty() }
   claim if succeeds and rules.tax_year_begins is some(begins) {
     are_years_of(result.tax_years.map(year => year.span), begins, assessed)
@@ -259,8 +259,8 @@ spec fn has_during(home: Home, span: Span) -> Bool {
     and (if home.to is some(last) { last.day_number() >= span.from.day_number() })
 }
 
-// Whether the wait before `from` has no `last_resident`, no home, no unknown past, and no day of
-// the records that could be resident.
+// Whether the wait before `from` has no `last_resident`, no home, no unknown past, and no
+// assessed day that could be resident.
 spec fn waited_until(from: Date, wait: Length, traveler: Traveler, facts: Facts) -> Bool {
   opaque
 
@@ -336,7 +336,7 @@ spec fn is_safe_to_close(year: TaxYear, facts: Facts) -> Bool {
   }
 }
 
-// The tax years that share a day with those assessed, if the rules have tax years.
+// The tax years that have an assessed day, if the rules have tax years.
 fn years_of(
   rules: Rules,
   traveler: Traveler,
@@ -413,7 +413,7 @@ spec fn DayCounts.are_of(self, days: [Whereabouts], has_home: [Bool]) -> Bool {
     and @with_home == has_home.count(has_one => has_one)
 }
 
-// Whether the stretches have only unknown days of the records, and all of those before `end`.
+// Whether the stretches have only assessed days that are unknown, and all of those before `end`.
 spec fn list_unknown_days_until(stretches: [UnknownDays], facts: Facts, end: Int) -> Bool {
   opaque
 
@@ -488,7 +488,7 @@ fn unknown_days(facts: Facts) -> List<UnknownDays> {
   stretches
 }
 
-// Whether the stretches have only open days of the records, and all of those before `end`.
+// Whether the stretches have only assessed days that are open, and all of those before `end`.
 spec fn list_open_days_until(stretches: [OpenDays], facts: Facts, end: Int) -> Bool {
   opaque
 

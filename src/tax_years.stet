@@ -1,4 +1,4 @@
-// Cuts the records into tax years, and says which of them can be closed.
+// Cuts the assessed days into tax years, and says which of them can be closed.
 import time { Date }
 import ./bases { Basis }
 import ./rules { YearStart }
@@ -17,7 +17,7 @@ pub data YearRow { span: Span, basis: Basis }
 
 // A year has the first of these that applies.
 pub type Standing =
-  | incomplete        // It has a day outside the records.
+  | incomplete        // It has a day that isn't assessed.
   | open_until(Date)  // A test that's met by then could reverse one of its days, or an earlier one.
   | uncertain         // Missing records could change the basis of one of its days.
   | final
@@ -65,25 +65,28 @@ pub spec fn stands_by(year: TaxYear, timeline: Timeline, open_until: [Size?]) ->
   }
 }
 
-// `bases` and `open_until` have an answer for each day until the records end.
+// `bases` and `open_until` have an answer for each day through the last one that's assessed.
 pub fn tax_years(
   begins: YearStart,
-  records: Span,
+  assessed: Span,
   timeline: Timeline,
   bases: [Basis],
   open_until: [Size?],
 ) -> List<TaxYear> {
   require bases.size == open_until.size
 
-  claim succeeds == years_fit_calendar(begins, records)
-  claim if succeeds { are_years_of(result.map(year => year.span), begins, records) }
+  claim succeeds == years_fit_calendar(begins, assessed)
+  claim if succeeds {
+    are_years_of(result.map(year => year.span), begins, assessed)
+  }
+
   claim if succeeds {
     every year in result {
       is_tiled(year) and shows(year, timeline, bases) and stands_by(year, timeline, open_until)
     }
   }
 
-  year_spans(begins, records).map(span => tax_year(span, timeline, bases, open_until))
+  year_spans(begins, assessed).map(span => tax_year(span, timeline, bases, open_until))
 }
 
 fn tax_year(span: Span, timeline: Timeline, bases: [Basis], open_until: [Size?]) -> TaxYear {

@@ -9,8 +9,9 @@ import ./whereabouts { Entry }
 
 part proofs/timeline
 
-// The days to assess are `first..end`. Before them is a margin for the first windows to look
-// back over, and after them is as much of the future as could reach back into them.
+// The assessed days are `first..end`. They begin with the records, and end with them or on an
+// earlier as-at date. Before them is a margin for the first windows to look back over, and after
+// them is as much of the future as could reach back into them.
 pub data Timeline { origin: DayNumber, first: Size, end: Size, size: Size }
   where 0 < first < end < size and origin + size - 1 <= last_day_number
 
@@ -22,9 +23,9 @@ pub BeyondCalendar is Shown {
   fn text(self) -> LogLine { "the rules reach outside the years 0 to 9999" }
 }
 
-// Whether every window of this length that has a day of the records is wholly on the timeline. Then
-// no day before the timeline counts toward a test, and no test after it reaches back to the
-// records.
+// Whether every window of this length that has an assessed day is wholly on the timeline. Then
+// no day before the timeline counts toward a test, and no test after it reaches back to an
+// assessed day.
 pub spec fn Timeline.has_room_for(self, window: Length) -> Bool {
   opaque
 
@@ -37,16 +38,16 @@ pub spec fn Timeline.has_room_for(self, window: Length) -> Bool {
   }
 }
 
-// Whether the calendar has a whole window before the records, and another after them.
-pub spec fn windows_fit_calendar(rules: Rules, records: Span) -> Bool {
+// Whether the calendar has a whole window before the assessed days, and another after them.
+pub spec fn windows_fit_calendar(rules: Rules, assessed: Span) -> Bool {
   longest = max(rules.presence.window.most_days(), rules.absence.window.most_days())
-  records.from.plus_days(-longest) is not none and records.to.plus_days(longest) is not none
+  assessed.from.plus_days(-longest) is not none and assessed.to.plus_days(longest) is not none
 }
 
-pub fn Timeline.new(rules: Rules, records: Span) -> Timeline {
-  claim succeeds == windows_fit_calendar(rules, records)
-  claim if succeeds { result.day(records.from) == result.first }
-  claim if succeeds { result.day(records.to) == result.end - 1 }
+pub fn Timeline.new(rules: Rules, assessed: Span) -> Timeline {
+  claim succeeds == windows_fit_calendar(rules, assessed)
+  claim if succeeds { result.day(assessed.from) == result.first }
+  claim if succeeds { result.day(assessed.to) == result.end - 1 }
   claim if succeeds {
     result.has_room_for(rules.presence.window) and result.has_room_for(rules.absence.window)
   } by {
@@ -57,10 +58,10 @@ pub fn Timeline.new(rules: Rules, records: Span) -> Timeline {
   }
 
   margin = max(rules.presence.window.most_days(), rules.absence.window.most_days())
-  origin = DayNumber.of(records.from.day_number() - margin) else fail BeyondCalendar {}
-  if records.to.day_number() + margin > last_day_number { fail BeyondCalendar {} }
+  origin = DayNumber.of(assessed.from.day_number() - margin) else fail BeyondCalendar {}
+  if assessed.to.day_number() + margin > last_day_number { fail BeyondCalendar {} }
 
-  end = records.to.day_number() + 1 - origin
+  end = assessed.to.day_number() + 1 - origin
   Timeline { origin, first: margin, end, size: end + margin }
 }
 
@@ -86,7 +87,6 @@ pub fn Timeline.span(self, run: Run) -> Span {
   Span { from: @date(run.first), to: @date(run.end - 1) }
 }
 
-// The dates of the days to assess.
 pub fn Timeline.assessed(self) -> Span { @span(Run { first: @first, end: @end }) }
 
 // Whether `test` is the officer's rule, with each window beginning where the calendar says.

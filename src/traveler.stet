@@ -37,7 +37,7 @@ pub type Before =
 
 // No list has to be in order, and spans may overlap.
 pub data Traveler {
-  records: Span,  // The days to assess. Everything after them is the future.
+  records: Span,  // All the days that the file covers, even if an as-at date assesses fewer.
   before: Before,
   last_resident: Date? = none,  // For someone who was abroad. None means never.
   had_exemption: Bool,          // Before the records. It has no default, lest it be granted twice.

@@ -1,14 +1,14 @@
-// Finds the tax years that the records touch.
+// Finds the tax years that the assessed days touch.
 import time { Date }
 import ./rules { YearStart }
 import ./timeline { BeyondCalendar }
 import ./traveler { Span }
 
-// Whether each tax year that shares a day with the records lies within the years 0 to 9999.
-pub spec fn years_fit_calendar(begins: YearStart, records: Span) -> Bool {
+// Whether each tax year that has an assessed day lies within the years 0 to 9999.
+pub spec fn years_fit_calendar(begins: YearStart, assessed: Span) -> Bool {
   (begins.month, begins.day) == (1, 1)
-    or (Date { year: 0, month: begins.month, day: begins.day } <= records.from
-      and records.to < Date { year: 9999, month: begins.month, day: begins.day })
+    or (Date { year: 0, month: begins.month, day: begins.day } <= assessed.from
+      and assessed.to < Date { year: 9999, month: begins.month, day: begins.day })
 }
 
 // Whether the span is just the tax year that begins in `year`. One that begins in 9999 has no next
@@ -22,25 +22,25 @@ pub spec fn is_tax_year(span: Span, begins: YearStart, year: Int) -> Bool {
     }
 }
 
-// Whether these are whole tax years in a row, from the one with the records' first day to the one
-// with their last.
-pub spec fn are_years_of(spans: [Span], begins: YearStart, records: Span) -> Bool {
+// Whether these are whole tax years in a row, from the one with the first assessed day to the one
+// with the last.
+pub spec fn are_years_of(spans: [Span], begins: YearStart, assessed: Span) -> Bool {
   opaque
 
   spans.size > 0
-    and spans[0].has(records.from)
-    and spans[spans.size - 1].has(records.to)
+    and spans[0].has(assessed.from)
+    and spans[spans.size - 1].has(assessed.to)
     and every at, span in spans { is_tax_year(span, begins, spans[0].from.year + at) }
 }
 
-// Every whole tax year that shares a day with the records, in order.
-pub fn year_spans(begins: YearStart, records: Span) -> List<Span> {
-  claim succeeds == years_fit_calendar(begins, records)
-  claim if succeeds { are_years_of(result, begins, records) }
+// Every whole tax year that has an assessed day, in order.
+pub fn year_spans(begins: YearStart, assessed: Span) -> List<Span> {
+  claim succeeds == years_fit_calendar(begins, assessed)
+  claim if succeeds { are_years_of(result, begins, assessed) }
 
-  first = starting_year(begins, records.from)
+  first = starting_year(begins, assessed.from)
   var spans = List<Span>()
-  for year in first..starting_year(begins, records.to) + 1 {
+  for year in first..starting_year(begins, assessed.to) + 1 {
     invariant spans.size == year - first
     invariant every at, span in spans { is_tax_year(span, begins, first + at) }
 

@@ -3,7 +3,7 @@ import ./samples { span }
 const april = YearStart { month: 4, day: 1 }
 const january = YearStart { month: 1, day: 1 }
 
-test "a year is listed whole if it shares even one day with the records" {
+test "a year is listed whole if it has even one assessed day" {
   year = span("2024-04-01", "2025-03-31")
   expect year_spans(april, year) == [year]
   expect year_spans(april, span("2024-12-25", "2024-12-25")) == [year]

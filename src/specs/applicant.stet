@@ -31,7 +31,7 @@ pub spec fn Applicant.may_have_been_resident(self, date: Date, day: Int) -> Bool
     or (at < day and @statuses.get(at) == :uncertain)
 }
 
-// The first day of the records in a residence that begins on `day`, and isn't over before them.
+// The first assessed day of a residence that begins on `day`, and isn't over before the records.
 pub spec fn Applicant.start(self, day: Int) -> Int { max(day, @timeline.first) }
 
 // Whether such a residence may begin on `day`, after a wait with no day that's known to be

@@ -28,7 +28,7 @@ pub spec fn Taxpayer.applicant(self, rule: ExemptionRule) -> Applicant {
 }
 
 // Whether an exemption that began on `start` has months left on `day`. They're counted from its
-// first day in the records that has a home, or meets the presence test.
+// first assessed day that has a home, or meets the presence test.
 pub spec fn Taxpayer.has_months_left(
   self,
   reading: Reading,
@@ -109,7 +109,7 @@ pub spec fn Taxpayer.must_be_exempt(self, rule: ExemptionRule, day: Int) -> Bool
   }
 }
 
-// The basis of a resident day of the records.
+// The basis of an assessed day that's resident.
 pub spec fn Taxpayer.basis(self, rule: ExemptionRule?, outcome: Exemption?, day: Int) -> Basis {
   opaque
 
