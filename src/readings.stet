@@ -7,7 +7,7 @@ import ./day_counts { TestKind, Tests, Verdict, is_resident_on, resident_days }
 import ./traveler { Before }
 import ./whereabouts { Whereabouts }
 
-part proofs/readings
+part guarantees/readings, proofs/readings
 
 pub type Status = resident | non_resident | uncertain
 
@@ -344,92 +344,6 @@ pub proof fn readings_reach_furthest(
 
   // On each day, the truth's verdict lies between those of the two extremes.
   lies_between(readings, tests, days, before, truth, is_present)
-}
-
-// However the traveler really spent the unknown days, a status that's given is the true one.
-pub proof fn certain_statuses_are_true(
-  readings: Readings,
-  tests: Tests,
-  days: [Whereabouts],
-  before: Before,
-  truth: Reading,
-  is_present: [Bool],
-  has_home: [Bool],
-  end: Size,
-  day: Size,
-) {
-  require readings.are_of(tests, days, before), is_possible(truth, is_present, tests, days, before)
-  require day < end <= days.size, has_home.size == days.size
-
-  claim match readings.statuses(has_home, end)[day] {
-    :resident => has_home[day] or truth.is_resident(end, day)
-    :non_resident => not has_home[day] and not truth.is_resident(end, day)
-    :uncertain => true
-  }
-
-  truth_is_between_readings(readings, tests, days, before, truth, is_present, end, day)
-}
-
-// With complete records, every day is resident or non-resident.
-pub proof fn only_unknown_days_leave_doubt(
-  readings: Readings,
-  tests: Tests,
-  days: [Whereabouts],
-  before: Before,
-  has_home: [Bool],
-  end: Size,
-  day: Size,
-) {
-  require readings.are_of(tests, days, before), day < end <= days.size, has_home.size == days.size
-  require before is not :unknown, every earlier in 0..end { days[earlier] is not :unknown(_) }
-
-  claim readings.statuses(has_home, end)[day] is not :uncertain
-
-  prove every earlier in 0..end {
-    is_ordered(readings.if_present.verdicts[earlier], readings.if_absent.verdicts[earlier])
-  } by {
-    verdicts_are_ordered(
-      tests,
-      readings.if_present,
-      days.map(known => known is not :absent),
-      readings.if_absent,
-      days.map(known => known is :present),
-      earlier,
-    )
-  }
-
-  residence_is_ordered(readings.if_present, readings.if_absent, end, day)
-}
-
-// A certain status that has no opening is still the true one on any later day, whatever the
-// traveler does meanwhile.
-pub proof fn settled_statuses_never_change(
-  readings: Readings,
-  tests: Tests,
-  days: [Whereabouts],
-  before: Before,
-  truth: Reading,
-  is_present: [Bool],
-  has_home: [Bool],
-  statuses: [Status],
-  later: Size,
-  day: Size,
-) {
-  require readings.are_of(tests, days, before), is_possible(truth, is_present, tests, days, before)
-  require day < statuses.size <= later <= days.size, has_home.size == days.size
-  require statuses == readings.statuses(has_home, statuses.size)
-
-  claim if statuses[day] is not :uncertain and readings.openings(statuses, has_home)[day] is none {
-    (statuses[day] is :resident) == (has_home[day] or truth.is_resident(later, day))
-  }
-
-  truth_is_between_readings(readings, tests, days, before, truth, is_present, later, day)
-
-  // With no opening, the lower bound on a resident day can't fall.
-  only_a_test_reverses(readings.if_absent, statuses.size, later, day)
-
-  // Nor can the upper bound on a non-resident day rise.
-  only_a_test_reverses(readings.if_present, statuses.size, later, day)
 }
 
 // Whether `opening` is the first day from `end` on whose counts reverse `day`, or none if none do.
