@@ -1,13 +1,15 @@
 // Compares the assessments of complete records with the model's.
 import ./exemption { Exemption, Grant }
-import ./model
 import ./readings { Status }
 import ./residence { Assessment }
 import ./rules { DayTest, ExemptionRule, Rules }
-import ./samples { date, new_zealand }
-import ./worlds {
-  Happening, LongRules, Past, SmallDay, SmallRules, Start, Stay, World, change_of, opening_on,
-  small_days, status_on,
+import ./testing/answers {
+  assess_unless_too_recent, change_of, exemption_without_warning, opening_on, status_on,
+}
+import ./testing/model
+import ./testing/samples { date, new_zealand }
+import ./testing/worlds {
+  Happening, LongRules, Past, SmallDay, SmallRules, Start, Stay, World, small_days,
 }
 
 fn expect_same_periods(assessment: Assessment, world: World, expected: model.Result) {
@@ -30,7 +32,7 @@ fn expect_same_periods(assessment: Assessment, world: World, expected: model.Res
 }
 
 fn expect_same_assessment(rules: Rules, world: World) {
-  assessment = worlds.assess_unless_too_recent(rules, world.traveler) else return
+  assessment = assess_unless_too_recent(rules, world.traveler) else return
   expected = world.result(rules)
   expect_same_periods(assessment, world, expected)
 
@@ -46,7 +48,7 @@ fn expect_same_assessment(rules: Rules, world: World) {
       .all(day => status_on(assessment, day) == open.status)
   }
 
-  expect worlds.exemption_without_warning(assessment)
+  expect exemption_without_warning(assessment)
     == match world.exemption(rules, expected.is_resident) {
       some((from, to)) => Exemption.granted(Grant { from, earliest_end: to, latest_end: to })
       none => Exemption.not_eligible

@@ -3,10 +3,10 @@ import json
 import ./report { report }
 import ./residence { assess, assess_as_at }
 import ./rules { Rules }
-import ./samples { date, new_zealand, traveler, without_tax_years }
+import ./testing/answers { status_on }
+import ./testing/samples { date, new_zealand, traveler, without_tax_years }
 import ./timeline { BeyondCalendar }
 import ./traveler as travelers { Contradiction, Traveler }
-import ./worlds { status_on }
 
 fn report_as_at(rules: Rules, day: Str, facts: Str) -> Text {
   report(rules, assess_as_at(rules, json.decode_strict<Traveler>(facts), date(day)))

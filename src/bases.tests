@@ -1,13 +1,14 @@
-import time { Date }
-import ./missing_records { Loss, expected_exemption, extreme }
-import ./model
+import ./missing_records { expected_exemption, extreme }
 import ./residence { assess }
 import ./rules { Rules, YearStart }
-import ./samples { date, new_zealand, traveler }
-import ./traveler as travelers { Span }
-import ./worlds {
-  LongRules, Past, SmallDay, SmallRules, Start, Stay, World, basis_on, plus, small_days,
+import ./testing/answers { assess_unless_too_recent, basis_on }
+import ./testing/losses { Loss }
+import ./testing/model
+import ./testing/samples { date, new_zealand, traveler }
+import ./testing/worlds {
+  LongRules, Past, SmallDay, SmallRules, Start, Stay, World, plus, small_days,
 }
+import ./traveler as travelers { Span }
 
 const february = YearStart { month: 2, day: 1 }
 
@@ -213,7 +214,7 @@ fn expect_same_bases(rules: Rules, world: World, losses: [Loss], days_left: Days
     }
 
     by_year = Rules { ..rules, tax_year_begins: february }
-    assessment = worlds.assess_unless_too_recent(by_year, facts) else continue
+    assessment = assess_unless_too_recent(by_year, facts) else continue
     expect facts.records.from.through(facts.records.to).map(day => basis_on(assessment, day))
       == expected_bases(rules, extreme(world, facts, :absent), extreme(world, facts, :present))
   }
@@ -280,7 +281,7 @@ const most_days_varied = 7
 // extreme. This uses no rule for an uncertain exemption, only the one for known days.
 fn expect_exempt_however_spent(rules: Rules, world: World, facts: Traveler) {
   by_year = Rules { ..rules, tax_year_begins: february }
-  assessment = worlds.assess_unless_too_recent(by_year, facts) else return
+  assessment = assess_unless_too_recent(by_year, facts) else return
   dates = facts.records.from.through(facts.records.to)
   exempt = dates.filter(day => basis_on(assessment, day) is :exempt)
   if exempt.is_empty() { return }

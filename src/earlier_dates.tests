@@ -1,15 +1,14 @@
 // Compares assessments as at a date with ordinary ones, on generated travel.
 import time { Date }
-import ./missing_records { Loss }
-import ./model
 import ./report { report }
 import ./residence { Assessment, assess, assess_as_at }
 import ./rules { Rules, YearStart }
+import ./testing/answers { assess_unless_too_recent, opening_on, status_on }
+import ./testing/losses { Loss, trimmed }
+import ./testing/model
+import ./testing/worlds { LongRules, Past, SmallDay, SmallRules, Start, Stay, plus, small_days }
 import ./traveler { Contradiction, Home, Traveler }
 import ./whereabouts { Gap }
-import ./worlds {
-  LongRules, Past, SmallDay, SmallRules, Start, Stay, opening_on, plus, small_days, status_on,
-}
 
 fn with_tax_years(rules: Rules) -> Rules {
   Rules { ..rules, tax_year_begins: YearStart { month: 2, day: 1 } }
@@ -51,7 +50,7 @@ test "with lost records, it's the trimmed file's answer, unless that night is in
   for loss in losses { loss.apply(edit whole) }
   for date in whole.records.from.through(whole.records.to) {
     if model.is_night_in_gap(whole, date) { continue }
-    expect_same_answer(with_tax_years(small.rules()), whole, worlds.trimmed(whole, date))
+    expect_same_answer(with_tax_years(small.rules()), whole, trimmed(whole, date))
   }
 }
 
@@ -96,7 +95,7 @@ test "as at any day, nothing is sure that the whole file doubts or contradicts" 
   var whole = worlds.small_world(past, days).traveler
   for loss in losses {
     loss.apply(edit whole)
-    ordinary = worlds.assess_unless_too_recent(small.rules(), whole) else continue
+    ordinary = assess_unless_too_recent(small.rules(), whole) else continue
     for date in whole.records.from.through(whole.records.to) {
       earlier = assess_as_at(small.rules(), whole, date)
       for day in whole.records.from.through(date) {

@@ -1,9 +1,10 @@
 import ./report { report }
 import ./residence { assess }
 import ./rules { DayTest, Length, Rules }
-import ./samples { date, new_zealand, span, traveler, without_tax_years }
+import ./testing/answers { assess_unless_too_recent, exemption_without_warning }
+import ./testing/samples { date, new_zealand, span, traveler, without_tax_years }
+import ./testing/worlds { Past, SmallDay, SmallRules, plus, small_days }
 import ./traveler as travelers { Before, Contradiction }
-import ./worlds { Past, SmallDay, SmallRules, exemption_without_warning, plus, small_days }
 
 fn facts_of(facts: Str, before: Str = "abroad") -> Traveler {
   records = `"records": {"from": "2000-01-01", "to": "2026-12-31"}`
@@ -231,14 +232,14 @@ test "who gets it doesn't depend on how early the records begin" (
 ) {
   facts = worlds.small_world(past, days).traveler
   from = facts.records.from
-  assessment = worlds.assess_unless_too_recent(small.rules(), facts) else return
+  assessment = assess_unless_too_recent(small.rules(), facts) else return
   found = exemption_without_warning(assessment)
   for earlier in plus(from, -7).through(from) {
     if facts.last_resident is some(last) and earlier <= last { continue }
 
     var longer = copy facts
     longer.records.from = earlier
-    reassessed = worlds.assess_unless_too_recent(small.rules(), longer) else continue
+    reassessed = assess_unless_too_recent(small.rules(), longer) else continue
     expected = exemption_without_warning(reassessed)
     if expected is some(:granted(grant)) {
       // For one that's over before `from`, the shorter records would have to say `had_exemption`.

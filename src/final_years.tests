@@ -1,12 +1,14 @@
 // Checks that the officer can trust a year's standing.
 import time { Date }
 import ./facts { Facts }
-import ./missing_records { Loss, Position, extreme, shows_its_losses }
-import ./model
+import ./missing_records { extreme }
 import ./residence { Assessment }
 import ./rules { Backdate, DayTest, ExemptionRule, Rules, YearStart }
-import ./traveler { Span, Traveler }
-import ./worlds { Past, SmallDay, SmallRules, Start, Stay, World, basis_on, plus, small_days }
+import ./testing/answers { assess_unless_too_recent, basis_on }
+import ./testing/losses { Lapse, Loss, shows_its_losses, trimmed, with_lapses }
+import ./testing/model
+import ./testing/worlds { Past, SmallDay, SmallRules, Start, Stay, World, plus, small_days }
+import ./traveler { Traveler }
 
 // For each day of the records, the date until which a year that ended on it would be open. Small
 // worlds are too short to hold a whole year.
@@ -99,8 +101,7 @@ fn compare_with_truth(
   file: File,
   check: fn(Traveler, Assessment, [Assessment]),
 ) {
-  truths =
-    stages.filter_map(world => worlds.assess_unless_too_recent(rules, file.complete(rules, world)))
+  truths = stages.filter_map(world => assess_unless_too_recent(rules, file.complete(rules, world)))
   if truths.is_empty() { return }
 
   for at, world in stages {
@@ -180,31 +181,6 @@ test "a final year keeps its rows, whatever is found or follows" (
   compare_with_truth(years.rules(), stages, file, (_, now, truths) => expect_rows_kept(now, truths))
 }
 
-// Records that are missing for good, from some days before one crossing until some days after it.
-data Lapse { crossing: Position, days_before: Position, days_after: Position, keeps_arrivals: Bool }
-
-// The world's records, with every crossing outside the lapses. None runs for `reach` days beyond
-// its crossing.
-fn with_lapses(world: World, lapses: [Lapse], reach: Int) -> Traveler {
-  var traveler = copy world.traveler
-  crossings = world.traveler.arrivals + world.traveler.departures
-  if crossings.is_empty() { return traveler }
-
-  for lapse in lapses {
-    crossing = crossings[lapse.crossing % crossings.size]
-    lost = Span {
-      from: max(plus(crossing, -(lapse.days_before % reach)), traveler.records.from),
-      to: min(plus(crossing, lapse.days_after % reach), traveler.records.to),
-    }
-
-    traveler.missing_records.push(lost)
-    traveler.departures.retain(day => not lost.has(day))
-    if not lapse.keeps_arrivals { traveler.arrivals.retain(day => not lost.has(day)) }
-  }
-
-  traveler
-}
-
 test "a day that would leave its year final keeps its basis, even if records stay missing" (
   small: SmallRules,
   past: Past,
@@ -216,8 +192,8 @@ test "a day that would leave its year final keeps its basis, even if records sta
   var whole = with_lapses(worlds.small_world(past, days), lapses, 3)
   if is_past_lost { Loss.past.apply(edit whole) }
 
-  stages = whole.records.from.through(whole.records.to).map(last => worlds.trimmed(whole, last))
-  assessments = stages.filter_map(traveler => worlds.assess_unless_too_recent(rules, traveler))
+  stages = whole.records.from.through(whole.records.to).map(last => trimmed(whole, last))
+  assessments = stages.filter_map(traveler => assess_unless_too_recent(rules, traveler))
   for at, now in assessments {
     expect_bases_kept(now, open_until(rules, stages[at]), assessments[at + 1..])
   }
@@ -241,7 +217,7 @@ test "a final year keeps its rows, even if records stay missing" (
   if is_past_lost { Loss.past.apply(edit whole) }
 
   assessments = turning_points(whole)
-    .filter_map(last => worlds.assess_unless_too_recent(years.rules(), worlds.trimmed(whole, last)))
+    .filter_map(last => assess_unless_too_recent(years.rules(), trimmed(whole, last)))
   for at, now in assessments { expect_rows_kept(now, assessments[at + 1..]) }
 }
 
@@ -255,7 +231,7 @@ test "a day that would leave its year final as at any date has the ordinary repo
   var whole = worlds.small_world(past, days).traveler
   for loss in losses {
     loss.apply(edit whole)
-    ordinary = worlds.assess_unless_too_recent(rules, whole) else continue
+    ordinary = assess_unless_too_recent(rules, whole) else continue
     for date in whole.records.from.through(whole.records.to) {
       earlier = residence.assess_as_at(rules, whole, date)
       expect_bases_kept(earlier, open_until(rules, whole, date), [ordinary])
@@ -274,7 +250,7 @@ test "a year that's final as at any date has the same rows in the ordinary repor
   var whole = with_lapses(worlds.world_of_stays(past, start, stays, 1), [lapse], 100)
   for loss in losses { loss.apply(edit whole) }
 
-  ordinary = worlds.assess_unless_too_recent(years.rules(), whole) else return
+  ordinary = assess_unless_too_recent(years.rules(), whole) else return
   for date in turning_points(whole) {
     expect_rows_kept(residence.assess_as_at(years.rules(), whole, date), [ordinary])
   }

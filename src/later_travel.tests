@@ -3,9 +3,8 @@
 import ./report { report }
 import ./residence { Assessment }
 import ./rules { Rules }
-import ./worlds {
-  LongRules, Past, SmallDay, SmallRules, Start, Stay, World, opening_on, small_days, status_on,
-}
+import ./testing/answers { assess_unless_too_recent, opening_on, status_on }
+import ./testing/worlds { LongRules, Past, SmallDay, SmallRules, Start, Stay, World, small_days }
 
 fn expect_only_open_days_change(now: Assessment, later: Assessment) {
   later_date = later.periods[later.periods.size - 1].span.to
@@ -32,7 +31,7 @@ fn expect_exemption_warned(now: Assessment, text: Str, later: Assessment) {
 
 // Each world continues the one before.
 fn expect_no_surprise(rules: Rules, stages: [World]) {
-  assessments = stages.filter_map(world => worlds.assess_unless_too_recent(rules, world.traveler))
+  assessments = stages.filter_map(world => assess_unless_too_recent(rules, world.traveler))
   for at, now in assessments {
     text = report(rules, now)
     for later in assessments[at + 1..] {

@@ -1,6 +1,6 @@
 // These tests run the real main on a simulated machine.
 import server/scenarios { CommandResult, run_command, start_command, write_file }
-import ./samples { new_zealand_json }
+import ./testing/samples { new_zealand_json }
 
 const consultant: [u8] = embed "../examples/consultant.json"
 const consultant_report: [u8] = embed "../examples/consultant.txt"

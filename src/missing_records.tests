@@ -3,78 +3,19 @@
 import time { Date }
 import ./exemption { Exemption, Grant }
 import ./findings { Assumption }
-import ./model { Change, Day, whereabouts_on }
 import ./readings { Status }
 import ./report { report }
 import ./residence { Assessment, DayCounts, UnknownDays, assess }
 import ./rules { ExemptionRule, Rules }
+import ./testing/answers {
+  assess_unless_too_recent, change_of, exemption_without_warning, opening_on, status_on,
+}
+import ./testing/losses { Loss, shows_its_losses }
+import ./testing/model { Change, Day, whereabouts_on }
+import ./testing/worlds {
+  LongRules, Past, SmallDay, SmallRules, Start, Stay, World, plus, small_days,
+}
 import ./traveler { Span, Traveler }
-import ./worlds {
-  LongRules, Past, SmallDay, SmallRules, Start, Stay, World, change_of, opening_on, plus,
-  small_days, status_on,
-}
-
-// Picks one of the days or crossings, modulo how many there are.
-pub type Position = Int where 0 <= it < 600
-
-// One way in which the officer's records fall short of the truth.
-pub type Loss =
-  | past
-  | day(Position)
-  | days(Position, Position)
-  | arrival(Position)
-  | departure(Position)
-
-pub fn Loss.apply(self, edit traveler: Traveler) {
-  match self {
-    :past => {
-      traveler.before = :unknown
-      traveler.last_resident = none
-    }
-    :day(at) => lose_days(edit traveler, at, at)
-    :days(one, other) => lose_days(edit traveler, one, other)
-    :arrival(at) => lose_crossing(edit traveler.arrivals, at)
-    :departure(at) => lose_crossing(edit traveler.departures, at)
-  }
-}
-
-fn lose_days(edit traveler: Traveler, one: Position, other: Position) {
-  ends = [one, other].map(at => plus(traveler.records.from, at % traveler.records.days())).sorted()
-  lost = Span { from: ends[0], to: ends[1] }
-  traveler.missing_records.push(lost)
-
-  // Every second such loss leaves the arrivals, since a span may be only partly unrecorded.
-  if traveler.missing_records.size % 2 == 1 { traveler.arrivals.retain(day => not lost.has(day)) }
-  traveler.departures.retain(day => not lost.has(day))
-}
-
-fn lose_crossing(edit dates: List<Date>, at: Position) {
-  if not dates.is_empty() { dates.remove(at % dates.size) }
-}
-
-// Whether the records show each loss. A crossing that's lost outside `missing_records` shows only
-// if it's the one thing lost or marked between two days that place the traveler. Otherwise the same
-// records could come from someone who never made it, or made it on a marked day.
-pub fn shows_its_losses(recorded: Traveler, real: Traveler) -> Bool {
-  dates = recorded.records.from.through(recorded.records.to)
-  moves = dates.filter(date => crossings(recorded, Span { from: date, to: date }) % 2 == 1)
-  (real.arrivals + real.departures).all(date => {
-    that_day = Span { from: date, to: date }
-    if crossings(recorded, that_day) == crossings(real, that_day) { return true }
-    if recorded.missing_records.any(span => span.has(date)) { return true }
-
-    previous = moves.last_where(move => move < date)
-    next = moves.first_where(move => move > date) else return false
-    around = Span { from: previous else recorded.records.from, to: next }
-    (previous is not none or recorded.before is not :unknown)
-      and crossings(recorded, around) + 1 == crossings(real, around)
-      and recorded.missing_records.all(span => span.to < around.from or around.to < span.from)
-  })
-}
-
-fn crossings(traveler: Traveler, span: Span) -> Int {
-  (traveler.arrivals + traveler.departures).count(date => span.has(date))
-}
 
 // Takes the losses that the records would show, and checks the assessment after each.
 fn expect_only_truth(rules: Rules, world: World, reversals: [Date?], losses: [Loss]) {
@@ -87,7 +28,7 @@ fn expect_only_truth(rules: Rules, world: World, reversals: [Date?], losses: [Lo
     if not shows_its_losses(poorer, world.traveler) { continue }
 
     traveler = poorer
-    assessment = worlds.assess_unless_too_recent(rules, traveler) else continue
+    assessment = assess_unless_too_recent(rules, traveler) else continue
     for day in world.first..world.days.size {
       today = world.days[day].date
       if status_on(assessment, today) is :uncertain { continue }
@@ -150,7 +91,7 @@ test "marking records as missing reverses no status, and only a lost crossing's 
 ) {
   var traveler = worlds.small_world(past, days).traveler
   for loss in losses { loss.apply(edit traveler) }
-  unmarked = worlds.assess_unless_too_recent(small.rules(), traveler) else return
+  unmarked = assess_unless_too_recent(small.rules(), traveler) else return
   records = traveler.records
   for from in records.from.through(plus(records.to, -extra_days)) {
     missing_records = traveler.missing_records + [Span { from, to: plus(from, extra_days) }]
@@ -181,7 +122,7 @@ test "the report names every stretch that's unknown, and has no doubt without on
   var traveler = copy world.traveler
   for loss in losses {
     loss.apply(edit traveler)
-    assessment = worlds.assess_unless_too_recent(small.rules(), traveler) else continue
+    assessment = assess_unless_too_recent(small.rules(), traveler) else continue
     text = report(small.rules(), assessment)
     section = (text.cut_text("\nUnknown days\n").1 else "").cut_text("\n\n").0
     if ["uncertain", "Uncertain", "all unknown days", "depending on"].any(s => text.contains(s)) {
@@ -319,7 +260,7 @@ fn expect_exact_doubt(rules: Rules, world: World, losses: [Loss]) {
   var traveler = copy world.traveler
   for loss in losses {
     loss.apply(edit traveler)
-    assessment = worlds.assess_unless_too_recent(rules, traveler) else continue
+    assessment = assess_unless_too_recent(rules, traveler) else continue
     if_absent = extreme(world, traveler, :absent)
     if_present = extreme(world, traveler, :present)
     expect_same_days(assessment, traveler)
@@ -329,8 +270,7 @@ fn expect_exact_doubt(rules: Rules, world: World, losses: [Loss]) {
       if_absent.result(rules).changes,
       if_present.result(rules).changes,
     )
-    expect worlds.exemption_without_warning(assessment)
-      == expected_exemption(rules, if_absent, if_present)
+    expect exemption_without_warning(assessment) == expected_exemption(rules, if_absent, if_present)
   }
 }
 

@@ -4,10 +4,11 @@
 import ./report { report }
 import ./residence { assess }
 import ./rules { ExemptionRule, Rules }
-import ./samples { date, without_tax_years }
+import ./testing/answers { status_on }
+import ./testing/samples { date, without_tax_years }
+import ./testing/worlds { SmallDay, SmallRules, Start, Stay, small_days }
 import ./timeline { BeyondCalendar }
 import ./traveler { Contradiction, Span, Traveler }
-import ./worlds { SmallDay, SmallRules, Start, Stay, small_days, status_on }
 
 // The same traveler, with records that begin on the day of leaving.
 fn with_departure(traveler: Traveler) -> Traveler {

@@ -1,6 +1,6 @@
 // Which reason is given when there are several to refuse an assessment.
 import ./residence { assess }
-import ./samples { date, new_zealand, traveler }
+import ./testing/samples { date, new_zealand, traveler }
 import ./timeline { BeyondCalendar }
 import ./traveler as travelers { Contradiction, Traveler }
 

@@ -1,5 +1,5 @@
 import ./residence { assess }
-import ./samples { without_tax_years, span, traveler }
+import ./testing/samples { span, traveler, without_tax_years }
 import ./traveler as travelers { Traveler }
 
 fn facts_of(facts: Str) -> Traveler {

@@ -1,5 +1,5 @@
 import ./findings { Assumption }
-import ./samples { date, new_zealand, span, traveler }
+import ./testing/samples { date, new_zealand, span, traveler }
 
 // Assesses 2020 to 2024 by New Zealand's rules.
 fn assessed(facts: Str, before: Str = "abroad") -> Assessment {

@@ -1,4 +1,4 @@
-import ./samples { date, new_zealand, new_zealand_json }
+import ./testing/samples { date, new_zealand, new_zealand_json }
 
 test "New Zealand's rules are read" {
   expect new_zealand().presence

@@ -1,8 +1,8 @@
 import ./residence { assess }
 import ./rules { DayTest, Rules }
-import ./samples { date, new_zealand, span, without_tax_years }
+import ./testing/samples { date, new_zealand, span, without_tax_years }
 import ./timeline { BeyondCalendar }
-import ./traveler as travelers { Contradiction, Home, Traveler }
+import ./traveler { Contradiction, Home, Traveler }
 
 fn abroad(from: Str, to: Str) -> Traveler {
   Traveler { records: span(from, to), before: :abroad, had_exemption: false }

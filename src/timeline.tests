@@ -1,4 +1,4 @@
-import ./samples { date, new_zealand, span, traveler }
+import ./testing/samples { date, new_zealand, span, traveler }
 
 test "a twelve-month window follows leap years" {
   timeline = Timeline(new_zealand(), span("2024-01-01", "2025-12-31"))

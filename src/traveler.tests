@@ -1,5 +1,5 @@
 import ./residence { assess, assess_as_at }
-import ./samples { date, new_zealand, traveler }
+import ./testing/samples { date, new_zealand, traveler }
 
 test "facts that agree are accepted" {
   traveler(`

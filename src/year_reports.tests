@@ -3,7 +3,7 @@ import json
 import ./report { report }
 import ./residence { assess }
 import ./rules { DayTest, ExemptionRule, Rules, YearStart }
-import ./samples { new_zealand }
+import ./testing/samples { new_zealand }
 import ./traveler { Traveler }
 
 fn report_for(rules: Rules, facts: Str) -> Text {

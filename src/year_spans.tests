@@ -1,4 +1,4 @@
-import ./samples { span }
+import ./testing/samples { span }
 
 const april = YearStart { month: 4, day: 1 }
 const january = YearStart { month: 1, day: 1 }

@@ -1,10 +1,10 @@
 // Values that the tests of several modules share.
 import json
 import time { Date }
-import ./rules { Rules }
-import ./traveler { Span, Traveler }
+import ../rules { Rules }
+import ../traveler { Span, Traveler }
 
-pub const new_zealand_json: [u8] = embed "../examples/new-zealand.json"
+pub const new_zealand_json: [u8] = embed "../../examples/new-zealand.json"
 
 pub fn new_zealand() -> Rules { json.decode_strict<Rules>(new_zealand_json) }
 

@@ -1,14 +1,9 @@
 // Generated rules and travelers, for the tests that compare assessments with the model.
 import time { Date }
-import ./bases { Basis }
-import ./exemption { Exemption, Grant }
-import ./findings { Finding }
+import ../rules { Backdate, DayTest, ExemptionRule, Length, Rules }
+import ../traveler { Home, Span, Traveler }
 import ./model { Change, Day }
-import ./readings { Status }
-import ./residence { Assessment, assess }
-import ./rules { Backdate, DayTest, ExemptionRule, Length, Rules }
 import ./samples { date }
-import ./traveler { Contradiction, Home, Span, Traveler }
 
 const longest_window = 5
 pub const small_days = 16
@@ -252,60 +247,4 @@ pub fn World.future_tests(self, rules: Rules) -> List<Change> {
   }
 
   tests
-}
-
-// The file that the officer had at the end of `last`.
-pub fn trimmed(traveler: Traveler, last: Date) -> Traveler {
-  Traveler {
-    ..traveler,
-    records: Span { from: traveler.records.from, to: last },
-    arrivals: traveler.arrivals.filter(day => day <= last),
-    departures: traveler.departures.filter(day => day <= last),
-    homes: traveler.homes
-      .filter(home => home.from <= last)
-      .map(home => Home { from: home.from, to: min(home.to else last, last) }),
-    missing_records: traveler.missing_records
-      .filter(gap => gap.from <= last)
-      .map(gap => Span { from: gap.from, to: min(gap.to, last) }),
-  }
-}
-
-// The assessment, or none for a traveler whom the model refuses. Then `assess` has to refuse too.
-pub fn assess_unless_too_recent(rules: Rules, traveler: Traveler) -> Assessment? {
-  if not model.is_too_recent(rules, traveler) { return assess(rules, traveler) }
-
-  expect assess(rules, traveler) fails Contradiction.recent_last_resident
-  none
-}
-
-pub fn status_on(assessment: Assessment, day: Date) -> Status {
-  [period] =
-    assessment.periods.filter(each => each.span.has(day)) else panic("a day has one status")
-  period.status
-}
-
-pub fn opening_on(assessment: Assessment, day: Date) -> Date? {
-  assessment.open_days.first_where(open => open.span.has(day))?.as_soon_as
-}
-
-// The model has no `may_be_withdrawn`, which later_travel.tests checks.
-pub fn exemption_without_warning(assessment: Assessment) -> Exemption? {
-  some(:granted(grant)) = assessment.exemption else return assessment.exemption
-  Exemption.granted(Grant { ..grant, may_be_withdrawn: false })
-}
-
-pub fn change_of(finding: Finding) -> Change {
-  Change {
-    met_on: finding.window.to,
-    makes_resident: finding.test is :presence,
-    window_from: finding.window.from,
-    count: finding.count,
-    effective: finding.effective,
-  }
-}
-
-pub fn basis_on(assessment: Assessment, day: Date) -> Basis {
-  [row] = assessment.tax_years.flat_map(year => year.rows.filter(each => each.span.has(day)))
-    else panic("a day is in one row of one year")
-  row.basis
 }

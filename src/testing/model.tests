@@ -1,9 +1,9 @@
 // A slow, plain model of the rules. It goes through the days as an officer would, changing status
 // when a test is met, and calls none of the real code.
 import time { Date }
-import ./rules { DayTest, ExemptionRule, Length, Rules }
-import ./traveler { Traveler }
-import ./whereabouts { Whereabouts }
+import ../rules { DayTest, ExemptionRule, Length, Rules }
+import ../traveler { Traveler }
+import ../whereabouts { Whereabouts }
 
 pub data Day { date: Date, is_present: Bool, has_home: Bool = false }
 
