@@ -6,10 +6,10 @@ import ./rules { DayTest, ExemptionRule, Rules }
 import ./testing/answers {
   assess_unless_too_recent, change_of, exemption_without_warning, opening_on, status_on,
 }
-import ./testing/model
-import ./testing/samples { date, new_zealand }
+import ./testing/model { World }
+import ./testing/samples { date, new_zealand, plus }
 import ./testing/worlds {
-  Happening, LongRules, Past, SmallDay, SmallRules, Start, Stay, World, small_days,
+  Happening, LongRules, Past, SmallDay, SmallRules, Start, Stay, small_days,
 }
 
 fn expect_same_periods(assessment: Assessment, world: World, expected: model.Result) {
@@ -103,7 +103,7 @@ test "the months since last_resident are counted as the model does, around each 
       "2026-02-28",
     )
   )
-  for arrival in worlds.plus(month_end, -3).through(worlds.plus(month_end, 2)) {
+  for arrival in plus(month_end, -3).through(plus(month_end, 2)) {
     usual_days = months * 1461 / 48
     for ago in usual_days - 4..=usual_days + 4 {
       arrives = Happening { crossings: 1, has_home: false }

@@ -1,14 +1,10 @@
-import ./missing_records { expected_exemption, extreme }
 import ./residence { assess }
 import ./rules { Rules, YearStart }
 import ./testing/answers { assess_unless_too_recent, basis_on }
 import ./testing/losses { Loss }
-import ./testing/model
-import ./testing/samples { date, new_zealand, traveler }
-import ./testing/worlds {
-  LongRules, Past, SmallDay, SmallRules, Start, Stay, World, plus, small_days,
-}
-import ./traveler as travelers { Span }
+import ./testing/model { World }
+import ./testing/samples { date, new_zealand, plus, traveler }
+import ./testing/worlds { LongRules, Past, SmallDay, SmallRules, Start, Stay, small_days }
 
 const february = YearStart { month: 2, day: 1 }
 
@@ -94,112 +90,6 @@ test "an unknown past doesn't put a running exemption in doubt" {
   expect changes(facts) == ["2000-01-01 exempt", "2003-11-01 resident"]
 }
 
-// Tries each start in turn, and follows that exemption to its end.
-fn possibly_exempt(rules: Rules, if_absent: World, surely: [Bool], maybe: [Bool]) -> Set<Date> {
-  rule = rules.exemption else panic("the rules have one")
-  var dates = Set<Date>()
-  for start in 0..if_absent.days.size {
-    if not maybe[start] { continue }
-    if not model.is_newcomer(rule, if_absent.days, surely, if_absent.last_resident(), start) {
-      continue
-    }
-
-    var last_month: Int? = none
-    for day in start..if_absent.days.size {
-      today = if_absent.days[day]
-      month = today.date.year * 12 + today.date.month
-      if not maybe[day] or month > (last_month else month) { break }
-
-      dates.add(today.date)
-      if last_month is none
-          and day >= if_absent.first
-          and model.earns_residence(rules, if_absent.days, day) {
-        last_month = month + rule.months
-      }
-    }
-  }
-
-  dates
-}
-
-// Whether an absence could be met after the presence test first could, from `start` on, and be
-// backdated to before `resident_on`. Leaving for good is the later travel that favors one most.
-fn could_end_first(
-  rules: Rules,
-  if_absent: World,
-  if_present: World,
-  start: Int,
-  resident_on: Date,
-) -> Bool {
-  staying = if_present.days + if_present.steady_future(true)
-  leaving = if_absent.days + if_absent.steady_future(false)
-  var has_begun = false
-  for day in start..leaving.size {
-    if not has_begun {
-      has_begun = model.test_met(rules, staying, day)?.makes_resident == true
-    } else if model.test_met(rules, leaving, day) is some(met) {
-      if not met.makes_resident and met.effective < resident_on { return true }
-    }
-  }
-
-  false
-}
-
-// The days that an uncertain exemption covers all the same.
-fn surely_exempt(
-  rules: Rules,
-  if_absent: World,
-  if_present: World,
-  surely: [Bool],
-  maybe: [Bool],
-) -> Span? {
-  rule = rules.exemption else panic("the rules have one")
-  chance = try missing_records.first_chance(rule, if_absent, surely, maybe)
-  if not model.is_newcomer(rule, if_present.days, maybe, if_present.last_resident(), chance) {
-    return none
-  }
-
-  start = max(chance, if_absent.first)
-  sure = start + (try surely[start..].find(true))
-  from = if_absent.days[sure].date
-  if maybe[start..sure].has(false) or could_end_first(rules, if_absent, if_present, start, from) {
-    return none
-  }
-
-  (_, soonest_end) = if_present.exemption(rules, maybe) else panic("that extreme grants it")
-  resident_days = surely[sure..].find(false) else (surely.size - sure)
-  to = min(plus(from, resident_days - 1), soonest_end)
-  if from <= to { Span { from, to } } else { none }
-}
-
-// The basis of each day of the records, from the model's two extremes.
-fn expected_bases(rules: Rules, if_absent: World, if_present: World) -> List<Basis> {
-  surely = if_absent.result(rules).is_resident
-  maybe = if_present.result(rules).is_resident
-  outcome = expected_exemption(rules, if_absent, if_present)
-  possible = possibly_exempt(rules, if_absent, surely, maybe)
-  sure = surely_exempt(rules, if_absent, if_present, surely, maybe)
-  List<Basis>.filled_by(if_absent.days.size - if_absent.first, at => {
-    day = if_absent.first + at
-    today = if_absent.days[day].date
-    if not maybe[day] { return :non_resident }
-    if not surely[day] { return :uncertain }
-
-    if if_absent.traveler.exempt_until is some(until) {
-      if today > until or maybe[if_absent.first..day].has(false) { return :resident }
-      return if surely[if_absent.first..day].has(false) { :may_be_exempt } else { :exempt }
-    }
-
-    match outcome {
-      :granted(grant) if grant.from <= today <= grant.earliest_end => :exempt
-      :granted(grant) if grant.earliest_end < today <= grant.latest_end => :may_be_exempt
-      :uncertain(_) if sure is some(span) and span.has(today) => :exempt
-      :uncertain(_) if possible.has(today) => :may_be_exempt
-      else => :resident
-    }
-  })
-}
-
 // How many days of the records an earlier exemption lasts beyond the first, modulo their number.
 type DaysLeft = Int where 0 <= it < 600
 
@@ -215,8 +105,10 @@ fn expect_same_bases(rules: Rules, world: World, losses: [Loss], days_left: Days
 
     by_year = Rules { ..rules, tax_year_begins: february }
     assessment = assess_unless_too_recent(by_year, facts) else continue
+    if_absent = model.extreme(world, facts, :absent)
+    if_present = model.extreme(world, facts, :present)
     expect facts.records.from.through(facts.records.to).map(day => basis_on(assessment, day))
-      == expected_bases(rules, extreme(world, facts, :absent), extreme(world, facts, :present))
+      == model.expected_bases(rules, if_absent, if_present)
   }
 }
 
@@ -288,7 +180,7 @@ fn expect_exempt_however_spent(rules: Rules, world: World, facts: Traveler) {
 
   unknown = dates.filter(day => model.whereabouts_on(facts, day) is :unknown(_))
   varied = unknown.first_items(most_days_varied)
-  for rest in [extreme(world, facts, :absent), extreme(world, facts, :present)] {
+  for rest in [model.extreme(world, facts, :absent), model.extreme(world, facts, :present)] {
     for choices in 0..1 << varied.size {
       var spent = copy rest
       for edit day in spent.days {

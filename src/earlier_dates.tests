@@ -6,7 +6,8 @@ import ./rules { Rules, YearStart }
 import ./testing/answers { assess_unless_too_recent, opening_on, status_on }
 import ./testing/losses { Loss, trimmed }
 import ./testing/model
-import ./testing/worlds { LongRules, Past, SmallDay, SmallRules, Start, Stay, plus, small_days }
+import ./testing/samples { plus }
+import ./testing/worlds { LongRules, Past, SmallDay, SmallRules, Start, Stay, small_days }
 import ./traveler { Contradiction, Home, Traveler }
 import ./whereabouts { Gap }
 

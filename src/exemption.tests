@@ -2,8 +2,8 @@ import ./report { report }
 import ./residence { assess }
 import ./rules { DayTest, Length, Rules }
 import ./testing/answers { assess_unless_too_recent, exemption_without_warning }
-import ./testing/samples { date, new_zealand, span, traveler, without_tax_years }
-import ./testing/worlds { Past, SmallDay, SmallRules, plus, small_days }
+import ./testing/samples { date, new_zealand, plus, span, traveler, without_tax_years }
+import ./testing/worlds { Past, SmallDay, SmallRules, small_days }
 import ./traveler as travelers { Before, Contradiction }
 
 fn facts_of(facts: Str, before: Str = "abroad") -> Traveler {

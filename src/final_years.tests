@@ -1,13 +1,13 @@
 // Checks that the officer can trust a year's standing.
 import time { Date }
 import ./facts { Facts }
-import ./missing_records { extreme }
 import ./residence { Assessment }
 import ./rules { Backdate, DayTest, ExemptionRule, Rules, YearStart }
 import ./testing/answers { assess_unless_too_recent, basis_on }
 import ./testing/losses { Lapse, Loss, shows_its_losses, trimmed, with_lapses }
-import ./testing/model
-import ./testing/worlds { Past, SmallDay, SmallRules, Start, Stay, World, plus, small_days }
+import ./testing/model { World }
+import ./testing/samples { plus }
+import ./testing/worlds { Past, SmallDay, SmallRules, Start, Stay, small_days }
 import ./traveler { Traveler }
 
 // For each day of the records, the date until which a year that ended on it would be open. Small
@@ -17,28 +17,6 @@ fn open_until(rules: Rules, traveler: Traveler, as_at: Date? = none) -> List<Dat
   readings = facts.readings()
   days = readings.open_until(facts.statuses(readings), facts.has_home)
   days[facts.timeline.first..].map(last => last.map(day => facts.timeline.date(day)))
-}
-
-// The same by the model, which tries every future with both extremes of the unknown days.
-fn expected_open_until(rules: Rules, if_absent: World, if_present: World) -> List<Date?> {
-  surely = if_absent.result(rules).is_resident
-  maybe = if_present.result(rules).is_resident
-  var latest = List<Date?>.filled(if_absent.days.size, none)
-  for world in [if_absent, if_present] {
-    for change in world.future_tests(rules) {
-      for day, today in world.days {
-        is_reversed = today.date >= change.effective
-          and not today.has_home
-          and surely[day] == maybe[day]
-          and surely[day] != change.makes_resident
-        if not is_reversed { continue }
-
-        for edit date in latest[day..] { date = max(change.met_on, date else change.met_on) }
-      }
-    }
-  }
-
-  latest[if_absent.first..]
 }
 
 type LastDay = Int where 0 <= it < small_days
@@ -55,9 +33,9 @@ test "a year is open until the last test that any future could meet against a da
   var traveler = copy world.traveler
   for taken in 0..=losses.size {
     if taken > 0 { losses[taken - 1].apply(edit traveler) }
-    if_absent = extreme(world, traveler, :absent)
-    if_present = extreme(world, traveler, :present)
-    expect open_until(rules, traveler) == expected_open_until(rules, if_absent, if_present)
+    if_absent = model.extreme(world, traveler, :absent)
+    if_present = model.extreme(world, traveler, :present)
+    expect open_until(rules, traveler) == model.expected_open_until(rules, if_absent, if_present)
   }
 }
 

@@ -4,7 +4,8 @@ import ./report { report }
 import ./residence { Assessment }
 import ./rules { Rules }
 import ./testing/answers { assess_unless_too_recent, opening_on, status_on }
-import ./testing/worlds { LongRules, Past, SmallDay, SmallRules, Start, Stay, World, small_days }
+import ./testing/model { World }
+import ./testing/worlds { LongRules, Past, SmallDay, SmallRules, Start, Stay, small_days }
 
 fn expect_only_open_days_change(now: Assessment, later: Assessment) {
   later_date = later.periods[later.periods.size - 1].span.to

@@ -1,20 +1,18 @@
 // Loses some of a traveler's records. What's then said has to be true of what really happened, and
 // has to leave no more in doubt than the unknown days do.
 import time { Date }
-import ./exemption { Exemption, Grant }
 import ./findings { Assumption }
 import ./readings { Status }
 import ./report { report }
 import ./residence { Assessment, DayCounts, UnknownDays, assess }
-import ./rules { ExemptionRule, Rules }
+import ./rules { Rules }
 import ./testing/answers {
   assess_unless_too_recent, change_of, exemption_without_warning, opening_on, status_on,
 }
 import ./testing/losses { Loss, shows_its_losses }
-import ./testing/model { Change, Day, whereabouts_on }
-import ./testing/worlds {
-  LongRules, Past, SmallDay, SmallRules, Start, Stay, World, plus, small_days,
-}
+import ./testing/model { Change, World }
+import ./testing/samples { plus }
+import ./testing/worlds { LongRules, Past, SmallDay, SmallRules, Start, Stay, small_days }
 import ./traveler { Span, Traveler }
 
 // Takes the losses that the records would show, and checks the assessment after each.
@@ -130,36 +128,14 @@ test "the report names every stretch that's unknown, and has no doubt without on
     }
 
     var starts = assessment.unknown_days.map(gap => "  {gap.span.from} to {gap.span.to}")
-    if world.days[..world.first].any(day => whereabouts_on(traveler, day.date) is :unknown(_)) {
+    if world.days[..world.first].any(
+      day => model.whereabouts_on(traveler, day.date) is :unknown(_)
+    ) {
       starts.insert(0, "  Travel before {traveler.records.from} is unknown.")
     }
 
     expect section.lines().size == starts.size
     for at, line in section.lines() { expect line.starts_with(starts[at]) }
-  }
-}
-
-// The world in which all that these records leave unknown was spent in one way.
-pub fn extreme(world: World, recorded: Traveler, assuming: Assumption) -> World {
-  days = world.days.map(day => Day {
-    ..day,
-    is_present: match whereabouts_on(recorded, day.date) {
-      :present => true
-      :absent => false
-      :unknown(_) => assuming is :present
-    },
-  })
-
-  World {
-    days,
-    first: world.first,
-    was_resident: if recorded.before is :unknown {
-      assuming is :present
-    } else {
-      world.was_resident
-    },
-    ends_here: whereabouts_on(recorded, plus(recorded.records.to, 1)) is :present,
-    traveler: recorded,
   }
 }
 
@@ -169,7 +145,7 @@ fn expect_same_days(assessment: Assessment, recorded: Traveler) {
     var counts = DayCounts { present: 0, absent: 0, unknown: 0, with_home: 0 }
     for date in period.span.from.through(period.span.to) {
       counts.with_home += Int(recorded.homes.any(home => home.from <= date <= (home.to else date)))
-      match whereabouts_on(recorded, date) {
+      match model.whereabouts_on(recorded, date) {
         :present => counts.present += 1
         :absent => counts.absent += 1
         :unknown(gap) => {
@@ -220,49 +196,14 @@ fn expect_same_findings(assessment: Assessment, if_absent: [Change], if_present:
     == expected.sorted_by(((change, _)) => change.met_on)
 }
 
-// The first day on which residence could have begun after a whole wait.
-pub fn first_chance(rule: ExemptionRule, if_absent: World, surely: [Bool], maybe: [Bool]) -> Int? {
-  for day in model.residence_start(maybe, if_absent.first)..if_absent.days.size {
-    if maybe[day]
-        and model.is_newcomer(rule, if_absent.days, surely, if_absent.last_resident(), day) {
-      return day
-    }
-  }
-
-  none
-}
-
-// It's granted if both extremes grant it from the first day on which it could have begun.
-pub fn expected_exemption(rules: Rules, if_absent: World, if_present: World) -> Exemption {
-  rule = rules.exemption else panic("the rules have one")
-  surely = if_absent.result(rules).is_resident
-  maybe = if_present.result(rules).is_resident
-  day = first_chance(rule, if_absent, surely, maybe) else return :not_eligible
-
-  from = if_absent.days[max(day, if_absent.first)].date
-  starts = [if_absent.exemption(rules, surely), if_present.exemption(rules, maybe)]
-  if model.residence_start(surely, max(day, if_absent.first)) != day
-      or not starts.all(dates => dates is some((start, _)) and start == from) {
-    return :uncertain(from)
-  }
-
-  // It ends soonest with the earliest qualifying day and the shortest residence.
-  shortest =
-    model.exemption(rules, if_present.days, if_present.first, surely, if_absent.last_resident())
-  longest =
-    model.exemption(rules, if_absent.days, if_absent.first, maybe, if_present.last_resident())
-  (some((_, earliest_end)), some((_, latest_end))) = (shortest, longest) else panic("both grant it")
-  :granted(Grant { from, earliest_end, latest_end })
-}
-
 // Takes every loss, even one that the records don't show, and checks the assessment after each.
 fn expect_exact_doubt(rules: Rules, world: World, losses: [Loss]) {
   var traveler = copy world.traveler
   for loss in losses {
     loss.apply(edit traveler)
     assessment = assess_unless_too_recent(rules, traveler) else continue
-    if_absent = extreme(world, traveler, :absent)
-    if_present = extreme(world, traveler, :present)
+    if_absent = model.extreme(world, traveler, :absent)
+    if_present = model.extreme(world, traveler, :present)
     expect_same_days(assessment, traveler)
     expect_same_statuses(assessment, rules, if_absent, if_present)
     expect_same_findings(
@@ -270,7 +211,8 @@ fn expect_exact_doubt(rules: Rules, world: World, losses: [Loss]) {
       if_absent.result(rules).changes,
       if_present.result(rules).changes,
     )
-    expect exemption_without_warning(assessment) == expected_exemption(rules, if_absent, if_present)
+    expect exemption_without_warning(assessment)
+      == model.expected_exemption(rules, if_absent, if_present)
   }
 }
 

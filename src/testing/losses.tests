@@ -1,7 +1,8 @@
 // Ways to make a world's complete records fall short of what really happened.
 import time { Date }
 import ../traveler { Home, Span, Traveler }
-import ./worlds { World, plus }
+import ./model { World }
+import ./samples { plus }
 
 // Picks one of the days or crossings, modulo how many there are.
 pub type Position = Int where 0 <= it < 600

@@ -19,3 +19,7 @@ pub fn span(from: Str, to: Str) -> Span { Span { from: date(from), to: date(to) 
 pub fn traveler(members: Str) -> Traveler {
   json.decode_strict<Traveler>("\{\"had_exemption\": false, {members}}")
 }
+
+pub fn plus(from: Date, days: Int) -> Date {
+  from.plus_days(days) else panic("that's in the calendar")
+}

@@ -2,10 +2,9 @@
 import time { Date }
 import ../rules { Backdate, DayTest, ExemptionRule, Length, Rules }
 import ../traveler { Home, Span, Traveler }
-import ./model { Change, Day }
-import ./samples { date }
+import ./model { Day, World, longest_window }
+import ./samples { date, plus }
 
-const longest_window = 5
 pub const small_days = 16
 
 // A threshold of `window` or more is taken modulo the window.
@@ -65,20 +64,7 @@ pub fn LongRules.rules(self) -> Rules {
   Rules { presence: @presence.rule(), absence: @absence.rule(), exemption }
 }
 
-// What really happened, and the complete records of it.
-pub data World {
-  days: List<Day>,
-  first: Int,
-  was_resident: Bool,
-  ends_here: Bool,
-  traveler: Traveler,
-}
-
 pub data Happening { crossings: Int where 0 <= it <= 3, has_home: Bool }
-
-pub fn plus(from: Date, days: Int) -> Date {
-  from.plus_days(days) else panic("that's in the calendar")
-}
 
 // How the traveler lived before the records. `left` holds the days since they were last resident,
 // and so does `left_home`, for someone whose home until then is recorded.
@@ -158,93 +144,4 @@ pub fn world_of_stays(past: Past, start: Start, stays: [Stay], first: Int) -> Wo
 pub fn long_world(past: Past, start: Start, stays: [Stay]) -> World {
   shorter = stays.map(stay => Stay { ..stay, nights: stay.nights % 71 })
   world_of_stays(past, start, shorter, longest_long_window + 1)
-}
-
-pub fn World.result(self, rules: Rules) -> model.Result {
-  model.residence(rules, @days, @first, @was_resident)
-}
-
-// The last day of residence before the records that no backdating can undo.
-pub fn World.last_resident(self) -> Date? {
-  if @was_resident and @traveler.before is :unknown { return @days[@first - 1].date }
-
-  var dates = @traveler.homes.filter_map(home => home.to)
-  if @was_resident { dates.push(@days[0].date) }
-  @traveler.last_resident else dates.filter(day => day < @traveler.records.from).max()
-}
-
-pub fn World.exemption(self, rules: Rules, is_resident: [Bool]) -> (Date, Date)? {
-  model.exemption(rules, @days, @first, is_resident, @last_resident())
-}
-
-// Every way of spending this many days after the records.
-fn World.futures(self, ahead: Int) -> List<List<Day>> {
-  var futures = List<List<Day>>()
-  for choices in 0..1 << ahead {
-    if @ends_here and choices % 2 == 0 { continue }  // The day of leaving is a day present.
-
-    futures.push(List.filled_by(ahead, at => Day {
-      date: plus(@traveler.records.to, at + 1),
-      is_present: (choices >> at) % 2 == 1,
-    }))
-  }
-
-  futures
-}
-
-// For each day, the first date on which any future travel reverses its status.
-pub fn World.reversals(self, rules: Rules) -> List<Date?> {
-  now = @result(rules).is_resident
-  var soonest = List<Date?>.filled(@days.size, none)
-  for ahead in reverse 1..=longest_window + 1 {
-    for future in @futures(ahead) {
-      later = model.residence(rules, @days + future, @first, @was_resident).is_resident
-      for day, was in now {
-        if later[day] != was { soonest[day] = plus(@traveler.records.to, ahead) }
-      }
-    }
-  }
-
-  soonest
-}
-
-// More than a window of days after the records, for someone who stays or leaves for good.
-pub fn World.steady_future(self, stays: Bool) -> List<Day> {
-  List.filled_by(@first + 1, at => Day {
-    date: plus(@traveler.records.to, at + 1),
-    is_present: stays or (at == 0 and @ends_here),
-  })
-}
-
-// `reversals` for windows that have too many futures to try. It only tries staying for good and
-// leaving for good, which small worlds show to be enough.
-pub fn World.steady_reversals(self, rules: Rules) -> List<Date?> {
-  now = @result(rules).is_resident
-  today = @traveler.records.to
-  var soonest = List<Date?>.filled(@days.size, none)
-  for stays in [true, false] {
-    future = @steady_future(stays)
-    changes = model.residence(rules, @days + future, @first, @was_resident).changes
-    change =
-      changes.first_where(met => met.met_on > today and met.makes_resident == stays) else continue
-    for at in @first..@days.size {
-      is_reached = @days[at].date >= change.effective and not @days[at].has_home
-      if is_reached and now[at] != stays { soonest[at] = change.met_on }
-    }
-  }
-
-  soonest
-}
-
-// Every test that any future travel could meet, until no small window reaches the records.
-pub fn World.future_tests(self, rules: Rules) -> List<Change> {
-  var tests = List<Change>()
-  for ahead in 1..=longest_window + 1 {
-    for future in @futures(ahead) {
-      days = @days + future
-      if model.test_met(rules, days, days.size - 1) is some(met) { tests.push_unique(met) }
-    }
-  }
-
-  tests
 }
