@@ -1,30 +1,19 @@
 // Reports of how things stood on an earlier date.
-import json
-import ./report { report }
 import ./residence { assess, assess_as_at }
-import ./rules { Rules }
-import ./testing/answers { status_on }
+import ./testing/answers { report_for, status_on }
 import ./testing/samples { date, new_zealand, traveler, without_tax_years }
 import ./timeline { BeyondCalendar }
-import ./traveler as travelers { Contradiction, Traveler }
-
-fn report_as_at(rules: Rules, day: Str, facts: Str) -> Text {
-  report(rules, assess_as_at(rules, json.decode_strict<Traveler>(facts), date(day)))
-}
+import ./traveler as travelers { Contradiction }
 
 test "days that were later backdated over are still non-resident" {
-  text = report_as_at(
-    new_zealand(),
-    "2020-07-07",
-    `
-      {"records": {"from": "2019-04-01", "to": "2025-03-31"}, "before": "abroad",
-      "had_exemption": false, "arrivals": ["2019-11-04", "2020-02-01"],
-      "departures": ["2019-11-15", "2024-03-31"],
-      "homes": [{"from": "2021-01-01", "to": "2024-06-30"}],
-      "missing_records": [{"from": "2022-05-01", "to": "2022-05-20"}]}
-      `,
-  )
-  expect text == """
+  facts = traveler(`
+    "records": {"from": "2019-04-01", "to": "2025-03-31"}, "before": "abroad",
+    "arrivals": ["2019-11-04", "2020-02-01"],
+    "departures": ["2019-11-15", "2024-03-31"],
+    "homes": [{"from": "2021-01-01", "to": "2024-06-30"}],
+    "missing_records": [{"from": "2022-05-01", "to": "2022-05-20"}]
+    `)
+  expect report_for(new_zealand(), facts, as_at: "2020-07-07") == """
     As at 2020-07-07
 
     Residence periods
@@ -50,16 +39,12 @@ test "days that were later backdated over are still non-resident" {
 }
 
 test "exempt_until stays as it's given" {
-  text = report_as_at(
-    new_zealand(),
-    "2023-07-07",
-    `
-      {"records": {"from": "2022-04-01", "to": "2025-03-31"}, "before": "resident",
-      "had_exemption": true, "exempt_until": "2024-10-31", "arrivals": ["2024-12-01"],
-      "departures": ["2023-01-15"]}
-      `,
-  )
-  expect text == """
+  facts = traveler(`
+    "records": {"from": "2022-04-01", "to": "2025-03-31"}, "before": "resident",
+    "had_exemption": true, "exempt_until": "2024-10-31", "arrivals": ["2024-12-01"],
+    "departures": ["2023-01-15"]
+    `)
+  expect report_for(new_zealand(), facts, as_at: "2023-07-07") == """
     As at 2023-07-07
 
     Residence periods
@@ -85,17 +70,13 @@ test "exempt_until stays as it's given" {
 }
 
 test "a home and missing records that run past the date count up to it" {
-  text = report_as_at(
-    new_zealand(),
-    "2023-07-07",
-    `
-      {"records": {"from": "2022-04-01", "to": "2025-03-31"}, "before": "abroad",
-      "had_exemption": false, "arrivals": ["2022-09-01"], "departures": ["2024-02-10"],
-      "homes": [{"from": "2023-02-01", "to": "2024-01-31"}],
-      "missing_records": [{"from": "2023-06-01", "to": "2023-08-31"}]}
-      `,
-  )
-  expect text == """
+  facts = traveler(`
+    "records": {"from": "2022-04-01", "to": "2025-03-31"}, "before": "abroad",
+    "arrivals": ["2022-09-01"], "departures": ["2024-02-10"],
+    "homes": [{"from": "2023-02-01", "to": "2024-01-31"}],
+    "missing_records": [{"from": "2023-06-01", "to": "2023-08-31"}]
+    `)
+  expect report_for(new_zealand(), facts, as_at: "2023-07-07") == """
     As at 2023-07-07
 
     Residence periods
@@ -129,15 +110,11 @@ test "a home and missing records that run past the date count up to it" {
 }
 
 test "the date may be the records' first day" {
-  text = report_as_at(
-    without_tax_years(),
-    "2023-04-01",
-    `
-      {"records": {"from": "2023-04-01", "to": "2024-03-31"}, "before": "abroad",
-      "had_exemption": false, "arrivals": ["2023-04-01"], "departures": ["2023-12-20"]}
-      `,
-  )
-  expect text == """
+  facts = traveler(`
+    "records": {"from": "2023-04-01", "to": "2024-03-31"}, "before": "abroad",
+    "arrivals": ["2023-04-01"], "departures": ["2023-12-20"]
+    `)
+  expect report_for(without_tax_years(), facts, as_at: "2023-04-01") == """
     As at 2023-04-01
 
     Residence periods
@@ -157,15 +134,11 @@ test "the date may be the records' first day" {
 }
 
 test "the date may be the records' last day" {
-  text = report_as_at(
-    new_zealand(),
-    "2024-03-31",
-    `
-      {"records": {"from": "2023-04-01", "to": "2024-03-31"}, "before": "abroad",
-      "had_exemption": false, "arrivals": ["2023-04-01"], "departures": ["2023-12-20"]}
-      `,
-  )
-  expect text == """
+  facts = traveler(`
+    "records": {"from": "2023-04-01", "to": "2024-03-31"}, "before": "abroad",
+    "arrivals": ["2023-04-01"], "departures": ["2023-12-20"]
+    `)
+  expect report_for(new_zealand(), facts, as_at: "2024-03-31") == """
     As at 2024-03-31
 
     Residence periods
@@ -229,15 +202,11 @@ test "a lost crossing shows even before the date of the crossing that reveals it
 }
 
 test "a departure that later travel shows to be lost leaves its days unknown" {
-  text = report_as_at(
-    new_zealand(),
-    "2024-07-07",
-    `
-      {"records": {"from": "2022-04-01", "to": "2025-03-31"}, "before": "abroad",
-      "had_exemption": false, "arrivals": ["2022-06-01", "2024-09-12"]}
-      `,
-  )
-  expect text == """
+  facts = traveler(`
+    "records": {"from": "2022-04-01", "to": "2025-03-31"}, "before": "abroad",
+    "arrivals": ["2022-06-01", "2024-09-12"]
+    `)
+  expect report_for(new_zealand(), facts, as_at: "2024-07-07") == """
     As at 2024-07-07
 
     Residence periods
@@ -270,16 +239,12 @@ test "a departure that later travel shows to be lost leaves its days unknown" {
 }
 
 test "so does a lost arrival" {
-  text = report_as_at(
-    new_zealand(),
-    "2024-07-07",
-    `
-      {"records": {"from": "2022-04-01", "to": "2025-03-31"}, "before": "resident",
-      "had_exemption": true, "exempt_until": "2027-04-30",
-      "departures": ["2022-06-01", "2024-09-12"], "homes": [{"from": "2025-03-31"}]}
-      `,
-  )
-  expect text == """
+  facts = traveler(`
+    "records": {"from": "2022-04-01", "to": "2025-03-31"}, "before": "resident",
+    "had_exemption": true, "exempt_until": "2027-04-30",
+    "departures": ["2022-06-01", "2024-09-12"], "homes": [{"from": "2025-03-31"}]
+    `)
+  expect report_for(new_zealand(), facts, as_at: "2024-07-07") == """
     As at 2024-07-07
 
     Residence periods
@@ -312,16 +277,12 @@ test "so does a lost arrival" {
 }
 
 test "a night between arrivals on consecutive dates doesn't make the next day present" {
-  text = report_as_at(
-    new_zealand(),
-    "2024-11-23",
-    `
-      {"records": {"from": "2023-04-01", "to": "2025-03-31"}, "before": "resident",
-      "had_exemption": false, "departures": ["2024-11-01"],
-      "arrivals": ["2024-11-23", "2024-11-24"]}
-      `,
-  )
-  expect text == """
+  facts = traveler(`
+    "records": {"from": "2023-04-01", "to": "2025-03-31"}, "before": "resident",
+    "departures": ["2024-11-01"],
+    "arrivals": ["2024-11-23", "2024-11-24"]
+    `)
+  expect report_for(new_zealand(), facts, as_at: "2024-11-23") == """
     As at 2024-11-23
 
     Residence periods

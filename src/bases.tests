@@ -1,30 +1,24 @@
 import ./residence { assess }
-import ./rules { Rules, YearStart }
+import ./rules { Rules }
 import ./testing/answers { assess_unless_too_recent, basis_on }
 import ./testing/losses { Loss }
 import ./testing/model { World }
-import ./testing/samples { date, new_zealand, plus, traveler }
+import ./testing/samples { date, facts_of, new_zealand, plus, with_tax_years }
 import ./testing/worlds { LongRules, Past, SmallDay, SmallRules, Start, Stay, small_days }
-
-const february = YearStart { month: 2, day: 1 }
 
 // Each day of the records on which the basis changes, by New Zealand's rules.
 fn changes(facts: Traveler, rules: Rules = new_zealand()) -> List<Text> {
-  rows = assess(Rules { ..rules, tax_year_begins: february }, facts).tax_years
+  rows = assess(with_tax_years(rules), facts).tax_years
     .flat_map(year => year.rows.filter(row => row.basis is not :outside_records))
   rows.chunks_by(row => row.basis).map(alike => "{alike[0].span.from} {alike[0].basis.name}")
 }
 
-fn facts_of(facts: Str) -> Traveler {
-  traveler(`"records": {"from": "2000-01-01", "to": "2026-12-31"}, ` + facts)
-}
-
-fn exempt_until(until: Str, facts: Str) -> Traveler {
-  Traveler { ..facts_of(facts), had_exemption: true, exempt_until: date(until) }
+fn exempt_until(until: Str, facts: Str, before: Str) -> Traveler {
+  Traveler { ..facts_of(facts, before), had_exemption: true, exempt_until: date(until) }
 }
 
 test "a grant is sure until its earliest end, and in doubt until its latest" {
-  expect changes(facts_of(`"before": "abroad", "arrivals": ["2021-01-01", "2021-03-01"]`)) == [
+  expect changes(facts_of(`"arrivals": ["2021-01-01", "2021-03-01"]`)) == [
     "2000-01-01 non_resident",
     "2021-01-01 exempt",
     "2025-08-01 may_be_exempt",
@@ -33,9 +27,12 @@ test "a grant is sure until its earliest end, and in doubt until its latest" {
 }
 
 test "an uncertain exemption may begin after any whole wait" {
-  facts = facts_of(`
-    "before": "unknown", "arrivals": ["2002-01-01", "2020-01-01"], "departures": ["2008-12-31"]
-    `)
+  facts = facts_of(
+    `
+      "arrivals": ["2002-01-01", "2020-01-01"], "departures": ["2008-12-31"]
+      `,
+    "unknown",
+  )
   expect changes(facts) == [
     "2000-01-01 non_resident",
     "2002-01-01 may_be_exempt",
@@ -47,10 +44,13 @@ test "an uncertain exemption may begin after any whole wait" {
 }
 
 test "a residence that ended before the wait doesn't keep an uncertain exemption in doubt" {
-  facts = facts_of(`
-    "before": "resident", "departures": ["2001-12-31"], "arrivals": ["2020-06-01"],
-    "missing_records": [{"from": "2020-05-01", "to": "2020-05-01"}]
-    `)
+  facts = facts_of(
+    `
+      "departures": ["2001-12-31"], "arrivals": ["2020-06-01"],
+      "missing_records": [{"from": "2020-05-01", "to": "2020-05-01"}]
+      `,
+    "resident",
+  )
   expect changes(facts)[2..] == [
     "2020-05-01 uncertain",
     "2020-06-01 exempt",
@@ -61,24 +61,24 @@ test "a residence that ended before the wait doesn't keep an uncertain exemption
 
 test "an uncertain exemption needn't run out within the calendar" {
   endless = ExemptionRule { non_resident_for: :months(120), months: 1 << 56 }
-  facts = facts_of(`"before": "unknown", "arrivals": ["2002-01-01"]`)
+  facts = facts_of(`"arrivals": ["2002-01-01"]`, "unknown")
   expect changes(facts, Rules { ..new_zealand(), exemption: endless })
     == ["2000-01-01 non_resident", "2002-01-01 may_be_exempt"]
 }
 
 test "a running exemption includes its last day, and needs the rules to have one" {
-  facts = exempt_until("2000-01-01", `"before": "resident"`)
+  facts = exempt_until("2000-01-01", "", "resident")
   expect changes(facts) == ["2000-01-01 exempt", "2000-01-02 resident"]
   expect changes(facts, Rules { ..new_zealand(), exemption: none }) == ["2000-01-01 resident"]
   expect changes(Traveler { ..facts, exempt_until: none }) == ["2000-01-01 resident"]
 
   endless = ExemptionRule { non_resident_for: :months(120), months: 1 << 56 }
-  for_good = exempt_until("9999-12-31", `"before": "resident"`)
+  for_good = exempt_until("9999-12-31", "", "resident")
   expect changes(for_good, Rules { ..new_zealand(), exemption: endless }) == ["2000-01-01 exempt"]
 }
 
 test "a running exemption is in doubt after an uncertain day, and over after a non-resident one" {
-  lost = exempt_until("2003-10-31", `"before": "resident", "arrivals": ["2002-01-01"]`)
+  lost = exempt_until("2003-10-31", `"arrivals": ["2002-01-01"]`, "resident")
   expect changes(lost)
     == ["2000-01-01 uncertain", "2002-01-01 may_be_exempt", "2003-11-01 resident"]
   expect changes(Traveler { ..lost, departures: [date("2000-06-30")] })
@@ -86,7 +86,7 @@ test "a running exemption is in doubt after an uncertain day, and over after a n
 }
 
 test "an unknown past doesn't put a running exemption in doubt" {
-  facts = exempt_until("2003-10-31", `"before": "unknown", "homes": [{"from": "2000-01-01"}]`)
+  facts = exempt_until("2003-10-31", `"homes": [{"from": "2000-01-01"}]`, "unknown")
   expect changes(facts) == ["2000-01-01 exempt", "2003-11-01 resident"]
 }
 
@@ -103,8 +103,7 @@ fn expect_same_bases(rules: Rules, world: World, losses: [Loss], days_left: Days
       facts.exempt_until = min(until, model.latest_exempt_until(rules, facts.records.from))
     }
 
-    by_year = Rules { ..rules, tax_year_begins: february }
-    assessment = assess_unless_too_recent(by_year, facts) else continue
+    assessment = assess_unless_too_recent(with_tax_years(rules), facts) else continue
     if_absent = model.extreme(world, facts, :absent)
     if_present = model.extreme(world, facts, :present)
     expect facts.records.from.through(facts.records.to).map(day => basis_on(assessment, day))
@@ -172,8 +171,7 @@ const most_days_varied = 7
 // Tries every way of spending the first few unknown days of the records, with the rest at each
 // extreme. This uses no rule for an uncertain exemption, only the one for known days.
 fn expect_exempt_however_spent(rules: Rules, world: World, facts: Traveler) {
-  by_year = Rules { ..rules, tax_year_begins: february }
-  assessment = assess_unless_too_recent(by_year, facts) else return
+  assessment = assess_unless_too_recent(with_tax_years(rules), facts) else return
   dates = facts.records.from.through(facts.records.to)
   exempt = dates.filter(day => basis_on(assessment, day) is :exempt)
   if exempt.is_empty() { return }

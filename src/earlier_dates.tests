@@ -2,18 +2,14 @@
 import time { Date }
 import ./report { report }
 import ./residence { Assessment, assess, assess_as_at }
-import ./rules { Rules, YearStart }
+import ./rules { Rules }
 import ./testing/answers { assess_unless_too_recent, opening_on, status_on }
 import ./testing/losses { Loss, trimmed }
 import ./testing/model
-import ./testing/samples { plus }
+import ./testing/samples { plus, with_tax_years }
 import ./testing/worlds { LongRules, Past, SmallDay, SmallRules, Start, Stay, small_days }
 import ./traveler { Contradiction, Home, Traveler }
 import ./whereabouts { Gap }
-
-fn with_tax_years(rules: Rules) -> Rules {
-  Rules { ..rules, tax_year_begins: YearStart { month: 2, day: 1 } }
-}
 
 // As at the last day of `earlier`, `whole` has to get the answer or the refusal that `earlier`
 // does.

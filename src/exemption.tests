@@ -1,15 +1,10 @@
 import ./report { report }
 import ./residence { assess }
 import ./rules { DayTest, Length, Rules }
-import ./testing/answers { assess_unless_too_recent, exemption_without_warning }
-import ./testing/samples { date, new_zealand, plus, span, traveler, without_tax_years }
+import ./testing/answers { assess_unless_too_recent, exemption_without_warning, report_for }
+import ./testing/samples { date, facts_of, new_zealand, plus, span, traveler, without_tax_years }
 import ./testing/worlds { Past, SmallDay, SmallRules, small_days }
 import ./traveler as travelers { Before, Contradiction }
-
-fn facts_of(facts: Str, before: Str = "abroad") -> Traveler {
-  records = `"records": {"from": "2000-01-01", "to": "2026-12-31"}`
-  traveler("{records}, \"before\": \"{before}\", {facts}")
-}
 
 fn outcome(facts: Str, before: Str = "abroad") -> Exemption? {
   assess(new_zealand(), facts_of(facts, before)).exemption
@@ -110,16 +105,13 @@ test "a home before the records was a residence, even if the rest of the past is
     == granted("2021-01-01", "2025-07-31")
 }
 
-fn report_for(rules: Rules, facts: Str) -> Text {
-  records = `"records": {"from": "2022-01-01", "to": "2023-12-31"}`
-  report(rules, assess(rules, traveler("{records}, {facts}")))
-}
-
 test "the wait runs from last_resident, and not from an older home" {
-  text = report_for(without_tax_years(), `
+  facts = traveler(`
+    "records": {"from": "2022-01-01", "to": "2023-12-31"},
     "before": "abroad", "last_resident": "2015-06-30",
     "homes": [{"from": "2000-01-01", "to": "2005-12-31"}], "arrivals": ["2022-03-01"]
     `)
+  text = report_for(without_tax_years(), facts)
   expect text == """
     Residence periods
       Dates                     Status        Days  Present  Absent  Unknown  With home
@@ -141,10 +133,12 @@ test "the wait runs from last_resident, and not from an older home" {
 
 test "the wait runs from the latest of several homes before the records" {
   short_wait = ExemptionRule { non_resident_for: :months(3), months: 48 }
-  text = report_for(Rules { ..without_tax_years(), exemption: short_wait }, `
+  facts = traveler(`
+    "records": {"from": "2022-01-01", "to": "2023-12-31"},
     "before": "unknown", "arrivals": ["2022-03-01", "2022-03-11"],
     "homes": [{"from": "2021-01-01", "to": "2021-06-30"}, {"from": "2021-12-01"}]
     `)
+  text = report_for(Rules { ..without_tax_years(), exemption: short_wait }, facts)
   expect text == """
     Residence periods
       Dates                     Status    Days  Present  Absent  Unknown  With home

@@ -6,7 +6,7 @@ import ./rules { Backdate, DayTest, ExemptionRule, Rules, YearStart }
 import ./testing/answers { assess_unless_too_recent, basis_on }
 import ./testing/losses { Lapse, Loss, shows_its_losses, trimmed, with_lapses }
 import ./testing/model { World }
-import ./testing/samples { plus }
+import ./testing/samples { plus, with_tax_years }
 import ./testing/worlds { Past, SmallDay, SmallRules, Start, Stay, small_days }
 import ./traveler { Traveler }
 
@@ -105,7 +105,7 @@ test "a day that would leave its year final keeps its basis, whatever is found o
   days: [SmallDay; small_days],
   file: File,
 ) {
-  rules = Rules { ..small.rules(), tax_year_begins: YearStart { month: 2, day: 1 } }
+  rules = with_tax_years(small.rules())
   stages = List.filled_by(days.size, last => worlds.small_world(past, days[..last + 1]))
   compare_with_truth(rules, stages, file, (traveler, now, truths) => {
     expect_bases_kept(now, open_until(rules, traveler), truths)
@@ -166,7 +166,7 @@ test "a day that would leave its year final keeps its basis, even if records sta
   lapses: [Lapse; 2],
   is_past_lost: Bool,
 ) {
-  rules = Rules { ..small.rules(), tax_year_begins: YearStart { month: 2, day: 1 } }
+  rules = with_tax_years(small.rules())
   var whole = with_lapses(worlds.small_world(past, days), lapses, 3)
   if is_past_lost { Loss.past.apply(edit whole) }
 
@@ -205,7 +205,7 @@ test "a day that would leave its year final as at any date has the ordinary repo
   days: [SmallDay; small_days],
   losses: [Loss; 3],
 ) {
-  rules = Rules { ..small.rules(), tax_year_begins: YearStart { month: 2, day: 1 } }
+  rules = with_tax_years(small.rules())
   var whole = worlds.small_world(past, days).traveler
   for loss in losses {
     loss.apply(edit whole)

@@ -1,17 +1,11 @@
-import ./residence { assess }
-import ./testing/samples { span, traveler, without_tax_years }
+import ./testing/answers { report_for }
+import ./testing/samples { facts_of, span, traveler, without_tax_years }
 import ./traveler as travelers { Traveler }
 
-fn facts_of(facts: Str) -> Traveler {
-  traveler(`"records": {"from": "2020-01-01", "to": "2022-12-31"}, ` + facts)
-}
-
-fn report_for(facts: Traveler) -> Text {
-  report(without_tax_years(), assess(without_tax_years(), facts))
-}
+const three_years = (2020, 2022)
 
 test "a section with nothing in it says so" {
-  expect report_for(facts_of(`"before": "abroad"`)) == """
+  expect report_for(without_tax_years(), facts_of("", years: three_years)) == """
     Residence periods
       Dates                     Status        Days  Present  Absent  Unknown  With home
       2020-01-01 to 2022-12-31  non-resident  1096        0    1096        0          0
@@ -29,9 +23,13 @@ test "a section with nothing in it says so" {
 }
 
 test "an exemption that's still running says what could change it" {
-  text = report_for(facts_of(`
-    "before": "abroad", "arrivals": ["2021-01-01", "2021-03-01"], "departures": ["2022-12-30"]
-    `))
+  facts = facts_of(
+    `
+      "arrivals": ["2021-01-01", "2021-03-01"], "departures": ["2022-12-30"]
+      `,
+    years: three_years,
+  )
+  text = report_for(without_tax_years(), facts)
   expect text.ends_with("""
     Newcomer exemption
       Granted from 2021-01-01 to a day between 2025-07-31 and 2025-08-31, depending on missing records.
@@ -49,7 +47,7 @@ test "an exemption that's still running says what could change it" {
 
 // The lines under the exemption's heading.
 fn exemption_text(facts: Str) -> List<Text> {
-  text = report_for(facts_of(`"before": "abroad", ` + facts))
+  text = report_for(without_tax_years(), facts_of(facts, years: three_years))
   rest = text.cut_text("Newcomer exemption\n").1 else panic("the rules have one")
   rest.cut_text("\n\n").0.lines().map(line => "{line.trim()}")
 }
@@ -67,11 +65,12 @@ test "an exemption warns of an early end only if it may outlast the records" {
     ("2026-01-31", false),
     ("2026-02-01", false),
   )
-  text = report_for(Traveler {
-    ..facts_of(`"before": "abroad", "arrivals": ["2021-06-20", "2021-07-20"]`),
+  facts = Traveler {
+    ..facts_of(`"arrivals": ["2021-06-20", "2021-07-20"]`),
     records: span("2020-01-01", last_day),
-  })
+  }
 
+  text = report_for(without_tax_years(), facts)
   expect text.contains("to a day between 2025-12-31 and 2026-01-31")
   expect text.contains(ends_sooner) == is_running
   expect not text.contains(may_move)
@@ -108,43 +107,45 @@ test "an exemption warns that it may be withdrawn, if backdating could undo the 
 
 test "a second exemption is refused in words" {
   facts = Traveler {
-    ..facts_of(`"before": "abroad", "arrivals": ["2021-01-01"]`),
+    ..facts_of(`"arrivals": ["2021-01-01"]`, years: three_years),
     had_exemption: true,
   }
 
-  expect report_for(facts).contains("  Not granted: the traveler has had it before.\n")
+  expect report_for(without_tax_years(), facts)
+    .contains("  Not granted: the traveler has had it before.\n")
 }
 
 test "each kind of unknown day is explained" {
-  expect report_for(facts_of(`"before": "abroad", "departures": ["2020-01-02"]`))
+  no_arrival = facts_of(`"departures": ["2020-01-02"]`, years: three_years)
+  expect report_for(without_tax_years(), no_arrival)
     .contains("2020-01-01 to 2020-01-01  1 day  an arrival is missing")
-  expect report_for(facts_of(`"before": "unknown"`))
+  expect report_for(without_tax_years(), facts_of("", "unknown", years: three_years))
     .contains("1,096 days  no crossing shows where the traveler was")
 }
 
 test "an unknown past is named, though every day of the records is known" {
-  expect report_for(traveler(`
+  facts = traveler(`
     "records": {"from": "2022-01-01", "to": "2023-12-31"}, "before": "unknown",
     "departures": ["2022-03-01"]
-    `))
-    == """
-      Residence periods
-        Dates                     Status        Days  Present  Absent  Unknown  With home
-        2022-01-01 to 2022-03-01  uncertain       60       60       0        0          0
-        2022-03-02 to 2023-12-31  non-resident   670        0     670        0          0
+    `)
+  expect report_for(without_tax_years(), facts) == """
+    Residence periods
+      Dates                     Status        Days  Present  Absent  Unknown  With home
+      2022-01-01 to 2022-03-01  uncertain       60       60       0        0          0
+      2022-03-02 to 2023-12-31  non-resident   670        0     670        0          0
 
-      Day tests met
-        Met on      Count             Window                    Outcome
-        2023-01-21  326 absent > 325  2022-01-22 to 2023-01-21  non-resident from 2022-03-02  if present on all unknown days
+    Day tests met
+      Met on      Count             Window                    Outcome
+      2023-01-21  326 absent > 325  2022-01-22 to 2023-01-21  non-resident from 2022-03-02  if present on all unknown days
 
-      Newcomer exemption
-        Uncertain: it may have begun on 2022-01-01 or later, depending on missing records.
+    Newcomer exemption
+      Uncertain: it may have begun on 2022-01-01 or later, depending on missing records.
 
-      Unknown days
-        Travel before 2022-01-01 is unknown.
+    Unknown days
+      Travel before 2022-01-01 is unknown.
 
-      Days that could still be reclassified
-        Any uncertain period could change when the missing records are found.
+    Days that could still be reclassified
+      Any uncertain period could change when the missing records are found.
 
-      """
+    """
 }

@@ -1,10 +1,9 @@
 import ./findings { Assumption }
-import ./testing/samples { date, new_zealand, span, traveler }
+import ./testing/samples { date, facts_of, new_zealand, span, traveler }
 
 // Assesses 2020 to 2024 by New Zealand's rules.
 fn assessed(facts: Str, before: Str = "abroad") -> Assessment {
-  records = `"records": {"from": "2020-01-01", "to": "2024-12-31"}`
-  assess(new_zealand(), traveler("{records}, \"before\": \"{before}\", {facts}"))
+  assess(new_zealand(), facts_of(facts, before, years: (2020, 2024)))
 }
 
 fn Assessment.changes(self) -> List<Text> {

@@ -1,22 +1,15 @@
 // Whole reports that end with tax years.
-import json
-import ./report { report }
-import ./residence { assess }
 import ./rules { DayTest, ExemptionRule, Rules, YearStart }
-import ./testing/samples { new_zealand }
-import ./traveler { Traveler }
-
-fn report_for(rules: Rules, facts: Str) -> Text {
-  report(rules, assess(rules, json.decode_strict<Traveler>(facts)))
-}
+import ./testing/answers { report_for }
+import ./testing/samples { new_zealand, traveler }
 
 test "a resident who has left keeps the year of leaving open" {
-  text = report_for(new_zealand(), `
-    {"records": {"from": "2019-01-01", "to": "2026-12-31"}, "before": "abroad",
-    "had_exemption": false, "arrivals": ["2019-11-04", "2020-02-01"],
-    "departures": ["2019-11-15", "2026-02-27"]}
+  facts = traveler(`
+    "records": {"from": "2019-01-01", "to": "2026-12-31"}, "before": "abroad",
+    "arrivals": ["2019-11-04", "2020-02-01"],
+    "departures": ["2019-11-15", "2026-02-27"]
     `)
-  expect text == """
+  expect report_for(new_zealand(), facts) == """
     Residence periods
       Dates                     Status        Days  Present  Absent  Unknown  With home
       2019-01-01 to 2019-11-03  non-resident   307        0     307        0          0
@@ -52,12 +45,12 @@ test "a resident who has left keeps the year of leaving open" {
 }
 
 test "a visit keeps its year open, and an older one doesn't" {
-  text = report_for(new_zealand(), `
-    {"records": {"from": "2024-04-01", "to": "2026-06-30"}, "before": "abroad",
-    "had_exemption": false, "arrivals": ["2024-12-20", "2025-12-15"],
-    "departures": ["2025-01-31", "2026-02-10"]}
+  facts = traveler(`
+    "records": {"from": "2024-04-01", "to": "2026-06-30"}, "before": "abroad",
+    "arrivals": ["2024-12-20", "2025-12-15"],
+    "departures": ["2025-01-31", "2026-02-10"]
     `)
-  expect text == """
+  expect report_for(new_zealand(), facts) == """
     Residence periods
       Dates                     Status        Days  Present  Absent  Unknown  With home
       2024-04-01 to 2026-06-30  non-resident   821      101     720        0          0
@@ -82,12 +75,12 @@ test "a visit keeps its year open, and an older one doesn't" {
 }
 
 test "missing records that move the exemption's end leave two years uncertain" {
-  text = report_for(new_zealand(), `
-    {"records": {"from": "2019-04-01", "to": "2025-03-31"}, "before": "abroad",
-    "had_exemption": false, "arrivals": ["2019-06-01", "2020-02-01"], "departures": ["2019-09-30"],
-    "missing_records": [{"from": "2019-10-15", "to": "2020-01-15"}]}
+  facts = traveler(`
+    "records": {"from": "2019-04-01", "to": "2025-03-31"}, "before": "abroad",
+    "arrivals": ["2019-06-01", "2020-02-01"], "departures": ["2019-09-30"],
+    "missing_records": [{"from": "2019-10-15", "to": "2020-01-15"}]
     `)
-  expect text == """
+  expect report_for(new_zealand(), facts) == """
     Residence periods
       Dates                     Status        Days  Present  Absent  Unknown  With home
       2019-04-01 to 2019-05-31  non-resident    61        0      61        0          0
@@ -123,11 +116,11 @@ test "missing records that move the exemption's end leave two years uncertain" {
 }
 
 test "an uncertain exemption leaves only the years that it could cover uncertain" {
-  text = report_for(new_zealand(), `
-    {"records": {"from": "2012-04-01", "to": "2021-03-31"}, "before": "unknown",
-    "had_exemption": false, "arrivals": ["2013-06-01", "2020-05-01"], "departures": ["2018-09-30"]}
+  facts = traveler(`
+    "records": {"from": "2012-04-01", "to": "2021-03-31"}, "before": "unknown",
+    "arrivals": ["2013-06-01", "2020-05-01"], "departures": ["2018-09-30"]
     `)
-  expect text == """
+  expect report_for(new_zealand(), facts) == """
     Residence periods
       Dates                     Status        Days  Present  Absent  Unknown  With home
       2012-04-01 to 2013-05-31  non-resident   426        0     426        0          0
@@ -171,12 +164,12 @@ test "an uncertain exemption leaves only the years that it could cover uncertain
 }
 
 test "an exemption that was already running ends with the residence" {
-  text = report_for(new_zealand(), `
-    {"records": {"from": "2021-04-01", "to": "2025-03-31"}, "before": "resident",
+  facts = traveler(`
+    "records": {"from": "2021-04-01", "to": "2025-03-31"}, "before": "resident",
     "had_exemption": true, "exempt_until": "2024-10-31", "arrivals": ["2023-09-01"],
-    "departures": ["2022-06-30"]}
+    "departures": ["2022-06-30"]
     `)
-  expect text == """
+  expect report_for(new_zealand(), facts) == """
     Residence periods
       Dates                     Status        Days  Present  Absent  Unknown  With home
       2021-04-01 to 2022-06-30  resident       456      456       0        0          0
@@ -213,12 +206,12 @@ test "a year that a home settles is open while an earlier one is" {
     tax_year_begins: YearStart { month: 1, day: 1 },
   }
 
-  text = report_for(rules, `
-    {"records": {"from": "2024-01-01", "to": "2026-01-31"}, "before": "abroad",
-    "had_exemption": false, "arrivals": ["2024-10-01"], "departures": ["2024-10-31"],
-    "homes": [{"from": "2025-01-01"}]}
+  facts = traveler(`
+    "records": {"from": "2024-01-01", "to": "2026-01-31"}, "before": "abroad",
+    "arrivals": ["2024-10-01"], "departures": ["2024-10-31"],
+    "homes": [{"from": "2025-01-01"}]
     `)
-  expect text == """
+  expect report_for(rules, facts) == """
     Residence periods
       Dates                     Status        Days  Present  Absent  Unknown  With home
       2024-01-01 to 2024-12-31  non-resident   366       31     335        0          0
@@ -242,12 +235,12 @@ test "a year that a home settles is open while an earlier one is" {
 }
 
 test "a return leaves years final, if the departure could be in the missing records" {
-  text = report_for(new_zealand(), `
-    {"records": {"from": "2020-04-01", "to": "2024-09-01"}, "before": "abroad",
-    "had_exemption": false, "arrivals": ["2020-06-01", "2024-09-01"],
-    "missing_records": [{"from": "2024-06-01", "to": "2024-06-10"}]}
+  facts = traveler(`
+    "records": {"from": "2020-04-01", "to": "2024-09-01"}, "before": "abroad",
+    "arrivals": ["2020-06-01", "2024-09-01"],
+    "missing_records": [{"from": "2024-06-01", "to": "2024-06-10"}]
     `)
-  expect text == """
+  expect report_for(new_zealand(), facts) == """
     Residence periods
       Dates                     Status        Days  Present  Absent  Unknown  With home
       2020-04-01 to 2020-05-31  non-resident    61        0      61        0          0
@@ -282,12 +275,12 @@ test "a return leaves years final, if the departure could be in the missing reco
 }
 
 test "one missing day before a sure residence leaves it exempt" {
-  text = report_for(new_zealand(), `
-    {"records": {"from": "2022-04-01", "to": "2028-03-31"}, "before": "abroad",
-    "had_exemption": false, "arrivals": ["2022-06-01"], "homes": [{"from": "2022-06-01"}],
-    "missing_records": [{"from": "2022-05-01", "to": "2022-05-01"}]}
+  facts = traveler(`
+    "records": {"from": "2022-04-01", "to": "2028-03-31"}, "before": "abroad",
+    "arrivals": ["2022-06-01"], "homes": [{"from": "2022-06-01"}],
+    "missing_records": [{"from": "2022-05-01", "to": "2022-05-01"}]
     `)
-  expect text == """
+  expect report_for(new_zealand(), facts) == """
     Residence periods
       Dates                     Status        Days  Present  Absent  Unknown  With home
       2022-04-01 to 2022-04-30  non-resident    30        0      30        0          0
@@ -325,12 +318,12 @@ test "one missing day before a sure residence leaves it exempt" {
 }
 
 test "a lost first arrival leaves only the exemption's two ends in doubt" {
-  text = report_for(new_zealand(), `
-    {"records": {"from": "2021-04-01", "to": "2028-03-31"}, "before": "abroad",
-    "had_exemption": false, "departures": ["2028-03-31"],
-    "missing_records": [{"from": "2022-03-01", "to": "2022-04-30"}]}
+  facts = traveler(`
+    "records": {"from": "2021-04-01", "to": "2028-03-31"}, "before": "abroad",
+    "departures": ["2028-03-31"],
+    "missing_records": [{"from": "2022-03-01", "to": "2022-04-30"}]
     `)
-  expect text == """
+  expect report_for(new_zealand(), facts) == """
     Residence periods
       Dates                     Status        Days  Present  Absent  Unknown  With home
       2021-04-01 to 2022-02-28  non-resident   334        0     334        0          0
@@ -369,12 +362,12 @@ test "a lost first arrival leaves only the exemption's two ends in doubt" {
 }
 
 test "an exemption stays in doubt if a whole residence could have come first" {
-  text = report_for(new_zealand(), `
-    {"records": {"from": "2020-04-01", "to": "2025-03-31"}, "before": "abroad",
-    "had_exemption": false, "arrivals": ["2022-06-01"],
-    "missing_records": [{"from": "2020-05-01", "to": "2022-05-31"}]}
+  facts = traveler(`
+    "records": {"from": "2020-04-01", "to": "2025-03-31"}, "before": "abroad",
+    "arrivals": ["2022-06-01"],
+    "missing_records": [{"from": "2020-05-01", "to": "2022-05-31"}]
     `)
-  expect text == """
+  expect report_for(new_zealand(), facts) == """
     Residence periods
       Dates                     Status        Days  Present  Absent  Unknown  With home
       2020-04-01 to 2020-04-30  non-resident    30        0      30        0          0
@@ -409,12 +402,12 @@ test "an exemption stays in doubt if a whole residence could have come first" {
 }
 
 test "an exemption that a home began may be withdrawn, while an earlier arrival is open" {
-  text = report_for(new_zealand(), `
-    {"records": {"from": "2021-04-01", "to": "2022-12-31"}, "before": "abroad",
-    "had_exemption": false, "last_resident": "2012-08-01", "arrivals": ["2022-08-01"],
-    "homes": [{"from": "2022-09-01"}]}
+  facts = traveler(`
+    "records": {"from": "2021-04-01", "to": "2022-12-31"}, "before": "abroad",
+    "last_resident": "2012-08-01", "arrivals": ["2022-08-01"],
+    "homes": [{"from": "2022-09-01"}]
     `)
-  expect text == """
+  expect report_for(new_zealand(), facts) == """
     Residence periods
       Dates                     Status        Days  Present  Absent  Unknown  With home
       2021-04-01 to 2022-08-31  non-resident   518       31     487        0          0
@@ -444,13 +437,13 @@ test "an exemption that a home began may be withdrawn, while an earlier arrival 
 }
 
 test "two round trips on one date begin a residence, which gets no second exemption" {
-  text = report_for(new_zealand(), `
-    {"records": {"from": "2022-04-01", "to": "2024-03-31"}, "before": "abroad",
+  facts = traveler(`
+    "records": {"from": "2022-04-01", "to": "2024-03-31"}, "before": "abroad",
     "had_exemption": true, "last_resident": "2008-06-30",
     "arrivals": ["2022-09-01", "2022-05-10", "2022-05-10"],
-    "departures": ["2022-05-10", "2022-05-10"]}
+    "departures": ["2022-05-10", "2022-05-10"]
     `)
-  expect text == """
+  expect report_for(new_zealand(), facts) == """
     Residence periods
       Dates                     Status        Days  Present  Absent  Unknown  With home
       2022-04-01 to 2022-05-09  non-resident    39        0      39        0          0
@@ -476,11 +469,11 @@ test "two round trips on one date begin a residence, which gets no second exempt
 }
 
 test "with no crossing and an unknown past, only a home's days are resident" {
-  text = report_for(new_zealand(), `
-    {"records": {"from": "2022-04-01", "to": "2024-03-31"}, "before": "unknown",
-    "had_exemption": false, "homes": [{"from": "2023-01-01", "to": "2023-06-30"}]}
+  facts = traveler(`
+    "records": {"from": "2022-04-01", "to": "2024-03-31"}, "before": "unknown",
+    "homes": [{"from": "2023-01-01", "to": "2023-06-30"}]
     `)
-  expect text == """
+  expect report_for(new_zealand(), facts) == """
     Residence periods
       Dates                     Status     Days  Present  Absent  Unknown  With home
       2022-04-01 to 2022-12-31  uncertain   275        0       0      275          0
@@ -519,11 +512,11 @@ test "rules in days can backdate to a window's start, even before the records" {
     tax_year_begins: YearStart { month: 4, day: 6 },
   }
 
-  text = report_for(rules, `
-    {"records": {"from": "2022-04-06", "to": "2025-04-05"}, "before": "abroad",
-    "had_exemption": false, "arrivals": ["2022-06-01"], "departures": ["2024-02-29"]}
+  facts = traveler(`
+    "records": {"from": "2022-04-06", "to": "2025-04-05"}, "before": "abroad",
+    "arrivals": ["2022-06-01"], "departures": ["2024-02-29"]
     `)
-  expect text == """
+  expect report_for(rules, facts) == """
     Residence periods
       Dates                     Status        Days  Present  Absent  Unknown  With home
       2022-04-06 to 2024-01-21  resident       656      600      56        0          0
@@ -552,13 +545,13 @@ test "rules in days can backdate to a window's start, even before the records" {
 }
 
 test "a lost crossing may be in either of two marked spans, so the days between are unknown" {
-  text = report_for(new_zealand(), `
-    {"records": {"from": "2021-04-01", "to": "2025-03-31"}, "before": "abroad",
-    "had_exemption": false, "arrivals": ["2021-06-01", "2024-02-01"],
+  facts = traveler(`
+    "records": {"from": "2021-04-01", "to": "2025-03-31"}, "before": "abroad",
+    "arrivals": ["2021-06-01", "2024-02-01"],
     "missing_records": [{"from": "2022-08-01", "to": "2022-08-10"},
-    {"from": "2023-05-01", "to": "2023-05-10"}]}
+    {"from": "2023-05-01", "to": "2023-05-10"}]
     `)
-  expect text == """
+  expect report_for(new_zealand(), facts) == """
     Residence periods
       Dates                     Status        Days  Present  Absent  Unknown  With home
       2021-04-01 to 2021-05-31  non-resident    61        0      61        0          0

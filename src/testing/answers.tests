@@ -1,13 +1,15 @@
-// Gets the real code's answers, in forms that can be compared with the model's.
+// Gets the real code's answers, in the forms that tests compare.
 import time { Date }
 import ../bases { Basis }
 import ../exemption { Exemption, Grant }
 import ../findings { Finding }
 import ../readings { Status }
-import ../residence { Assessment, assess }
+import ../report { report }
+import ../residence { Assessment, assess, assess_as_at }
 import ../rules { Rules }
 import ../traveler { Contradiction, Traveler }
 import ./model { Change }
+import ./samples { date }
 
 // The assessment, or none for a traveler whom the model refuses. Then `assess` has to refuse too.
 pub fn assess_unless_too_recent(rules: Rules, traveler: Traveler) -> Assessment? {
@@ -15,6 +17,11 @@ pub fn assess_unless_too_recent(rules: Rules, traveler: Traveler) -> Assessment?
 
   expect assess(rules, traveler) fails Contradiction.recent_last_resident
   none
+}
+
+pub fn report_for(rules: Rules, traveler: Traveler, as_at: Str? = none) -> Text {
+  day = as_at else return report(rules, assess(rules, traveler))
+  report(rules, assess_as_at(rules, traveler, date(day)))
 }
 
 pub fn status_on(assessment: Assessment, day: Date) -> Status {
