@@ -1,10 +1,12 @@
 import ./residence { assess }
 import ./rules { Rules }
 import ./testing/answers { assess_unless_too_recent, basis_on }
-import ./testing/losses { Loss }
+import ./testing/losses { Loss, versions_of }
 import ./testing/model { World }
 import ./testing/samples { date, facts_of, new_zealand, plus, with_tax_years }
-import ./testing/worlds { LongRules, Past, SmallDay, SmallRules, Start, Stay, small_days }
+import ./testing/worlds {
+  Happening, LongRules, Past, SmallDay, SmallRules, Start, Stay, small_days,
+}
 
 // Each day of the records on which the basis changes, by New Zealand's rules.
 fn changes(facts: Traveler, rules: Rules = new_zealand()) -> List<Text> {
@@ -94,9 +96,8 @@ test "an unknown past doesn't put a running exemption in doubt" {
 type DaysLeft = Int where 0 <= it < 600
 
 fn expect_same_bases(rules: Rules, world: World, losses: [Loss], days_left: DaysLeft?) {
-  var facts = copy world.traveler
-  for taken in 0..=losses.size {
-    if taken > 0 { losses[taken - 1].apply(edit facts) }
+  for version in versions_of(world.traveler, losses) {
+    var facts = copy version
     if days_left is some(days) and facts.before is not :abroad {
       facts.had_exemption = true
       until = plus(facts.records.from, days % facts.records.days())
@@ -147,13 +148,12 @@ data Newcomer {
 // The world, with the records that the officer has of it.
 fn Newcomer.world(self, past: Past) -> World {
   arrival = @missing_from + @missing_days + @days_away
-  days = List.filled_by(arrival + @stay + @days_after, day => SmallDay {
-    crossings: 1,
-    is_quiet: day != arrival and day != arrival + @stay,
-    home: if @has_home and day >= arrival { 5 } else { 0 },
+  days = List.filled_by(arrival + @stay + @days_after, day => Happening {
+    crossings: if day == arrival or day == arrival + @stay { 1 } else { 0 },
+    has_home: @has_home and day >= arrival,
   })
 
-  var world = worlds.small_world(past, days)
+  var world = worlds.small_world_of(past, days)
   Loss.days(@missing_from, @missing_from + @missing_days - 1).apply(edit world.traveler)
   world
 }
@@ -199,9 +199,7 @@ test "a day that's called exempt is exempt however the unknown days were spent" 
   losses: [Loss; 3],
 ) {
   for world in [newcomer.world(past), worlds.small_world(past, days)] {
-    var facts = copy world.traveler
-    for taken in 0..=losses.size {
-      if taken > 0 { losses[taken - 1].apply(edit facts) }
+    for facts in versions_of(world.traveler, losses) {
       expect_exempt_however_spent(small.rules(), world, facts)
     }
   }

@@ -4,7 +4,7 @@ import ./facts { Facts }
 import ./residence { Assessment }
 import ./rules { Backdate, DayTest, ExemptionRule, Rules, YearStart }
 import ./testing/answers { assess_unless_too_recent, basis_on }
-import ./testing/losses { Lapse, Loss, shows_its_losses, trimmed, with_lapses }
+import ./testing/losses { Lapse, Loss, shows_its_losses, trimmed, versions_of, with_lapses }
 import ./testing/model { World }
 import ./testing/samples { plus, with_tax_years }
 import ./testing/worlds { Past, SmallDay, SmallRules, Start, Stay, small_days }
@@ -30,9 +30,7 @@ test "a year is open until the last test that any future could meet against a da
 ) {
   rules = small.rules()
   world = worlds.small_world(past, days[..last + 1])
-  var traveler = copy world.traveler
-  for taken in 0..=losses.size {
-    if taken > 0 { losses[taken - 1].apply(edit traveler) }
+  for traveler in versions_of(world.traveler, losses) {
     if_absent = model.extreme(world, traveler, :absent)
     if_present = model.extreme(world, traveler, :present)
     expect open_until(rules, traveler) == model.expected_open_until(rules, if_absent, if_present)

@@ -21,6 +21,14 @@ fn expect_report(facts: [u8], expected: [u8]) {
   })
 }
 
+fn expect_refusal(facts: [u8], message: Str, option: Str = "", rules: [u8] = new_zealand_json) {
+  with_traveler(facts, () => {
+    write_file("rules", rules)
+    expect run_command("rules traveler {option}")
+      == CommandResult { exit_code: 1, stderr: "residence: {message}\n" }
+  })
+}
+
 test "the consultant's report" with scenarios { expect_report(consultant, consultant_report) }
 
 test "the lost passport's report" with scenarios {
@@ -44,10 +52,7 @@ test "a mistake in the facts is explained, and nothing is assessed" with scenari
     ("2026-12-31", "2016-12-31", `in the traveler file: "records": ends before it begins`),
     ("2026-12-31", "9999-12-31", "the rules reach outside the years 0 to 9999"),
   )
-  with_traveler(consultant.replace(correct, mistaken), () => {
-    expect run_command("rules traveler")
-      == CommandResult { exit_code: 1, stderr: "residence: {message}\n" }
-  })
+  expect_refusal(consultant.replace(correct, mistaken), message)
 }
 
 test "someone who had only just left isn't assessed as abroad" with scenarios {
@@ -58,10 +63,7 @@ test "someone who had only just left isn't assessed as abroad" with scenarios {
     `
   message =
     "last_resident is too recent: begin the records earlier, or say unknown and leave it out"
-  with_traveler(facts, () => {
-    expect run_command("rules traveler")
-      == CommandResult { exit_code: 1, stderr: "residence: {message}\n" }
-  })
+  expect_refusal(facts, message)
 }
 
 test "an exempt_until for someone who hasn't had the exemption is refused" with scenarios {
@@ -71,10 +73,7 @@ test "an exempt_until for someone who hasn't had the exemption is refused" with 
     `
   message =
     "exempt_until can't be before the records, needs had_exemption, and can't go with abroad"
-  with_traveler(facts, () => {
-    expect run_command("rules traveler")
-      == CommandResult { exit_code: 1, stderr: "residence: {message}\n" }
-  })
+  expect_refusal(facts, message)
 }
 
 test "an exempt_until that's later than the rules could give is refused" with scenarios {
@@ -82,12 +81,9 @@ test "an exempt_until that's later than the rules could give is refused" with sc
     {"records": {"from": "2022-04-01", "to": "2028-03-31"}, "before": "resident",
     "had_exemption": true, "exempt_until": "2027-05-01"}
     `
-  option = each("", " --as-at 2022-04-01")
+  option = each("", "--as-at 2022-04-01")
   message = `exempt_until can't be after 2027-04-30, the latest end that the rules could give`
-  with_traveler(facts, () => {
-    expect run_command("rules traveler{option}")
-      == CommandResult { exit_code: 1, stderr: "residence: {message}\n" }
-  })
+  expect_refusal(facts, message, option)
 }
 
 test "a home that begins after the records is refused" with scenarios {
@@ -95,12 +91,9 @@ test "a home that begins after the records is refused" with scenarios {
     {"records": {"from": "2022-04-01", "to": "2026-03-31"}, "before": "abroad",
     "had_exemption": false, "homes": [{"from": "2026-04-01"}]}
     `
-  option = each("", " --as-at 2024-03-31")
+  option = each("", "--as-at 2024-03-31")
   message = `the home from 2026-04-01 begins after the records`
-  with_traveler(facts, () => {
-    expect run_command("rules traveler{option}")
-      == CommandResult { exit_code: 1, stderr: "residence: {message}\n" }
-  })
+  expect_refusal(facts, message, option)
 }
 
 test "a tax_year_begins that some year lacks is refused" with scenarios {
@@ -116,11 +109,8 @@ test "a tax_year_begins that some year lacks is refused" with scenarios {
     "had_exemption": false}
     `
   message = `in the rules file: "tax_year_begins": has to be a day that every year has`
-  with_traveler(facts, () => {
-    write_file("rules", rules.replace("MONTH", "{month}").replace("DAY", "{day}"))
-    expect run_command("rules traveler")
-      == CommandResult { exit_code: 1, stderr: "residence: {message}\n" }
-  })
+  mistaken = rules.replace("MONTH", "{month}").replace("DAY", "{day}")
+  expect_refusal(facts, message, rules: mistaken)
 }
 
 const one_year = `
@@ -147,18 +137,16 @@ test "as at the records' last day, the report is the ordinary one" with scenario
 test "an as-at date outside the records is refused" with scenarios {
   day = each("2023-03-31", "2024-04-01", "0000-01-01", "9999-12-31")
   message = "\"{day}\" is outside the span of the records"
-  with_traveler(one_year, () => {
-    expect run_command("rules traveler --as-at {day}")
-      == CommandResult { exit_code: 1, stderr: "residence: {message}\n" }
-  })
+  expect_refusal(one_year, message, "--as-at {day}")
 }
 
 test "a mistake that's after the as-at date is still explained" with scenarios {
   message = `"2042-01-05" is outside the span of the records`
-  with_traveler(one_year.replace(`["2023-04-01"]`, `["2023-04-01", "2042-01-05"]`), () => {
-    expect run_command("rules traveler --as-at 2023-07-07")
-      == CommandResult { exit_code: 1, stderr: "residence: {message}\n" }
-  })
+  expect_refusal(
+    one_year.replace(`["2023-04-01"]`, `["2023-04-01", "2042-01-05"]`),
+    message,
+    "--as-at 2023-07-07",
+  )
 }
 
 test "an --as-at that isn't a date is a wrong command line" with scenarios {

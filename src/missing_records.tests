@@ -12,7 +12,9 @@ import ./testing/answers {
 import ./testing/losses { Loss, shows_its_losses }
 import ./testing/model { Change, World }
 import ./testing/samples { plus }
-import ./testing/worlds { LongRules, Past, SmallDay, SmallRules, Start, Stay, small_days }
+import ./testing/worlds {
+  Happening, LongRules, Past, SmallDay, SmallRules, Start, Stay, small_days,
+}
 import ./traveler { Span, Traveler }
 
 // Takes the losses that the records would show, and checks the assessment after each.
@@ -240,12 +242,12 @@ test "losing any few days near the end of a month dates the exemption as the mod
   three_of_five = worlds.SmallTest { window: 5, threshold: 2, backdate_to: :first_counted_day }
   rules = SmallRules { presence: three_of_five, absence: three_of_five, away: 1, months: 1 }.rules()
   arrival = each(2..=7)  // Day 6 is January 31.
-  days =
-    List.filled_by(small_days, day => SmallDay { crossings: 1, is_quiet: day != arrival, home: 0 })
-  world = worlds.small_world(
-    :never_resident,
-    days + [SmallDay { crossings: 1, is_quiet: false, home: 0 }],
-  )
+  days = List.filled_by(small_days + 1, day => Happening {
+    crossings: if day == arrival or day == small_days { 1 } else { 0 },
+    has_home: false,
+  })
+
+  world = worlds.small_world_of(:never_resident, days)
   first_lost = arrival + each(1..=3)
   loss = Loss.days(first_lost, first_lost + each(0..=4))
   expect_exact_doubt(rules, world, [loss])

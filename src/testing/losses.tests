@@ -42,6 +42,17 @@ fn lose_crossing(edit dates: List<Date>, at: Position) {
   if not dates.is_empty() { dates.remove(at % dates.size) }
 }
 
+// The records as they are, and then after each further loss.
+pub fn versions_of(traveler: Traveler, losses: [Loss]) -> List<Traveler> {
+  var versions: List<Traveler> = [traveler], poorer = copy traveler
+  for loss in losses {
+    loss.apply(edit poorer)
+    versions.push(poorer)
+  }
+
+  versions
+}
+
 // Whether the records show each loss. A crossing that's lost outside `missing_records` shows only
 // if it's the one thing lost or marked between two days that place the traveler. Otherwise the same
 // records could come from someone who never made it, or made it on a marked day.

@@ -107,19 +107,26 @@ pub fn world_of(past: Past, from: Date, happenings: [Happening], first: Int) -> 
   World { days, first, was_resident, ends_here: is_here, traveler }
 }
 
-// Most days of a small world are quiet, or the traveler would hardly ever be absent.
+// A generated Happening. Most days have no crossing, or the traveler would hardly ever be absent.
+// Few have a home, or the day counts would hardly ever decide.
 pub data SmallDay {
   crossings: Int where 0 <= it <= 3,
   is_quiet: Bool,
-  home: Int where 0 <= it <= 7,
+  home_draw: Int where 0 <= it <= 7,
 }
 
-pub fn small_world(past: Past, days: [SmallDay]) -> World {
-  happenings = days.map(day => Happening {
-    crossings: if day.is_quiet { 0 } else { day.crossings },
-    has_home: day.home == 5,
-  })
+// One draw in eight gives the day a home. Which one is arbitrary.
+const draw_with_home = 5
 
+pub fn small_world(past: Past, days: [SmallDay]) -> World {
+  small_world_of(past, days.map(day => Happening {
+    crossings: if day.is_quiet { 0 } else { day.crossings },
+    has_home: day.home_draw == draw_with_home,
+  }))
+}
+
+// A world for SmallRules.
+pub fn small_world_of(past: Past, happenings: [Happening]) -> World {
   world_of(past, date("2024-01-25"), happenings, longest_window + 1)
 }
 
