@@ -96,55 +96,9 @@ test "other contradictions come before a late exempt_until, and that before a la
   expect assess_as_at(new_zealand(), facts, day) fails Contradiction(given) and given == expected
 }
 
-const half_year = `"records": {"from": "2024-01-01", "to": "2024-06-30"}, "before": "abroad"`
-
-fn expect_same_at_half_year(whole: Str, kept: Str) {
-  day = date("2024-06-30")
-  expect assess_as_at(new_zealand(), traveler("{year}, {whole}"), day)
-    == assess_as_at(new_zealand(), traveler("{half_year}, {kept}"), day)
-}
-
-test "as at a date, its own crossings count and later ones don't" {
-  (field, other) = each(("arrivals", "departures"), ("departures", "arrivals"))
-  all = `["2024-07-01", "2024-06-30", "2024-02-01", "2024-12-31", "2024-06-30"]`
-  kept = `["2024-06-30", "2024-02-01", "2024-06-30"]`
-  returns = `["2024-07-01", "2024-07-01"]`  // So no crossing is lost over the date's night.
-  expect_same_at_half_year("\"{field}\": {all}, \"{other}\": {returns}", "\"{field}\": {kept}")
-}
-
-test "as at a date, homes and missing records count up to and including it" {
-  field = each("homes", "missing_records")
-  all = `
-    [{"from": "2024-07-01", "to": "2024-07-01"}, {"from": "2024-06-30", "to": "2024-12-31"},
-    {"from": "2024-02-01", "to": "2024-06-29"}, {"from": "2024-03-01", "to": "2024-07-01"}]
-    `
-  kept = `
-    [{"from": "2024-06-30", "to": "2024-06-30"},
-    {"from": "2024-02-01", "to": "2024-06-29"}, {"from": "2024-03-01", "to": "2024-06-30"}]
-    `
-  expect_same_at_half_year("\"{field}\": {all}", "\"{field}\": {kept}")
-}
-
-test "as at a date, a home that hasn't ended counts only if it has begun" {
-  facts = `"homes": [{"from": "2024-07-01"}, {"from": "2024-03-01"}]`
-  expect_same_at_half_year(facts, `"homes": [{"from": "2024-03-01", "to": "2024-06-30"}]`)
-}
-
 test "an as-at date outside the records is refused, before any other mistake" {
   day = date(each("2023-12-31", "2025-01-01"))
   facts = each(`"arrivals": []`, `"arrivals": ["2042-01-01"]`)
   mistaken = traveler("{year}, {facts}")
   expect assess_as_at(new_zealand(), mistaken, day) fails Contradiction.outside_records(day)
-}
-
-test "a contradiction after the as-at date is still refused" {
-  facts = each(
-    `"arrivals": ["2025-01-01"]`,
-    `"departures": ["2025-01-01"]`,
-    `"missing_records": [{"from": "2024-05-01", "to": "2025-01-01"}]`,
-    `"missing_records": [{"from": "2024-08-01", "to": "2025-01-01"}]`,
-  )
-  mistaken = traveler("{year}, {facts}")
-  (day, late) = (date("2024-06-30"), date("2025-01-01"))
-  expect assess_as_at(new_zealand(), mistaken, day) fails Contradiction.outside_records(late)
 }

@@ -1,9 +1,17 @@
-// Reports of how things stood on an earlier date.
-import ./residence { assess, assess_as_at }
-import ./testing/answers { report_for, status_on }
-import ./testing/samples { date, new_zealand, traveler, without_tax_years }
+// How things stood on an earlier date: first by examples, and then compared with ordinary
+// assessments on generated travel. final_years.tests checks that a final year stays as it was.
+import time { Date }
+import ./report { report }
+import ./residence { Assessment, assess, assess_as_at }
+import ./rules { Rules }
+import ./testing/answers { assess_unless_too_recent, opening_on, report_for, status_on }
+import ./testing/losses { Loss, trimmed }
+import ./testing/model
+import ./testing/samples { date, new_zealand, plus, traveler, with_tax_years, without_tax_years }
+import ./testing/worlds { LongRules, Past, SmallDay, SmallRules, Start, Stay, small_days }
 import ./timeline { BeyondCalendar }
-import ./traveler as travelers { Contradiction }
+import ./traveler as travelers { Contradiction, Home, Traveler }
+import ./whereabouts { Gap }
 
 test "days that were later backdated over are still non-resident" {
   facts = traveler(`
@@ -238,7 +246,7 @@ test "a departure that later travel shows to be lost leaves its days unknown" {
     """
 }
 
-test "so does a lost arrival" {
+test "an arrival that later travel shows to be lost leaves its days unknown" {
   facts = traveler(`
     "records": {"from": "2022-04-01", "to": "2025-03-31"}, "before": "resident",
     "had_exemption": true, "exempt_until": "2027-04-30",
@@ -305,4 +313,145 @@ test "a night between arrivals on consecutive dates doesn't make the next day pr
                    2024-11-24 to 2025-03-31  outside the records   128
 
     """
+}
+
+const year = `"records": {"from": "2024-01-01", "to": "2024-12-31"}, "before": "abroad"`
+const half_year = `"records": {"from": "2024-01-01", "to": "2024-06-30"}, "before": "abroad"`
+
+fn expect_same_at_half_year(whole: Str, kept: Str) {
+  day = date("2024-06-30")
+  expect assess_as_at(new_zealand(), traveler("{year}, {whole}"), day)
+    == assess_as_at(new_zealand(), traveler("{half_year}, {kept}"), day)
+}
+
+test "as at a date, its own crossings count and later ones don't" {
+  (field, other) = each(("arrivals", "departures"), ("departures", "arrivals"))
+  all = `["2024-07-01", "2024-06-30", "2024-02-01", "2024-12-31", "2024-06-30"]`
+  kept = `["2024-06-30", "2024-02-01", "2024-06-30"]`
+  returns = `["2024-07-01", "2024-07-01"]`  // So no crossing is lost over the date's night.
+  expect_same_at_half_year("\"{field}\": {all}, \"{other}\": {returns}", "\"{field}\": {kept}")
+}
+
+test "as at a date, homes and missing records count up to and including it" {
+  field = each("homes", "missing_records")
+  all = `
+    [{"from": "2024-07-01", "to": "2024-07-01"}, {"from": "2024-06-30", "to": "2024-12-31"},
+    {"from": "2024-02-01", "to": "2024-06-29"}, {"from": "2024-03-01", "to": "2024-07-01"}]
+    `
+  kept = `
+    [{"from": "2024-06-30", "to": "2024-06-30"},
+    {"from": "2024-02-01", "to": "2024-06-29"}, {"from": "2024-03-01", "to": "2024-06-30"}]
+    `
+  expect_same_at_half_year("\"{field}\": {all}", "\"{field}\": {kept}")
+}
+
+test "as at a date, a home that hasn't ended counts only if it has begun" {
+  facts = `"homes": [{"from": "2024-07-01"}, {"from": "2024-03-01"}]`
+  expect_same_at_half_year(facts, `"homes": [{"from": "2024-03-01", "to": "2024-06-30"}]`)
+}
+
+test "a contradiction after the as-at date is still refused" {
+  facts = each(
+    `"arrivals": ["2025-01-01"]`,
+    `"departures": ["2025-01-01"]`,
+    `"missing_records": [{"from": "2024-05-01", "to": "2025-01-01"}]`,
+    `"missing_records": [{"from": "2024-08-01", "to": "2025-01-01"}]`,
+  )
+  mistaken = traveler("{year}, {facts}")
+  (day, late) = (date("2024-06-30"), date("2025-01-01"))
+  expect assess_as_at(new_zealand(), mistaken, day) fails Contradiction.outside_records(late)
+}
+
+// As at the last day of `earlier`, `whole` has to get the answer or the refusal that `earlier`
+// does.
+fn expect_same_answer(rules: Rules, whole: Traveler, earlier: Traveler) {
+  date = earlier.records.to
+  ordinary = assess(rules, earlier) catch Contradiction(reason) {
+    expect assess_as_at(rules, whole, date) fails Contradiction(given) and given == reason
+    return
+  }
+
+  assessment = assess_as_at(rules, whole, date)
+  expect assessment == Assessment { ..ordinary, as_at: date }
+  expect report(rules, assessment) == "As at {date}\n\n{report(rules, ordinary)}"
+}
+
+test "as at any day, the answer is the one that was given on that day" (
+  small: SmallRules,
+  past: Past,
+  days: [SmallDay; small_days],
+) {
+  whole = worlds.small_world(past, days).traveler
+  for count in 1..=days.size {
+    earlier = worlds.small_world(past, days[..count]).traveler
+    expect_same_answer(with_tax_years(small.rules()), whole, earlier)
+  }
+}
+
+test "with lost records, it's the trimmed file's answer, unless that night is in a gap" (
+  small: SmallRules,
+  past: Past,
+  days: [SmallDay; small_days],
+  losses: [Loss; 3],
+) {
+  var whole = worlds.small_world(past, days).traveler
+  for loss in losses { loss.apply(edit whole) }
+  for date in whole.records.from.through(whole.records.to) {
+    if model.is_night_in_gap(whole, date) { continue }
+    expect_same_answer(with_tax_years(small.rules()), whole, trimmed(whole, date))
+  }
+}
+
+// A home that begins on or just before the records' last day. It has no end if it has no `nights`.
+data LateHome { days_later: Int where -40 <= it <= 0, nights: Nights? }
+type Nights = Int where 0 <= it <= 80
+
+test "as at the last day, the answer is the ordinary one, even with lost records or lasting homes" (
+  long: LongRules,
+  past: Past,
+  start: Start,
+  stays: [Stay; 8],
+  homes: [LateHome; 2],
+  losses: [Loss; 3],
+) {
+  rules = with_tax_years(long.rules())
+  var facts = worlds.long_world(past, start, stays).traveler
+  for home in homes {
+    from = plus(facts.records.to, home.days_later)
+    facts.homes.push(Home { from, to: home.nights.map(nights => plus(from, nights)) })
+    expect_same_answer(rules, facts, facts)
+  }
+
+  for loss in losses {
+    loss.apply(edit facts)
+    expect_same_answer(rules, facts, facts)
+  }
+}
+
+// Which crossing the assessment lists as missing on the day, if any.
+fn lost_crossing_on(assessment: Assessment, day: Date) -> Gap? {
+  gap = try assessment.unknown_days.first_where(unknown => unknown.span.has(day))?.gap
+  if gap is :missing_arrival | :missing_departure { gap } else { none }
+}
+
+test "as at any day, nothing is sure that the whole file doubts or contradicts" (
+  small: SmallRules,
+  past: Past,
+  days: [SmallDay; small_days],
+  losses: [Loss; 3],
+) {
+  var whole = worlds.small_world(past, days).traveler
+  for loss in losses {
+    loss.apply(edit whole)
+    ordinary = assess_unless_too_recent(small.rules(), whole) else continue
+    for date in whole.records.from.through(whole.records.to) {
+      earlier = assess_as_at(small.rules(), whole, date)
+      for day in whole.records.from.through(date) {
+        expect lost_crossing_on(earlier, day) == lost_crossing_on(ordinary, day)
+        if status_on(earlier, day) is not :uncertain and opening_on(earlier, day) is none {
+          expect status_on(earlier, day) == status_on(ordinary, day)
+        }
+      }
+    }
+  }
 }
