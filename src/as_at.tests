@@ -7,7 +7,9 @@ import ./rules { Rules }
 import ./testing/answers { assess_unless_too_recent, opening_on, report_for, status_on }
 import ./testing/losses { Loss, trimmed }
 import ./testing/model
-import ./testing/samples { date, new_zealand, plus, traveler, with_tax_years, without_tax_years }
+import ./testing/samples {
+  abroad_in_2024, date, new_zealand, plus, traveler, with_tax_years, without_tax_years,
+}
 import ./testing/worlds { LongRules, Past, SmallDay, SmallRules, Start, Stay, small_days }
 import ./timeline { BeyondCalendar }
 import ./traveler as travelers { Contradiction, Home, Traveler }
@@ -315,12 +317,11 @@ test "a night between arrivals on consecutive dates doesn't make the next day pr
     """
 }
 
-const year = `"records": {"from": "2024-01-01", "to": "2024-12-31"}, "before": "abroad"`
 const half_year = `"records": {"from": "2024-01-01", "to": "2024-06-30"}, "before": "abroad"`
 
 fn expect_same_at_half_year(whole: Str, kept: Str) {
   day = date("2024-06-30")
-  expect assess_as_at(new_zealand(), traveler("{year}, {whole}"), day)
+  expect assess_as_at(new_zealand(), traveler("{abroad_in_2024}, {whole}"), day)
     == assess_as_at(new_zealand(), traveler("{half_year}, {kept}"), day)
 }
 
@@ -357,7 +358,7 @@ test "a contradiction after the as-at date is still refused" {
     `"missing_records": [{"from": "2024-05-01", "to": "2025-01-01"}]`,
     `"missing_records": [{"from": "2024-08-01", "to": "2025-01-01"}]`,
   )
-  mistaken = traveler("{year}, {facts}")
+  mistaken = traveler("{abroad_in_2024}, {facts}")
   (day, late) = (date("2024-06-30"), date("2025-01-01"))
   expect assess_as_at(new_zealand(), mistaken, day) fails Contradiction.outside_records(late)
 }

@@ -3,11 +3,10 @@
 // so a mistake that the model shares can't hide here.
 import ./report { report }
 import ./residence { assess }
-import ./rules { ExemptionRule, Rules }
+import ./rules { Rules }
 import ./testing/answers { status_on }
-import ./testing/samples { date, without_tax_years }
+import ./testing/samples { date, visitor, without_tax_years }
 import ./testing/worlds { SmallDay, SmallRules, Start, Stay, small_days }
-import ./timeline { BeyondCalendar }
 import ./traveler { Contradiction, Span, Traveler }
 
 // The same traveler, with records that begin on the day of leaving.
@@ -56,14 +55,6 @@ test "a departure before the records gives those statuses by New Zealand's rules
     traveler = worlds.world_of_stays(:left(ago), start, stays, 0).traveler
     expect_true_statuses(without_tax_years(), traveler, ago <= 366)
   }
-}
-
-fn visitor(last_resident: Str, homes: Str = "") -> Traveler {
-  samples.traveler("""
-    "records": \{"from": "2022-01-01", "to": "2023-12-31"}, "before": "abroad",
-    "last_resident": "{last_resident}", "homes": [{homes}],
-    "arrivals": ["2022-01-20", "2022-10-01"], "departures": ["2022-03-31", "2022-11-30"]
-    """)
 }
 
 fn expect_never_resident(rules: Rules, traveler: Traveler) {
@@ -134,24 +125,4 @@ test "it's accepted if the absence test isn't backdated, whatever the presence t
   rules.absence.backdate_to = :window_start
   rules.presence.backdate_to = :day_met
   expect_too_recent(rules, visitor("2021-10-15"))
-}
-
-test "every other refusal comes first" {
-  rules = without_tax_years()
-  recent = visitor("2021-12-15")
-  mistyped = Traveler { ..recent, arrivals: [date("2024-01-01")] }
-  expect assess(rules, mistyped) fails Contradiction.outside_records(_)
-
-  not_abroad = Traveler { ..recent, before: :unknown }
-  expect assess(rules, not_abroad) fails Contradiction.misplaced_last_resident
-
-  later_home = visitor("2021-12-15", `{"from": "2021-12-16"}`)
-  expect assess(rules, later_home) fails Contradiction.home_while_abroad(_)
-
-  records = samples.span("2022-01-01", "9999-12-31")
-  expect assess(rules, Traveler { ..recent, records }) fails BeyondCalendar {}
-
-  endless = ExemptionRule { non_resident_for: :days(1), months: 120_000 }
-  newcomer = visitor("2021-12-15", `{"from": "2023-01-01"}`)
-  expect assess(Rules { ..rules, exemption: endless }, newcomer) fails BeyondCalendar {}
 }

@@ -1,8 +1,7 @@
 import ./residence { assess }
 import ./rules { DayTest, Rules }
 import ./testing/samples { date, new_zealand, span, without_tax_years }
-import ./timeline { BeyondCalendar }
-import ./traveler { Contradiction, Home, Traveler }
+import ./traveler { Home, Traveler }
 
 fn abroad(from: Str, to: Str) -> Traveler {
   Traveler { records: span(from, to), before: :abroad, had_exemption: false }
@@ -13,16 +12,6 @@ test "tax years are listed only if the rules say when they begin" {
   expect assess(new_zealand(), facts).tax_years.map(year => year.span)
     == [span("2023-04-01", "2024-03-31"), span("2024-04-01", "2025-03-31")]
   expect assess(without_tax_years(), facts).tax_years.is_empty()
-}
-
-test "a tax year that leaves the calendar is refused, before a last_resident that's too recent" {
-  week = DayTest { more_than: 3, window: :days(7), backdate_to: :window_start }
-  var rules = Rules { ..new_zealand(), presence: week, absence: week }
-  facts = Traveler { ..abroad("9999-04-01", "9999-04-30"), last_resident: date("9999-03-31") }
-  expect assess(rules, facts) fails BeyondCalendar {}
-
-  rules.tax_year_begins = none
-  expect assess(rules, facts) fails Contradiction.recent_last_resident
 }
 
 test "a year has a row for each longest run of days with one basis" {

@@ -20,6 +20,9 @@ pub fn date(text: Str) -> Date { Date.parse(text) else panic("a test's date is v
 
 pub fn span(from: Str, to: Str) -> Span { Span { from: date(from), to: date(to) } }
 
+pub const abroad_in_2024 =
+  `"records": {"from": "2024-01-01", "to": "2024-12-31"}, "before": "abroad"`
+
 // Takes the members of a traveler file. `had_exemption` is false unless it's among them.
 pub fn traveler(members: Str) -> Traveler {
   first = if members.contains("had_exemption") { "" } else { `"had_exemption": false, ` }
@@ -39,4 +42,13 @@ pub fn facts_of(
 
 pub fn plus(from: Date, days: Int) -> Date {
   from.plus_days(days) else panic("that's in the calendar")
+}
+
+// A former resident, whose records for 2022 and 2023 show two short visits.
+pub fn visitor(last_resident: Str, homes: Str = "") -> Traveler {
+  traveler("""
+    "records": \{"from": "2022-01-01", "to": "2023-12-31"}, "before": "abroad",
+    "last_resident": "{last_resident}", "homes": [{homes}],
+    "arrivals": ["2022-01-20", "2022-10-01"], "departures": ["2022-03-31", "2022-11-30"]
+    """)
 }
