@@ -223,11 +223,11 @@ test "a year that's final as at any date has the same rows in the ordinary repor
   lapse: Lapse,
   losses: [Loss; 3],
 ) {
-  var whole = with_lapses(worlds.world_of_stays(past, start, stays, 1), [lapse], 100)
-  for loss in losses { loss.apply(edit whole) }
-
-  ordinary = assess_unless_too_recent(years.rules(), whole) else return
-  for date in turning_points(whole) {
-    expect_rows_kept(residence.assess_as_at(years.rules(), whole, date), [ordinary])
+  lapsed = with_lapses(worlds.world_of_stays(past, start, stays, 1), [lapse], 100)
+  for whole in versions_of(lapsed, losses) {
+    ordinary = assess_unless_too_recent(years.rules(), whole) else continue
+    for date in turning_points(whole) {
+      expect_rows_kept(residence.assess_as_at(years.rules(), whole, date), [ordinary])
+    }
   }
 }
