@@ -26,66 +26,73 @@ None.
 13. A day that's called exempt is exempt however the unknown days of the records were spent.
 
 ## Other rules that a user would notice
-- Where the two tests reach back over the same days, the one that was met later wins. If the rules
-  let both be met on one day, which New Zealand's numbers don't, presence wins.
-- Residence outlasts a permanent home only if the day counts also make the traveler resident. Someone
-  who never met the presence test stops being resident when the home ends, with no need to meet the
-  absence test.
-- The exemption begins with the backdated residence, but its months are counted from the month in
-  which the test was met or the home began. It ends early if residence does. Opting out of it isn't
-  modeled.
-- If several spans of missing records could hold a lost crossing, it may be in any of them, so the
-  days between the spans are unknown too.
-- A threshold is refused only if it fills its window, with 366 days to a year and 31 to any other
-  month. So more than 184 days in 6 months is accepted, and never met.
+### Days
+- Crossings have no order within a date. With as many arrivals as departures, the day ends where it
+  began. Otherwise it ends where the more numerous ones lead.
+- A day with no crossing follows the nearest evidence on its two sides, without looking past missing
+  records. It's unknown if there's none, or if the two disagree. So if several spans could hold a lost
+  crossing, the days between them are unknown too.
+- A day is present if the traveler is known to have begun or ended it in the country, even if its own
+  records are missing. That includes the day after the last one assessed, unless that night lies
+  between the two crossings that show one to be lost, even on consecutive dates.
+
+### Tests and statuses
 - A window of months that ends on a date begins the day after that date's match in the earlier
   month, or after that month's last day if it's too short. The twelve months that end on 2025-02-28
   begin on 2024-02-29.
-- Crossings have no order within a date. With as many arrivals as departures, the day ends where it
-  began. Otherwise it ends where the more numerous ones lead.
-- A day is present if the traveler is known to have begun or ended it in the country, even if its
-  own records are missing. That includes the day after the records, for someone who hasn't left.
-- Days before the records aren't assessed, and a test that's met on one isn't listed. If a test is
-  backdated to one, its row shows that date, but the period and any exemption begin with the records.
-  The exemption's time as a non-resident is still measured to or from the backdated day.
-- A test is listed only when it reverses what the day counts said until then, even if a home or a
-  later test overrides it. If unknown days affect it, it's listed for each extreme in which it's met:
-  present on all of them, and absent on all of them.
-- Uncertain days aren't in the list of days that could be reclassified, as they have no status yet.
-  That list supposes that the recorded crossings and homes are right.
-- A home before the records counts as earlier residence for the exemption, even if the rest of the
-  past is `unknown`.
-- A `resident` past doesn't count against the exemption on days that an absence is backdated over.
-  With `window_start`, a resident who leaves on the records' first day, 2000-01-01, is non-resident
-  from 1999-11-23, and so has waited ten years on 2009-11-23.
-- If missing records could have begun the exemption on some day, it's uncertain, and no later
-  residence is granted it.
-- A granted exemption warns that it may be withdrawn if later travel could reclassify its first day,
-  or an earlier day on which the traveler might not qualify. The warning errs toward caution.
-- An uncertain exemption's months are counted from a test or a home within the records. Months that
-  would run past the year 9999 aren't refused there, as no date is given for their end.
-- An uncertain exemption may begin after any whole wait, even if an earlier one must have been used.
-- In asking whether a residence could have begun and ended before an uncertain exemption's first
-  resident day, only a presence test from its first possible day on counts. An earlier residence that
-  the wait follows doesn't.
-- An `exempt_until` that contradicts the traveler's other facts is refused even if the rules have no
-  exemption.
-- The limit on `exempt_until` allows a whole presence window, whatever its `backdate_to`. Twelve months
-  after 2024-02-29 is 2025-02-28.
-- Only a day of the records can end an exemption that has `exempt_until`, or put it in doubt. An
-  `unknown` past doesn't, and nor does an absence that's backdated to before the records.
-- An uncertain day doesn't make a tax year open, as it has no status for later travel to reverse.
-- The date in `open until` counts every day on which the test could be met, and not just the first.
-- Only the absence test's window makes `last_resident` too recent, even if the presence test's is
-  longer.
-- These are refused: an unknown field, a threshold that fills its whole window, a `tax_year_begins`
-  that some year lacks, a crossing or a span of missing records that's outside the records, a home
-  before the records of someone who was abroad, unless `last_resident` covers those days, an
-  `exempt_until` that's before the records or is for someone who was abroad or hasn't had the
-  exemption, and a window, a granted exemption or a listed tax year that leaves the years 0 to 9999.
-  Each of them comes before the refusal of a `last_resident` that's too recent. After that comes an
-  `exempt_until` that's too late, and then the first listed home that begins after the records.
-- An as-at date that's outside the records is refused before any contradiction in the facts. Whether
-  a window, an exemption or a tax year leaves the calendar is judged by the records up to that date.
-- An as-at date's night is in a lost crossing's gap whenever it lies between the two crossings, even
-  if they're on consecutive dates and so leave no day unknown.
+- If the rules let both tests be met on one day, which New Zealand's numbers don't, presence wins.
+- Residence outlasts a permanent home only if the day counts also make the traveler resident. Someone
+  who never met the presence test stops being resident when the home ends.
+- A test is listed only if it's met on an assessed day and reverses what the day counts said until
+  then, even if a home or a later test overrides it. If unknown days affect it, it's listed for each
+  extreme in which it's met: present on all of them, and absent on all of them.
+- If a test is backdated to before the records, its row shows that date, but the period and any
+  exemption begin with the records.
+- An uncertain day has no status to reverse, so it isn't listed as one that could be reclassified, and
+  doesn't make a tax year open.
+
+### The exemption
+- The wait runs from the latest earlier residence, and is measured to and from backdated days, even
+  before the records. `last_resident`, the day counts and a home all show residence, the last even if
+  the rest of the past is `unknown`. So does a `resident` past, but not on days that an absence is
+  backdated over. A residence that's over before the records gets no exemption.
+- A granted exemption's resident days are exempt until its earliest end, and may be exempt from there
+  to its latest. It warns that it may be withdrawn if later travel could reclassify its first day, or
+  an earlier day on which the traveler might not qualify. The warning errs toward caution.
+- The exemption is uncertain if the first residence that could have earned it is in doubt, or the wait
+  is. Then no later residence is granted it. Its months are counted from a test or a home within the
+  records.
+  - A resident day may be exempt if an exemption could cover it. That may begin on any day that could
+    be resident after a whole wait. It ends before the next non-resident day, or when its months run
+    out, counted with all unknown days absent.
+  - Days are exempt from the first resident day after its first possible day, while they stay resident,
+    until the earliest date on which its months could run out. That needs a wait that isn't in doubt,
+    and only uncertain days between those two days. It doesn't apply if a residence could have begun
+    and ended first: the presence test could be met from the first possible day on, and then the absence
+    test, even by later travel, backdated to before the resident day.
+- With `exempt_until`, days through that date are exempt until the first day of the records that isn't
+  resident, and may be exempt until the first that's non-resident. An `unknown` past doesn't end it or
+  put it in doubt, and nor does an absence that's backdated to before the records. The date stays as
+  it's given in an as-at report, changes no status, and has no effect if the rules have no exemption.
+
+### Refusals
+The first of these that applies is given.
+1. A file is malformed. That includes an unknown field, a span that ends before it begins, and a
+   threshold that fills its window, with 366 days to a year and 31 to any other month.
+2. The as-at date is outside the records.
+3. An arrival, a departure or a span of missing records is outside the records.
+4. `last_resident` isn't before the records, or `before` isn't `abroad`.
+5. `exempt_until` is before the records, or is for someone who was abroad or hasn't had the exemption.
+   That's refused even if the rules have no exemption.
+6. Someone who was abroad has a home before the records, on days that `last_resident` doesn't cover.
+7. A window, a granted exemption or a listed tax year leaves the years 0 to 9999, judged by the days up
+   to any as-at date. A window's months are counted as in 1. An uncertain exemption isn't refused, as
+   no date is given for its end.
+8. `last_resident` is in the absence test's window that ends on the day before the records, apart from
+   the cases in README.md's "Limits". By New Zealand's rules, with records from 2022-01-01, that's
+   2021-01-01 or later.
+9. `exempt_until` is after the end for someone who qualified one whole presence window after the
+   records' first day, whatever its `backdate_to`. By New Zealand's rules, with records from 2022-04-01,
+   the last date that's accepted is 2027-04-30. Twelve months after 2024-02-29 is 2025-02-28. Rules with
+   no exemption set no limit.
+10. A home begins after the records. The first that's listed is named.

@@ -1,77 +1,31 @@
 # Tax residence from travel
 
-A library, and a small command, that turn arrivals and departures into periods of tax residence.
-It finds when each sliding day count was first met, backdates the change, and says which days are
-uncertain and which could still be reclassified. It can also show each tax year, and whether it's
-final.
+This program is for a New Zealand tax officer who needs to know when a frequent traveler became or
+stopped being resident. You give it the rules and the traveler's arrivals, departures and permanent
+homes. It prints the periods of residence, the day counts behind them, any newcomer exemption, and
+which tax years can be closed. Where records are missing, it says what's uncertain.
 
-    stet build
-    tmp/main examples/new-zealand.json examples/consultant.json
+It's a command, and also a library for Stet programs. Read [Limits](#limits) before you rely on a
+report.
 
-    Residence periods
-      Dates                     Status        Days  Present  Absent  Unknown  With home
-      2019-01-01 to 2019-11-03  non-resident   307        0     307        0          0
-      2019-11-04 to 2024-06-30  resident      1701     1267     200      234       1277
-      2024-07-01 to 2026-12-31  non-resident   914      122     792        0          0
-      A day with a permanent home is resident, whatever the day tests say.
+## How residence is decided
+Any part of a day in the country is a day present. A day with a permanent home is always resident.
+Two tests decide the other days, and each counts the days in a sliding *window*. The numbers here are
+New Zealand's, but you supply your own.
 
-    Day tests met
-      Met on      Count              Window                    Outcome
-      2020-07-21  184 present > 183  2019-07-22 to 2020-07-21  resident from 2019-11-04
-      2025-02-20  326 absent > 325   2024-02-21 to 2025-02-20  non-resident from 2024-04-01
+- The *presence test* begins residence once more than 183 days in 12 months are days present.
+- The *absence test* ends it once more than 325 days in 12 months are days absent.
 
-    Newcomer exemption
-      Granted from 2019-11-04 to 2024-06-30.
+The change is *backdated*: it applies from the first day that counted toward the test, and not just
+from the day on which the test was met. So later travel can still reclassify recent days.
 
-    Unknown days
-      2022-01-21 to 2022-09-11  234 days  a departure is missing
+A newcomer can get an exemption, but only once. It goes to someone who becomes resident after ten
+years without residence, and those years are called *the wait*. It begins with the residence. It lasts
+to the end of the 48th month after the one in which the test was met or the home began, or until the
+residence ends if that's sooner.
 
-    Days that could still be reclassified
-      2026-09-01 to 2026-12-31  122 days  could become resident, as soon as 2027-03-03
-
-    Tax years
-      Year ending  Dates                     Basis                Days  Standing
-      2019-03-31   2018-04-01 to 2018-12-31  outside the records   275  incomplete
-                   2019-01-01 to 2019-03-31  non-resident           90
-      2020-03-31   2019-04-01 to 2019-11-03  non-resident          217  final
-                   2019-11-04 to 2020-03-31  resident, exempt      149
-      2021-03-31   2020-04-01 to 2021-03-31  resident, exempt      365  final
-      2022-03-31   2021-04-01 to 2022-03-31  resident, exempt      365  final
-      2023-03-31   2022-04-01 to 2023-03-31  resident, exempt      365  final
-      2024-03-31   2023-04-01 to 2024-03-31  resident, exempt      366  final
-      2025-03-31   2024-04-01 to 2024-06-30  resident, exempt       91  final
-                   2024-07-01 to 2025-03-31  non-resident          274
-      2026-03-31   2025-04-01 to 2026-03-31  non-resident          365  final
-      2027-03-31   2026-04-01 to 2026-12-31  non-resident          275  incomplete
-                   2027-01-01 to 2027-03-31  outside the records    90
-
-The command exits with 1 for a mistake in a file or an `--as-at` date outside the records, 2 for a
-file that can't be read or a wrong command line, and 3 if it can't write the report.
-
-## How things stood on an earlier date
-
-    tmp/main examples/new-zealand.json examples/consultant.json --as-at 2020-07-07
-
-    As at 2020-07-07
-
-    Residence periods
-      Dates                     Status        Days  Present  Absent  Unknown  With home
-      2019-01-01 to 2020-07-07  non-resident   554      170     384        0          0
-    ...
-
-Under the heading is the report for records that end on that date, with all its usual sections. The
-date may be any day of the records, including the first and the last.
-- Crossings after it are left out, except as below. Those on it count.
-- A home or a span of missing records counts up to and including it.
-- `exempt_until` stays as it's given.
-- Contradictory facts are still refused, even if they're after it.
-
-Later crossings count for one thing: showing that a crossing was lost. Days up to the date that the
-ordinary report lists as "a departure is missing" or "an arrival is missing" stay unknown. If the
-date's night is in such a gap, the next day isn't taken as present. So a year that's `final` as at any
-date has the same rows in the ordinary report.
-
-## The rules file
+## Assessing a traveler
+You need two JSON files. The rules are in examples/new-zealand.json:
 ```json
 {
   "presence": { "more_than": 183, "window": { "months": 12 }, "backdate_to": "first_counted_day" },
@@ -80,17 +34,7 @@ date has the same rows in the ordinary report.
   "tax_year_begins": { "month": 4, "day": 1 }
 }
 ```
-- A test is met on a day if more than `more_than` days count in the window that ends on that day.
-  `presence` counts days present and begins residence. `absence` counts days absent and ends it.
-- A length is `{ "months": N }` or `{ "days": N }`.
-- `backdate_to` is `first_counted_day` (the window's first day that counted), `window_start` or
-  `day_met`.
-- `exemption` is optional. It goes to someone who becomes resident after `non_resident_for` without
-  residence, and lasts to the end of the month that's `months` after the one they qualified in.
-- `tax_year_begins` is optional, and has to be a day that every year has. With it, the report ends
-  with "Tax years".
-
-## The traveler file
+One traveler's facts are in examples/consultant.json:
 ```json
 {
   "records": { "from": "2019-01-01", "to": "2026-12-31" },
@@ -101,80 +45,191 @@ date has the same rows in the ordinary report.
   "homes": [{ "from": "2021-01-01", "to": "2024-06-30" }]
 }
 ```
+From this folder, build the command and run it on them:
+```sh
+stet build
+tmp/main examples/new-zealand.json examples/consultant.json
+```
+It prints this report:
+```text
+Residence periods
+  Dates                     Status        Days  Present  Absent  Unknown  With home
+  2019-01-01 to 2019-11-03  non-resident   307        0     307        0          0
+  2019-11-04 to 2024-06-30  resident      1701     1267     200      234       1277
+  2024-07-01 to 2026-12-31  non-resident   914      122     792        0          0
+  A day with a permanent home is resident, whatever the day tests say.
+
+Day tests met
+  Met on      Count              Window                    Outcome
+  2020-07-21  184 present > 183  2019-07-22 to 2020-07-21  resident from 2019-11-04
+  2025-02-20  326 absent > 325   2024-02-21 to 2025-02-20  non-resident from 2024-04-01
+
+Newcomer exemption
+  Granted from 2019-11-04 to 2024-06-30.
+
+Unknown days
+  2022-01-21 to 2022-09-11  234 days  a departure is missing
+
+Days that could still be reclassified
+  2026-09-01 to 2026-12-31  122 days  could become resident, as soon as 2027-03-03
+
+Tax years
+  Year ending  Dates                     Basis                Days  Standing
+  2019-03-31   2018-04-01 to 2018-12-31  outside the records   275  incomplete
+               2019-01-01 to 2019-03-31  non-resident           90
+  2020-03-31   2019-04-01 to 2019-11-03  non-resident          217  final
+               2019-11-04 to 2020-03-31  resident, exempt      149
+  2021-03-31   2020-04-01 to 2021-03-31  resident, exempt      365  final
+  2022-03-31   2021-04-01 to 2022-03-31  resident, exempt      365  final
+  2023-03-31   2022-04-01 to 2023-03-31  resident, exempt      365  final
+  2024-03-31   2023-04-01 to 2024-03-31  resident, exempt      366  final
+  2025-03-31   2024-04-01 to 2024-06-30  resident, exempt       91  final
+               2024-07-01 to 2025-03-31  non-resident          274
+  2026-03-31   2025-04-01 to 2026-03-31  non-resident          365  final
+  2027-03-31   2026-04-01 to 2026-12-31  non-resident          275  incomplete
+               2027-01-01 to 2027-03-31  outside the records    90
+```
+If it refuses a file or a date, it explains why and exits with 1. It exits with 2 for a wrong command
+line or a file that can't be read, and with 3 if it can't write the report.
+
+## Reading the report
+**Residence periods** give each day one status. A day is `uncertain` if its status depends on travel
+that isn't known.
+
+**Day tests met** are the evidence. The consultant's 184th day present was 2020-07-21, and residence
+was backdated to a short visit that began on 2019-11-04. The absence test would have ended it from
+2024-04-01, but a home kept it going through June.
+
+**Newcomer exemption** says whether it's granted, and warns if its dates could move or it could be
+withdrawn.
+
+**Unknown days** tell you which records to look for. The consultant arrived twice in 2022 with no
+departure between, but the home makes those days resident anyway. An unknown past is listed here too.
+A test that's met "if present on all unknown days", or absent, counts that past as well.
+
+**Days that could still be reclassified** are those that later travel could reverse, with the first
+date on which it could.
+
+**Tax years** show each year that touches the records, with a row for each run of days that are
+taxed on one basis. A day is `resident, may be exempt` if unknown travel leaves its exemption in
+doubt. Even an uncertain exemption can make days `resident, exempt`, if it covers them whenever it
+began. A year's standing is the first of these that applies.
+1. It's `incomplete` if it has a day outside the records.
+2. It's `open until DATE` if later travel could reclassify one of its days or any earlier day, even one
+   before the records. DATE is the last day on which such a test could be met, so look again then.
+3. It's `uncertain` if it has a day that's `uncertain` or `resident, may be exempt`.
+4. Otherwise it's `final`. Every day keeps its basis, whatever travel follows and however the unknown
+   days were spent.
+
+## Writing the files
+### The rules file
 | Field | Meaning |
 |-|-|
-| `records` | The days to assess. The report shows how things stand at the end of the last one. |
-| `before` | How the traveler spent every day of a whole window before that: `abroad` (and non-resident), `resident` (and present) or `unknown`. If they traveled then, begin the records earlier or say `unknown`. |
-| `last_resident` | Optional, with `abroad`: the last day of an earlier residence. Leaving it out means never. It's refused if it's too recent (see below). |
-| `had_exemption` | Whether the exemption was granted before the records begin. |
-| `exempt_until` | Optional: the date on which that exemption runs out. It means that the exemption is still running when the records begin, even with an `unknown` past. Without it, an earlier exemption is taken to be over by then. It's refused if it's before the records or too late (see below), if `had_exemption` is false or if `before` is `abroad`. It changes no status, and has no effect if the rules have no exemption. |
-| `arrivals`, `departures` | Dates, in any order, with one for each crossing. Any part of a day in the country is a day present. |
-| `homes` | Periods with a permanent home. Leave out `to` if it hasn't ended. One may end after the records, but is refused if it begins after them. |
-| `missing_records` | Spans (`from`, `to`) in which crossings may have gone unrecorded. |
+| `presence`, `absence` | A test is met on a day if more than `more_than` days count in the `window` that ends on it. A length is `{ "months": N }` or `{ "days": N }`. `backdate_to` is `first_counted_day`, `window_start` or `day_met`. |
+| `exemption` | This is optional. `non_resident_for` is the length of the wait, and `months` is how long the exemption lasts. |
+| `tax_year_begins` | This is optional, and has to be a day that every year has. Without it, the report has no tax years. |
 
-`last_resident` is too recent if it's in the absence test's window that ends on the day before the
-records, since the file can't show when that residence really ended. By New Zealand's rules, and with
-records from 2022-01-01, that's 2021-01-01 or later. Begin the records earlier, or say `unknown` and
-leave `last_resident` out.
+### The traveler file
+Only the first three fields are required.
 
-It's still accepted if a recorded home includes that date, or if the absence test's `backdate_to` is
-`day_met`. There `abroad` is taken at its word, so someone who had only just left can wrongly be
-called non-resident. The same goes for a date that only a longer presence window reaches.
+| Field | Meaning |
+|-|-|
+| `records` | These are the days to assess. The report shows how things stand at the end of the last one. |
+| `before` | This is how the traveler spent every day of a whole window before the records: `abroad` (and non-resident), `resident` (and present) or `unknown`. |
+| `had_exemption` | This says whether the exemption was granted before the records. |
+| `arrivals`, `departures` | List a date for each crossing of the border, in any order. |
+| `homes` | List the periods with a permanent home, and leave out `to` if one hasn't ended. A home may end after the records, but can't begin after them. |
+| `missing_records` | List the spans (`from`, `to`) in which crossings may have gone unrecorded, as examples/lost-passport.json does. |
+| `last_resident` | With `abroad`, this is the last day of an earlier residence. Leaving it out means that there was none. If it's refused as too recent, begin the records earlier, or say `unknown` and leave it out. |
+| `exempt_until` | With `had_exemption`, this says that the exemption is still running when the records begin, and when it runs out. Without it, the exemption is taken to be over. |
 
-`exempt_until` is too late if it's after the end for someone who qualified one presence window after
-the records' first day. By New Zealand's rules, and with records from 2022-04-01, the last date that's
-accepted is 2027-04-30. Rules with no exemption set no limit.
+A crossing has been lost if two don't alternate, or if the first contradicts `before`. It's taken to be
+in any `missing_records` between them, their own dates included. With no such span, all the days
+between them are unknown.
 
-If `before` is `unknown`, the report's "Unknown days" begin with a line such as "Travel before
-2022-01-01 is unknown.", and the assessment has that date in `unknown_before`. A test that's met "if
-present on all unknown days", or absent, counts those days too.
+## How things stood on an earlier date
+Add `--as-at` with any day of the records:
 
-A crossing has been lost if two don't alternate, or the first contradicts `before`. It's taken to be
-in any `missing_records` between them, their own dates included, and other days follow the nearest
-evidence. With no such span, all the days between are unknown.
+    tmp/main examples/new-zealand.json examples/consultant.json --as-at 2020-07-07
 
-So here alone, marking a span may remove doubt. If the crossing was really lost outside that span,
-days can get the wrong status, even in a `final` year. Mark every day on which it could have been.
+Under the heading "As at 2020-07-07" is the report for records that end on that date. The consultant
+had only 170 days present by then, and so was still non-resident.
 
-Nothing shows that a whole trip or the very last crossing is missing, so list such times in
-`missing_records`. examples/lost-passport.json does.
+Later crossings count only to show that an earlier one was lost, and the days that it leaves unknown
+stay unknown. So a year that's `final` as at any date has the same rows in the ordinary report. A
+contradiction is refused even if it's after the date.
 
-## Tax years
-Every tax year that shares a day with the records is listed whole, with a row for each longest run of
-days with one basis. A day's basis is `outside the records`, `non-resident` or `uncertain` if the day
-is. A resident day's is `resident`, except as follows.
+## Limits
+The first five of these can give a wrong answer with no warning, even in a `final` year.
+- **The file is taken at its word.** If a crossing, a home or another fact is wrong, so may the answer
+  be. `had_exemption` is accepted even for someone who was never resident.
+- **`before` covers a whole window.** If the traveler came and went in that time, begin the records
+  earlier or say `unknown`.
+- **Someone who left just before the records can wrongly be called non-resident.** A `last_resident` in
+  the absence window before the records is usually refused. But it's accepted if a recorded home
+  includes that date, or if the absence test's `backdate_to` is `day_met`. So is a date that only a
+  longer presence window reaches.
+- **Nothing shows that a whole trip, or the very last crossing, is missing.** List such times in
+  `missing_records`.
+- **Marking a span can remove doubt, if it could hold a lost crossing.** Should the crossing really
+  have been elsewhere, days can get the wrong status. Mark every day on which it could have been.
+- **A second exemption can stay in doubt,** though nobody is granted two. If missing records hide the
+  day on which the first began, a return after another wait is `resident, may be exempt`, and those
+  years aren't `final`.
+- **Opting out of the exemption isn't modeled.**
+- **Some tests that can never be met are accepted,** such as more than 184 days in 6 months.
+- **Windows, granted exemptions and tax years have to stay within the years 0 to 9999.** Records of
+  10,000 years with three million crossings take about a second and 450 MB.
 
-| The exemption | `resident, exempt` | `resident, may be exempt` |
-|-|-|-|
-| Granted | From its first day to its earliest end. | From there to its latest end. |
-| Uncertain | From the first resident day after its first possible day, while days stay resident, until the earliest date on which its months could run out. See the conditions below. | Otherwise, if one could cover the day. It may begin on any day that could be resident after a whole wait. It ends before the next non-resident day, or when its months run out, counted with all unknown days absent. |
-| Granted before the records | Through `exempt_until`, until the records' first day that isn't resident. | From their first uncertain day through `exempt_until`, until their first non-resident day. |
+## What's proved, and what's only tested
+A proof covers every possible input, while a test tries only some. The proofs suppose that the file's
+facts are right, and that a day which is counted as present or absent really was. The second of those
+is itself proved if `before` is right and every crossing outside `missing_records` is recorded. It's
+only tested where a lost crossing shows as two arrivals or two departures with no span between them.
 
-An uncertain exemption makes days exempt only if the wait before its first possible day isn't in
-doubt, and only uncertain days lie between that day and the resident one. Nor does it where a residence
-could have begun and ended first: the absence test could be met after the presence test first could,
-even by later travel, and be backdated to before the resident day. The report still calls the
-exemption "Uncertain", as its first day is.
+The proofs don't rule out a crash. Some ranges and indexes are checked on every run, and so is that a
+granted exemption has a home or a test to count its months from.
 
-An uncertain exemption may begin after any whole wait, even if an earlier one must have been used. So
-if missing records hide only the day on which a first exemption began, a return after another wait is
-`resident, may be exempt` too, and its years aren't `final`, though nobody is granted it twice.
+### Proved
+These hold of the days that are assessed, with or without `--as-at`.
+- A date with any number of crossings is one day present. Other days follow the nearest evidence on
+  each side, and a day whose records are missing is never counted as absent.
+- Each day has exactly one status, and is counted once. A day with a home is resident. Any other
+  follows the latest test that's backdated to it or earlier, or `before` if there's none.
+- A day is uncertain just if its status depends on unknown days or an unknown past, so complete
+  records leave no doubt.
+- The lists of tests met, unknown days and days that could be reclassified have all that they should
+  and nothing else, with the right counts, reasons and dates.
+- The exemption is granted at most once. It's decided by the first day on which residence could have
+  begun after a whole wait, and is granted just if neither that residence nor the wait is in doubt.
+  Every assessed day from its start to its earliest end is resident.
+- Each day is in one row of one whole tax year, with a basis that agrees with its status. It's exempt,
+  or may be, as NOTES.md says, given a granted exemption's ends. Each year has the right standing.
+- In a `final` year, no unknown day or later travel can change whether a day is resident.
+- As at a date, a day is taken as present or absent only if the whole file shows that it was. As at
+  the last day, the assessment is the ordinary one.
+- Once the files are read, every contradiction that NOTES.md lists is refused, and so is an as-at date
+  outside the records. Everything else is assessed, unless it could leave the years 0 to 9999.
 
-A year's standing is the first of these that applies.
-1. `incomplete`: it has a day outside the records.
-2. `open until DATE`: later travel could reclassify one of its days, or any earlier day, even one
-   before the records. DATE is the last day on which a test could be met that's backdated over such a
-   day, against its present status. Look again then.
-3. `uncertain`: it has a day that's `uncertain` or `resident, may be exempt`.
-4. `final`: every day keeps its basis, whatever travel follows and however the unknown days were
-   spent. That supposes that the recorded crossings and homes are right.
+### Only tested
+These are tested by examples, on generated travel, or against a slow, plain model of the rules.
+- The files and the command line are read correctly, and the report is written correctly.
+- A refusal gives the right reason.
+- Lists are in order with nothing repeated, and neighboring periods that are alike are joined.
+- A granted exemption has the right ends, and later moves or is withdrawn only after a warning. Who
+  gets it doesn't depend on how early the records begin.
+- A day that's called exempt is exempt however the unknown days of the records were spent.
+- A `final` year's days stay exempt, or not exempt. It keeps its rows as travel follows, whether or
+  not missing records are found, and from an as-at report to the ordinary one.
+- Marking records as missing removes no doubt, unless they could hold a lost crossing.
+- Apart from the limits above, a departure before the records is refused, or gives the statuses that
+  a recorded one would.
+- A report as at a date is that of a file that's cut off there, unless a lost crossing spans that night.
 
-## The library
+## For programmers
 Add this folder to your project with `stet add DIR nz/tax_residence`. `assess` takes `Rules` and a
-`Traveler`, which you can build or read from JSON, and returns an `Assessment`. `report` writes that
-as text. Its `tax_years` have each year's span, standing and rows, and are empty without
-`tax_year_begins`. `assess_as_at(rules, traveler, date)` gives the assessment as at a `time.Date`. It
-has that date in `as_at`, so `report` writes the heading. tax_residence.stet lists the types.
+`Traveler`, which you can build or read from JSON, and returns an `Assessment`. `assess_as_at` also
+takes a `time.Date`, and `report` writes an assessment as text. tax_residence.stet lists the types.
 ```stet
 import json
 import nz/tax_residence { Rules, Traveler, assess }
@@ -186,112 +241,13 @@ pub fn resident_days(rules_json: Str, traveler_json: Str) -> Int {
   periods.filter(period => period.status is :resident).sum(period => period.span.days())
 }
 ```
+To change the program, start with `assess_as_at` in src/residence.stet, which has the main claims and
+the order of refusals. NOTES.md has the rules that must hold, and the finer ones that this page leaves
+out. Check a change with `stet prove --thorough` and `stet test --thorough --scripts`.
 
-## What's proved, and what's only tested
-### What the proofs suppose
-The proofs take the traveler's file at its word. If `before`, a home or another stated fact is wrong,
-so may the answer be, even in a `final` year. That includes `abroad` for someone who had only just
-left (see "The traveler file").
-
-They also suppose that a day which is counted as present or absent really was. That's proved if
-`before` is right and every crossing outside `missing_records` is recorded. It's only tested where a
-lost crossing shows as two arrivals or two departures, with no missing records between them. It can be
-false if nothing shows the loss, as with a whole trip or the last crossing, or if a span of missing
-records is wrongly taken to hold it.
-
-They don't rule out a crash. Some ranges and indexes are checked at run time, and so is that a
-granted exemption has a home or a test to count its months from.
-
-### Proved of every assessment
-These are the claims of `residence.assess_as_at` and `Facts.new`. `assess` just calls the first with
-the records' last day.
-
-Days present and absent:
-- A date with any number of crossings is one day present, and a period counts each of its days once.
-- A day with no crossing follows the nearest evidence on its two sides, without looking past missing
-  records. It's unknown if there's none, or if the two disagree, as between two arrivals.
-- A day whose records are missing is never absent.
-- Every unknown day of the records is listed with its reason, and no other day is. An `unknown` past
-  is named too, in `unknown_before`.
-
-Residence:
-- The periods cover the records with no gap or overlap, so each day has exactly one status.
-- A day with a permanent home is resident.
-- A test is met when the count in its window is over the threshold. A day without a home follows the
-  latest test that's backdated to it or earlier, or `before` if there's none.
-- A day is uncertain just if its status depends on the unknown days, or on an `unknown` past.
-- A test is listed just if it's met within the records and reverses what the counts said until then,
-  with all unknown days taken as present or all as absent. Its window, count, backdated day and
-  assumption are right.
-- A resident or non-resident day is listed as one that could be reclassified just if later travel
-  could reverse it, and with the first date on which it could.
-
-The exemption:
-- It's granted at most once. Someone who had it before the records is told so, with any
-  `exempt_until`.
-- For anyone else, it's decided by the first day on which residence could have begun after a whole
-  wait (`non_resident_for`). It's granted if neither that residence nor the wait is in doubt,
-  uncertain if one is, and not granted if there's no such day.
-- The wait runs from the latest earlier residence, whether `last_resident`, a home or the day counts
-  show it. A `resident` past counts too, but not on days that an absence is backdated over.
-- The wait before a granted exemption has no `last_resident`, no day with a home, no day of an
-  `unknown` past, and no day of the records that's resident or uncertain.
-- It's dated no earlier than the records, and doesn't go to a residence that's over before them.
-- From its first day to its earliest end, every day of the records is resident. Finding its earliest
-  and latest ends is only tested.
-
-Tax years:
-- The years are whole, in order, and just those that share a day with the records.
-- Each day of the records is in exactly one row, with a basis that agrees with its status.
-  Neighboring rows of a year differ.
-- A resident day is exempt, or may be, just as the table in "Tax years" says, given those two ends.
-- Each year has the first standing that applies, with the right date if it's open.
-- In a `final` year, no unknown day or later travel can change whether a day is resident. Nor can
-  travel reverse an earlier day, though it may settle one that's uncertain. That the year's days also
-  stay exempt, or not exempt, is only tested.
-
-### Proved of refusals
-`assess` refuses these contradictions:
-- A crossing or a span of missing records that's outside the records.
-- A `last_resident` that isn't before the records, or doesn't go with `abroad`, or is too recent.
-- With `abroad`, a home before the records on days that `last_resident` doesn't cover.
-- An `exempt_until` that's before the records, or without `had_exemption`, or with `abroad`.
-- An `exempt_until` that's too late.
-- A home that begins after the records.
-
-It refuses no others. So it accepts `had_exemption` for someone who was never resident.
-
-It also refuses a listed tax year that leaves the years 0 to 9999, and may refuse a window or an
-exemption that could leave them. For that, a window of months may be taken as a few days longer than
-it is. Everything else is assessed. Which reason a refusal gives is only tested.
-
-### Proved of an assessment as at a date
-- The rules above hold of the days up to the date. They're placed by the crossings and missing records
-  up to and including it, except that a gap which the whole file shows stays unknown, as described.
-- A day is taken as present or absent only if the whole file shows that it was. That includes the
-  day after the date.
-- A date outside the records is refused, and so are the contradictions above, anywhere in the file.
-  Nothing else is, unless the days up to the date could leave the years 0 to 9999 as above.
-
-### Only tested
-Reading the files and the command line, and writing the report, are tested mostly by examples.
-
-These are tested against a plain model, on generated rules in days and in months, with complete
-records and with several lost at once:
-- When the exemption ends.
-- The tests and unknown days are listed in order, and nothing is listed twice.
-- Neighboring periods with one status are joined, as are unknown days with one reason.
-
-These are tested on generated travel:
-- A granted exemption later moves or is withdrawn only if the report warned of that.
-- A day that's called exempt is exempt however the unknown days of the records were spent.
-- Who gets the exemption doesn't depend on how early the records begin.
-- Marking records as missing removes no doubt, unless they could hold a lost crossing.
-- A departure before the records is refused, or gives the statuses that a recorded one would, apart
-  from the cases in "The traveler file".
-- A `final` year keeps its rows as more travel follows, whether or not its missing records are found.
-- A year that's `final` as at a date has the same rows in the ordinary report.
-- Unless its night is in a lost crossing's gap, the report as at a date is that of a trimmed file.
-
-Records of 10,000 years with three million crossings take about a second and 450 MB, with or without
-`--as-at`.
+| Folder | What it holds |
+|-|-|
+| src/specs | The specification of the exemption, which claims refer to. |
+| src/guarantees | Proved statements that stand alone, so nothing calls them. |
+| src/proofs | The lemmas that other proofs use. |
+| src/testing | The slow model, the generated travelers and the helpers that tests share. |

@@ -8,5 +8,11 @@ for expected in "$examples"/*.txt; do
   diff "$expected" report
 done
 
+# README.md shows the example's two files and its report as they are.
+fenced() { sed -n "/^\`\`\`$1\$/,/^\`\`\`\$/p" "$examples/../README.md" | grep -v '^```'; }
+cat "$examples/new-zealand.json" "$examples/consultant.json" > files
+fenced json | diff files -
+fenced text | diff "$examples/consultant.txt" -
+
 "$PROGRAM" --help > help
 grep -q usage help
