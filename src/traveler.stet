@@ -207,9 +207,13 @@ pub fn Traveler.check_homes_begun(self) fails Contradiction {
   fail Contradiction.home_after_records(late.from)
 }
 
-// For a caller of the library who has no rules yet. `assess` may still refuse a file that passes.
+// These two are kept for the library's callers. `assess` may still refuse a file that passes them.
+pub spec fn Traveler.is_consistent(self) -> Bool {
+  @has_travel_in_records() and @has_consistent_past()
+}
+
 pub fn Traveler.check(self) fails Contradiction {
-  claim succeeds == (@has_travel_in_records() and @has_consistent_past())
+  claim succeeds == @is_consistent()
 
   @check_travel_in_records()
   @check_past()
