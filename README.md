@@ -10,8 +10,8 @@ report.
 
 ## How residence is decided
 Any part of a day in the country is a day present. A day with a permanent home is always resident.
-Two tests decide the other days, and each counts the days in a sliding *window*. The numbers here are
-New Zealand's, but you supply your own.
+Two tests decide the other days, and each counts the days in a sliding *window*. The numbers here
+are New Zealand's, but you supply your own.
 
 - The *presence test* begins residence once more than 183 days in 12 months are days present.
 - The *absence test* ends it once more than 325 days in 12 months are days absent.
@@ -20,9 +20,9 @@ The change is *backdated*: it applies from the first day that counted toward the
 from the day on which the test was met. So later travel can still reclassify recent days.
 
 A newcomer can get an exemption, but only once. It goes to someone who becomes resident after ten
-years without residence, and those years are called *the wait*. It begins with the residence. It lasts
-to the end of the 48th month after the one in which the test was met or the home began, or until the
-residence ends if that's sooner.
+years without residence, and those years are called *the wait*. It begins with the residence. It
+lasts to the end of the 48th month after the one in which the test was met or the home began, or
+until the residence ends if that's sooner.
 
 ## Assessing a traveler
 You need two JSON files. The rules are in examples/new-zealand.json:
@@ -89,8 +89,8 @@ Tax years
   2027-03-31   2026-04-01 to 2026-12-31  non-resident          275  incomplete
                2027-01-01 to 2027-03-31  outside the records    90
 ```
-If it refuses a file or a date, it explains why and exits with 1. It exits with 2 for a wrong command
-line or a file that can't be read, and with 3 if it can't write the report.
+If it refuses a file or a date, it explains why and exits with 1. It exits with 2 for a wrong
+command line or a file that can't be read, and with 3 if it can't write the report.
 
 ## Reading the report
 **Residence periods** give each day one status. A day is `uncertain` if its status depends on travel
@@ -104,8 +104,8 @@ was backdated to a short visit that began on 2019-11-04. The absence test would 
 withdrawn.
 
 **Unknown days** tell you which records to look for. The consultant arrived twice in 2022 with no
-departure between, but the home makes those days resident anyway. An unknown past is listed here too.
-A test that's met "if present on all unknown days", or absent, counts that past as well.
+departure between, but the home makes those days resident anyway. An unknown past is listed here
+too. A test that's met "if present on all unknown days", or absent, counts that past as well.
 
 **Days that could still be reclassified** are those that later travel could reverse, with the first
 date on which it could.
@@ -115,11 +115,12 @@ taxed on one basis. A day is `resident, may be exempt` if unknown travel leaves 
 doubt. Even an uncertain exemption can make days `resident, exempt`, if it covers them whenever it
 began. A year's standing is the first of these that applies.
 1. It's `incomplete` if it has a day outside the records.
-2. It's `open until DATE` if later travel could reclassify one of its days or any earlier day, even one
-   before the records. DATE is the last day on which such a test could be met, so look again then.
+2. It's `open until DATE` if later travel could reclassify one of its days or any earlier day, even
+   one before the records. DATE is the last day on which such a test could be met, so look again
+   then.
 3. It's `uncertain` if it has a day that's `uncertain` or `resident, may be exempt`.
-4. Otherwise it's `final`. Every day keeps its basis, whatever travel follows and however the unknown
-   days were spent.
+4. Otherwise it's `final`. Every day keeps its basis, whatever travel follows and however the
+   unknown days were spent.
 
 ## Writing the files
 ### The rules file
@@ -143,8 +144,8 @@ Only the first three fields are required.
 | `last_resident` | With `abroad`, this is the last day of an earlier residence. Leaving it out means that there was none. If it's refused as too recent, begin the records earlier, or say `unknown` and leave it out. |
 | `exempt_until` | With `had_exemption`, this says that the exemption is still running when the records begin, and when it runs out. Without it, the exemption is taken to be over. |
 
-A crossing has been lost if two don't alternate, or if the first contradicts `before`. It's taken to be
-in any `missing_records` between them, their own dates included. With no such span, all the days
+A crossing has been lost if two don't alternate, or if the first contradicts `before`. It's taken to
+be in any `missing_records` between them, their own dates included. With no such span, all the days
 between them are unknown.
 
 ## How things stood on an earlier date
@@ -161,34 +162,35 @@ contradiction is refused even if it's after the date.
 
 ## Limits
 The first five of these can give a wrong answer with no warning, even in a `final` year.
-- **The file is taken at its word.** If a crossing, a home or another fact is wrong, so may the answer
-  be. `had_exemption` is accepted even for someone who was never resident.
+- **The file is taken at its word.** If a crossing, a home or another fact is wrong, so may the
+  answer be. `had_exemption` is accepted even for someone who was never resident.
 - **`before` covers a whole window.** If the traveler came and went in that time, begin the records
   earlier or say `unknown`.
-- **Someone who left just before the records can wrongly be called non-resident.** A `last_resident` in
-  the absence window before the records is usually refused. But it's accepted if a recorded home
+- **Someone who left just before the records can wrongly be called non-resident.** A `last_resident`
+  in the absence window before the records is usually refused. But it's accepted if a recorded home
   includes that date, or if the absence test's `backdate_to` is `day_met`. So is a date that only a
   longer presence window reaches.
 - **Nothing shows that a whole trip, or the very last crossing, is missing.** List such times in
   `missing_records`.
 - **Marking a span can remove doubt, if it could hold a lost crossing.** Should the crossing really
   have been elsewhere, days can get the wrong status. Mark every day on which it could have been.
-- **A second exemption can stay in doubt,** though nobody is granted two. If missing records hide the
-  day on which the first began, a return after another wait is `resident, may be exempt`, and those
-  years aren't `final`.
+- **A second exemption can stay in doubt,** though nobody is granted two. If missing records hide
+  the day on which the first began, a return after another wait is `resident, may be exempt`, and
+  those years aren't `final`.
 - **Opting out of the exemption isn't modeled.**
 - **Some tests that can never be met are accepted,** such as more than 184 days in 6 months.
 - **Windows, granted exemptions and tax years have to stay within the years 0 to 9999.** Records of
   10,000 years with three million crossings take about a second and 450 MB.
 
 ## What's proved, and what's only tested
-A proof covers every possible input, while a test tries only some. The proofs suppose that the file's
-facts are right, and that a day which is counted as present or absent really was. The second of those
-is itself proved if `before` is right and every crossing outside `missing_records` is recorded. It's
-only tested where a lost crossing shows as two arrivals or two departures with no span between them.
+A proof covers every possible input, while a test tries only some. The proofs suppose that the
+file's facts are right, and that a day which is counted as present or absent really was. The second
+of those is itself proved if `before` is right and every crossing outside `missing_records` is
+recorded. It's only tested where a lost crossing shows as two arrivals or two departures with no
+span between them.
 
-The proofs don't rule out a crash. Some ranges and indexes are checked on every run, and so is that a
-granted exemption has a home or a test to count its months from.
+The proofs don't rule out a crash. Some ranges and indexes are checked on every run, and so is that
+a granted exemption has a home or a test to count its months from.
 
 ### Proved
 These hold of the days that are assessed, with or without `--as-at`.
@@ -203,13 +205,14 @@ These hold of the days that are assessed, with or without `--as-at`.
 - The exemption is granted at most once. It's decided by the first day on which residence could have
   begun after a whole wait, and is granted just if neither that residence nor the wait is in doubt.
   Every assessed day from its start to its earliest end is resident.
-- Each day is in one row of one whole tax year, with a basis that agrees with its status. It's exempt,
-  or may be, as NOTES.md says, given a granted exemption's ends. Each year has the right standing.
+- Each day is in one row of one whole tax year, with a basis that agrees with its status. It's
+  exempt, or may be, as NOTES.md says, given a granted exemption's ends. Each year has the right
+  standing.
 - In a `final` year, no unknown day or later travel can change whether a day is resident.
 - As at a date, a day is taken as present or absent only if the whole file shows that it was. As at
   the last day, the assessment is the ordinary one.
-- Once the files are read, every contradiction that NOTES.md lists is refused, and so is an as-at date
-  outside the records. Everything else is assessed, unless it could leave the years 0 to 9999.
+- Once the files are read, every contradiction that NOTES.md lists is refused, and so is an as-at
+  date outside the records. Everything else is assessed, unless it could leave the years 0 to 9999.
 
 ### Only tested
 These are tested by examples, on generated travel, or against a slow, plain model of the rules.
@@ -224,7 +227,8 @@ These are tested by examples, on generated travel, or against a slow, plain mode
 - Marking records as missing removes no doubt, unless they could hold a lost crossing.
 - Apart from the limits above, a departure before the records is refused, or gives the statuses that
   a recorded one would.
-- A report as at a date is that of a file that's cut off there, unless a lost crossing spans that night.
+- A report as at a date is that of a file that's cut off there, unless a lost crossing spans that
+  night.
 
 ## For programmers
 Add this folder to your project with `stet add DIR nz/tax_residence`. `assess` takes `Rules` and a
@@ -241,9 +245,9 @@ pub fn resident_days(rules_json: Str, traveler_json: Str) -> Int {
   periods.filter(period => period.status is :resident).sum(period => period.span.days())
 }
 ```
-To change the program, start with `assess_as_at` in src/residence.stet, which has the main claims and
-the order of refusals. NOTES.md has the rules that must hold, and the finer ones that this page leaves
-out. Check a change with `stet prove --thorough` and `stet test --thorough --scripts`.
+To change the program, start with `assess_as_at` in src/residence.stet, which has the main claims
+and the order of refusals. NOTES.md has the rules that must hold, and the finer ones that this page
+leaves out. Check a change with `stet prove --thorough` and `stet test --thorough --scripts`.
 
 | Folder | What it holds |
 |-|-|

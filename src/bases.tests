@@ -29,12 +29,8 @@ test "a grant is sure until its earliest end, and in doubt until its latest" {
 }
 
 test "an uncertain exemption may begin after any whole wait" {
-  facts = facts_of(
-    `
-      "arrivals": ["2002-01-01", "2020-01-01"], "departures": ["2008-12-31"]
-      `,
-    "unknown",
-  )
+  facts =
+    facts_of(`"arrivals": ["2002-01-01", "2020-01-01"], "departures": ["2008-12-31"]`, "unknown")
   expect changes(facts) == [
     "2000-01-01 non_resident",
     "2002-01-01 may_be_exempt",

@@ -142,11 +142,8 @@ test "an as-at date outside the records is refused" with scenarios {
 
 test "a mistake that's after the as-at date is still explained" with scenarios {
   message = `"2042-01-05" is outside the span of the records`
-  expect_refusal(
-    one_year.replace(`["2023-04-01"]`, `["2023-04-01", "2042-01-05"]`),
-    message,
-    "--as-at 2023-07-07",
-  )
+  mistaken = one_year.replace(`["2023-04-01"]`, `["2023-04-01", "2042-01-05"]`)
+  expect_refusal(mistaken, message, "--as-at 2023-07-07")
 }
 
 test "an --as-at that isn't a date is a wrong command line" with scenarios {

@@ -24,9 +24,7 @@ test "a section with nothing in it says so" {
 
 test "an exemption that's still running says what could change it" {
   facts = facts_of(
-    `
-      "arrivals": ["2021-01-01", "2021-03-01"], "departures": ["2022-12-30"]
-      `,
+    `"arrivals": ["2021-01-01", "2021-03-01"], "departures": ["2022-12-30"]`,
     years: three_years,
   )
   text = report_for(without_tax_years(), facts)
